@@ -1,0 +1,23 @@
+# Notes
+
+## Open questions
+
+SPEC.md is a brief, so these were decided without the owner.
+
+- **When is a point billed?** When it is first accepted, so nobody pays for a point that never gave
+  usable data. If it is reopened later, the charge stands and the tunnel owes a free repeat. There
+  are no refunds.
+- **Which repeats are free?** Every repeat of a point that the tunnel has tried and not delivered,
+  whether it drifted or missed the tolerance. Repeating an accepted point takes a new order, and is
+  billed.
+- **How far apart may two references be?** Any distance. The spec gives no limit.
+
+## Rules that must always hold
+
+1. I am never given a point unless it was measured within my tolerance, between two passing
+   reference runs, with no failed one between those.
+2. A failed reference reopens every point that depended on it, and no other.
+3. I am never billed twice for a point, or for one that was never accepted.
+4. No point of my order gets lost: it is accepted, waiting for a reference, or listed as remaining.
+5. When the tunnel has tried a point and not delivered it, the repeat is free.
+6. Other aerodynamicists can't see my orders, and only the tunnel's staff can upload runs.
