@@ -21,3 +21,10 @@ SPEC.md is a brief, so these were decided without the owner.
 4. No point of my order gets lost: it is accepted, waiting for a reference, or listed as remaining.
 5. When the tunnel has tried a point and not delivered it, the repeat is free.
 6. Other aerodynamicists can't see my orders, and only the tunnel's staff can upload runs.
+
+## Other rules
+
+- There is one tunnel, and it makes one run at a time. No two runs or references may have the same
+  `ran_at`, so a repeated upload gets 409. A `ran_at` in the future gets 400.
+- A reference is judged by the standard that is newest when it is uploaded. A later standard changes
+  no verdict. A value that is exactly at a limit or a tolerance passes.

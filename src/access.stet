@@ -5,7 +5,8 @@ import json { Json }
 import keys
 import sql { Row }
 import server/auth
-import server/http { SignedIn }
+import server/http { SignedIn, Staff }
+import server/row_ids
 import server/tables
 import server/verbs
 
@@ -52,3 +53,28 @@ pub type Accounts {}
 Accounts is tables.Shared { name = "account" }
 
 pub fn accounts(_: Admin) -> sql.Writable<Accounts, sql.Everyone> { Accounts.rows() }
+
+pub type Standards {}
+Standards is tables.Shared { name = "standard" }
+
+pub type TunnelLog {}
+TunnelLog is tables.Shared { name = "tunnel_log" }
+
+pub type References {}
+References is tables.Shared { name = "reference" }
+
+pub References is row_ids.Table {
+  Key = Int
+  fn column() -> row_ids.Column { References.whole().ids_in("id") }
+}
+
+// Everyone's points depend on the standards and the references, so everyone may read those.
+pub fn standards() -> sql.Rows<Standards> { Standards.rows().read_only() }
+pub fn references() -> sql.Rows<References> { References.rows().read_only() }
+
+pub fn standards_for_admin(_: Admin) -> sql.Writable<Standards, sql.Everyone> { Standards.rows() }
+pub fn tunnel_log(_: Staff<Text>) -> sql.Writable<TunnelLog, sql.Everyone> { TunnelLog.rows() }
+
+pub fn references_for_staff(_: Staff<Text>) -> sql.Writable<References, sql.Everyone> {
+  References.rows()
+}

@@ -22,5 +22,27 @@ pub Migrations is db.Schema {
         insert into account (name, role) values ('admin', 'admin')
         """,
     ),
+    db.step(
+      "create_reference",
+      """
+        create table standard (
+          id bigserial primary key,
+          lift numeric not null,
+          drag numeric not null,
+          moment numeric not null,
+          lift_limit numeric not null,
+          drag_limit numeric not null,
+          moment_limit numeric not null);
+        create table tunnel_log (ran_at timestamptz primary key);
+        create table reference (
+          id bigserial primary key,
+          ran_at timestamptz not null unique references tunnel_log,
+          standard_id bigint not null references standard,
+          lift numeric not null,
+          drag numeric not null,
+          moment numeric not null,
+          has_passed boolean not null)
+        """,
+    ),
   ]
 }

@@ -1,6 +1,6 @@
 // The callers and requests that the scenes share.
 import json
-import server/scenarios { TestClient, as_user }
+import server/scenarios { Reply, TestClient, as_user }
 import ./access { Role }
 
 pub const admin_token: Str = "the admin's token for tests"
@@ -15,4 +15,34 @@ pub fn add_account(name: Str, role: Role) -> TestClient {
   body = json.object().text("name", name).text("role", role.name).finish()
   id = admin().post("/accounts", body).int_at("id")
   with_token(name, admin().post("/accounts/{id}/token", "").text_at("token"))
+}
+
+// A scene starts on 2027-03-01, so these are minutes of the day before.
+pub fn time_of(minute: Int) -> Text {
+  "2027-02-28T{(minute / 60).zero_pad(2)}:{(minute % 60).zero_pad(2)}:00Z"
+}
+
+fn loads(lift: Str) -> Text { `{"lift":` + lift + `,"drag":0.03,"moment":-0.1}` }
+
+pub fn set_standard(client: TestClient, lift: Str = "0.5") -> Reply {
+  limits = `"lift_limit":0.01,"drag_limit":0.001,"moment_limit":0.005`
+  client.post("/standards", "\{\"expected\":{loads(lift)},{limits}}")
+}
+
+// Sets the standard, and returns an operator.
+pub fn open_tunnel() -> TestClient {
+  expect set_standard(admin()).status() == 201
+  add_account("otto", :operator)
+}
+
+pub fn upload_reference(client: TestClient, ran_at: Str, lift: Str) -> Reply {
+  client.post("/references", "\{\"ran_at\":\"{ran_at}\",\"loads\":{loads(lift)}}")
+}
+
+pub fn good_reference(client: TestClient, minute: Int) -> Reply {
+  upload_reference(client, time_of(minute), "0.505")
+}
+
+pub fn bad_reference(client: TestClient, minute: Int) -> Reply {
+  upload_reference(client, time_of(minute), "0.52")
 }

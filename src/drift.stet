@@ -1,0 +1,36 @@
+// Whether a reference run shows that the instruments have drifted.
+import json { Json }
+import sql { Row }
+
+pub type Coefficient = Decimal(6) where -1_000 <= it <= 1_000
+pub type Limit = Coefficient where it >= 0
+
+// What the balance measured: the coefficients of lift, drag and pitching moment.
+pub data Loads { lift: Coefficient, drag: Coefficient, moment: Coefficient }
+pub Loads is Json
+pub Loads is Row
+
+// What the reference run should measure, and how far from that each coefficient may be.
+pub data Standard { expected: Loads, lift_limit: Limit, drag_limit: Limit, moment_limit: Limit }
+pub Standard is Json
+pub Standard is Row
+
+pub fn Standard.is_met_by(self, measured: Loads) -> Bool {
+  claim result
+    == (@expected.lift - @lift_limit <= measured.lift <= @expected.lift + @lift_limit
+      and @expected.drag - @drag_limit <= measured.drag <= @expected.drag + @drag_limit
+      and @expected.moment - @moment_limit <= measured.moment <= @expected.moment + @moment_limit)
+
+  (measured.lift - @expected.lift).abs() <= @lift_limit
+    and (measured.drag - @expected.drag).abs() <= @drag_limit
+    and (measured.moment - @expected.moment).abs() <= @moment_limit
+}
+
+test "a reference passes at its limits, and fails if any one coefficient is past them" {
+  expected = Loads { lift: 0.5, drag: 0.03, moment: -0.1 }
+  standard = Standard { expected, lift_limit: 0.01, drag_limit: 0.001, moment_limit: 0.005 }
+  expect standard.is_met_by(Loads { lift: 0.51, drag: 0.029, moment: -0.105 })
+  expect not standard.is_met_by(Loads { ..expected, lift: 0.489999 })
+  expect not standard.is_met_by(Loads { ..expected, drag: 0.031001 })
+  expect not standard.is_met_by(Loads { ..expected, moment: -0.094999 })
+}

@@ -1,0 +1,67 @@
+// The routes for the standard reference run, and for the operators' repeats of it.
+import error
+import json { Json }
+import sql { Row }
+import server/db { Page, Tx }
+import server/http { Created, SignedIn, Staff }
+import server/owned
+import server/row
+import server/row_ids { Id }
+import server/verbs { Verbs }
+import ./access { Admin, References }
+import ./drift { Loads, Standard }
+import ./tunnel_log
+
+pub fn add_routes(edit router: http.Router<Text>) {
+  router.change("POST /standards", add_standard)
+  router.read("GET /standards", list_standards)
+  router.change("POST /references", add_reference)
+  router.read("GET /references", list_references)
+}
+
+type Paging = owned.Wanted<200>
+
+data SavedStandard is Json, Row { id: Int, standard: Standard }
+
+// The newest standard judges each reference that's uploaded from then on.
+fn add_standard(admin: Admin, edit tx: Tx, new: Standard) -> Created<SavedStandard> {
+  Created(row.required(tx.execute_one<SavedStandard>("""
+    insert into {access.standards_for_admin(admin)}
+      (lift, drag, moment, lift_limit, drag_limit, moment_limit)
+    values ({new.expected.lift}, {new.expected.drag}, {new.expected.moment},
+      {new.lift_limit}, {new.drag_limit}, {new.moment_limit})
+    returning *
+    """)))
+}
+
+fn list_standards(_: SignedIn<Text>, paging: Paging) -> Page<SavedStandard> {
+  db.page<SavedStandard>(access.standards(), "id desc", paging.page())
+}
+
+data NewReference is Json { ran_at: Moment, loads: Loads }
+
+data Reference is Json, Row {
+  id: Id<References>,
+  ran_at: Moment,
+  standard_id: Int,
+  loads: Loads,
+  has_passed: Bool,
+}
+
+fn add_reference(staff: Staff<Text>, edit tx: Tx, new: NewReference) -> Created<Reference> {
+  newest = tx.one<SavedStandard>("select * from {access.standards()} order by id desc limit 1")
+    else fail error.conflict("an admin has to set the standard first", code: "no_standard")
+
+  tunnel_log.enter(staff, edit tx, new.ran_at)
+  Created(row.required(tx.execute_one<Reference>("""
+    insert into {access.references_for_staff(staff)}
+      (ran_at, standard_id, lift, drag, moment, has_passed)
+    values ({new.ran_at}, {newest.id}, {new.loads.lift}, {new.loads.drag}, {new.loads.moment},
+      {newest.standard.is_met_by(new.loads)})
+    returning *
+    """)))
+}
+
+fn list_references(_: SignedIn<Text>, paging: Paging) -> Page<Reference> {
+  db.page<Reference>(access.references(), "ran_at desc", paging.page())
+}
