@@ -28,3 +28,5 @@ SPEC.md is a brief, so these were decided without the owner.
   `ran_at`, so a repeated upload gets 409. A `ran_at` in the future gets 400.
 - A reference is judged by the standard that is newest when it is uploaded. A later standard changes
   no verdict. A value that is exactly at a limit or a tolerance passes.
+- A point that several lines of one order ask for is one point. Two orders never share a point.
+- An order can't be changed or canceled.

@@ -1,11 +1,12 @@
 // Who is calling, and which rows they may reach. A statement takes each table from one of these
 // functions, so a handler can't forget whose rows it is reading.
 
+import error
 import json { Json }
 import keys
 import sql { Row }
 import server/auth
-import server/http { SignedIn, Staff }
+import server/http { MaybeStaff, SignedIn, Staff }
 import server/row_ids
 import server/tables
 import server/verbs
@@ -24,6 +25,17 @@ pub Admin is verbs.Caller<Text> {
   checks = ["admin"]
   role = Int(Role.admin)
   fn admit(take _by: SignedIn<Text>, _given: (), edit _tx: verbs.NoDatabase) -> Admin { Admin {} }
+}
+
+// An order is billed to whoever places it, so the tunnel's own staff can't.
+pub check Aerodynamicist { owner: auth.Owner }
+
+pub Aerodynamicist is verbs.Caller<Text> {
+  checks = ["aerodynamicist"]
+  fn admit(take by: SignedIn<Text>, _given: (), edit _tx: verbs.NoDatabase) -> Aerodynamicist {
+    if by.role != Int(Role.aerodynamicist) { fail error.forbidden() }
+    Aerodynamicist { owner: by.owner() }
+  }
 }
 
 // The first migration adds this account, which is an admin.
@@ -77,4 +89,44 @@ pub fn tunnel_log(_: Staff<Text>) -> sql.Writable<TunnelLog, sql.Everyone> { Tun
 
 pub fn references_for_staff(_: Staff<Text>) -> sql.Writable<References, sql.Everyone> {
   References.rows()
+}
+
+pub type Orders {}
+
+Orders is tables.OfMember {
+  name = "test_order"
+  member_column = "owner_id"
+}
+
+pub Orders is row_ids.Table {
+  Key = Int
+  fn column() -> row_ids.Column { Orders.whole().ids_in("id") }
+}
+
+pub type Points {}
+
+Points is tables.OfParent {
+  Parent = Orders
+  name = "point"
+  parent_column = "order_id"
+}
+
+pub fn own_orders(caller: Aerodynamicist) -> sql.Writable<Orders> { Orders.writable(caller.owner) }
+
+pub fn own_points(caller: Aerodynamicist, order_id: Int) -> sql.Writable<Points> {
+  Points.under(own_orders(caller).as_parents()).writable().under_parent(order_id)
+}
+
+// Staff see everyone's orders, and an aerodynamicist only their own.
+pub fn visible_orders(user: MaybeStaff<Text>) -> sql.Rows<Orders> {
+  if user.staff is some(staff) { return Orders.whole().for_staff(staff).read_only() }
+  Orders.readable(user.caller.owner())
+}
+
+pub fn visible_points(user: MaybeStaff<Text>) -> sql.Rows<Points> {
+  if user.staff is some(staff) {
+    return Points.whole(Orders.whole()).for_staff(staff).read_only()
+  }
+
+  Points.under(Orders.writable(user.caller.owner()).as_parents()).readable()
 }

@@ -44,5 +44,25 @@ pub Migrations is db.Schema {
           has_passed boolean not null)
         """,
     ),
+    db.step(
+      "create_order",
+      """
+        create table test_order (
+          id bigserial primary key,
+          owner_id bigint not null references account,
+          title text not null,
+          speed_tolerance numeric not null,
+          angle_tolerance numeric not null,
+          lines jsonb not null);
+        create index order_by_owner on test_order (owner_id, id);
+        create table point (
+          id bigserial primary key,
+          order_id bigint not null references test_order,
+          configuration text not null,
+          speed numeric not null,
+          angle numeric not null,
+          constraint requested_once unique (order_id, configuration, speed, angle))
+        """,
+    ),
   ]
 }

@@ -46,3 +46,15 @@ pub fn good_reference(client: TestClient, minute: Int) -> Reply {
 pub fn bad_reference(client: TestClient, minute: Int) -> Reply {
   upload_reference(client, time_of(minute), "0.52")
 }
+
+pub fn line(configuration: Str, speed: Int, first: Int, last: Int, step: Str = "2") -> Text {
+  sweep = "\{\"first\":{first},\"last\":{last},\"step\":{step}}"
+  "\{\"configuration\":\"{configuration}\",\"speed\":{speed},\"sweep\":{sweep}}"
+}
+
+// The order's tolerance is 0.5 m/s and 0.1 degrees.
+pub fn place_order(client: TestClient, lines: [Text]) -> Reply {
+  tolerance = `"tolerance":{"speed":0.5,"angle":0.1}`
+  title = "{client.name}'s wing"
+  client.post("/orders", "\{\"title\":\"{title}\",{tolerance},\"lines\":[{lines.join(",")}]}")
+}

@@ -11,10 +11,12 @@ import server/http
 import ./access { Role }
 import ./accounts
 import ./database
+import ./orders
 import ./references
 
 fn add_routes(edit router: http.Router<Text>) {
   accounts.add_routes(edit router)
+  orders.add_routes(edit router)
   references.add_routes(edit router)
   router.health("/healthz", () => true)
 }
