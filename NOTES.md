@@ -30,3 +30,7 @@ SPEC.md is a brief, so these were decided without the owner.
   no verdict. A value that is exactly at a limit or a tolerance passes.
 - A point that several lines of one order ask for is one point. Two orders never share a point.
 - An order can't be changed or canceled.
+- A reading counts for one point at most: the nearest that it is within tolerance of, with each
+  error measured as a share of its tolerance. A tie goes to the point that was ordered first.
+- A reading that hits no point is a missed attempt at the nearest one within five tolerances. If
+  there is none, it is stored and counts for nothing.

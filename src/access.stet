@@ -119,14 +119,49 @@ pub fn own_points(caller: Aerodynamicist, order_id: Int) -> sql.Writable<Points>
 
 // Staff see everyone's orders, and an aerodynamicist only their own.
 pub fn visible_orders(user: MaybeStaff<Text>) -> sql.Rows<Orders> {
-  if user.staff is some(staff) { return Orders.whole().for_staff(staff).read_only() }
+  if user.staff is some(staff) { return orders_for_staff(staff) }
   Orders.readable(user.caller.owner())
 }
 
 pub fn visible_points(user: MaybeStaff<Text>) -> sql.Rows<Points> {
-  if user.staff is some(staff) {
-    return Points.whole(Orders.whole()).for_staff(staff).read_only()
-  }
+  if user.staff is some(staff) { return points_for_staff(staff).read_only() }
 
   Points.under(Orders.writable(user.caller.owner()).as_parents()).readable()
+}
+
+pub fn orders_for_staff(staff: Staff<Text>) -> sql.Rows<Orders> {
+  Orders.whole().for_staff(staff).read_only()
+}
+
+pub fn points_for_staff(staff: Staff<Text>) -> sql.Writable<Points, sql.Everyone> {
+  Points.whole(Orders.whole()).for_staff(staff)
+}
+
+pub type Runs {}
+
+Runs is tables.OfParent {
+  Parent = Orders
+  name = "run"
+  parent_column = "order_id"
+}
+
+pub type Readings {}
+
+Readings is tables.OfParent {
+  Parent = Orders
+  name = "reading"
+  parent_column = "order_id"
+}
+
+pub fn runs_for_staff(staff: Staff<Text>) -> sql.Writable<Runs, sql.Everyone> {
+  Runs.whole(Orders.whole()).for_staff(staff)
+}
+
+pub fn readings_for_staff(staff: Staff<Text>) -> sql.Writable<Readings, sql.Everyone> {
+  Readings.whole(Orders.whole()).for_staff(staff)
+}
+
+pub fn visible_runs(user: MaybeStaff<Text>) -> sql.Rows<Runs> {
+  if user.staff is some(staff) { return runs_for_staff(staff).read_only() }
+  Runs.under(Orders.writable(user.caller.owner()).as_parents()).readable()
 }

@@ -64,5 +64,35 @@ pub Migrations is db.Schema {
           constraint requested_once unique (order_id, configuration, speed, angle))
         """,
     ),
+    db.step(
+      "create_run",
+      """
+        create table run (
+          id bigserial primary key,
+          order_id bigint not null references test_order,
+          configuration text not null,
+          ran_at timestamptz not null unique references tunnel_log,
+          reading_count integer not null,
+          unique (order_id, id));
+        alter table point add unique (order_id, id);
+        create index run_by_order on run (order_id, ran_at);
+        create table reading (
+          id bigserial primary key,
+          order_id bigint not null references test_order,
+          run_id bigint not null,
+          speed numeric not null,
+          angle numeric not null,
+          lift numeric not null,
+          drag numeric not null,
+          moment numeric not null,
+          point_id bigint,
+          fit text,
+          foreign key (order_id, run_id) references run (order_id, id),
+          foreign key (order_id, point_id) references point (order_id, id),
+          constraint matched_has_fit check ((point_id is null) = (fit is null)));
+        create index reading_by_run on reading (run_id);
+        create index reading_by_point on reading (point_id)
+        """,
+    ),
   ]
 }

@@ -58,3 +58,24 @@ pub fn place_order(client: TestClient, lines: [Text]) -> Reply {
   title = "{client.name}'s wing"
   client.post("/orders", "\{\"title\":\"{title}\",{tolerance},\"lines\":[{lines.join(",")}]}")
 }
+
+// Each reading is a speed and an angle. Its lift is the run's minute, to show where it came from.
+pub fn upload_run(
+  client: TestClient,
+  order: Int,
+  minute: Int,
+  configuration: Str,
+  readings: [(Str, Str)],
+) -> Reply {
+  items = readings.map(((speed, angle)) => {
+    "\{\"speed\":{speed},\"angle\":{angle},\"loads\":{loads("{minute}")}}"
+  })
+
+  head = "\"configuration\":\"{configuration}\",\"ran_at\":\"{time_of(minute)}\""
+  client.post("/orders/{order}/runs", "\{{head},\"readings\":[{items.join(",")}]}")
+}
+
+// A run of the clean model at exactly 50 m/s.
+pub fn run_angles(client: TestClient, order: Int, minute: Int, angles: [Str]) -> Reply {
+  upload_run(client, order, minute, "clean", angles.map(angle => ("50", angle)))
+}

@@ -13,11 +13,13 @@ import ./accounts
 import ./database
 import ./orders
 import ./references
+import ./runs
 
 fn add_routes(edit router: http.Router<Text>) {
   accounts.add_routes(edit router)
   orders.add_routes(edit router)
   references.add_routes(edit router)
+  runs.add_routes(edit router)
   router.health("/healthz", () => true)
 }
 

@@ -5,7 +5,7 @@ import server/scenarios { anonymous }
 import server/test_db
 import ./helpers {
   add_account, admin, admin_token, bad_reference, good_reference, line, open_tunnel, place_order,
-  set_standard, upload_reference,
+  run_angles, upload_run, set_standard, upload_reference,
 }
 
 with scenarios
@@ -107,5 +107,37 @@ test "only aerodynamicists order, and only staff see other people's orders" {
     expect otto.get("/orders/{id}/points").int_at("items.size") == 3
     expect bo.get("/orders").int_at("items.size") == 0
     expect bo.get("/orders/{id}").status() == 404 and bo.get("/orders/{id}/points").status() == 404
+  })
+}
+
+// ## Runs
+
+test "each reading is matched to a point of its run's order and configuration" {
+  with_server(() => {
+    (otto, ann) = (open_tunnel(), add_account("ann", :aerodynamicist))
+    _ = place_order(ann, [line("flaps", 50, 0, 2)])
+    id = place_order(ann, [line("clean", 50, 0, 2), line("flaps", 50, 0, 2)]).int_at("id")
+
+    run = upload_run(otto, id, 1, "flaps", [("50.2", "2.05"), ("51", "0"), ("0", "0")])
+    expect run.json_at("readings.0") == `{"point_id":6,"fit":"within_tolerance"}`
+    expect run.json_at("readings.1") == `{"point_id":5,"fit":"out_of_tolerance"}`
+    expect run.json_at("readings.2") == `{"point_id":null,"fit":null}`
+    expect ann.get("/orders/{id}/runs").int_at("items.0.reading_count") == 3
+  })
+}
+
+test "a run needs an operator, a configuration of its order and a time of its own" {
+  with_server(() => {
+    (otto, ann) = (open_tunnel(), add_account("ann", :aerodynamicist))
+    id = place_order(ann, [line("clean", 50, 0, 2)]).int_at("id")
+    expect run_angles(ann, id, 1, ["0"]).status() == 403
+    expect run_angles(otto, id + 1, 1, ["0"]).status() == 404
+    expect run_angles(otto, id, 1, []).status() == 400
+    expect upload_run(otto, id, 1, "flaps", [("50", "0")]).text_at("field") == "configuration"
+
+    expect run_angles(otto, id, 1, ["0"]).status() == 201
+    expect run_angles(otto, id, 1, ["0"]).text_at("code") == "time_taken"
+    expect good_reference(otto, 1).text_at("code") == "time_taken"
+    expect ann.get("/orders/{id}/runs").int_at("items.size") == 1
   })
 }

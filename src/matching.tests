@@ -1,0 +1,29 @@
+const usual = Tolerance { speed: 0.5, angle: 0.1 }
+
+fn at(speed: Speed, angle: Angle) -> Conditions { Conditions { speed, angle } }
+fn hit(position: Size) -> Match? { Match { at: position, fit: :within_tolerance } }
+fn miss(position: Size) -> Match? { Match { at: position, fit: :out_of_tolerance } }
+
+test "a reading hits up to the tolerance, and misses up to five times that" {
+  points = [at(50, -2), at(50, 2)]
+  expect usual.match_reading(points, at(50.5, 1.9)) == hit(1)
+  expect usual.match_reading(points, at(49.499, -2)) == miss(0)
+  expect usual.match_reading(points, at(50, 2.101)) == miss(1)
+  expect usual.match_reading(points, at(52.5, 2.5)) == miss(1)
+  expect usual.match_reading(points, at(52.501, 2)) is none
+  expect usual.match_reading(points, at(50, 2.501)) is none
+  expect usual.match_reading([], at(50, 2)) is none
+}
+
+test "where tolerances overlap, a reading counts for the nearest point, or the first of a tie" {
+  points = [at(50, 2.1), at(50, 2)]
+  expect usual.match_reading(points, at(50, 2.04)) == hit(1)
+  expect usual.match_reading(points, at(50, 2.05)) == hit(0)
+
+  // 0.2 m/s is a smaller share of its tolerance than 0.05 degrees is.
+  expect usual.match_reading([at(50, 2.05), at(50.2, 2)], at(50, 2)) == hit(1)
+}
+
+test "a point that a reading hits wins over a nearer one that it misses" {
+  expect usual.match_reading([at(50, 2.11), at(50.5, 2.1)], at(50, 2)) == hit(1)
+}

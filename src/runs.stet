@@ -1,0 +1,90 @@
+// The routes for the test runs that operators upload.
+import error
+import json { Json }
+import sql { Row }
+import server/db { Page, Tx }
+import server/http { Created, MaybeStaff, Staff }
+import server/owned
+import server/row
+import server/verbs { Verbs }
+import ./access
+import ./drift { Loads }
+import ./lines { Angle, Configuration, Speed }
+import ./matching { Conditions, Fit }
+import ./orders { Order }
+import ./tunnel_log
+
+pub fn add_routes(edit router: http.Router<Text>) {
+  router.with(http.Options { max_body: 1_000_000 }, group => {
+    group.change("POST /orders/:id/runs", upload_run)
+  })
+
+  router.query("GET /orders/:id/runs", list_runs)
+}
+
+const max_run_readings = 1_000
+const max_order_readings = 100_000
+
+data Reading is Json, Row { speed: Speed, angle: Angle, loads: Loads }
+type Readings = List<Reading> where 1 <= it.size <= max_run_readings
+data NewRun is Json { configuration: Configuration, ran_at: Moment, readings: Readings }
+
+// Both fields are none for a reading that wasn't requested.
+data Outcome is Row { point_id: Int? = none, fit: Fit? = none }
+Outcome is Json { writes_null = true }
+
+data NewReading is Row { order_id: Int, run_id: Int, reading: Reading, outcome: Outcome }
+data Wanted is Row { id: Int, conditions: Conditions }
+data Uploaded is Json { id: Int, readings: List<Outcome> }
+
+fn upload_run(staff: Staff<Text>, edit tx: Tx, id: Int, new: NewRun) -> Created<Uploaded> {
+  order = error.found(tx.find<Order>(access.orders_for_staff(staff), id))
+  wanted = tx.all<Wanted>("""
+    select id, speed, angle from {access.points_for_staff(staff)}
+    where order_id = {id} and configuration = {new.configuration} order by id
+    """)
+  if wanted.is_empty() {
+    fail error.with_field(error.bad_request("isn't in this order"), "configuration")
+  }
+
+  tunnel_log.enter(staff, edit tx, new.ran_at)
+  run_id = add_run(staff, edit tx, id, new)
+
+  points = wanted.map(point => point.conditions)
+  readings = new.readings.map(reading => {
+    measured = Conditions { speed: reading.speed, angle: reading.angle }
+    outcome = match order.tolerance.match_reading(points, measured) {
+      some(found) => Outcome { point_id: wanted[found.at].id, fit: found.fit }
+      none => Outcome {}
+    }
+
+    NewReading { order_id: id, run_id, reading, outcome }
+  })
+
+  _ = tx.insert_all(access.readings_for_staff(staff), readings)
+  Created(Uploaded { id: run_id, readings: readings.map(each => each.outcome) })
+}
+
+// Returns the run's id.
+fn add_run(staff: Staff<Text>, edit tx: Tx, order_id: Int, new: NewRun) -> Int {
+  runs = access.runs_for_staff(staff)
+  stored = row.required(
+    tx.one<Int>("select coalesce(sum(reading_count), 0) from {runs} where order_id = {order_id}")
+  )
+  if stored > max_order_readings - new.readings.size {
+    fail error.conflict("an order may have {max_order_readings} readings", code: "order_full")
+  }
+
+  row.required(tx.execute_one<Int>("""
+    insert into {runs} (order_id, configuration, ran_at, reading_count)
+    values ({order_id}, {new.configuration}, {new.ran_at}, {new.readings.size})
+    returning id
+    """))
+}
+
+data Run is Json, Row { id: Int, configuration: Text, ran_at: Moment, reading_count: Int }
+
+fn list_runs(user: MaybeStaff<Text>, edit tx: Tx, id: Int, paging: owned.Wanted<200>) -> Page<Run> {
+  _ = orders.find(user, edit tx, id)
+  tx.page<Run>(access.visible_runs(user).where("order_id = {id}"), "ran_at desc", paging.page())
+}
