@@ -1,0 +1,76 @@
+// What the reference runs say about a run that was made among them.
+import sql { Row }
+
+pub data Check { ran_at: Moment, has_passed: Bool }
+pub Check is Row
+
+// Every reference in some stretch of time, oldest first.
+pub data Timeline { checks: List<Check> }
+  where every at in 1..checks.size { checks[at - 1].ran_at < checks[at].ran_at }
+
+pub type Trust = trusted | awaiting_reference | drifted | no_reference_before
+
+// A run depends on a reference if no other was made between the two.
+pub spec fn Timeline.depends(self, run: Moment, reference: Moment) -> Bool {
+  every other in @checks {
+    not (reference < other.ran_at < run) and not (run < other.ran_at < reference)
+  }
+}
+
+pub spec fn Timeline.expected_trust(self, run: Moment) -> Trust {
+  if any each in @checks { not each.has_passed and @depends(run, each.ran_at) } { return :drifted }
+  if every each in @checks { each.ran_at >= run } { return :no_reference_before }
+  if every each in @checks { each.ran_at <= run } { return :awaiting_reference }
+  :trusted
+}
+
+// There's a passing reference on each side of the run, and none failed from one to the other.
+pub spec fn Timeline.brackets(self, run: Moment) -> Bool {
+  any opening in @checks {
+    any closing in @checks {
+      opening.ran_at < run < closing.ran_at and every each in @checks {
+        if opening.ran_at <= each.ran_at <= closing.ran_at { each.has_passed }
+      }
+    }
+  }
+}
+
+pub fn Timeline.trust(self, run: Moment) -> Trust {
+  claim result == @expected_trust(run)
+  claim (result == :trusted) == @brackets(run)
+
+  earlier = @checks.partition_point(each => each.ran_at < run)
+  (opening, closing) = (@checks.get(earlier - 1), @checks.get(earlier))
+  if closing?.ran_at == run {
+    panic("the tunnel's log gives each run and reference its own time")
+  }
+
+  if opening?.has_passed == false or closing?.has_passed == false { return :drifted }
+  if opening is none { return :no_reference_before }
+  if closing is none { return :awaiting_reference }
+  :trusted
+}
+
+// `after` is `before` with a failed reference at this time, either added or in place of one that
+// had passed.
+pub spec fn gains_failure(before: Timeline, after: Timeline, failed: Moment) -> Bool {
+  after.checks.has(Check { ran_at: failed, has_passed: false })
+    and (every each in after.checks { each.ran_at == failed or before.checks.has(each) })
+    and (every each in before.checks { each.ran_at == failed or after.checks.has(each) })
+}
+
+// A failed reference spoils the runs that depend on it, and changes nothing for any other.
+pub proof fn failure_spoils_its_runs(
+  before: Timeline,
+  after: Timeline,
+  failed: Moment,
+  run: Moment,
+) {
+  require gains_failure(before, after, failed)
+
+  claim if before.depends(run, failed) {
+    after.expected_trust(run) == :drifted
+  } else {
+    after.expected_trust(run) == before.expected_trust(run)
+  }
+}
