@@ -34,3 +34,7 @@ SPEC.md is a brief, so these were decided without the owner.
   error measured as a share of its tolerance. A tie goes to the point that was ordered first.
 - A reading that hits no point is a missed attempt at the nearest one within five tolerances. If
   there is none, it is stored and counts for nothing.
+- Runs and references may be uploaded in any order. Only `ran_at` says which references a run lies
+  between, so a late reference can reopen a point or rescue one. References cover every order.
+- A point's result is its earliest good reading. If a failed reference spoils that, and the point
+  has another good one, it stays accepted and its result changes.

@@ -165,3 +165,8 @@ pub fn visible_runs(user: MaybeStaff<Text>) -> sql.Rows<Runs> {
   if user.staff is some(staff) { return runs_for_staff(staff).read_only() }
   Runs.under(Orders.writable(user.caller.owner()).as_parents()).readable()
 }
+
+pub fn visible_readings(user: MaybeStaff<Text>) -> sql.Rows<Readings> {
+  if user.staff is some(staff) { return readings_for_staff(staff).read_only() }
+  Readings.under(Orders.writable(user.caller.owner()).as_parents()).readable()
+}

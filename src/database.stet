@@ -94,5 +94,17 @@ pub Migrations is db.Schema {
         create index reading_by_point on reading (point_id)
         """,
     ),
+    db.step(
+      "add_point_status",
+      """
+        alter table reading add unique (order_id, point_id, id);
+        alter table point
+          add status text not null default 'not_run',
+          add reading_id bigint,
+          add constraint accepted_has_reading check ((status = 'accepted') = (reading_id is not null)),
+          add constraint reading_is_of_point foreign key (order_id, id, reading_id)
+            references reading (order_id, point_id, id)
+        """,
+    ),
   ]
 }

@@ -79,3 +79,13 @@ pub fn upload_run(
 pub fn run_angles(client: TestClient, order: Int, minute: Int, angles: [Str]) -> Reply {
   upload_run(client, order, minute, "clean", angles.map(angle => ("50", angle)))
 }
+
+// One field of each item in a page, with spaces between them.
+pub fn column(page: Reply, field: Str) -> Text {
+  values = List.filled_by(Size(page.int_at("items.size")), at => page.json_at("items.{at}.{field}"))
+  values.join(" ").replace(`"`, "")
+}
+
+pub fn statuses(client: TestClient, order: Int) -> Text {
+  column(client.get("/orders/{order}/points"), "status")
+}

@@ -1,11 +1,11 @@
 // These tests run the real server beside an empty database, on a simulated network and clock.
 import keys { FakeKeys }
 import server/db { Schema }
-import server/scenarios { anonymous }
+import server/scenarios { TestClient, anonymous }
 import server/test_db
 import ./helpers {
-  add_account, admin, admin_token, bad_reference, good_reference, line, open_tunnel, place_order,
-  run_angles, upload_run, set_standard, upload_reference,
+  add_account, admin, admin_token, bad_reference, column, good_reference, statuses, line,
+  open_tunnel, place_order, run_angles, upload_run, set_standard, upload_reference,
 }
 
 with scenarios
@@ -139,5 +139,63 @@ test "a run needs an operator, a configuration of its order and a time of its ow
     expect run_angles(otto, id, 1, ["0"]).text_at("code") == "time_taken"
     expect good_reference(otto, 1).text_at("code") == "time_taken"
     expect ann.get("/orders/{id}/runs").int_at("items.size") == 1
+  })
+}
+
+// ## Acceptance
+
+// Runs a scene with an operator, an aerodynamicist and her order. Its points have the ids 1, 2 and
+// 3, and are at 0, 2 and 4 degrees.
+fn with_order(scene: fn(TestClient, TestClient, Int)) {
+  with_server(() => {
+    (otto, ann) = (open_tunnel(), add_account("ann", :aerodynamicist))
+    scene(otto, ann, place_order(ann, [line("clean", 50, 0, 4)]).int_at("id"))
+  })
+}
+
+test "a point that's within tolerance is accepted once a second reference passes" {
+  with_order((otto, ann, id) => {
+    _ = good_reference(otto, 10)
+    _ = run_angles(otto, id, 11, ["0.1", "2.101"])
+    expect statuses(ann, id) == "awaiting_reference out_of_tolerance not_run"
+    expect ann.get("/orders/{id}/results").int_at("items.size") == 0
+
+    expect good_reference(otto, 20).json_at("points") == `{"accepted":[1],"reopened":[]}`
+    expect statuses(ann, id) == "accepted out_of_tolerance not_run"
+    expect column(ann.get("/orders/{id}/results"), "angle") == "0.100"
+  })
+}
+
+test "a failed reference spoils the runs on both sides of it, as far as the next references" {
+  with_order((otto, ann, id) => {
+    _ = good_reference(otto, 10)
+    _ = run_angles(otto, id, 11, ["0"])
+    _ = good_reference(otto, 20)
+    _ = run_angles(otto, id, 21, ["0", "2"])
+    expect bad_reference(otto, 30).json_at("points") == `{"accepted":[],"reopened":[2]}`
+    _ = run_angles(otto, id, 31, ["4"])
+    expect good_reference(otto, 40).json_at("points") == `{"accepted":[],"reopened":[]}`
+    expect statuses(ann, id) == "accepted drifted drifted"
+
+    _ = run_angles(otto, id, 41, ["2", "4"])
+    expect good_reference(otto, 50).json_at("points.accepted") == "[2,3]"
+    expect column(ann.get("/orders/{id}/results"), "loads.lift") == "11.000000 41.000000 41.000000"
+  })
+}
+
+test "a late upload takes its place by the time at which it was run" {
+  with_order((otto, ann, id) => {
+    _ = good_reference(otto, 10)
+    _ = good_reference(otto, 50)
+    _ = run_angles(otto, id, 5, ["4"])
+    expect run_angles(otto, id, 20, ["0"]).json_at("points.accepted") == "[1]"
+    expect run_angles(otto, id, 40, ["2"]).json_at("points.accepted") == "[2]"
+    expect statuses(ann, id) == "accepted accepted no_reference_before"
+
+    expect bad_reference(otto, 30).json_at("points.reopened") == "[1,2]"
+    expect ann.get("/orders/{id}/results").int_at("items.size") == 0
+    expect good_reference(otto, 25).json_at("points.accepted") == "[1]"
+    expect good_reference(otto, 1).json_at("points.accepted") == "[3]"
+    expect statuses(ann, id) == "accepted drifted accepted"
   })
 }

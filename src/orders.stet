@@ -9,8 +9,10 @@ import server/owned
 import server/row
 import server/row_ids { Id }
 import server/verbs { Verbs }
+import ./acceptance { Status }
 import ./access { Aerodynamicist, Orders }
-import ./lines { Line, Target }
+import ./drift { Loads }
+import ./lines { Angle, Line, Speed, Target }
 import ./matching { Tolerance }
 
 pub fn add_routes(edit router: http.Router<Text>) {
@@ -18,6 +20,7 @@ pub fn add_routes(edit router: http.Router<Text>) {
   router.read("GET /orders", list_orders)
   router.query("GET /orders/:id", show_order)
   router.query("GET /orders/:id/points", list_points)
+  router.query("GET /orders/:id/results", list_results)
 }
 
 const max_lines = 200
@@ -64,7 +67,7 @@ fn show_order(user: MaybeStaff<Text>, edit tx: Tx, id: Int) -> OrderInFull {
   OrderInFull { order: format.Flat(saved.order), lines: saved.lines.value }
 }
 
-data Point is Json, Row { id: Int, target: Target }
+data Point is Json, Row { id: Int, target: Target, status: Status }
 
 fn list_points(
   user: MaybeStaff<Text>,
@@ -74,4 +77,31 @@ fn list_points(
 ) -> Page<Point> {
   _ = find(user, edit tx, id)
   tx.page<Point>(access.visible_points(user).where("order_id = {id}"), "id", paging.page())
+}
+
+// The reading that was accepted for a point, with the speed and angle that were really measured.
+data Result is Json, Row {
+  point_id: Int,
+  configuration: Text,
+  speed: Speed,
+  angle: Angle,
+  loads: Loads,
+  run_id: Int,
+}
+
+fn list_results(
+  user: MaybeStaff<Text>,
+  edit tx: Tx,
+  id: Int,
+  paging: owned.Wanted<1000>,
+) -> Page<Result> {
+  _ = find(user, edit tx, id)
+  results: sql.Rows<Result> = """
+    select point.id as point_id, point.configuration, reading.speed, reading.angle,
+      reading.lift, reading.drag, reading.moment, reading.run_id
+    from {access.visible_points(user)}
+      join {access.visible_readings(user)} on reading.id = point.reading_id
+    where point.order_id = {id}
+    """
+  tx.page<Result>(results, "point_id", paging.page())
 }

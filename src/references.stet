@@ -1,5 +1,6 @@
 // The routes for the standard reference run, and for the operators' repeats of it.
 import error
+import format
 import json { Json }
 import sql { Row }
 import server/db { Page, Tx }
@@ -10,6 +11,7 @@ import server/row_ids { Id }
 import server/verbs { Verbs }
 import ./access { Admin, References }
 import ./drift { Loads, Standard }
+import ./settlement { Changes }
 import ./tunnel_log
 
 pub fn add_routes(edit router: http.Router<Text>) {
@@ -48,18 +50,23 @@ data Reference is Json, Row {
   has_passed: Bool,
 }
 
-fn add_reference(staff: Staff<Text>, edit tx: Tx, new: NewReference) -> Created<Reference> {
+data Judged is Json { reference: format.Flat<Reference>, points: Changes }
+
+fn add_reference(staff: Staff<Text>, edit tx: Tx, new: NewReference) -> Created<Judged> {
   newest = tx.one<SavedStandard>("select * from {access.standards()} order by id desc limit 1")
     else fail error.conflict("an admin has to set the standard first", code: "no_standard")
 
   tunnel_log.enter(staff, edit tx, new.ran_at)
-  Created(row.required(tx.execute_one<Reference>("""
+  reference = row.required(tx.execute_one<Reference>("""
     insert into {access.references_for_staff(staff)}
       (ran_at, standard_id, lift, drag, moment, has_passed)
     values ({new.ran_at}, {newest.id}, {new.loads.lift}, {new.loads.drag}, {new.loads.moment},
       {newest.standard.is_met_by(new.loads)})
     returning *
-    """)))
+    """))
+
+  points = settlement.after_reference(staff, edit tx, reference.ran_at)
+  Created(Judged { reference: format.Flat(reference), points })
 }
 
 fn list_references(_: SignedIn<Text>, paging: Paging) -> Page<Reference> {

@@ -12,6 +12,7 @@ import ./drift { Loads }
 import ./lines { Angle, Configuration, Speed }
 import ./matching { Conditions, Fit }
 import ./orders { Order }
+import ./settlement { Changes }
 import ./tunnel_log
 
 pub fn add_routes(edit router: http.Router<Text>) {
@@ -35,7 +36,7 @@ Outcome is Json { writes_null = true }
 
 data NewReading is Row { order_id: Int, run_id: Int, reading: Reading, outcome: Outcome }
 data Wanted is Row { id: Int, conditions: Conditions }
-data Uploaded is Json { id: Int, readings: List<Outcome> }
+data Uploaded is Json { id: Int, readings: List<Outcome>, points: Changes }
 
 fn upload_run(staff: Staff<Text>, edit tx: Tx, id: Int, new: NewRun) -> Created<Uploaded> {
   order = error.found(tx.find<Order>(access.orders_for_staff(staff), id))
@@ -62,7 +63,8 @@ fn upload_run(staff: Staff<Text>, edit tx: Tx, id: Int, new: NewRun) -> Created<
   })
 
   _ = tx.insert_all(access.readings_for_staff(staff), readings)
-  Created(Uploaded { id: run_id, readings: readings.map(each => each.outcome) })
+  changes = settlement.after_run(staff, edit tx, run_id)
+  Created(Uploaded { id: run_id, readings: readings.map(each => each.outcome), points: changes })
 }
 
 // Returns the run's id.

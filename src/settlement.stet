@@ -1,0 +1,91 @@
+// Keeps each point's stored status up to date. Whatever adds a run, or adds or fails a reference,
+// calls this in the same transaction. A status is always worked out afresh from all of the point's
+// attempts, so the order in which runs and references are uploaded makes no difference to it.
+import json { Json }
+import sql { Row }
+import server/db { Tx }
+import server/http { Staff }
+import ./acceptance { Attempt, Standing }
+import ./access
+import ./timeline { Check, Timeline }
+
+// The ids of the points that a request has accepted or reopened.
+pub data Changes { accepted: List<Int> = [], reopened: List<Int> = [] }
+pub Changes is Json
+
+pub fn after_run(staff: Staff<Text>, edit tx: Tx, run_id: Int) -> Changes {
+  var changes = Changes {}
+  settle_runs(staff, edit tx, [run_id], edit changes)
+  changes
+}
+
+// Only the runs from the reference before this one to the reference after it can depend on it.
+pub fn after_reference(staff: Staff<Text>, edit tx: Tx, ran_at: Moment) -> Changes {
+  references = access.references()
+  runs_by_order = tx.all<List<Int>>("""
+    select array_agg(run.id) from {access.runs_for_staff(staff)}
+    where run.ran_at > coalesce(
+        (select max(reference.ran_at) from {references} where reference.ran_at < {ran_at}),
+        '-infinity')
+      and run.ran_at < coalesce(
+        (select min(reference.ran_at) from {references} where reference.ran_at > {ran_at}),
+        'infinity')
+    group by run.order_id order by run.order_id
+    """)
+
+  // One order at a time, since an order's size is limited and the number of orders isn't.
+  var changes = Changes {}
+  for run_ids in runs_by_order { settle_runs(staff, edit tx, run_ids, edit changes) }
+  changes
+}
+
+data Point is Row { id: Int, standing: Standing }
+data PointAttempt is Row { point_id: Int, attempt: Attempt }
+
+// Settles every point that these runs have a reading for.
+fn settle_runs(staff: Staff<Text>, edit tx: Tx, run_ids: [Int], edit changes: Changes) {
+  (points, readings) = (access.points_for_staff(staff), access.readings_for_staff(staff))
+  tried = tx.all<Point>("""
+    select point.id, point.status, point.reading_id from {points}
+    where point.id in (select reading.point_id from {readings} where reading.run_id = any({run_ids}))
+    order by point.id
+    """)
+
+  rows = tx.all<PointAttempt>("""
+    select reading.point_id, reading.id as reading_id, run.ran_at, reading.fit
+    from {readings} join {access.runs_for_staff(staff)} on run.id = reading.run_id
+    where reading.point_id = any({tried.map(point => point.id)})
+    order by run.ran_at, reading.id
+    """)
+  (first, last) = (rows.first() else return, rows.last() else return)
+  references = references_around(edit tx, first.attempt.ran_at, last.attempt.ran_at)
+
+  var attempts = Map<Int, List<Attempt>>()
+  for row in rows { attempts.get_or_insert(row.point_id, []).push(row.attempt) }
+
+  for point in tried {
+    own = attempts.get(point.id) else panic("each of these points has a reading")
+    standing = acceptance.standing(own, references)
+    if standing == point.standing { continue }
+
+    tx.save(points, point, Point { ..point, standing })
+    (was, now) = (point.standing.status, standing.status)
+    if was != :accepted and now == :accepted { changes.accepted.push(point.id) }
+    if acceptance.is_reopened(was, now) { changes.reopened.push(point.id) }
+  }
+}
+
+// Every reference from the last one before `first` to the first one after `last`.
+fn references_around(edit tx: Tx, first: Moment, last: Moment) -> Timeline {
+  references = access.references()
+  checks = tx.all<Check>("""
+    select ran_at, has_passed from {references}
+    where ran_at >= coalesce(
+        (select max(reference.ran_at) from {references} where reference.ran_at < {first}), {first})
+      and ran_at <= coalesce(
+        (select min(reference.ran_at) from {references} where reference.ran_at > {last}), {last})
+    order by ran_at
+    """)
+
+  Timeline { checks }
+}
