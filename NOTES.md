@@ -38,3 +38,5 @@ SPEC.md is a brief, so these were decided without the owner.
   between, so a late reference can reopen a point or rescue one. References cover every order.
 - A point's result is its earliest good reading. If a failed reference spoils that, and the point
   has another good one, it stays accepted and its result changes.
+- Staff may reject a reference that had passed, which makes it a failed one. A failure is final, and
+  no run or reference can be edited or withdrawn.

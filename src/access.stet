@@ -59,6 +59,10 @@ pub fn sign_in(request: http.SignInRequest, admin_token: keys.Key) -> auth.SignI
   })
 }
 
+pub fn account_id(staff: Staff<Text>) -> Int {
+  staff.id.to_int() else panic("sign_in gives each caller their account's id")
+}
+
 // ## Tables
 
 pub type Accounts {}

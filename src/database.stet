@@ -1,5 +1,6 @@
 // The tables, and the rules that the database itself enforces.
 import server/db
+import server/db_rules
 import server/idempotency_sql
 
 pub type Migrations {}
@@ -106,5 +107,15 @@ pub Migrations is db.Schema {
             references reading (order_id, point_id, id)
         """,
     ),
+    db.step(
+      "add_reference_rejection",
+      """
+        alter table reference
+          add rejected_by bigint references account,
+          add rejected_because text,
+          add constraint rejected_has_failed check (rejected_by is null or not has_passed)
+        """,
+    ),
+    db_rules.on_update("failure_is_final", "reference", "old.has_passed and not new.has_passed"),
   ]
 }

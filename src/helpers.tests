@@ -89,3 +89,7 @@ pub fn column(page: Reply, field: Str) -> Text {
 pub fn statuses(client: TestClient, order: Int) -> Text {
   column(client.get("/orders/{order}/points"), "status")
 }
+
+pub fn reject(client: TestClient, reference: Int) -> Reply {
+  client.post("/references/{reference}/rejection", `{"reason":"The balance was loose."}`)
+}

@@ -5,7 +5,7 @@ import server/scenarios { TestClient, anonymous }
 import server/test_db
 import ./helpers {
   add_account, admin, admin_token, bad_reference, column, good_reference, statuses, line,
-  open_tunnel, place_order, run_angles, upload_run, set_standard, upload_reference,
+  open_tunnel, place_order, reject, run_angles, upload_run, set_standard, upload_reference,
 }
 
 with scenarios
@@ -197,5 +197,26 @@ test "a late upload takes its place by the time at which it was run" {
     expect good_reference(otto, 25).json_at("points.accepted") == "[1]"
     expect good_reference(otto, 1).json_at("points.accepted") == "[3]"
     expect statuses(ann, id) == "accepted drifted accepted"
+  })
+}
+
+test "rejecting a reference reopens the points of every order that had nothing else to stand on" {
+  with_order((otto, ann, id) => {
+    bo = add_account("bo", :aerodynamicist)
+    other = place_order(bo, [line("clean", 50, 0, 2)]).int_at("id")
+    references = [10, 20, 30, 40].map(minute => good_reference(otto, minute).int_at("id"))
+    _ = run_angles(otto, id, 11, ["0", "2"])
+    _ = run_angles(otto, other, 21, ["0"])
+    _ = run_angles(otto, id, 31, ["2", "4"])
+    expect column(ann.get("/orders/{id}/results"), "run_id") == "1 1 3"
+
+    expect reject(ann, references[1]).status() == 403 and reject(otto, 99).status() == 404
+    expect reject(otto, references[1]).json_at("points") == `{"accepted":[],"reopened":[1,4]}`
+    expect statuses(ann, id) == "drifted accepted accepted"
+    expect statuses(bo, other) == "drifted not_run"
+    expect column(ann.get("/orders/{id}/results"), "run_id") == "3 3"
+
+    expect reject(otto, references[1]).text_at("code") == "already_failed"
+    expect ann.get("/references").text_at("items.2.rejected_because") == "The balance was loose."
   })
 }

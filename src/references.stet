@@ -18,6 +18,7 @@ pub fn add_routes(edit router: http.Router<Text>) {
   router.change("POST /standards", add_standard)
   router.read("GET /standards", list_standards)
   router.change("POST /references", add_reference)
+  router.change("POST /references/:id/rejection", reject_reference)
   router.read("GET /references", list_references)
 }
 
@@ -48,6 +49,8 @@ data Reference is Json, Row {
   standard_id: Int,
   loads: Loads,
   has_passed: Bool,
+  rejected_by: Int?,
+  rejected_because: Text?,
 }
 
 data Judged is Json { reference: format.Flat<Reference>, points: Changes }
@@ -65,8 +68,31 @@ fn add_reference(staff: Staff<Text>, edit tx: Tx, new: NewReference) -> Created<
     returning *
     """))
 
+  Created(settle(staff, edit tx, reference))
+}
+
+type Reason = Text where 1 <= it.char_count() <= 1_000
+data Rejection is Json { reason: Reason }
+
+// Fails a reference that had passed, as when its calibration turns out to have been wrong.
+fn reject_reference(staff: Staff<Text>, edit tx: Tx, id: Int, rejection: Rejection) -> Judged {
+  references = access.references_for_staff(staff)
+  if not error.found(tx.find<Reference>(references, id)).has_passed {
+    fail error.conflict("that reference has already failed", code: "already_failed")
+  }
+
+  reference = row.required(tx.execute_one<Reference>("""
+    update {references}
+    set has_passed = false, rejected_by = {access.account_id(staff)}, rejected_because = {rejection.reason}
+    where id = {id} returning *
+    """))
+
+  settle(staff, edit tx, reference)
+}
+
+fn settle(staff: Staff<Text>, edit tx: Tx, take reference: Reference) -> Judged {
   points = settlement.after_reference(staff, edit tx, reference.ran_at)
-  Created(Judged { reference: format.Flat(reference), points })
+  Judged { reference: format.Flat(reference), points }
 }
 
 fn list_references(_: SignedIn<Text>, paging: Paging) -> Page<Reference> {
