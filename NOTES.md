@@ -40,3 +40,4 @@ SPEC.md is a brief, so these were decided without the owner.
   has another good one, it stays accepted and its result changes.
 - Staff may reject a reference that had passed, which makes it a failed one. A failure is final, and
   no run or reference can be edited or withdrawn.
+- An order keeps the price at which it was placed.

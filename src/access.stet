@@ -174,3 +174,20 @@ pub fn visible_readings(user: MaybeStaff<Text>) -> sql.Rows<Readings> {
   if user.staff is some(staff) { return readings_for_staff(staff).read_only() }
   Readings.under(Orders.writable(user.caller.owner()).as_parents()).readable()
 }
+
+pub type Charges {}
+
+Charges is tables.OfParent {
+  Parent = Orders
+  name = "charge"
+  parent_column = "order_id"
+}
+
+pub fn charges_for_staff(staff: Staff<Text>) -> sql.Writable<Charges, sql.Everyone> {
+  Charges.whole(Orders.whole()).for_staff(staff)
+}
+
+pub fn visible_charges(user: MaybeStaff<Text>) -> sql.Rows<Charges> {
+  if user.staff is some(staff) { return charges_for_staff(staff).read_only() }
+  Charges.under(Orders.writable(user.caller.owner()).as_parents()).readable()
+}

@@ -117,5 +117,28 @@ pub Migrations is db.Schema {
         """,
     ),
     db_rules.on_update("failure_is_final", "reference", "old.has_passed and not new.has_passed"),
+    db.step(
+      "create_charge",
+      """
+        alter table test_order add point_price numeric not null;
+        create table charge (
+          point_id bigint constraint billed_once primary key,
+          order_id bigint not null references test_order,
+          amount numeric not null,
+          billed_at timestamptz not null default now(),
+          foreign key (order_id, point_id) references point (order_id, id));
+        create index charge_by_order on charge (order_id, point_id)
+        """,
+    ),
+    db_rules.on_insert(
+      "charge_is_earned",
+      "charge",
+      """
+        exists (select 1 from point where id = new.point_id and status = 'accepted')
+          and exists (select 1 from test_order where id = new.order_id and point_price = new.amount)
+        """,
+    ),
+    db_rules.on_update("charge_is_final", "charge", "false"),
+    db_rules.on_delete("charge_is_kept", "charge", "false"),
   ]
 }

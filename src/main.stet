@@ -10,6 +10,7 @@ import server/db { Db, Tx }
 import server/http
 import ./access { Role }
 import ./accounts
+import ./billing
 import ./database
 import ./orders
 import ./references
@@ -17,11 +18,14 @@ import ./runs
 
 fn add_routes(edit router: http.Router<Text>) {
   accounts.add_routes(edit router)
+  billing.add_routes(edit router)
   orders.add_routes(edit router)
   references.add_routes(edit router)
   runs.add_routes(edit router)
   router.health("/healthz", () => true)
 }
+
+fn read_price(text: Str) -> orders.Price? { orders.Price.of(try orders.Money.read(text)) }
 
 // HOSTS lists the names that the server answers to, and DATABASE_URL names the database.
 fn main() {
@@ -32,6 +36,9 @@ fn main() {
   if not keys.has_min_size(admin_token, 16) {
     fail config.invalid("ADMIN_TOKEN", "it's under 16 bytes, so it could be guessed")
   }
+
+  point_price = settings.parsed("POINT_PRICE", read_price, "an amount such as 12.50")
+    else fail config.invalid("POINT_PRICE", "it isn't set")
 
   http_config = http.Config { max_body: 65_536, staff_role: Int(Role.operator) }
 
@@ -47,7 +54,7 @@ fn main() {
   // connections. Each has its own copy of anything that's created inside this call
   // (`stet doc SERVICE.cores`).
   cores.each(config.core_count(port), _ => {
-    with Db = opened {
+    with Db = opened, settings.Given = settings.give(orders.Tariff { point_price }) {
       http.serve(
         host,
         port,

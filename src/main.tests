@@ -1,7 +1,8 @@
 // These tests run the real server beside an empty database, on a simulated network and clock.
 import keys { FakeKeys }
+import sql
 import server/db { Schema }
-import server/scenarios { TestClient, anonymous }
+import server/scenarios { TestClient, anonymous, kill, start }
 import server/test_db
 import ./helpers {
   add_account, admin, admin_token, bad_reference, column, good_reference, statuses, line,
@@ -14,7 +15,9 @@ with scenarios
 with Keys, KeyChecks =
   FakeKeys.with_keys([("DATABASE_URL", "".bytes), ("ADMIN_TOKEN", admin_token.bytes)])
 
-fn with_server(scene: fn()) { test_db.run(main, database.Migrations.steps, scene) }
+fn with_server(scene: fn()) {
+  test_db.run(main, database.Migrations.steps, settings: ["POINT_PRICE=12.50"], scene)
+}
 
 // ## Accounts
 
@@ -218,5 +221,75 @@ test "rejecting a reference reopens the points of every order that had nothing e
 
     expect reject(otto, references[1]).text_at("code") == "already_failed"
     expect ann.get("/references").text_at("items.2.rejected_because") == "The balance was loose."
+  })
+}
+
+// ## Billing
+
+// The total, the quote and the number of free repeats that are owed.
+fn bill(client: TestClient, order: Int) -> Text {
+  reply = client.get("/orders/{order}/bill")
+  "{reply.json_at("total")} of {reply.json_at("quote")}, {reply.int_at("free_repeats_owed")} free"
+}
+
+test "a point is billed when it's first accepted, and never again" {
+  with_order((otto, ann, id) => {
+    _ = good_reference(otto, 10)
+    _ = run_angles(otto, id, 11, ["0", "0", "2.2"])
+    expect bill(ann, id) == "0.00 of 37.50, 1 free"
+    closing = good_reference(otto, 20).int_at("id")
+    expect bill(ann, id) == "12.50 of 37.50, 1 free"
+    _ = reject(otto, closing)
+    expect bill(ann, id) == "12.50 of 37.50, 2 free"
+
+    _ = good_reference(otto, 30)
+    for minute in [31, 32] { _ = run_angles(otto, id, minute, ["0", "2", "4"]) }
+    expect good_reference(otto, 40).json_at("points.accepted") == "[1,2,3]"
+    expect bill(ann, id) == "37.50 of 37.50, 0 free"
+  })
+}
+
+test "an order keeps the price at which it was placed" {
+  with_order((otto, ann, id) => {
+    kill()
+    start(["POINT_PRICE=20"])
+    later = place_order(ann, [line("clean", 50, 0, 0)]).int_at("id")
+    for minute in [10, 20] { _ = good_reference(otto, minute) }
+    _ = run_angles(otto, id, 11, ["0"])
+    _ = run_angles(otto, later, 12, ["0"])
+    expect bill(ann, id) == "12.50 of 37.50, 0 free"
+    expect bill(ann, later) == "20.00 of 20.00, 0 free"
+  })
+}
+
+fn database_allows(statement: sql.Statement) -> Bool {
+  with db.Pool = db.new_pool(), db.Db = test_db.of_scene() {
+    db.transaction(tx => tx.execute(statement)) catch _ { return false }
+  }
+
+  true
+}
+
+test "the database itself refuses a wrong charge, and the return of a failed reference" {
+  with_order((otto, _, id) => {
+    for minute in [10, 20] { _ = good_reference(otto, minute) }
+    _ = bad_reference(otto, 30)
+    _ = run_angles(otto, id, 11, ["0"])
+    _ = run_angles(otto, id, 21, ["2"])
+    expect not database_allows(
+      "insert into charge (order_id, point_id, amount) values (1, 1, 12.5)"
+    )
+    expect not database_allows(
+      "insert into charge (order_id, point_id, amount) values (1, 2, 12.5)"
+    )
+    expect not database_allows("update charge set amount = 25")
+    expect not database_allows("delete from charge")
+    expect not database_allows("update reference set has_passed = true where id = 3")
+    expect not database_allows("update point set status = 'accepted' where id = 2")
+    expect not database_allows("update point set status = 'accepted', reading_id = 1 where id = 2")
+
+    expect database_allows("update point set status = 'accepted', reading_id = 2 where id = 2")
+    expect not database_allows("insert into charge (order_id, point_id, amount) values (1, 2, 13)")
+    expect database_allows("insert into charge (order_id, point_id, amount) values (1, 2, 12.5)")
   })
 }

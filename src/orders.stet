@@ -2,6 +2,7 @@
 import error
 import format
 import json { Json }
+import settings
 import sql { Row }
 import server/db { Page, Tx }
 import server/http { Created, MaybeStaff }
@@ -26,12 +27,25 @@ pub fn add_routes(edit router: http.Router<Text>) {
 const max_lines = 200
 const max_points = 5_000
 
+pub type Money = Decimal(2)
+pub type Price = Money where 0 <= it <= 1_000_000_000
+
+// An order keeps the price that the tunnel asked when it was placed.
+pub data Tariff { point_price: Price }
+
 type Title = Text where 1 <= it.char_count() <= 200
 type Lines = List<Line> where 1 <= it.size <= max_lines
 
 data NewOrder is Json { title: Title, tolerance: Tolerance, lines: Lines }
 
-pub data Order { id: Id<Orders>, owner_id: Int, title: Text, tolerance: Tolerance }
+pub data Order {
+  id: Id<Orders>,
+  owner_id: Int,
+  title: Text,
+  tolerance: Tolerance,
+  point_price: Price,
+}
+
 pub Order is Json
 pub Order is Row
 
@@ -41,8 +55,10 @@ fn place_order(owner: Aerodynamicist, edit tx: Tx, new: NewOrder) -> Created<Ord
   }
 
   order = row.required(tx.execute_one<Order>("""
-    insert into {access.own_orders(owner)} (title, speed_tolerance, angle_tolerance, lines)
-    values ({new.title}, {new.tolerance.speed}, {new.tolerance.angle}, {json.AsText(new.lines)})
+    insert into {access.own_orders(owner)}
+      (title, speed_tolerance, angle_tolerance, lines, point_price)
+    values ({new.title}, {new.tolerance.speed}, {new.tolerance.angle}, {json.AsText(new.lines)},
+      {settings.Given<Tariff>.get().point_price})
     returning *
     """))
 

@@ -63,7 +63,7 @@ fn upload_run(staff: Staff<Text>, edit tx: Tx, id: Int, new: NewRun) -> Created<
   })
 
   _ = tx.insert_all(access.readings_for_staff(staff), readings)
-  changes = settlement.after_run(staff, edit tx, run_id)
+  changes = settlement.after_run(staff, edit tx, id, run_id)
   Created(Uploaded { id: run_id, readings: readings.map(each => each.outcome), points: changes })
 }
 

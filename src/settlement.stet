@@ -1,29 +1,31 @@
-// Keeps each point's stored status up to date. Whatever adds a run, or adds or fails a reference,
-// calls this in the same transaction. A status is always worked out afresh from all of the point's
-// attempts, so the order in which runs and references are uploaded makes no difference to it.
+// Keeps each point's stored status up to date, and charges for those that are accepted. Whatever
+// adds a run, or adds or fails a reference, calls this in the same transaction. A status is always
+// worked out afresh from all of the point's attempts, so the order of uploads makes no difference
+// to it.
 import json { Json }
 import sql { Row }
 import server/db { Tx }
 import server/http { Staff }
 import ./acceptance { Attempt, Standing }
 import ./access
+import ./billing
 import ./timeline { Check, Timeline }
 
 // The ids of the points that a request has accepted or reopened.
 pub data Changes { accepted: List<Int> = [], reopened: List<Int> = [] }
 pub Changes is Json
 
-pub fn after_run(staff: Staff<Text>, edit tx: Tx, run_id: Int) -> Changes {
-  var changes = Changes {}
-  settle_runs(staff, edit tx, [run_id], edit changes)
-  changes
+data RunsOfOrder is Row { order_id: Int, run_ids: List<Int> }
+
+pub fn after_run(staff: Staff<Text>, edit tx: Tx, order_id: Int, run_id: Int) -> Changes {
+  settle(staff, edit tx, RunsOfOrder { order_id, run_ids: [run_id] })
 }
 
 // Only the runs from the reference before this one to the reference after it can depend on it.
 pub fn after_reference(staff: Staff<Text>, edit tx: Tx, ran_at: Moment) -> Changes {
   references = access.references()
-  runs_by_order = tx.all<List<Int>>("""
-    select array_agg(run.id) from {access.runs_for_staff(staff)}
+  runs_by_order = tx.all<RunsOfOrder>("""
+    select run.order_id, array_agg(run.id) as run_ids from {access.runs_for_staff(staff)}
     where run.ran_at > coalesce(
         (select max(reference.ran_at) from {references} where reference.ran_at < {ran_at}),
         '-infinity')
@@ -35,15 +37,26 @@ pub fn after_reference(staff: Staff<Text>, edit tx: Tx, ran_at: Moment) -> Chang
 
   // One order at a time, since an order's size is limited and the number of orders isn't.
   var changes = Changes {}
-  for run_ids in runs_by_order { settle_runs(staff, edit tx, run_ids, edit changes) }
+  for runs in runs_by_order {
+    settled = settle(staff, edit tx, runs)
+    changes.accepted.extend(settled.accepted)
+    changes.reopened.extend(settled.reopened)
+  }
+
+  changes
+}
+
+fn settle(staff: Staff<Text>, edit tx: Tx, runs: RunsOfOrder) -> Changes {
+  changes = update_statuses(staff, edit tx, runs.run_ids)
+  billing.charge(staff, edit tx, runs.order_id, changes.accepted)
   changes
 }
 
 data Point is Row { id: Int, standing: Standing }
 data PointAttempt is Row { point_id: Int, attempt: Attempt }
 
-// Settles every point that these runs have a reading for.
-fn settle_runs(staff: Staff<Text>, edit tx: Tx, run_ids: [Int], edit changes: Changes) {
+// Updates every point that these runs have a reading for.
+fn update_statuses(staff: Staff<Text>, edit tx: Tx, run_ids: [Int]) -> Changes {
   (points, readings) = (access.points_for_staff(staff), access.readings_for_staff(staff))
   tried = tx.all<Point>("""
     select point.id, point.status, point.reading_id from {points}
@@ -57,12 +70,14 @@ fn settle_runs(staff: Staff<Text>, edit tx: Tx, run_ids: [Int], edit changes: Ch
     where reading.point_id = any({tried.map(point => point.id)})
     order by run.ran_at, reading.id
     """)
-  (first, last) = (rows.first() else return, rows.last() else return)
-  references = references_around(edit tx, first.attempt.ran_at, last.attempt.ran_at)
+  if rows.is_empty() { return Changes {} }
+  references =
+    references_around(edit tx, rows[0].attempt.ran_at, rows[rows.size - 1].attempt.ran_at)
 
   var attempts = Map<Int, List<Attempt>>()
   for row in rows { attempts.get_or_insert(row.point_id, []).push(row.attempt) }
 
+  var changes = Changes {}
   for point in tried {
     own = attempts.get(point.id) else panic("each of these points has a reading")
     standing = acceptance.standing(own, references)
@@ -73,6 +88,8 @@ fn settle_runs(staff: Staff<Text>, edit tx: Tx, run_ids: [Int], edit changes: Ch
     if was != :accepted and now == :accepted { changes.accepted.push(point.id) }
     if acceptance.is_reopened(was, now) { changes.reopened.push(point.id) }
   }
+
+  changes
 }
 
 // Every reference from the last one before `first` to the first one after `last`.
