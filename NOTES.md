@@ -41,3 +41,4 @@ SPEC.md is a brief, so these were decided without the owner.
 - Staff may reject a reference that had passed, which makes it a failed one. A failure is final, and
   no run or reference can be edited or withdrawn.
 - An order keeps the price at which it was placed.
+- A point that only awaits its closing reference isn't listed as remaining.

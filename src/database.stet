@@ -140,5 +140,6 @@ pub Migrations is db.Schema {
     ),
     db_rules.on_update("charge_is_final", "charge", "false"),
     db_rules.on_delete("charge_is_kept", "charge", "false"),
+    db.step("index_point_status", "create index point_by_status on point (status)"),
   ]
 }

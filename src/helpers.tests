@@ -93,3 +93,19 @@ pub fn statuses(client: TestClient, order: Int) -> Text {
 pub fn reject(client: TestClient, reference: Int) -> Reply {
   client.post("/references/{reference}/rejection", `{"reason":"The balance was loose."}`)
 }
+
+// A page of remaining work, as in "clean: 1 2*; flaps: 3". A star marks a free repeat.
+pub fn outline(page: Reply) -> Text {
+  groups = List.filled_by(Size(page.int_at("configurations.size")), at => {
+    group = "configurations.{at}"
+    points = List.filled_by(Size(page.int_at("{group}.points.size")), index => {
+      point = "{group}.points.{index}"
+      mark = if page.text_at("{point}.work") == "free_repeat" { "*" } else { "" }
+      "{page.int_at("{point}.id")}{mark}"
+    })
+
+    "{page.text_at("{group}.configuration")}: {points.join(" ")}"
+  })
+
+  groups.join("; ")
+}

@@ -14,6 +14,7 @@ import ./billing
 import ./database
 import ./orders
 import ./references
+import ./remaining
 import ./runs
 
 fn add_routes(edit router: http.Router<Text>) {
@@ -21,6 +22,7 @@ fn add_routes(edit router: http.Router<Text>) {
   billing.add_routes(edit router)
   orders.add_routes(edit router)
   references.add_routes(edit router)
+  remaining.add_routes(edit router)
   runs.add_routes(edit router)
   router.health("/healthz", () => true)
 }

@@ -6,7 +6,7 @@ import server/scenarios { TestClient, anonymous, kill, start }
 import server/test_db
 import ./helpers {
   add_account, admin, admin_token, bad_reference, column, good_reference, statuses, line,
-  open_tunnel, place_order, reject, run_angles, upload_run, set_standard, upload_reference,
+  open_tunnel, outline, place_order, reject, run_angles, upload_run, set_standard, upload_reference,
 }
 
 with scenarios
@@ -291,5 +291,40 @@ test "the database itself refuses a wrong charge, and the return of a failed ref
     expect database_allows("update point set status = 'accepted', reading_id = 2 where id = 2")
     expect not database_allows("insert into charge (order_id, point_id, amount) values (1, 2, 13)")
     expect database_allows("insert into charge (order_id, point_id, amount) values (1, 2, 12.5)")
+  })
+}
+
+// ## Remaining work
+
+test "what remains is grouped by configuration, across lines and orders" {
+  with_server(() => {
+    (otto, ann) = (open_tunnel(), add_account("ann", :aerodynamicist))
+    bo = add_account("bo", :aerodynamicist)
+    lines = [line("flaps", 60, 0, 0), line("clean", 50, 0, 2), line("flaps", 9, 0, 0)]
+    id = place_order(ann, lines).int_at("id")
+    _ = place_order(bo, [line("clean", 50, 0, 0)])
+
+    expect outline(otto.get("/remaining")) == "clean: 2 3 5; flaps: 4 1"
+    expect outline(otto.get("/remaining?order_id={id}")) == "clean: 2 3; flaps: 4 1"
+    expect outline(bo.get("/remaining")) == "clean: 5"
+    expect bo.get("/remaining?order_id={id}").status() == 404
+
+    first = otto.get("/remaining?limit=4")
+    expect outline(first) == "clean: 2 3 5; flaps: 4"
+    expect outline(otto.get("/remaining?after={first.text_at("next")}")) == "flaps: 1"
+  })
+}
+
+test "a point that the tunnel tried and didn't deliver remains as a free repeat" {
+  with_order((otto, ann, id) => {
+    _ = good_reference(otto, 10)
+    _ = run_angles(otto, id, 11, ["0", "2.2"])
+    expect outline(ann.get("/remaining")) == "clean: 2* 3"
+    _ = bad_reference(otto, 20)
+    expect outline(ann.get("/remaining")) == "clean: 1* 2* 3"
+
+    _ = good_reference(otto, 30)
+    _ = run_angles(otto, id, 31, ["0", "2", "4"])
+    expect outline(ann.get("/remaining")) == ""
   })
 }
