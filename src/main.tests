@@ -8,6 +8,7 @@ import ./helpers {
   add_account, admin, admin_token, bad_reference, column, good_reference, statuses, line,
   open_tunnel, outline, place_order, reject, run_angles, upload_run, set_standard, upload_reference,
 }
+import ./model { Model, Run }
 
 with scenarios
 
@@ -326,5 +327,93 @@ test "a point that the tunnel tried and didn't deliver remains as a free repeat"
     _ = good_reference(otto, 30)
     _ = run_angles(otto, id, 31, ["0", "2", "4"])
     expect outline(ann.get("/remaining")) == ""
+  })
+}
+
+// ## Against a plain model
+
+type Minute = Int where 0 <= it < 14
+type Aim = hit | miss | skip
+type Action = pass(Minute) | drift(Minute) | reject(Minute) | run(Minute, Bool, Aim, Aim)
+type Actions = List<Action> where it.size <= 14
+
+// There are two orders, with ids 1 and 2, and each has points at 0 and 2 degrees.
+fn expect_agreement(client: TestClient, plain: Model) {
+  var remaining = List<Text>()
+  for order in 1..=2 {
+    points = [order * 2 - 2, order * 2 - 1]
+    lifts = points.filter_map(point => plain.accepted_minute(point)).map(at => "{at}.000000")
+    expect column(client.get("/orders/{order}/results"), "loads.lift") == lifts.join(" ")
+
+    cents = 1250 * points.count(point => plain.ever_accepted.has(point))
+    free = points.count(point => plain.remains(point) and plain.was_tried(point))
+    expect bill(client, order) == "{cents / 100}.{(cents % 100).zero_pad(2)} of 25.00, {free} free"
+
+    for point in points.filter(point => plain.remains(point)) {
+      remaining.push(if plain.was_tried(point) { "{point + 1}*" } else { "{point + 1}" })
+    }
+  }
+
+  listed = outline(client.get("/remaining"))
+  expect listed == if remaining.is_empty() { "" } else { "clean: {remaining.join(" ")}" }
+}
+
+// Takes the action in both the server and the model. `ids` has each reference's id by its minute.
+fn act(otto: TestClient, action: Action, edit plain: Model, edit ids: Map<Int, Int>) {
+  match action {
+    :pass(minute) | :drift(minute) => {
+      passes = action is :pass(_)
+      reply = if passes { good_reference(otto, minute) } else { bad_reference(otto, minute) }
+      expect reply.status() == if plain.minutes[minute] is none { 201 } else { 409 }
+      if reply.status() == 409 { return }
+      ids[minute] = reply.int_at("id")
+      plain.record(minute, :reference(passes), 4)
+    }
+    :reject(minute) => if ids.get(minute) is some(id) {
+      had_passed = plain.minutes[minute] is some(:reference(true))
+      expect reject(otto, id).status() == if had_passed { 200 } else { 409 }
+      plain.record(minute, :reference(false), 4)
+    }
+    :run(minute, is_second, at_zero, at_two) => {
+      order = if is_second { 2 } else { 1 }
+      var run = Run { hits: [], misses: [] }, angles: List<Str> = ["30"]
+      for at, aim in [at_zero, at_two] {
+        if aim == :hit {
+          run.hits.push(order * 2 - 2 + at)
+          angles.push(["-0.1", "2.1"][at])
+        }
+
+        if aim == :miss {
+          run.misses.push(order * 2 - 2 + at)
+          angles.push(["0.101", "1.899"][at])
+        }
+      }
+
+      status = run_angles(otto, order, minute, angles).status()
+      expect status == if plain.minutes[minute] is none { 201 } else { 409 }
+      if status == 201 { plain.record(minute, :run(run), 4) }
+    }
+  }
+}
+
+// Few random lists would get a point accepted, so a case may start with some references.
+test "the server agrees with a plain model after each upload, in any order" (
+  starts_empty: Bool,
+  actions: Actions,
+) {
+  set_time_limit(5m)
+  with_server(() => {
+    (otto, ann) = (open_tunnel(), add_account("ann", :aerodynamicist))
+    for _ in 0..2 { _ = place_order(ann, [line("clean", 50, 0, 2)]) }
+
+    var plain = Model { minutes: List.filled(14, none) }, ids = Map<Int, Int>()
+    if not starts_empty {
+      for minute in [0, 5, 10] { act(otto, :pass(Minute(minute)), edit plain, edit ids) }
+    }
+
+    for action in actions {
+      act(otto, action, edit plain, edit ids)
+      expect_agreement(ann, plain)
+    }
   })
 }
