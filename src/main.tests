@@ -1,6 +1,8 @@
 // These tests run the real server beside an empty database, on a simulated network and clock.
 import keys { FakeKeys }
 import sql
+import tasks
+import server/access_test { Customer }
 import server/db { Schema }
 import server/scenarios { TestClient, anonymous, kill, start }
 import server/test_db
@@ -416,4 +418,84 @@ test "the server agrees with a plain model after each upload, in any order" (
       expect_agreement(ann, plain)
     }
   })
+}
+
+// ## Races and failures
+
+test "two runs and their closing reference arrive at once, and each point is billed once" {
+  with_order((otto, ann, id) => {
+    _ = good_reference(otto, 10)
+    replies = simulate(only: [], () => tasks.map_index(3, i => {
+      if i == 2 { good_reference(otto, 20) } else { run_angles(otto, id, 11 + i, ["0", "2"]) }
+    }))
+
+    expect replies.all(reply => reply.status() == 201)
+    expect replies.sum(reply => reply.int_at("points.accepted.size")) == 2
+    expect column(ann.get("/orders/{id}/results"), "loads.lift") == "11.000000 11.000000"
+    expect bill(ann, id) == "25.00 of 37.50, 0 free"
+  })
+}
+
+test "a run that arrives together with the failure of its reference doesn't stay accepted" {
+  with_order((otto, ann, id) => {
+    references = [10, 20].map(minute => good_reference(otto, minute).int_at("id"))
+    is_rejection = each(true, false)
+    replies = simulate(only: [], () => tasks.map_index(2, i => {
+      if i == 0 { return run_angles(otto, id, 11, ["0"]) }
+      if is_rejection { reject(otto, references[1]) } else { bad_reference(otto, 15) }
+    }))
+
+    expect replies.all(reply => reply.status() < 300)
+    expect statuses(ann, id) == "drifted not_run not_run"
+  })
+}
+
+test "whatever fails, a reference that's sent again accepts and bills its points once" {
+  set_time_limit(5m)
+  with_order((otto, ann, id) => {
+    _ = good_reference(otto, 10)
+    _ = run_angles(otto, id, 11, ["0", "2"])
+
+    retrying = otto.with_header("idempotency-key", "closing")
+    _ = simulate(() => good_reference(retrying, 20))
+    expect good_reference(retrying, 20).json_at("points.accepted") == "[1,2]"
+    expect statuses(ann, id) == "accepted accepted not_run"
+    expect bill(ann, id) == "25.00 of 37.50, 0 free"
+  })
+}
+
+test "an order whose reply was lost isn't placed again by a retry with its key" {
+  with_server(() => {
+    ann = add_account("ann", :aerodynamicist).with_header("idempotency-key", "wing")
+    _ = simulate(only: [:lost_reply], () => place_order(ann, [line("clean", 50, 0, 4)]))
+    expect place_order(ann, [line("clean", 50, 0, 4)]).status() == 201
+    expect ann.get("/orders").int_at("items.size") == 1
+  })
+}
+
+// ## Access
+
+// Each aerodynamicist has two orders, and one has a point that's accepted and one to be repeated.
+fn set_up_customer(name: Str) -> Customer {
+  (member, otto) = (add_account(name, :aerodynamicist), open_tunnel())
+  ids = [0, 1].map(_ => place_order(member, [line("clean", 50, 0, 4)]).int_at("id"))
+  minute = ids[0] * 10
+  for at in [minute, minute + 5] { _ = good_reference(otto, at) }
+  _ = run_angles(otto, ids[0], minute + 1, ["0", "2.2"])
+  _ = run_angles(otto, ids[0], minute + 2, ["4"])
+  _ = reject(otto, good_reference(otto, minute + 6).int_at("id"))
+
+  Customer {
+    people: [member],
+    staff: [admin(), otto],
+    staff_only: ["/accounts/*", "POST /standards", "POST /references/*", "POST /orders/:id/runs"],
+  }
+}
+
+test "each route keeps aerodynamicists apart" {
+  set_time_limit(5m)
+  access_test.run(with_server, set_up_customer, [
+    :shared_reply("GET /standards"),
+    :shared_reply("GET /references"),
+  ])
 }
