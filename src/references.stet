@@ -17,9 +17,13 @@ import ./tunnel_log
 pub fn add_routes(edit router: http.Router<Text>) {
   router.change("POST /standards", add_standard)
   router.read("GET /standards", list_standards)
-  router.change("POST /references", add_reference)
-  router.change("POST /references/:id/rejection", reject_reference)
   router.read("GET /references", list_references)
+
+  // One reference may settle many orders, and the largest order takes about two seconds.
+  router.with(http.Options { time_limit: 5m, cpu: 2s }, group => {
+    group.change("POST /references", add_reference)
+    group.change("POST /references/:id/rejection", reject_reference)
+  })
 }
 
 type Paging = owned.Wanted<200>

@@ -16,7 +16,8 @@ import ./settlement { Changes }
 import ./tunnel_log
 
 pub fn add_routes(edit router: http.Router<Text>) {
-  router.with(http.Options { max_body: 1_000_000 }, group => {
+  // Matching the largest run to the largest order takes about a tenth of a second.
+  router.with(http.Options { max_body: 1_000_000, cpu: 2s }, group => {
     group.change("POST /orders/:id/runs", upload_run)
   })
 

@@ -1,0 +1,42 @@
+#!/usr/bin/env python3
+"""Takes the largest order, with all the readings that it may have, through each route."""
+import time
+
+from support.tunnel import call, ok, open_tunnel, order, reference, run, server
+
+
+def timed(token, path, body=None):
+    started = time.monotonic()
+    reply = ok(token, path, body)
+    print(f"{time.monotonic() - started:6.2f} s {path}", flush=True)
+    return reply
+
+
+with server():
+    otto, ann = open_tunnel()
+    assert call(ann, "/orders", order([1, 2, 3, 4, 5] * 4 + [6], 250))[0] == 400
+    path = f"/orders/{timed(ann, '/orders', order(range(200), 25))['id']}"
+    assert len(timed(otto, "/remaining")["configurations"][0]["points"]) == 5000
+
+    # Twenty attempts at each of the 5,000 points, in runs of 1,000 readings.
+    ok(otto, "/references", reference(0))
+    for at in range(100):
+        speeds = range(at % 5 * 40, at % 5 * 40 + 40)
+        (timed if at in (0, 99) else ok)(otto, f"{path}/runs", run(1 + at, speeds, 25))
+    assert call(otto, f"{path}/runs", run(101, [0], 1))[1]["code"] == "order_full"
+
+    closing = timed(otto, "/references", reference(200))
+    assert len(closing["points"]["accepted"]) == 5000
+    assert ok(otto, "/remaining")["configurations"] == []
+    assert len(timed(ann, f"{path}/points")["items"]) == 1000
+    assert len(timed(ann, f"{path}/results")["items"]) == 1000
+    assert len(timed(ann, f"{path}/runs")["items"]) == 100
+    assert len(timed(ann, path)["lines"]) == 200
+
+    rejected = timed(otto, f"/references/{closing['id']}/rejection", {"reason": "Loose balance"})
+    assert len(rejected["points"]["reopened"]) == 5000
+    assert timed(ann, f"{path}/bill")["free_repeats_owed"] == 5000
+
+    assert len(timed(otto, "/references", reference(150))["points"]["accepted"]) == 5000
+    bill = ok(ann, f"{path}/bill")
+    assert bill["total"] == bill["quote"] == 62500 and len(bill["charges"]) == 5000
