@@ -40,14 +40,27 @@ pub fn Sweep.angles(self) -> List<Angle> {
   List.filled_by(@count(), at => Angle(@first + @step * at))
 }
 
+fn Line.target_at(self, angle: Angle) -> Target {
+  Target { configuration: @configuration, speed: @speed, angle }
+}
+
 // Lines may overlap, as when a fine sweep covers part of a coarse one. A point that several of them
 // ask for is still one point, so it's run and billed once.
 pub fn targets(lines: [Line]) -> List<Target> {
+  claim every target in result { result.count(other => other == target) == 1 }
+  claim every line in lines {
+    every angle in line.sweep.angles() { result.has(line.target_at(angle)) }
+  }
+
+  claim every target in result {
+    any line in lines {
+      target == line.target_at(target.angle) and line.sweep.angles().has(target.angle)
+    }
+  }
+
   var found = Set<Target>()
   for line in lines {
-    for angle in line.sweep.angles() {
-      found.add(Target { configuration: line.configuration, speed: line.speed, angle })
-    }
+    for angle in line.sweep.angles() { found.add(line.target_at(angle)) }
   }
 
   found.keys()
