@@ -1,3 +1,93 @@
 # Wind Tunnel Test Orders
 
 An HTTP service, on Postgres, that matches wind tunnel runs to the test points that were ordered.
+Aerodynamicists order lines, each a configuration, a speed and a sweep of angles. Operators upload
+runs, and repeats of a standard reference run. A point is accepted when it was measured within
+tolerance between two passing references, and is billed once. What remains is listed by
+configuration, with the free repeats marked. NOTES.md has the finer rules and the open questions.
+
+## Running it
+
+`stet build` writes the server to tmp/main. It needs Postgres 14 or later, and creates its own tables.
+
+    export ADMIN_TOKEN=$(openssl rand -hex 16) POINT_PRICE=12.50
+    kit/bin/with-database tmp/main &
+
+That serves http://127.0.0.1:8080 on a development database. To use your own, set `DATABASE_URL` and
+run tmp/main itself. `HOST` and `PORT` change the address, and `HOSTS` lists the names it answers to.
+
+Once it's listening, this takes an order from start to finish:
+
+    api() { curl -s "127.0.0.1:8080$2" -H "Authorization: Bearer $1" ${3:+--json "$3"}; echo; }
+    api $ADMIN_TOKEN /accounts '{"name": "Ann", "role": "aerodynamicist"}'
+    api $ADMIN_TOKEN /accounts '{"name": "Otto", "role": "operator"}'
+    ANN=$(api $ADMIN_TOKEN /accounts/2/token '{}' | cut -d'"' -f4)
+    OTTO=$(api $ADMIN_TOKEN /accounts/3/token '{}' | cut -d'"' -f4)
+
+    LOADS='{"lift": 0.5, "drag": 0.03, "moment": -0.1}'
+    api $ADMIN_TOKEN /standards '{"expected": '"$LOADS"',
+      "lift_limit": 0.01, "drag_limit": 0.001, "moment_limit": 0.005}'
+    api $ANN /orders '{"title": "Wing B", "tolerance": {"speed": 0.5, "angle": 0.1}, "lines": [
+      {"configuration": "flaps-20", "speed": 50, "sweep": {"first": 0, "last": 4, "step": 2}}]}'
+
+    api $OTTO /references '{"ran_at": "2027-01-04T09:00:00Z", "loads": '"$LOADS"'}'
+    api $OTTO /orders/1/runs '{"configuration": "flaps-20", "ran_at": "2027-01-04T09:30:00Z", "readings": [
+      {"speed": 50.1, "angle": 0.02, "loads": {"lift": 0.81, "drag": 0.052, "moment": -0.2}},
+      {"speed": 50.9, "angle": 2.01, "loads": {"lift": 0.99, "drag": 0.061, "moment": -0.21}}]}'
+    api $OTTO /references '{"ran_at": "2027-01-04T10:00:00Z", "loads": '"$LOADS"'}'
+
+    api $ANN /orders/1/results  # 0 degrees was accepted
+    api $ANN /remaining         # 2 degrees is a free repeat, and 4 hasn't been tried
+    api $ANN /orders/1/bill     # 12.50 so far, of 37.50
+
+## Routes
+
+Operators and admins are staff, and see every order. An aerodynamicist sees only their own.
+
+| Route | Who | What it does |
+|-|-|-|
+| `POST /accounts` | admin | Adds an `aerodynamicist`, an `operator` or an `admin` |
+| `POST /accounts/:id/token` | admin | Gives out a token, and ends the account's last one |
+| `POST /standards` | admin | Sets what a reference should measure, and its limits |
+| `POST /orders` | aerodynamicist | Places an order |
+| `POST /orders/:id/runs` | staff | Uploads a run, and says which point each reading matched |
+| `POST /references` | staff | Uploads a reference, and says which points it accepted or reopened |
+| `POST /references/:id/rejection` | staff | Fails a reference that had passed, with a `reason` |
+| `GET /standards`, `/references` | any account | Lists them, newest first |
+| `GET /orders`, `/orders/:id`, `/orders/:id/runs` | owner, staff | Shows orders and their runs |
+| `GET /orders/:id/points` | owner, staff | Gives each point's status |
+| `GET /orders/:id/results` | owner, staff | Gives the accepted readings |
+| `GET /orders/:id/bill` | owner, staff | Gives the charges, and the number of free repeats owed |
+| `GET /remaining` | owner, staff | Lists what's left by configuration, for all orders or one `?order_id=` |
+
+A point is `not_run`, `awaiting_reference` or `accepted`, or is owed as a free repeat because it's
+`out_of_tolerance`, `drifted` or has `no_reference_before` it.
+
+A list takes `limit`, and `after` with the last page's `next`. Send an `idempotency-key` header with
+a write to make a retry safe. Speeds are in m/s and angles in degrees, with up to three decimal
+places, and coefficients have up to six. An order may have 200 lines, 5,000 points and 100,000
+readings, and a run 1,000 readings.
+
+## What's proved, and what isn't
+
+Proved, of the functions that decide, for whatever they are given:
+
+- A reference passes exactly when all three coefficients are within the standard's limits.
+- An order has each point of its lines once, and no other.
+- A reading counts as within tolerance of a point only if it is. One that's within tolerance of any
+  point is counted so for one of them. Choosing the nearest, and telling a miss from a stray
+  reading, are only tested.
+- A point is accepted exactly when one of its readings was within tolerance and between two passing
+  references, with no failed one between those. Its result is such a reading.
+- A failed reference reopens an accepted point exactly when all of its good readings depended on
+  that reference, and likewise a waiting one.
+- A point has work left unless it's accepted or awaits its closing reference, and that work is a
+  free repeat exactly when the point has been tried.
+
+The database checks on every write that a point has at most one charge, that a charge is for an
+accepted point at its order's price and never changes, and that a failed reference stays failed.
+
+The rest is only tested: finding the readings and references to give those functions, saving and
+showing their answers, charging for every accepted point, grouping what remains, and who may see
+what. The tests compare the server with a plain model on random uploads in any order, race uploads,
+crash the server, and run the largest order through the built program.
