@@ -11,6 +11,8 @@ SPEC.md is a brief, so these were decided without the owner.
   whether it drifted or missed the tolerance. Repeating an accepted point takes a new order, and is
   billed.
 - **How far apart may two references be?** Any distance. The spec gives no limit.
+- **How is a mistake undone?** It isn't, apart from rejecting a reference. An order can't be changed
+  or canceled, and a run or a reference can't be edited or withdrawn.
 
 ## Rules that must always hold
 
@@ -29,7 +31,6 @@ SPEC.md is a brief, so these were decided without the owner.
 - A reference is judged by the standard that is newest when it is uploaded. A later standard changes
   no verdict. A value that is exactly at a limit or a tolerance passes.
 - A point that several lines of one order ask for is one point. Two orders never share a point.
-- An order can't be changed or canceled.
 - A reading counts for one point at most: the nearest that it is within tolerance of, with each
   error measured as a share of its tolerance. A tie goes to the point that was ordered first.
 - A reading that hits no point is a missed attempt at the nearest one within five tolerances. If
@@ -38,7 +39,6 @@ SPEC.md is a brief, so these were decided without the owner.
   between, so a late reference can reopen a point or rescue one. References cover every order.
 - A point's result is its earliest good reading. If a failed reference spoils that, and the point
   has another good one, it stays accepted and its result changes.
-- Staff may reject a reference that had passed, which makes it a failed one. A failure is final, and
-  no run or reference can be edited or withdrawn.
+- Staff may reject a reference that had passed, which makes it a failed one. A failure is final.
 - An order keeps the price at which it was placed.
 - A point that only awaits its closing reference isn't listed as remaining.

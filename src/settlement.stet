@@ -104,5 +104,6 @@ fn references_around(edit tx: Tx, first: Moment, last: Moment) -> Timeline {
     order by ran_at
     """)
 
+  // allow(slow-guard): one pass confirms the order that the database gave, which the proofs rely on.
   Timeline { checks }
 }
