@@ -34,6 +34,27 @@ spec fn Tolerance.allows(self, wanted: Conditions, measured: Conditions) -> Bool
     and wanted.angle - @angle <= measured.angle <= wanted.angle + @angle
 }
 
+// Whether a reading is close enough to a point to have been aimed at it.
+spec fn Tolerance.is_aimed_at(self, wanted: Conditions, measured: Conditions) -> Bool {
+  wanted.speed - @speed * 5 <= measured.speed <= wanted.speed + @speed * 5
+    and wanted.angle - @angle * 5 <= measured.angle <= wanted.angle + @angle * 5
+}
+
+// The points among which a reading with this fit chooses.
+spec fn Tolerance.could_take(self, wanted: Conditions, measured: Conditions, fit: Fit) -> Bool {
+  if fit == :within_tolerance { @allows(wanted, measured) } else { @is_aimed_at(wanted, measured) }
+}
+
+// Whether a's errors add up to less than b's, with each as a share of its tolerance. That is, what
+// a loses in speed over the speed's tolerance is less than what it gains in angle over the angle's.
+spec fn Tolerance.is_nearer(self, a: Conditions, b: Conditions, measured: Conditions) -> Bool {
+  speed_lost =
+    (a.speed.units - measured.speed.units).abs() - (b.speed.units - measured.speed.units).abs()
+  angle_gained =
+    (b.angle.units - measured.angle.units).abs() - (a.angle.units - measured.angle.units).abs()
+  speed_lost * @angle.units < angle_gained * @speed.units
+}
+
 // Finds the one point that a reading counts for, among the points of its run's configuration.
 pub fn Tolerance.match_reading(self, points: [Conditions], measured: Conditions) -> Match? {
   claim if result is some(found) {
@@ -44,6 +65,19 @@ pub fn Tolerance.match_reading(self, points: [Conditions], measured: Conditions)
   // A usable reading is never thrown away, or taken for a miss of another point.
   claim if points.any(point => @allows(point, measured)) {
     result is some(found) and found.fit == :within_tolerance
+  }
+
+  // A reading counts for nothing exactly if it wasn't aimed at any point.
+  claim (result is none) == every point in points { not @is_aimed_at(point, measured) }
+
+  // It counts for the nearest point that could take it, and for the first of those that tie.
+  claim if result is some(found) {
+    @could_take(points[found.at], measured, found.fit) and every other in 0..points.size {
+      if @could_take(points[other], measured, found.fit) {
+        not @is_nearer(points[other], points[found.at], measured)
+          and (found.at <= other or @is_nearer(points[found.at], points[other], measured))
+      }
+    }
   }
 
   if @nearest(points, measured, 1) is some(at) { return Match { at, fit: :within_tolerance } }
@@ -57,6 +91,15 @@ fn Tolerance.nearest(self, points: [Conditions], measured: Conditions, width: Wi
   claim match result {
     some(at) => at < points.size and @reaches(points[at], measured, width)
     none => every point in points { not @reaches(point, measured, width) }
+  }
+
+  claim if result is some(at) {
+    every other in 0..points.size {
+      if @reaches(points[other], measured, width) {
+        not @is_nearer(points[other], points[at], measured)
+          and (at <= other or @is_nearer(points[at], points[other], measured))
+      }
+    }
   }
 
   var best: Size? = none
