@@ -40,18 +40,35 @@ spec fn Attempt.is_good(self, references: Timeline) -> Bool {
   @fit == :within_tolerance and references.brackets(@ran_at)
 }
 
+spec fn Attempt.is_earliest_good(self, attempts: [Attempt], references: Timeline) -> Bool {
+  @is_good(references) and every other in attempts {
+    if other.is_good(references) {
+      @ran_at <= other.ran_at and (@ran_at < other.ran_at or @reading_id <= other.reading_id)
+    }
+  }
+}
+
 spec fn Attempt.hits_with(self, references: Timeline, trust: Trust) -> Bool {
   @fit == :within_tolerance and references.expected_trust(@ran_at) == trust
 }
 
-// If several attempts are good, the first in the list is accepted.
+// The readings of one run have their ids in the order in which they were taken.
+fn Attempt.is_before(self, other: Attempt) -> Bool {
+  (@ran_at, @reading_id) < (other.ran_at, other.reading_id)
+}
+
+// The attempts may be in any order.
 pub fn standing(attempts: [Attempt], references: Timeline) -> Standing {
   claim (result.status == :accepted) == any each in attempts { each.is_good(references) }
   claim (result.status == :accepted)
     == any each in attempts { each.hits_with(references, :trusted) }
   claim (result.status == :accepted) == (result.reading_id is not none)
+
+  // Its result is the earliest good reading.
   claim if result.reading_id is some(id) {
-    any each in attempts { each.reading_id == id and each.is_good(references) }
+    any each in attempts {
+      each.reading_id == id and each.is_earliest_good(attempts, references)
+    }
   }
 
   // A point is left off the list of work only if it's accepted, or the next reference may accept
@@ -63,14 +80,33 @@ pub fn standing(attempts: [Attempt], references: Timeline) -> Standing {
   // So any other that has been tried is a free repeat.
   claim (result.status.work == :first_attempt) == attempts.is_empty()
 
-  var best = Status.not_run
-  for attempt in attempts {
+  // A free repeat gives the reason that came closest to a result.
+  claim if result.status.work == :free_repeat {
+    result.status
+      == if any each in attempts { each.hits_with(references, :drifted) } {
+        Status.drifted
+      } else if any each in attempts { each.fit == :within_tolerance } {
+        Status.no_reference_before
+      } else {
+        Status.out_of_tolerance
+      }
+  }
+
+  var best = Status.not_run, earliest: Attempt? = none
+  for at, attempt in attempts {
+    invariant match earliest {
+      some(good) => attempts.has(good) and good.is_earliest_good(attempts[..at], references)
+      none => every each in attempts[..at] { not each.is_good(references) }
+    }
+
+    if earliest is some(good) and good.is_before(attempt) { continue }
+
     status = status_of(attempt.fit, references.trust(attempt.ran_at))
-    if status == :accepted { return Standing { status, reading_id: attempt.reading_id } }
+    if status == :accepted { earliest = attempt }
     if Int(status) > Int(best) { best = status }
   }
 
-  Standing { status: best }
+  Standing { status: best, reading_id: earliest?.reading_id }
 }
 
 // A point is reopened if it's no longer accepted, or goes back on the list of work.

@@ -19,3 +19,4 @@ expect standing_of([5], misses: [15]).status == :no_reference_before
 expect standing_of([25, 5]).status == :drifted
 expect standing_of([45, 35]).status == :awaiting_reference
 expect standing_of([5, 15, 16, 25], misses: [11]) == Standing { status: :accepted, reading_id: 15 }
+expect standing_of([25, 17, 15, 16]) == Standing { status: :accepted, reading_id: 15 }

@@ -68,11 +68,10 @@ fn update_statuses(staff: Staff<Text>, edit tx: Tx, run_ids: [Int]) -> Changes {
     select reading.point_id, reading.id as reading_id, run.ran_at, reading.fit
     from {readings} join {access.runs_for_staff(staff)} on run.id = reading.run_id
     where reading.point_id = any({tried.map(point => point.id)})
-    order by run.ran_at, reading.id
     """)
-  if rows.is_empty() { return Changes {} }
-  references =
-    references_around(edit tx, rows[0].attempt.ran_at, rows[rows.size - 1].attempt.ran_at)
+  times = rows.map(row => row.attempt.ran_at)
+  (some(first), some(last)) = (times.min(), times.max()) else return Changes {}
+  references = references_around(edit tx, first, last)
 
   var attempts = Map<Int, List<Attempt>>()
   for row in rows { attempts.get_or_insert(row.point_id, []).push(row.attempt) }
