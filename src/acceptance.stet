@@ -131,6 +131,9 @@ pub proof fn failure_reopens_its_points(
     is_reopened(was, now) == all_hits_depend(attempts, before, :trusted, failed)
   }
 
+  // One that isn't reopened stands just as it did.
+  claim if was.work is none { is_reopened(was, now) == (now != was) }
+
   claim if was == :awaiting_reference {
     is_reopened(was, now) == all_hits_depend(attempts, before, :awaiting_reference, failed)
   }
@@ -146,6 +149,33 @@ pub proof fn failure_reopens_its_points(
       }
   } by {
     timeline.failure_spoils_its_runs(before, after, failed, each.ran_at)
+  }
+}
+
+// A passing reference never takes a point away from its owner, or puts one back on the list of
+// work.
+pub proof fn pass_reopens_nothing(
+  attempts: [Attempt],
+  before: Timeline,
+  after: Timeline,
+  passed: Moment,
+  was: Status,
+  now: Status,
+) {
+  require timeline.gains_pass(before, after, passed)
+  require every each in attempts { each.ran_at != passed }
+  require was == standing(attempts, before).status, now == standing(attempts, after).status
+
+  claim not is_reopened(was, now)
+  claim if was == :accepted { now == :accepted }
+
+  prove every each in attempts {
+    (if each.hits_with(before, :trusted) { each.hits_with(after, :trusted) })
+      and if each.hits_with(before, :awaiting_reference) {
+        each.hits_with(after, :awaiting_reference) or each.hits_with(after, :trusted)
+      }
+  } by {
+    timeline.pass_spoils_no_run(before, after, passed, each.ran_at)
   }
 }
 

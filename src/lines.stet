@@ -41,6 +41,8 @@ pub fn Sweep.angles(self) -> List<Angle> {
 }
 
 fn Line.target_at(self, angle: Angle) -> Target {
+  claim result.configuration == @configuration and result.speed == @speed and result.angle == angle
+
   Target { configuration: @configuration, speed: @speed, angle }
 }
 
@@ -59,7 +61,12 @@ pub fn targets(lines: [Line]) -> List<Target> {
   }
 
   var found = Set<Target>()
-  for line in lines {
+  for at, line in lines {
+    // Without this, the proof takes a minute of searching.
+    invariant every done in lines[..at] {
+      every angle in done.sweep.angles() { found.has(done.target_at(angle)) }
+    }
+
     for angle in line.sweep.angles() { found.add(line.target_at(angle)) }
   }
 

@@ -74,3 +74,25 @@ pub proof fn failure_spoils_its_runs(
     after.expected_trust(run) == before.expected_trust(run)
   }
 }
+
+// `after` is `before` with one more reference, which passed.
+pub spec fn gains_pass(before: Timeline, after: Timeline, passed: Moment) -> Bool {
+  added = Check { ran_at: passed, has_passed: true }
+  after.checks.has(added)
+    and (every each in after.checks { each == added or before.checks.has(each) })
+    and (every each in before.checks { after.checks.has(each) })
+}
+
+// A passing reference changes nothing for a run that doesn't depend on it, and spoils no run.
+pub proof fn pass_spoils_no_run(before: Timeline, after: Timeline, passed: Moment, run: Moment) {
+  require gains_pass(before, after, passed), run != passed
+
+  claim if not before.depends(run, passed) {
+    after.expected_trust(run) == before.expected_trust(run)
+  }
+
+  claim if before.expected_trust(run) == :trusted { after.expected_trust(run) == :trusted }
+  claim if before.expected_trust(run) == :awaiting_reference {
+    after.expected_trust(run) is :awaiting_reference | :trusted
+  }
+}
