@@ -22,7 +22,10 @@ pub fn time_of(minute: Int) -> Text {
   "2027-02-28T{(minute / 60).zero_pad(2)}:{(minute % 60).zero_pad(2)}:00Z"
 }
 
-fn loads(lift: Str) -> Text { `{"lift":` + lift + `,"drag":0.03,"moment":-0.1}` }
+// The defaults are the standard's.
+pub fn loads(lift: Str = "0.5", drag: Str = "0.03", moment: Str = "-0.1") -> Text {
+  "\{\"lift\":{lift},\"drag\":{drag},\"moment\":{moment}}"
+}
 
 pub fn set_standard(client: TestClient, lift: Str = "0.5") -> Reply {
   limits = `"lift_limit":0.01,"drag_limit":0.001,"moment_limit":0.005`
@@ -35,16 +38,16 @@ pub fn open_tunnel() -> TestClient {
   add_account("otto", :operator)
 }
 
-pub fn upload_reference(client: TestClient, ran_at: Str, lift: Str) -> Reply {
-  client.post("/references", "\{\"ran_at\":\"{ran_at}\",\"loads\":{loads(lift)}}")
+pub fn upload_reference(client: TestClient, ran_at: Str, measured: Str) -> Reply {
+  client.post("/references", "\{\"ran_at\":\"{ran_at}\",\"loads\":{measured}}")
 }
 
 pub fn good_reference(client: TestClient, minute: Int) -> Reply {
-  upload_reference(client, time_of(minute), "0.505")
+  upload_reference(client, time_of(minute), loads("0.505"))
 }
 
 pub fn bad_reference(client: TestClient, minute: Int) -> Reply {
-  upload_reference(client, time_of(minute), "0.52")
+  upload_reference(client, time_of(minute), loads("0.52"))
 }
 
 pub fn line(configuration: Str, speed: Int, first: Int, last: Int, step: Str = "2") -> Text {
@@ -52,14 +55,20 @@ pub fn line(configuration: Str, speed: Int, first: Int, last: Int, step: Str = "
   "\{\"configuration\":\"{configuration}\",\"speed\":{speed},\"sweep\":{sweep}}"
 }
 
-// The order's tolerance is 0.5 m/s and 0.1 degrees.
-pub fn place_order(client: TestClient, lines: [Text]) -> Reply {
-  tolerance = `"tolerance":{"speed":0.5,"angle":0.1}`
+// `speed` and `angle` are the order's tolerances.
+pub fn place_order(
+  client: TestClient,
+  lines: [Text],
+  speed: Str = "0.5",
+  angle: Str = "0.1",
+) -> Reply {
+  tolerance = "\"tolerance\":\{\"speed\":{speed},\"angle\":{angle}}"
   title = "{client.name}'s wing"
   client.post("/orders", "\{\"title\":\"{title}\",{tolerance},\"lines\":[{lines.join(",")}]}")
 }
 
-// Each reading is a speed and an angle. Its lift is the run's minute, to show where it came from.
+// Each reading is a speed and an angle. To show where it came from, its lift is the run's minute,
+// its drag is its place in the run, counting from 1, and its moment is minus the order's id.
 pub fn upload_run(
   client: TestClient,
   order: Int,
@@ -67,8 +76,10 @@ pub fn upload_run(
   configuration: Str,
   readings: [(Str, Str)],
 ) -> Reply {
-  items = readings.map(((speed, angle)) => {
-    "\{\"speed\":{speed},\"angle\":{angle},\"loads\":{loads("{minute}")}}"
+  items = List.filled_by(readings.size, at => {
+    (speed, angle) = readings[at]
+    measured = loads(lift: "{minute}", drag: "{at + 1}", moment: "{-order}")
+    "\{\"speed\":{speed},\"angle\":{angle},\"loads\":{measured}}"
   })
 
   head = "\"configuration\":\"{configuration}\",\"ran_at\":\"{time_of(minute)}\""

@@ -7,8 +7,9 @@ import server/db { Schema }
 import server/scenarios { TestClient, anonymous, kill, start }
 import server/test_db
 import ./helpers {
-  add_account, admin, admin_token, bad_reference, column, good_reference, statuses, line,
+  add_account, admin, admin_token, bad_reference, column, good_reference, statuses, line, loads,
   open_tunnel, outline, place_order, reject, run_angles, upload_run, set_standard, upload_reference,
+  time_of,
 }
 import ./model { Model, Run }
 
@@ -60,12 +61,55 @@ test "a reference needs an operator, and a time of its own that has passed" {
   with_server(() => {
     otto = open_tunnel()
     expect good_reference(add_account("ann", :aerodynamicist), 1).status() == 403
-    expect upload_reference(otto, "2027-03-01T10:00:00Z", "0.5").text_at("field") == "ran_at"
-    expect upload_reference(otto, "9999-12-31T23:59:59Z", "0.5").status() == 400
+    expect upload_reference(otto, "2027-03-01T10:00:00Z", loads()).text_at("field") == "ran_at"
+    expect upload_reference(otto, "9999-12-31T23:59:59Z", loads()).status() == 400
     expect bad_reference(otto, 0).status() == 201
     expect good_reference(otto, 0).text_at("code") == "time_taken"
-    expect upload_reference(otto, "2027-02-28T01:00:00+01:00", "0.5").status() == 409
+    expect upload_reference(otto, "2027-02-28T01:00:00+01:00", loads()).status() == 409
     expect otto.get("/references").int_at("items.size") == 1
+  })
+}
+
+test "each coefficient is judged by its own value and limit, on both sides" {
+  with_server(() => {
+    otto = open_tunnel()
+    cases = [
+      (loads(lift: "0.51", drag: "0.031", moment: "-0.095"), "true"),
+      (loads(lift: "0.49", drag: "0.029", moment: "-0.105"), "true"),
+      (loads(lift: "0.510001"), "false"),
+      (loads(lift: "0.489999"), "false"),
+      (loads(drag: "0.031001"), "false"),
+      (loads(drag: "0.028999"), "false"),
+      (loads(moment: "-0.094999"), "false"),
+      (loads(moment: "-0.105001"), "false"),
+    ]
+
+    for minute, (measured, has_passed) in cases {
+      expect upload_reference(otto, time_of(minute), measured).json_at("has_passed") == has_passed
+    }
+  })
+}
+
+test "a standard and a reference read back as they were sent" {
+  with_server(() => {
+    otto = open_tunnel()
+    standard = otto.get("/standards")
+    expect standard.json_at("items.0.standard.expected")
+      == loads("0.500000", "0.030000", "-0.100000")
+    expect column(standard, "standard.lift_limit") == "0.010000"
+    expect column(standard, "standard.drag_limit") == "0.001000"
+    expect column(standard, "standard.moment_limit") == "0.005000"
+
+    newest = set_standard(admin()).int_at("id")
+    measured = loads("0.500001", "0.030002", "-0.100003")
+    id = upload_reference(otto, "2027-02-28T01:02:03.000004+01:00", measured).int_at("id")
+    expect reject(otto, id).json_at("loads") == measured
+
+    listed = otto.get("/references")
+    expect listed.json_at("items.0.loads") == measured
+    expect column(listed, "ran_at") == "2027-02-28T00:02:03.000004Z"
+    expect listed.int_at("items.0.standard_id") == newest
+    expect listed.int_at("items.0.rejected_by") == 2
   })
 }
 
@@ -132,6 +176,24 @@ test "each reading is matched to a point of its run's order and configuration" {
   })
 }
 
+test "a run is matched by its own order's tolerances for speed and for angle" {
+  with_server(() => {
+    (otto, ann) = (open_tunnel(), add_account("ann", :aerodynamicist))
+    lines = [line("clean", 50, 0, 0)]
+    (usual, other) = (place_order(ann, lines), place_order(ann, lines, speed: "0.2", angle: "0.3"))
+    expect other.json_at("tolerance") == `{"speed":0.200,"angle":0.300}`
+
+    readings = [("50.5", "0.1"), ("49.8", "-0.3"), ("49.499", "0"), ("50", "0.301")]
+    for minute, (order, hit) in [(usual.int_at("id"), 0), (other.int_at("id"), 1)] {
+      run = upload_run(otto, order, minute, "clean", readings)
+      for at in 0..readings.size {
+        expect run.text_at("readings.{at}.fit")
+          == if at == hit { "within_tolerance" } else { "out_of_tolerance" }
+      }
+    }
+  })
+}
+
 test "a run needs an operator, a configuration of its order and a time of its own" {
   with_server(() => {
     (otto, ann) = (open_tunnel(), add_account("ann", :aerodynamicist))
@@ -169,6 +231,20 @@ test "a point that's within tolerance is accepted once a second reference passes
     expect good_reference(otto, 20).json_at("points") == `{"accepted":[1],"reopened":[]}`
     expect statuses(ann, id) == "accepted out_of_tolerance not_run"
     expect column(ann.get("/orders/{id}/results"), "angle") == "0.100"
+  })
+}
+
+test "a result has all that its reading measured, and is the point's earliest good one" {
+  with_order((otto, ann, id) => {
+    for minute in [10, 20] { _ = good_reference(otto, minute) }
+    _ = upload_run(otto, id, 15, "clean", [("50", "2")])
+
+    // This run is uploaded later but was made earlier. It misses once, and then hits twice.
+    run = upload_run(otto, id, 12, "clean", [("50.501", "2"), ("49.6", "2.07"), ("50", "2")])
+    expect run.json_at("points") == `{"accepted":[],"reopened":[]}`
+    expect ann.get("/orders/{id}/results").json_at("items")
+      == `[{"point_id":2,"configuration":"clean","speed":49.600,"angle":2.070,`
+        + `"loads":{"lift":12.000000,"drag":2.000000,"moment":-1.000000},"run_id":2}]`
   })
 }
 
