@@ -91,11 +91,15 @@ pub fn run_angles(client: TestClient, order: Int, minute: Int, angles: [Str]) ->
   upload_run(client, order, minute, "clean", angles.map(angle => ("50", angle)))
 }
 
-// One field of each item in a page, with spaces between them.
-pub fn column(page: Reply, field: Str) -> Text {
-  values = List.filled_by(Size(page.int_at("items.size")), at => page.json_at("items.{at}.{field}"))
-  values.join(" ").replace(`"`, "")
+// These fields of each item in one of a reply's lists, with spaces between them.
+pub fn rows(reply: Reply, list: Str, fields: [Str]) -> List<Text> {
+  List.filled_by(Size(reply.int_at("{list}.size")), at => {
+    fields.map(field => reply.json_at("{list}.{at}.{field}")).join(" ").replace(`"`, "")
+  })
 }
+
+// One field of each item in a page, with spaces between them.
+pub fn column(page: Reply, field: Str) -> Text { rows(page, "items", [field]).join(" ") }
 
 pub fn statuses(client: TestClient, order: Int) -> Text {
   column(client.get("/orders/{order}/points"), "status")

@@ -1,17 +1,18 @@
 // These tests run the real server beside an empty database, on a simulated network and clock.
+import json
 import keys { FakeKeys }
 import sql
 import tasks
 import server/access_test { Customer }
 import server/db { Schema }
-import server/scenarios { TestClient, anonymous, kill, start }
+import server/scenarios { Reply, TestClient, anonymous, kill, start }
 import server/test_db
 import ./helpers {
   add_account, admin, admin_token, bad_reference, column, good_reference, statuses, line, loads,
-  open_tunnel, outline, place_order, reject, run_angles, upload_run, set_standard, upload_reference,
-  time_of,
+  open_tunnel, outline, place_order, reject, rows, run_angles, upload_run, set_standard,
+  upload_reference, time_of,
 }
-import ./model { Model, Run }
+import ./model { Event, Model, Point, Reading, Run }
 
 with scenarios
 
@@ -411,67 +412,156 @@ test "a point that the tunnel tried and didn't deliver remains as a free repeat"
 // ## Against a plain model
 
 type Minute = Int where 0 <= it < 14
-type Aim = hit | miss | skip
-type Action = pass(Minute) | drift(Minute) | reject(Minute) | run(Minute, Bool, Aim, Aim)
+type Aim = hit | miss_then_hit_twice | wrong_speed | wrong_angle | skip
+
+// A run aims at 0 and 2 degrees at 50 m/s, and at 0 degrees at 60 m/s.
+data Plan { is_second_order: Bool, is_flaps: Bool, aims: [Aim; 3] }
+type Action = pass(Minute) | drift(Minute) | reject(Minute) | run(Minute, Plan)
 type Actions = List<Action> where it.size <= 14
 
-// There are two orders, with ids 1 and 2, and each has points at 0 and 2 degrees.
-fn expect_agreement(client: TestClient, plain: Model) {
-  var remaining = List<Text>()
-  for order in 1..=2 {
-    points = [order * 2 - 2, order * 2 - 1]
-    lifts = points.filter_map(point => plain.accepted_minute(point)).map(at => "{at}.000000")
-    expect column(client.get("/orders/{order}/results"), "loads.lift") == lifts.join(" ")
+const spots = [(50_000, 0), (50_000, 2_000), (60_000, 0)]
 
-    cents = 1250 * points.count(point => plain.ever_accepted.has(point))
-    free = points.count(point => plain.remains(point) and plain.was_tried(point))
-    expect bill(client, order) == "{cents / 100}.{(cents % 100).zero_pad(2)} of 25.00, {free} free"
+fn Plan.run(self) -> Run {
+  var readings = [Reading { speed: 0, angle: 0 }].list()
+  for at, (speed, angle) in spots {
+    errors: List<(Int, Int)> = match @aims[at] {
+      :hit => [(500, -100)]
+      :miss_then_hit_twice => [(0, -101), (-500, 100), (0, 0)]
+      :wrong_speed => [(-501, 0)]
+      :wrong_angle => [(0, 101)]
+      :skip => []
+    }
 
-    for point in points.filter(point => plain.remains(point)) {
-      remaining.push(if plain.was_tried(point) { "{point + 1}*" } else { "{point + 1}" })
+    for (faster, steeper) in errors {
+      readings.push(Reading { speed: speed + faster, angle: angle + steeper })
     }
   }
 
-  listed = outline(client.get("/remaining"))
-  expect listed == if remaining.is_empty() { "" } else { "clean: {remaining.join(" ")}" }
+  Run {
+    order: if @is_second_order { 2 } else { 1 },
+    configuration: if @is_flaps { "flaps" } else { "clean" },
+    readings,
+  }
+}
+
+// Places two orders that ask for the same, and returns their points. The flaps have no 2 degrees.
+fn place_twin_orders(client: TestClient) -> List<Point> {
+  var points = List<Point>()
+  for order in 1..=2 {
+    wanted = [
+      ("flaps", 60, 0),
+      ("clean", 50, 2),
+      ("clean", 60, 0),
+      ("flaps", 50, 0),
+      ("clean", 50, 0),
+    ]
+    _ = place_order(client, wanted.map(((name, speed, angle)) => line(name, speed, angle, angle)))
+    for (configuration, speed, angle) in wanted {
+      id = points.size + 1
+      points.push(Point { id, order, configuration, speed: speed * 1000, angle: angle * 1000 })
+    }
+  }
+
+  points
+}
+
+fn thousandths(count: Int) -> Text { (F64(count) / 1000).to_fixed(3) }
+fn dollars(points: Int) -> Text { (F64(points) * 12.5).to_fixed(2) }
+
+fn expect_same_order(client: TestClient, order: Int, plain: Model) {
+  points = plain.points.filter(point => point.order == order)
+  expect statuses(client, order) == points.map(point => plain.status(point)).join(" ")
+
+  results = points.filter_map(point => {
+    found = try plain.result(point)
+    "{point.id} {point.configuration} {thousandths(found.reading.speed)} "
+      + "{thousandths(found.reading.angle)} {found.minute}.000000 {found.place + 1}.000000"
+  })
+
+  fields = ["point_id", "configuration", "speed", "angle", "loads.lift", "loads.drag"]
+  expect rows(client.get("/orders/{order}/results"), "items", fields) == results
+
+  reply = client.get("/orders/{order}/bill")
+  billed = points.filter(point => plain.billed.has(point.id))
+  expect rows(reply, "charges", ["point_id", "amount"]) == billed.map(point => "{point.id} 12.50")
+  expect reply.json_at("total") == dollars(billed.size)
+  expect reply.json_at("quote") == dollars(points.size)
+  expect reply.int_at("free_repeats_owed")
+    == points.count(point => plain.remains(point) and plain.was_tried(point))
+}
+
+fn expect_same_work(client: TestClient, plain: Model) {
+  var groups = List<(Text, List<Text>)>()
+  for name in ["clean", "flaps"] {
+    left = plain.points.filter(point => point.configuration == name and plain.remains(point))
+    items = left.sorted_by(point => (point.order, point.speed, point.angle)).map(point => {
+      work = if plain.was_tried(point) { "free_repeat" } else { "first_attempt" }
+      "{point.id} {point.order} {thousandths(point.speed)} {thousandths(point.angle)} {work} "
+        + plain.status(point)
+    })
+
+    if not items.is_empty() { groups.push((name, items)) }
+  }
+
+  reply = client.get("/remaining")
+  expect rows(reply, "configurations", ["configuration"]) == groups.map(group => group.0)
+  for at, (_, items) in groups {
+    fields = ["id", "order_id", "speed", "angle", "work", "status"]
+    expect rows(reply, "configurations.{at}.points", fields) == items
+  }
+}
+
+fn send_run(otto: TestClient, minute: Int, run: Run, plain: Model) -> Reply {
+  texts = run.readings.map(each => (thousandths(each.speed), thousandths(each.angle)))
+  readings = texts.map(each => (each.0[..], each.1[..]))
+  reply = upload_run(otto, run.order, minute, run.configuration, readings)
+  if reply.status() != 201 { return reply }
+
+  expect rows(reply, "readings", ["point_id", "fit"]) == run.readings.map(reading => {
+    point = plain.point_for(run, reading) else return "null null"
+    "{point.id} {if point.is_within(1, reading) { "within_tolerance" } else { "out_of_tolerance" }}"
+  })
+
+  reply
 }
 
 // Takes the action in both the server and the model. `ids` has each reference's id by its minute.
 fn act(otto: TestClient, action: Action, edit plain: Model, edit ids: Map<Int, Int>) {
-  match action {
-    :pass(minute) | :drift(minute) => {
-      passes = action is :pass(_)
-      reply = if passes { good_reference(otto, minute) } else { bad_reference(otto, minute) }
-      expect reply.status() == if plain.minutes[minute] is none { 201 } else { 409 }
-      if reply.status() == 409 { return }
-      ids[minute] = reply.int_at("id")
-      plain.record(minute, :reference(passes), 4)
-    }
-    :reject(minute) => if ids.get(minute) is some(id) {
-      had_passed = plain.minutes[minute] is some(:reference(true))
-      expect reject(otto, id).status() == if had_passed { 200 } else { 409 }
-      plain.record(minute, :reference(false), 4)
-    }
-    :run(minute, is_second, at_zero, at_two) => {
-      order = if is_second { 2 } else { 1 }
-      var run = Run { hits: [], misses: [] }, angles: List<Str> = ["30"]
-      for at, aim in [at_zero, at_two] {
-        if aim == :hit {
-          run.hits.push(order * 2 - 2 + at)
-          angles.push(["-0.1", "2.1"][at])
-        }
-
-        if aim == :miss {
-          run.misses.push(order * 2 - 2 + at)
-          angles.push(["0.101", "1.899"][at])
-        }
-      }
-
-      status = run_angles(otto, order, minute, angles).status()
-      expect status == if plain.minutes[minute] is none { 201 } else { 409 }
-      if status == 201 { plain.record(minute, :run(run), 4) }
-    }
+  (minute, event, reply) = match action {
+    :pass(at) => (at, Event.reference(true), good_reference(otto, at))
+    :drift(at) => (at, Event.reference(false), bad_reference(otto, at))
+    :reject(at) => (at, Event.reference(false), reject(otto, ids.get(at) else return))
+    :run(at, plan) => (at, Event.run(plan.run()), send_run(otto, at, plan.run(), plain))
   }
+
+  expect reply.status() == match (action, plain.minutes[minute]) {
+    (:reject(_), some(:reference(true))) => 200
+    (_, none) => 201
+    else => 409
+  }
+
+  if reply.status() == 409 { return }
+
+  if event is :reference(_) { ids[minute] = reply.int_at("id") }
+  changes = plain.record(minute, event)
+  expect reply.json_at("points.accepted") == json.encode(changes.accepted)
+  expect reply.json_at("points.reopened") == json.encode(changes.reopened)
+}
+
+// The references in `passes` come first, and only their replies are compared.
+fn compare_with_model(passes: [Minute], actions: [Action]) {
+  with_server(() => {
+    (otto, ann) = (open_tunnel(), add_account("ann", :aerodynamicist))
+    var plain = Model { points: place_twin_orders(ann), minutes: List.filled(14, none) }
+    var ids = Map<Int, Int>()
+    for minute in passes { act(otto, :pass(minute), edit plain, edit ids) }
+
+    for action in actions {
+      act(otto, action, edit plain, edit ids)
+      for order in 1..=2 { expect_same_order(ann, order, plain) }
+      expect_same_work(ann, plain)
+    }
+  })
 }
 
 // Few random lists would get a point accepted, so a case may start with some references.
@@ -480,20 +570,30 @@ test "the server agrees with a plain model after each upload, in any order" (
   actions: Actions,
 ) {
   set_time_limit(5m)
-  with_server(() => {
-    (otto, ann) = (open_tunnel(), add_account("ann", :aerodynamicist))
-    for _ in 0..2 { _ = place_order(ann, [line("clean", 50, 0, 2)]) }
+  compare_with_model(if starts_empty { [] } else { [0, 5, 10] }, actions)
+}
 
-    var plain = Model { minutes: List.filled(14, none) }, ids = Map<Int, Int>()
-    if not starts_empty {
-      for minute in [0, 5, 10] { act(otto, :pass(Minute(minute)), edit plain, edit ids) }
-    }
-
-    for action in actions {
-      act(otto, action, edit plain, edit ids)
-      expect_agreement(ann, plain)
-    }
-  })
+test "the server agrees with the model as points go through every status" {
+  clean = Plan { is_second_order: false, is_flaps: false, aims: [:hit, :wrong_speed, :hit] }
+  flaps = Plan { is_second_order: true, is_flaps: true, aims: [:miss_then_hit_twice, :hit, :skip] }
+  again = Plan { ..clean, aims: [:miss_then_hit_twice, :hit, :wrong_angle] }
+  compare_with_model(
+    [],
+    [
+      :run(3, clean),
+      :run(4, flaps),
+      :pass(1),  // The points that were hit now wait,
+      :pass(6),  // and are accepted.
+      :run(9, again),
+      :drift(5),  // One goes back to waiting, and the others have drifted.
+      :drift(13),
+      :pass(11),       // This rescues the run at 9.
+      :run(7, again),  // Its points' results change.
+      :run(8, flaps),
+      :reject(6),
+      :reject(6),
+    ],
+  )
 }
 
 // ## Races and failures

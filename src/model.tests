@@ -1,11 +1,33 @@
 // A slow and plain version of SPEC.md's rules, which calls nothing of the server's.
 
-// Points are numbered from 0, across all orders.
+// Speeds and angles are in thousandths.
+pub data Point { id: Int, order: Int, configuration: Text, speed: Int, angle: Int }
+pub data Reading { speed: Int, angle: Int }
+pub data Run { order: Int, configuration: Text, readings: List<Reading> }
 pub type Event = reference(Bool) | run(Run)
-pub data Run { hits: List<Int>, misses: List<Int> }
+
+// `place` is the reading's position in its run, and `before` and `after` say whether the nearest
+// reference on that side passed.
+pub data Attempt { minute: Int, place: Int, reading: Reading, before: Bool?, after: Bool? }
 
 // `minutes` has what the tunnel did in each minute, as far as it has been uploaded.
-pub data Model { minutes: List<Event?>, ever_accepted: Set<Int> = Set() }
+pub data Model { points: List<Point>, minutes: List<Event?>, billed: Set<Int> = Set() }
+
+pub data Changes { accepted: List<Int>, reopened: List<Int> }
+
+// The tolerances are 0.5 m/s and 0.1 degrees. No reading may be within five of two points.
+pub fn Point.is_within(self, tolerances: Int, reading: Reading) -> Bool {
+  (reading.speed - @speed).abs() <= 500 * tolerances
+    and (reading.angle - @angle).abs() <= 100 * tolerances
+}
+
+pub fn Model.point_for(self, run: Run, reading: Reading) -> Point? {
+  @points.first_where(point => {
+    point.order == run.order
+      and point.configuration == run.configuration
+      and point.is_within(5, reading)
+  })
+}
 
 // Whether the first reference in this direction passed, or none if there isn't one.
 fn Model.next_reference(self, minute: Int, direction: Int) -> Bool? {
@@ -18,33 +40,57 @@ fn Model.next_reference(self, minute: Int, direction: Int) -> Bool? {
   none
 }
 
-// The first minute that hit this point after a passing reference, and has this one next.
-fn Model.first_hit(self, point: Int, closing: Bool?) -> Int? {
+// Oldest first.
+fn Model.attempts(self, point: Point) -> List<Attempt> {
+  var found = List<Attempt>()
   for minute, event in @minutes {
     some(:run(run)) = event else continue
-    if run.hits.has(point)
-        and @next_reference(minute, -1) == true
-        and @next_reference(minute, 1) == closing {
-      return minute
+    (before, after) = (@next_reference(minute, -1), @next_reference(minute, 1))
+    for place, reading in run.readings {
+      if @point_for(run, reading) != point { continue }
+      found.push(Attempt { minute, place, reading, before, after })
     }
   }
 
-  none
+  found
 }
 
-pub fn Model.accepted_minute(self, point: Int) -> Int? { @first_hit(point, true) }
-
-pub fn Model.remains(self, point: Int) -> Bool {
-  @first_hit(point, true) is none and @first_hit(point, none) is none
+fn Model.hits(self, point: Point) -> List<Attempt> {
+  @attempts(point).filter(attempt => point.is_within(1, attempt.reading))
 }
 
-pub fn Model.was_tried(self, point: Int) -> Bool {
-  @minutes.any(event => event is some(:run(run)) and (run.hits.has(point) or run.misses.has(point)))
+pub fn Model.result(self, point: Point) -> Attempt? {
+  @hits(point).first_where(hit => hit.before == true and hit.after == true)
 }
 
-pub fn Model.record(edit self, minute: Int, take event: Event, point_count: Int) {
+pub fn Model.status(self, point: Point) -> Text {
+  hits = @hits(point)
+  if @result(point) is not none { return "accepted" }
+  if hits.any(hit => hit.before == true and hit.after is none) { return "awaiting_reference" }
+  if hits.any(hit => hit.before == false or hit.after == false) { return "drifted" }
+  if not hits.is_empty() { return "no_reference_before" }
+  if @was_tried(point) { "out_of_tolerance" } else { "not_run" }
+}
+
+pub fn Model.remains(self, point: Point) -> Bool {
+  not @hits(point).any(hit => hit.before == true and hit.after != false)
+}
+
+pub fn Model.was_tried(self, point: Point) -> Bool { not @attempts(point).is_empty() }
+
+pub fn Model.record(edit self, minute: Int, take event: Event) -> Changes {
+  earlier = copy self
   @minutes[minute] = event
-  for point in 0..point_count {
-    if @accepted_minute(point) is not none { @ever_accepted.add(point) }
+
+  var changes = Changes { accepted: [], reopened: [] }
+  for point in earlier.points {
+    (had_result, has_result) = (earlier.result(point) is not none, @result(point) is not none)
+    if has_result { @billed.add(point.id) }
+    if has_result and not had_result { changes.accepted.push(point.id) }
+    if (had_result and not has_result) or (@remains(point) and not earlier.remains(point)) {
+      changes.reopened.push(point.id)
+    }
   }
+
+  changes
 }
