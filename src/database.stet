@@ -141,5 +141,92 @@ pub Migrations is db.Schema {
     db_rules.on_update("charge_is_final", "charge", "false"),
     db_rules.on_delete("charge_is_kept", "charge", "false"),
     db.step("index_point_status", "create index point_by_status on point (status)"),
+
+    // What a point is accepted on stays as it was uploaded, so the rules below needn't watch it.
+    db_rules.on_update("standard_is_final", "standard", "false"),
+    db_rules.on_update("order_is_final", "test_order", "false"),
+    db_rules.on_update("run_is_final", "run", "false"),
+    db_rules.on_update("reading_is_final", "reading", "false"),
+    db_rules.on_delete("reading_is_kept", "reading", "false"),
+    db_rules.on_delete("point_is_kept", "point", "false"),
+    db_rules.on_delete("reference_is_kept", "reference", "false"),
+    db_rules.on_update(
+      "point_keeps_its_target",
+      "point",
+      """
+        (new.id, new.order_id, new.configuration, new.speed, new.angle)
+          = (old.id, old.order_id, old.configuration, old.speed, old.angle)
+        """,
+    ),
+    db_rules.on_update(
+      "reference_keeps_its_loads",
+      "reference",
+      """
+        (new.ran_at, new.standard_id, new.lift, new.drag, new.moment)
+          = (old.ran_at, old.standard_id, old.lift, old.drag, old.moment)
+        """,
+    ),
+
+    // A point is accepted only by an update, and only on good data. The rules work that out from
+    // the measurements, and share nothing with the code that decides.
+    db_rules.on_insert("point_starts_not_run", "point", "new.status = 'not_run'"),
+    db_rules.on_update(
+      "accepted_is_within_tolerance",
+      "point",
+      """
+        new.reading_id is null or exists (
+          select 1 from reading
+            join run on run.id = reading.run_id
+            join test_order on test_order.id = run.order_id
+          where reading.id = new.reading_id
+            and run.configuration = new.configuration
+            and abs(reading.speed - new.speed) <= test_order.speed_tolerance
+            and abs(reading.angle - new.angle) <= test_order.angle_tolerance)
+        """,
+    ),
+    db_rules.on_update(
+      "accepted_is_between_passes",
+      "point",
+      """
+        new.reading_id is null or exists (
+          select 1 from reading join run on run.id = reading.run_id
+          where reading.id = new.reading_id
+            and (select has_passed from reference where reference.ran_at < run.ran_at
+              order by reference.ran_at desc limit 1)
+            and (select has_passed from reference where reference.ran_at > run.ran_at
+              order by reference.ran_at limit 1))
+        """,
+    ),
+    db_rules.on_update(
+      "accepted_is_charged",
+      "point",
+      "new.reading_id is null or exists (select 1 from charge where point_id = new.id)",
+    ),
+    db_rules.on_insert(
+      "reference_meets_its_standard",
+      "reference",
+      """
+        new.has_passed = (
+          select abs(new.lift - lift) <= lift_limit
+            and abs(new.drag - drag) <= drag_limit
+            and abs(new.moment - moment) <= moment_limit
+          from standard where id = new.standard_id)
+        """,
+    ),
+    db_rules.on_insert("failure_reopens_its_points", "reference", no_result_on_a_failure),
+    db_rules.on_update("rejection_reopens_its_points", "reference", no_result_on_a_failure),
   ]
 }
+
+// If this reference has failed, no result comes from a run between it and its neighbors. Steps that
+// have run use this, so never edit it.
+const no_result_on_a_failure: Literal = """
+  new.has_passed or not exists (
+    select 1 from run
+      join reading on reading.run_id = run.id
+      join point on point.id = reading.point_id and point.reading_id = reading.id
+    where run.ran_at > coalesce(
+        (select max(reference.ran_at) from reference where reference.ran_at < new.ran_at), '-infinity')
+      and run.ran_at < coalesce(
+        (select min(reference.ran_at) from reference where reference.ran_at > new.ran_at), 'infinity'))
+  """

@@ -342,35 +342,178 @@ test "an order keeps the price at which it was placed" {
   })
 }
 
-fn database_allows(statement: sql.Statement) -> Bool {
+// ## The database's own rules
+
+// Sends statements in one transaction, as a faulty route would. Returns the name of the constraint
+// or the rule that refused them, or "saved".
+fn verdict_on(first: sql.Statement, second: sql.Statement? = none) -> Text {
   with db.Pool = db.new_pool(), db.Db = test_db.of_scene() {
-    db.transaction(tx => tx.execute(statement)) catch _ { return false }
+    db.transaction(tx => {
+      tx.execute(first)
+      if second is some(statement) { tx.execute(statement) }
+    }) catch e {
+      if e.cause is :constraint(name) | :duplicate(name) | :foreign_key(name) { return name }
+      return "{e}".trim_prefix("it broke the rule ")
+    }
   }
 
-  true
+  "saved"
 }
 
-test "the database itself refuses a wrong charge, and the return of a failed reference" {
+// References pass at 10 and 20 minutes, and fail at 30. Point 1 is accepted on reading 1, and
+// point 2 has drifted on reading 2.
+fn with_history(scene: fn(TestClient, Int)) {
   with_order((otto, _, id) => {
     for minute in [10, 20] { _ = good_reference(otto, minute) }
     _ = bad_reference(otto, 30)
     _ = run_angles(otto, id, 11, ["0"])
     _ = run_angles(otto, id, 21, ["2"])
-    expect not database_allows(
-      "insert into charge (order_id, point_id, amount) values (1, 1, 12.5)"
-    )
-    expect not database_allows(
-      "insert into charge (order_id, point_id, amount) values (1, 2, 12.5)"
-    )
-    expect not database_allows("update charge set amount = 25")
-    expect not database_allows("delete from charge")
-    expect not database_allows("update reference set has_passed = true where id = 3")
-    expect not database_allows("update point set status = 'accepted' where id = 2")
-    expect not database_allows("update point set status = 'accepted', reading_id = 1 where id = 2")
+    scene(otto, id)
+  })
+}
 
-    expect database_allows("update point set status = 'accepted', reading_id = 2 where id = 2")
-    expect not database_allows("insert into charge (order_id, point_id, amount) values (1, 2, 13)")
-    expect database_allows("insert into charge (order_id, point_id, amount) values (1, 2, 12.5)")
+test "the database itself refuses a wrong charge, and the return of a failed reference" {
+  with_history((_, _) => {
+    expect verdict_on("insert into charge (order_id, point_id, amount) values (1, 1, 12.5)")
+      == "billed_once"
+    expect verdict_on("insert into charge (order_id, point_id, amount) values (1, 2, 12.5)")
+      == "charge_is_earned"
+    expect verdict_on("update charge set amount = 25") == "charge_is_final"
+    expect verdict_on("delete from charge") == "charge_is_kept"
+    expect verdict_on("update reference set has_passed = true where id = 3") == "failure_is_final"
+    expect verdict_on("update point set status = 'accepted' where id = 2") == "accepted_has_reading"
+    expect verdict_on("update point set status = 'accepted', reading_id = 1 where id = 2")
+      == "reading_is_of_point"
+  })
+}
+
+// Adds a reading that claims to hit point 3, which is the clean model at 50 m/s and 4 degrees, and
+// accepts the point on it. Its run and the charge are added too.
+fn verdict_on_result(
+  minute: Int = 15,
+  configuration: Str = "clean",
+  speed: Str = "50",
+  angle: Str = "4",
+  charge: Str? = "12.50",
+) -> Text {
+  verdict_on("""
+    with logged as (insert into tunnel_log values ({time_of(minute)}::text::timestamptz) returning *),
+      made as (
+        insert into run (order_id, configuration, ran_at, reading_count)
+        select 1, {configuration}, ran_at, 1 from logged returning id),
+      taken as (
+        insert into reading (order_id, run_id, speed, angle, lift, drag, moment, point_id, fit)
+        select 1, id, {speed}::text::numeric, {angle}::text::numeric, 0, 0, 0, 3, 'within_tolerance'
+        from made returning id),
+      billed as (
+        insert into charge (order_id, point_id, amount)
+        select 1, 3, {charge}::text::numeric where {charge}::text is not null)
+    update point set status = 'accepted', reading_id = (select id from taken) where id = 3
+    """)
+}
+
+test "the database accepts a point only within tolerance, between two passes and with its charge" {
+  with_history((otto, _) => {
+    for speed in ["49.499", "50.501"] {
+      expect verdict_on_result(speed: speed) == "accepted_is_within_tolerance"
+    }
+
+    for angle in ["3.899", "4.101"] {
+      expect verdict_on_result(angle: angle) == "accepted_is_within_tolerance"
+    }
+
+    expect verdict_on_result(configuration: "flaps") == "accepted_is_within_tolerance"
+
+    // These have no reference before, a failed one after, a failed one before, and none after.
+    _ = good_reference(otto, 40)
+    for minute in [5, 25, 35, 45] {
+      expect verdict_on_result(minute) == "accepted_is_between_passes"
+    }
+
+    expect verdict_on_result(charge: none) == "accepted_is_charged"
+    expect verdict_on_result(charge: "13") == "charge_is_earned"
+    expect verdict_on_result(speed: "50.5", angle: "3.9") == "saved"
+  })
+}
+
+test "the database refuses a point that's accepted on a drifted reading, or that starts out tried" {
+  with_history((_, _) => {
+    expect verdict_on(
+      "update point set status = 'accepted', reading_id = 2 where id = 2",
+      "insert into charge (order_id, point_id, amount) values (1, 2, 12.5)",
+    ) == "accepted_is_between_passes"
+    expect verdict_on("""
+      insert into point (order_id, configuration, speed, angle, status)
+      values (1, 'clean', 50, 6, 'awaiting_reference')
+      """)
+      == "point_starts_not_run"
+  })
+}
+
+// Adds a reference, and leaves the points as they are.
+fn verdict_on_reference(minute: Int, measured: Str, has_passed: Bool) -> Text {
+  verdict_on("""
+    with logged as (insert into tunnel_log values ({time_of(minute)}::text::timestamptz) returning *)
+    insert into reference (ran_at, standard_id, lift, drag, moment, has_passed)
+    select ran_at, 1, lift, drag, moment, {has_passed}
+    from logged, json_to_record({measured}::text::json) as (lift numeric, drag numeric, moment numeric)
+    """)
+}
+
+test "the database refuses a reference whose verdict isn't its standard's" {
+  with_history((_, _) => {
+    for drifted in [loads(lift: "0.489999"), loads(drag: "0.031001"), loads(moment: "-0.105001")] {
+      expect verdict_on_reference(40, drifted, true) == "reference_meets_its_standard"
+    }
+
+    at_limits = loads("0.49", "0.031", "-0.105")
+    expect verdict_on_reference(40, at_limits, false) == "reference_meets_its_standard"
+    expect verdict_on_reference(40, at_limits, true) == "saved"
+  })
+}
+
+test "the database refuses a failed reference that leaves a result standing on it" {
+  with_history((otto, id) => {
+    _ = run_angles(otto, id, 15, ["4"])
+    for minute in [12, 16] {
+      expect verdict_on_reference(minute, loads("0.6"), false) == "failure_reopens_its_points"
+    }
+
+    for reference in [1, 2] {
+      expect verdict_on("update reference set has_passed = false where id = {reference}")
+        == "rejection_reopens_its_points"
+    }
+
+    for minute in [9, 22] {
+      expect verdict_on_reference(minute, loads("0.6"), false) == "saved"
+    }
+
+    expect verdict_on(
+      "update reference set has_passed = false where id = 1",
+      "update point set status = 'drifted', reading_id = null",
+    ) == "saved"
+  })
+}
+
+test "the database keeps what was ordered and measured as it was" {
+  with_history((otto, _) => {
+    expect verdict_on("update standard set drag_limit = 1") == "standard_is_final"
+    expect verdict_on("update test_order set speed_tolerance = 1") == "order_is_final"
+    expect verdict_on("update run set configuration = 'flaps'") == "run_is_final"
+    expect verdict_on("update reading set drag = 0") == "reading_is_final"
+    expect verdict_on("delete from reading where id = 2") == "reading_is_kept"
+    expect verdict_on("delete from point where id = 3") == "point_is_kept"
+    expect verdict_on("delete from reference where id = 3") == "reference_is_kept"
+    expect verdict_on("update point set angle = 5 where id = 3") == "point_keeps_its_target"
+
+    // A reference may be changed only by failing it, so these do that too.
+    id = good_reference(otto, 40).int_at("id")
+    expect verdict_on("update reference set has_passed = false, moment = 0 where id = {id}")
+      == "reference_keeps_its_loads"
+    expect verdict_on("""
+      update reference set has_passed = false, ran_at = ran_at - interval '19 minutes' where id = {id}
+      """)
+      == "reference_keeps_its_loads"
   })
 }
 

@@ -76,19 +76,37 @@ fn update_statuses(staff: Staff<Text>, edit tx: Tx, run_ids: [Int]) -> Changes {
   var attempts = Map<Int, List<Attempt>>()
   for row in rows { attempts.get_or_insert(row.point_id, []).push(row.attempt) }
 
-  var changes = Changes {}
+  var changes = Changes {}, changed = List<Point>()
   for point in tried {
     own = attempts.get(point.id) else panic("each of these points has a reading")
     standing = acceptance.standing(own, references)
     if standing == point.standing { continue }
 
-    tx.save(points, point, Point { ..point, standing })
+    changed.push(Point { ..point, standing })
     (was, now) = (point.standing.status, standing.status)
     if was != :accepted and now == :accepted { changes.accepted.push(point.id) }
     if acceptance.is_reopened(was, now) { changes.reopened.push(point.id) }
   }
 
+  save_standings(staff, edit tx, changed)
   changes
+}
+
+// Each statement costs the database a setup of its rules, and each row a search of its batch.
+const batch_size = 100
+
+fn save_standings(staff: Staff<Text>, edit tx: Tx, points: [Point]) {
+  for batch in points.chunks(batch_size) {
+    ids = batch.map(point => point.id)
+    statuses = batch.map(point => point.standing.status)
+    reading_ids = batch.map(point => point.standing.reading_id)
+    tx.must_change("""
+      update {access.points_for_staff(staff)}
+      set status = ({statuses}::text[])[array_position({ids}::bigint[], id)],
+        reading_id = ({reading_ids}::bigint[])[array_position({ids}::bigint[], id)]
+      where id = any({ids})
+      """)
+  }
 }
 
 // Every reference from the last one before `first` to the first one after `last`.
