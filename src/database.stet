@@ -215,6 +215,20 @@ pub Migrations is db.Schema {
     ),
     db_rules.on_insert("failure_reopens_its_points", "reference", no_result_on_a_failure),
     db_rules.on_update("rejection_reopens_its_points", "reference", no_result_on_a_failure),
+
+    // No point gets a status that the lists don't know, or goes back to being a first attempt.
+    db.step(
+      "check_point_status",
+      """
+        alter table point add constraint status_is_known check (status in
+          ('not_run', 'out_of_tolerance', 'no_reference_before', 'drifted', 'awaiting_reference', 'accepted'))
+        """,
+    ),
+    db_rules.on_update(
+      "tried_stays_tried",
+      "point",
+      "new.status <> 'not_run' or old.status = 'not_run'",
+    ),
   ]
 }
 

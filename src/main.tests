@@ -495,6 +495,45 @@ test "the database refuses a failed reference that leaves a result standing on i
   })
 }
 
+test "the database refuses an unknown status, and a repeat that's no longer free" {
+  with_history((_, _) => {
+    expect verdict_on("update point set status = 'lost' where id = 2") == "status_is_known"
+    expect verdict_on("update point set status = 'not_run' where id = 2") == "tried_stays_tried"
+  })
+}
+
+// The rows are as the release before the rules on points left them: one point accepted and one
+// waiting.
+test "the database's rules are added to one that's in use, and its points go on from there" {
+  earlier = database.Migrations.steps[..14]
+  saved: Sql = """
+    insert into standard (lift, drag, moment, lift_limit, drag_limit, moment_limit)
+      values (0.5, 0.03, -0.1, 0.01, 0.001, 0.005);
+    insert into tunnel_log
+      select '2027-02-28T00:00Z'::timestamptz + at * interval '1 minute' from unnest(array[10, 11, 20, 21]) at;
+    insert into reference (ran_at, standard_id, lift, drag, moment, has_passed)
+      values ('2027-02-28T00:10Z', 1, 0.5, 0.03, -0.1, true), ('2027-02-28T00:20Z', 1, 0.5, 0.03, -0.1, true);
+    insert into test_order (owner_id, title, speed_tolerance, angle_tolerance, lines, point_price)
+      values (1, 'Wing', 0.5, 0.1, '[]', 12.5);
+    insert into point (order_id, configuration, speed, angle, status)
+      values (1, 'clean', 50, 0, 'awaiting_reference'), (1, 'clean', 50, 2, 'awaiting_reference');
+    insert into run (order_id, configuration, ran_at, reading_count)
+      values (1, 'clean', '2027-02-28T00:11Z', 1), (1, 'clean', '2027-02-28T00:21Z', 1);
+    insert into reading (order_id, run_id, speed, angle, lift, drag, moment, point_id, fit)
+      values (1, 1, 50, 0, 0, 0, 0, 1, 'within_tolerance'), (1, 2, 50, 2, 0, 0, 0, 2, 'within_tolerance');
+    update point set status = 'accepted', reading_id = 1 where id = 1;
+    insert into charge (order_id, point_id, amount) values (1, 1, 12.5)
+    """
+
+  test_db.run(main, earlier, settings: ["POINT_PRICE=12.50"], inserts: [saved], () => {
+    expect verdict_on("update reference set has_passed = false where id = 1")
+      == "rejection_reopens_its_points"
+    expect good_reference(admin(), 30).json_at("points") == `{"accepted":[2],"reopened":[]}`
+    expect reject(admin(), 1).json_at("points") == `{"accepted":[],"reopened":[1]}`
+    expect bill(admin(), 1) == "25.00 of 25.00, 1 free"
+  })
+}
+
 test "the database keeps what was ordered and measured as it was" {
   with_history((otto, _) => {
     expect verdict_on("update standard set drag_limit = 1") == "standard_is_final"
