@@ -7,6 +7,7 @@ import server/access_test { Customer }
 import server/db { Schema }
 import server/scenarios { Reply, TestClient, anonymous, kill, start }
 import server/test_db
+import server/two_worlds
 import ./helpers {
   add_account, admin, admin_token, bad_reference, column, good_reference, statuses, line, loads,
   open_tunnel, outline, place_order, reject, rows, run_angles, upload_run, set_standard,
@@ -856,4 +857,42 @@ test "each route keeps aerodynamicists apart" {
     :shared_reply("GET /standards"),
     :shared_reply("GET /references"),
   ])
+}
+
+// Ids are handed out in order, so a new order's id shows how many came before it (NOTES.md).
+test "an aerodynamicist can't tell that another has an order, until they place one" {
+  set_time_limit(5m)
+  two_worlds.run(
+    with_server,
+    worlds => {
+      (otto, ann) = (open_tunnel(), add_account("ann", :aerodynamicist))
+      bo = add_account("bo", :aerodynamicist)
+      own = place_order(bo, [line("clean", 50, 0, 4)]).int_at("id")
+      for minute in [10, 20] { _ = good_reference(otto, minute) }
+      _ = run_angles(otto, own, 11, ["0", "2.2"])
+
+      _ = worlds.secretly(owner: ann, outsiders: [bo, anonymous()], () => {
+        placed = place_order(ann, [line("clean", 50, 0, 4), line("canard", 70, 0, 0)])
+        _ = run_angles(otto, placed.int_at("id"), 12, ["0", "2", "4.2"])
+        placed
+      })
+
+      worlds.also_get(["/orders?limit=1", "/remaining?limit=1", "/remaining?order_id={own + 1}"])
+    },
+    except: ["POST /orders"],
+  )
+}
+
+test "placing an order tells an aerodynamicist nothing of what's in another's" {
+  set_time_limit(5m)
+  two_worlds.run(with_server, worlds => {
+    (ann, bo) = (add_account("ann", :aerodynamicist), add_account("bo", :aerodynamicist))
+    _ = worlds.secretly_either(
+      owner: ann,
+      outsiders: [bo],
+      () => place_order(ann, [line("clean", 50, 0, 4)]),
+      () => place_order(ann, [line("canard", 70, 6, 10)], speed: "0.2"),
+    )
+    expect place_order(bo, [line("clean", 50, 0, 4)]).status() == 201
+  })
 }
