@@ -62,7 +62,13 @@ pub fn targets(lines: [Line]) -> List<Target> {
 
   var found = Set<Target>()
   for at, line in lines {
-    // Without this, the proof takes a minute of searching.
+    // Without these, the proof takes a minute of searching.
+    invariant every target in found.keys() {
+      any each in lines {
+        target == each.target_at(target.angle) and each.sweep.angles().has(target.angle)
+      }
+    }
+
     invariant every done in lines[..at] {
       every angle in done.sweep.angles() { found.has(done.target_at(angle)) }
     }
