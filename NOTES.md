@@ -13,6 +13,8 @@ SPEC.md is a brief, so these were decided without the owner.
 - **How far apart may two references be?** Any distance. The spec gives no limit.
 - **How is a mistake undone?** It isn't, apart from rejecting a reference. An order can't be changed
   or canceled, and a run or a reference can't be edited or withdrawn.
+- **Is it a secret how much others order?** No, only what they order. Orders, points and runs are
+  numbered in sequence, so the gaps in my ids show how many other people have.
 
 ## Rules that must always hold
 
@@ -31,14 +33,19 @@ SPEC.md is a brief, so these were decided without the owner.
 - A reference is judged by the standard that is newest when it is uploaded. A later standard changes
   no verdict. A value that is exactly at a limit or a tolerance passes.
 - A point that several lines of one order ask for is one point. Two orders never share a point.
+  Toward an order's limit of 5,000, it counts once for each line.
 - A reading counts for one point at most: the nearest that it is within tolerance of, with each
   error measured as a share of its tolerance. A tie goes to the point that was ordered first.
 - A reading that hits no point is a missed attempt at the nearest one within five tolerances. If
   there is none, it is stored and counts for nothing.
 - Runs and references may be uploaded in any order. Only `ran_at` says which references a run lies
   between, so a late reference can reopen a point or rescue one. References cover every order.
-- A point's result is its earliest good reading. If a failed reference spoils that, and the point
-  has another good one, it stays accepted and its result changes.
+- A point's result is its earliest good reading, and within a run the one that's listed first. If a
+  failed reference spoils that, and the point has another good one, it stays accepted and its result
+  changes. A late upload of an earlier good reading changes it too.
+- A point that's owed is `drifted` if any reading that hit it is next to a failed reference,
+  `no_reference_before` if it was hit but none is, and otherwise `out_of_tolerance`.
 - Staff may reject a reference that had passed, which makes it a failed one. A failure is final.
 - An order keeps the price at which it was placed.
 - A point that only awaits its closing reference isn't listed as remaining.
+- `ADMIN_TOKEN` signs in as account 1 for as long as it's set, even if that account gets a new token.

@@ -70,24 +70,49 @@ readings, and a run 1,000 readings.
 
 ## What's proved, and what isn't
 
-Proved, of the functions that decide, for whatever they are given:
+**Proved,** of the functions that decide, for whatever they are given:
 
 - A reference passes exactly when all three coefficients are within the standard's limits.
 - An order has each point of its lines once, and no other.
-- A reading counts as within tolerance of a point only if it is. One that's within tolerance of any
-  point is counted so for one of them. Choosing the nearest, and telling a miss from a stray
-  reading, are only tested.
+- A reading that's within tolerance of any point counts for the nearest of those. Any other is a
+  miss of the nearest point within five tolerances, or counts for nothing if there is none. A tie
+  goes to the first point in the list.
 - A point is accepted exactly when one of its readings was within tolerance and between two passing
-  references, with no failed one between those. Its result is such a reading.
+  references, with no failed one between those. Its result is the earliest such reading.
 - A failed reference reopens an accepted point exactly when all of its good readings depended on
-  that reference, and likewise a waiting one.
-- A point has work left unless it's accepted or awaits its closing reference, and that work is a
-  free repeat exactly when the point has been tried.
+  that reference, and likewise a waiting one. A passing reference reopens nothing.
+- A point has work left unless it's accepted or awaits its closing reference. That work is a free
+  repeat exactly when the point has been tried, and its status gives the reason as NOTES.md says.
 
-The database checks on every write that a point has at most one charge, that a charge is for an
-accepted point at its order's price and never changes, and that a failed reference stays failed.
+The proofs stop at the SQL. They don't show that those functions get the right points, readings and
+references, or that their answers are saved and shown. They also say nothing of a run and a
+reference at the same time, which uploading refuses.
 
-The rest is only tested: finding the readings and references to give those functions, saving and
-showing their answers, charging for every accepted point, grouping what remains, and who may see
-what. The tests compare the server with a plain model on random uploads in any order, race uploads,
-crash the server, and run the largest order through the built program.
+**Checked by the database** at each commit, whichever route or program writes:
+
+- An accepted point's reading is from a run of its order and configuration, is within the order's
+  tolerance, and has a passing reference as its nearest on each side. A reference can't fail and
+  leave a result standing on it.
+- An accepted point has a charge. A point has at most one, which is made while it's accepted, is at
+  its order's price, and never changes.
+- A new reference's verdict is that of its standard, and a failed one stays failed.
+- A point that has been tried never goes back to `not_run`.
+- Standards, orders, runs and readings can't be edited, nor can a point's target or a reference's
+  time and loads. No point, reading or reference can be deleted.
+
+These check what a write changes, so rows that were stored before a rule was added aren't checked
+until then. They refuse bad data, but don't see to it that good data is accepted.
+
+**Only tested:**
+
+- That each upload brings every point it affects up to date. So in the running server, it's only
+  tested that a good point gets accepted, on its earliest reading, that no other point is reopened,
+  and that none is left waiting or unlisted.
+- That the newest standard is the one used, and that each number is stored and shown in its place.
+- The replies, the bill's totals and the grouping of what remains.
+- Who may do and see what. One test calls each route as each kind of caller, and two look for any
+  reply to an aerodynamicist that depends on another's order, apart from the ids of their own.
+
+The tests compare the server with a plain model on random uploads in any order, over two orders,
+configurations and speeds. They also race uploads, crash the server, send the database writes that
+it has to refuse, and run the largest order through the built program.
