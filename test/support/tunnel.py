@@ -33,9 +33,15 @@ def ok(token, path, body=None, port=PORT):
     return reply
 
 
+def sql(statement):
+    """Sends a statement straight to the script's database, and returns what it prints."""
+    command = ["psql", os.environ["DATABASE_URL"], "-XAtc", statement]
+    return subprocess.run(command, check=True, stdout=subprocess.PIPE, text=True).stdout.strip()
+
+
 @contextlib.contextmanager
-def server(port=PORT):
-    settings = {"PORT": str(port), "ADMIN_TOKEN": ADMIN, "POINT_PRICE": "12.50"}
+def server(port=PORT, **settings):
+    settings |= {"PORT": str(port), "ADMIN_TOKEN": ADMIN, "POINT_PRICE": "12.50"}
     process = subprocess.Popen([os.environ["PROGRAM"]], env=os.environ | settings)
     try:
         for _ in range(600):
