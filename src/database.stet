@@ -229,6 +229,18 @@ pub Migrations is db.Schema {
       "point",
       "new.status <> 'not_run' or old.status = 'not_run'",
     ),
+
+    // No index should begin with a point's status. While few points are accepted, Postgres would
+    // use it for `charge_is_earned`, and read every accepted point for each charge.
+    db.step(
+      "index_unaccepted_points",
+      """
+        create index concurrently if not exists unaccepted_point
+          on point (configuration, order_id, speed, angle) where reading_id is null
+        """,
+    ),
+    db.step("drop_point_status_index", "drop index concurrently if exists point_by_status")
+      .ignorable(),
   ]
 }
 

@@ -38,7 +38,9 @@ fn list_remaining(
   paging: Paging,
 ) -> Remaining {
   unfinished = Status.all.filter(status => status.work is not none)
-  var rows = access.visible_points(user).where("status = any({unfinished})")
+
+  // The test of reading_id lets Postgres use the index of points that aren't accepted.
+  var rows = access.visible_points(user).where("reading_id is null and status = any({unfinished})")
   if filter.order_id is some(id) {
     _ = orders.find(user, edit tx, id)
     rows = rows.where("order_id = {id}")
