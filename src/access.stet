@@ -6,6 +6,7 @@ import json { Json }
 import keys
 import sql { Row }
 import server/auth
+import server/db { Tx }
 import server/http { MaybeStaff, SignedIn, Staff }
 import server/row_ids
 import server/tables
@@ -63,6 +64,18 @@ pub fn account_id(staff: Staff<Text>) -> Int {
   staff.id.to_int() else panic("sign_in gives each caller their account's id")
 }
 
+// ## Turns
+
+// A point's status depends on every run and reference, so the transactions that change those go
+// one at a time, across all copies of the server. Their tables can't be written without a Turn.
+pub check Turn { staff: read Staff<Text> }
+
+// Waits for those ahead in the queue. The turn lasts until the transaction ends.
+pub fn take_turn(staff: Staff<Text>, edit tx: Tx) -> Turn {
+  tx.execute("select pg_advisory_xact_lock(hashtext(current_schema() || '.tunnel'))")
+  Turn { staff }
+}
+
 // ## Tables
 
 pub type Accounts {}
@@ -89,11 +102,9 @@ pub fn standards() -> sql.Rows<Standards> { Standards.rows().read_only() }
 pub fn references() -> sql.Rows<References> { References.rows().read_only() }
 
 pub fn standards_for_admin(_: Admin) -> sql.Writable<Standards, sql.Everyone> { Standards.rows() }
-pub fn tunnel_log(_: Staff<Text>) -> sql.Writable<TunnelLog, sql.Everyone> { TunnelLog.rows() }
+pub fn tunnel_log(_: Turn) -> sql.Writable<TunnelLog, sql.Everyone> { TunnelLog.rows() }
 
-pub fn references_for_staff(_: Staff<Text>) -> sql.Writable<References, sql.Everyone> {
-  References.rows()
-}
+pub fn all_references(_: Turn) -> sql.Writable<References, sql.Everyone> { References.rows() }
 
 pub type Orders {}
 
@@ -123,22 +134,24 @@ pub fn own_points(caller: Aerodynamicist, order_id: Int) -> sql.Writable<Points>
 
 // Staff see everyone's orders, and an aerodynamicist only their own.
 pub fn visible_orders(user: MaybeStaff<Text>) -> sql.Rows<Orders> {
-  if user.staff is some(staff) { return orders_for_staff(staff) }
+  if user.staff is some(staff) { return Orders.whole().for_staff(staff).read_only() }
   Orders.readable(user.caller.owner())
 }
 
 pub fn visible_points(user: MaybeStaff<Text>) -> sql.Rows<Points> {
-  if user.staff is some(staff) { return points_for_staff(staff).read_only() }
+  if user.staff is some(staff) {
+    return Points.whole(Orders.whole()).for_staff(staff).read_only()
+  }
 
   Points.under(Orders.writable(user.caller.owner()).as_parents()).readable()
 }
 
-pub fn orders_for_staff(staff: Staff<Text>) -> sql.Rows<Orders> {
-  Orders.whole().for_staff(staff).read_only()
+pub fn all_orders(turn: Turn) -> sql.Rows<Orders> {
+  Orders.whole().for_staff(turn.staff).read_only()
 }
 
-pub fn points_for_staff(staff: Staff<Text>) -> sql.Writable<Points, sql.Everyone> {
-  Points.whole(Orders.whole()).for_staff(staff)
+pub fn all_points(turn: Turn) -> sql.Writable<Points, sql.Everyone> {
+  Points.whole(Orders.whole()).for_staff(turn.staff)
 }
 
 pub type Runs {}
@@ -157,21 +170,27 @@ Readings is tables.OfParent {
   parent_column = "order_id"
 }
 
-pub fn runs_for_staff(staff: Staff<Text>) -> sql.Writable<Runs, sql.Everyone> {
-  Runs.whole(Orders.whole()).for_staff(staff)
+pub fn all_runs(turn: Turn) -> sql.Writable<Runs, sql.Everyone> {
+  Runs.whole(Orders.whole()).for_staff(turn.staff)
 }
 
-pub fn readings_for_staff(staff: Staff<Text>) -> sql.Writable<Readings, sql.Everyone> {
-  Readings.whole(Orders.whole()).for_staff(staff)
+pub fn all_readings(turn: Turn) -> sql.Writable<Readings, sql.Everyone> {
+  Readings.whole(Orders.whole()).for_staff(turn.staff)
 }
 
 pub fn visible_runs(user: MaybeStaff<Text>) -> sql.Rows<Runs> {
-  if user.staff is some(staff) { return runs_for_staff(staff).read_only() }
+  if user.staff is some(staff) {
+    return Runs.whole(Orders.whole()).for_staff(staff).read_only()
+  }
+
   Runs.under(Orders.writable(user.caller.owner()).as_parents()).readable()
 }
 
 pub fn visible_readings(user: MaybeStaff<Text>) -> sql.Rows<Readings> {
-  if user.staff is some(staff) { return readings_for_staff(staff).read_only() }
+  if user.staff is some(staff) {
+    return Readings.whole(Orders.whole()).for_staff(staff).read_only()
+  }
+
   Readings.under(Orders.writable(user.caller.owner()).as_parents()).readable()
 }
 
@@ -183,11 +202,14 @@ Charges is tables.OfParent {
   parent_column = "order_id"
 }
 
-pub fn charges_for_staff(staff: Staff<Text>) -> sql.Writable<Charges, sql.Everyone> {
-  Charges.whole(Orders.whole()).for_staff(staff)
+pub fn all_charges(turn: Turn) -> sql.Writable<Charges, sql.Everyone> {
+  Charges.whole(Orders.whole()).for_staff(turn.staff)
 }
 
 pub fn visible_charges(user: MaybeStaff<Text>) -> sql.Rows<Charges> {
-  if user.staff is some(staff) { return charges_for_staff(staff).read_only() }
+  if user.staff is some(staff) {
+    return Charges.whole(Orders.whole()).for_staff(staff).read_only()
+  }
+
   Charges.under(Orders.writable(user.caller.owner()).as_parents()).readable()
 }

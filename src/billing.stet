@@ -3,11 +3,11 @@
 import json { Json }
 import sql { Row }
 import server/db { Tx }
-import server/http { MaybeStaff, Staff }
+import server/http { MaybeStaff }
 import server/row
 import server/verbs { Verbs }
 import ./acceptance { Status }
-import ./access
+import ./access { Turn }
 import ./orders { Money, Price }
 
 pub fn add_routes(edit router: http.Router<Text>) {
@@ -15,12 +15,12 @@ pub fn add_routes(edit router: http.Router<Text>) {
 }
 
 // Charges for those of these accepted points that have no charge yet.
-pub fn charge(staff: Staff<Text>, edit tx: Tx, order_id: Int, accepted: [Int]) {
+pub fn charge(turn: Turn, edit tx: Tx, order_id: Int, accepted: [Int]) {
   price = row.required(
-    tx.one<Price>("select point_price from {access.orders_for_staff(staff)} where id = {order_id}")
+    tx.one<Price>("select point_price from {access.all_orders(turn)} where id = {order_id}")
   )
   charges = accepted.map(point_id => NewCharge { order_id, point_id, amount: price })
-  _ = tx.insert_all_new_and_count(access.charges_for_staff(staff), "point_id", charges)
+  _ = tx.insert_all_new_and_count(access.all_charges(turn), "point_id", charges)
 }
 
 data NewCharge is Row { order_id: Int, point_id: Int, amount: Price }

@@ -9,7 +9,7 @@ import server/owned
 import server/row
 import server/row_ids { Id }
 import server/verbs { Verbs }
-import ./access { Admin, References }
+import ./access { Admin, References, Turn }
 import ./drift { Loads, Standard }
 import ./settlement { Changes }
 import ./tunnel_log
@@ -60,19 +60,20 @@ data Reference is Json, Row {
 data Judged is Json { reference: format.Flat<Reference>, points: Changes }
 
 fn add_reference(staff: Staff<Text>, edit tx: Tx, new: NewReference) -> Created<Judged> {
+  turn = access.take_turn(staff, edit tx)
   newest = tx.one<SavedStandard>("select * from {access.standards()} order by id desc limit 1")
     else fail error.conflict("an admin has to set the standard first", code: "no_standard")
 
-  tunnel_log.enter(staff, edit tx, new.ran_at)
+  tunnel_log.enter(turn, edit tx, new.ran_at)
   reference = row.required(tx.execute_one<Reference>("""
-    insert into {access.references_for_staff(staff)}
+    insert into {access.all_references(turn)}
       (ran_at, standard_id, lift, drag, moment, has_passed)
     values ({new.ran_at}, {newest.id}, {new.loads.lift}, {new.loads.drag}, {new.loads.moment},
       {newest.standard.is_met_by(new.loads)})
     returning *
     """))
 
-  Created(settle(staff, edit tx, reference))
+  Created(settle(turn, edit tx, reference))
 }
 
 type Reason = Text where 1 <= it.char_count() <= 1_000
@@ -80,7 +81,8 @@ data Rejection is Json { reason: Reason }
 
 // Fails a reference that had passed, as when its calibration turns out to have been wrong.
 fn reject_reference(staff: Staff<Text>, edit tx: Tx, id: Int, rejection: Rejection) -> Judged {
-  references = access.references_for_staff(staff)
+  turn = access.take_turn(staff, edit tx)
+  references = access.all_references(turn)
   if not error.found(tx.find<Reference>(references, id)).has_passed {
     fail error.conflict("that reference has already failed", code: "already_failed")
   }
@@ -91,11 +93,11 @@ fn reject_reference(staff: Staff<Text>, edit tx: Tx, id: Int, rejection: Rejecti
     where id = {id} returning *
     """))
 
-  settle(staff, edit tx, reference)
+  settle(turn, edit tx, reference)
 }
 
-fn settle(staff: Staff<Text>, edit tx: Tx, take reference: Reference) -> Judged {
-  points = settlement.after_reference(staff, edit tx, reference.ran_at)
+fn settle(turn: Turn, edit tx: Tx, take reference: Reference) -> Judged {
+  points = settlement.after_reference(turn, edit tx, reference.ran_at)
   Judged { reference: format.Flat(reference), points }
 }
 

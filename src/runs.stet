@@ -7,7 +7,7 @@ import server/http { Created, MaybeStaff, Staff }
 import server/owned
 import server/row
 import server/verbs { Verbs }
-import ./access
+import ./access { Turn }
 import ./drift { Loads }
 import ./lines { Angle, Configuration, Speed }
 import ./matching { Conditions, Fit }
@@ -16,8 +16,9 @@ import ./settlement { Changes }
 import ./tunnel_log
 
 pub fn add_routes(edit router: http.Router<Text>) {
-  // Matching the largest run to the largest order takes about a tenth of a second.
-  router.with(http.Options { max_body: 1_000_000, cpu: 2s }, group => {
+  // Matching the largest run to the largest order takes about a tenth of a second. It may have to
+  // wait for a reference's turn to end.
+  router.with(http.Options { max_body: 1_000_000, time_limit: 5m, cpu: 2s }, group => {
     group.change("POST /orders/:id/runs", upload_run)
   })
 
@@ -40,17 +41,18 @@ data Wanted is Row { id: Int, conditions: Conditions }
 data Uploaded is Json { id: Int, readings: List<Outcome>, points: Changes }
 
 fn upload_run(staff: Staff<Text>, edit tx: Tx, id: Int, new: NewRun) -> Created<Uploaded> {
-  order = error.found(tx.find<Order>(access.orders_for_staff(staff), id))
+  turn = access.take_turn(staff, edit tx)
+  order = error.found(tx.find<Order>(access.all_orders(turn), id))
   wanted = tx.all<Wanted>("""
-    select id, speed, angle from {access.points_for_staff(staff)}
+    select id, speed, angle from {access.all_points(turn)}
     where order_id = {id} and configuration = {new.configuration} order by id
     """)
   if wanted.is_empty() {
     fail error.with_field(error.bad_request("isn't in this order"), "configuration")
   }
 
-  tunnel_log.enter(staff, edit tx, new.ran_at)
-  run_id = add_run(staff, edit tx, id, new)
+  tunnel_log.enter(turn, edit tx, new.ran_at)
+  run_id = add_run(turn, edit tx, id, new)
 
   points = wanted.map(point => point.conditions)
   readings = new.readings.map(reading => {
@@ -63,14 +65,14 @@ fn upload_run(staff: Staff<Text>, edit tx: Tx, id: Int, new: NewRun) -> Created<
     NewReading { order_id: id, run_id, reading, outcome }
   })
 
-  _ = tx.insert_all(access.readings_for_staff(staff), readings)
-  changes = settlement.after_run(staff, edit tx, id, run_id)
+  _ = tx.insert_all(access.all_readings(turn), readings)
+  changes = settlement.after_run(turn, edit tx, id, run_id)
   Created(Uploaded { id: run_id, readings: readings.map(each => each.outcome), points: changes })
 }
 
 // Returns the run's id.
-fn add_run(staff: Staff<Text>, edit tx: Tx, order_id: Int, new: NewRun) -> Int {
-  runs = access.runs_for_staff(staff)
+fn add_run(turn: Turn, edit tx: Tx, order_id: Int, new: NewRun) -> Int {
+  runs = access.all_runs(turn)
   stored = row.required(
     tx.one<Int>("select coalesce(sum(reading_count), 0) from {runs} where order_id = {order_id}")
   )

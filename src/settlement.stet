@@ -5,9 +5,8 @@
 import json { Json }
 import sql { Row }
 import server/db { Tx }
-import server/http { Staff }
 import ./acceptance { Attempt, Standing }
-import ./access
+import ./access { Turn }
 import ./billing
 import ./timeline { Check, Timeline }
 
@@ -17,15 +16,15 @@ pub Changes is Json
 
 data RunsOfOrder is Row { order_id: Int, run_ids: List<Int> }
 
-pub fn after_run(staff: Staff<Text>, edit tx: Tx, order_id: Int, run_id: Int) -> Changes {
-  settle(staff, edit tx, RunsOfOrder { order_id, run_ids: [run_id] })
+pub fn after_run(turn: Turn, edit tx: Tx, order_id: Int, run_id: Int) -> Changes {
+  settle(turn, edit tx, RunsOfOrder { order_id, run_ids: [run_id] })
 }
 
 // Only the runs from the reference before this one to the reference after it can depend on it.
-pub fn after_reference(staff: Staff<Text>, edit tx: Tx, ran_at: Moment) -> Changes {
+pub fn after_reference(turn: Turn, edit tx: Tx, ran_at: Moment) -> Changes {
   references = access.references()
   runs_by_order = tx.all<RunsOfOrder>("""
-    select run.order_id, array_agg(run.id) as run_ids from {access.runs_for_staff(staff)}
+    select run.order_id, array_agg(run.id) as run_ids from {access.all_runs(turn)}
     where run.ran_at > coalesce(
         (select max(reference.ran_at) from {references} where reference.ran_at < {ran_at}),
         '-infinity')
@@ -38,7 +37,7 @@ pub fn after_reference(staff: Staff<Text>, edit tx: Tx, ran_at: Moment) -> Chang
   // One order at a time, since an order's size is limited and the number of orders isn't.
   var changes = Changes {}
   for runs in runs_by_order {
-    settled = settle(staff, edit tx, runs)
+    settled = settle(turn, edit tx, runs)
     changes.accepted.extend(settled.accepted)
     changes.reopened.extend(settled.reopened)
   }
@@ -46,9 +45,9 @@ pub fn after_reference(staff: Staff<Text>, edit tx: Tx, ran_at: Moment) -> Chang
   changes
 }
 
-fn settle(staff: Staff<Text>, edit tx: Tx, runs: RunsOfOrder) -> Changes {
-  changes = update_statuses(staff, edit tx, runs.run_ids)
-  billing.charge(staff, edit tx, runs.order_id, changes.accepted)
+fn settle(turn: Turn, edit tx: Tx, runs: RunsOfOrder) -> Changes {
+  changes = update_statuses(turn, edit tx, runs.run_ids)
+  billing.charge(turn, edit tx, runs.order_id, changes.accepted)
   changes
 }
 
@@ -56,8 +55,8 @@ data Point is Row { id: Int, standing: Standing }
 data PointAttempt is Row { point_id: Int, attempt: Attempt }
 
 // Updates every point that these runs have a reading for.
-fn update_statuses(staff: Staff<Text>, edit tx: Tx, run_ids: [Int]) -> Changes {
-  (points, readings) = (access.points_for_staff(staff), access.readings_for_staff(staff))
+fn update_statuses(turn: Turn, edit tx: Tx, run_ids: [Int]) -> Changes {
+  (points, readings) = (access.all_points(turn), access.all_readings(turn))
   tried = tx.all<Point>("""
     select point.id, point.status, point.reading_id from {points}
     where point.id in (select reading.point_id from {readings} where reading.run_id = any({run_ids}))
@@ -66,7 +65,7 @@ fn update_statuses(staff: Staff<Text>, edit tx: Tx, run_ids: [Int]) -> Changes {
 
   rows = tx.all<PointAttempt>("""
     select reading.point_id, reading.id as reading_id, run.ran_at, reading.fit
-    from {readings} join {access.runs_for_staff(staff)} on run.id = reading.run_id
+    from {readings} join {access.all_runs(turn)} on run.id = reading.run_id
     where reading.point_id = any({tried.map(point => point.id)})
     """)
   times = rows.map(row => row.attempt.ran_at)
@@ -88,20 +87,20 @@ fn update_statuses(staff: Staff<Text>, edit tx: Tx, run_ids: [Int]) -> Changes {
     if acceptance.is_reopened(was, now) { changes.reopened.push(point.id) }
   }
 
-  save_standings(staff, edit tx, changed)
+  save_standings(turn, edit tx, changed)
   changes
 }
 
 // Each statement costs the database a setup of its rules, and each row a search of its batch.
 const batch_size = 100
 
-fn save_standings(staff: Staff<Text>, edit tx: Tx, points: [Point]) {
+fn save_standings(turn: Turn, edit tx: Tx, points: [Point]) {
   for batch in points.chunks(batch_size) {
     ids = batch.map(point => point.id)
     statuses = batch.map(point => point.standing.status)
     reading_ids = batch.map(point => point.standing.reading_id)
     tx.must_change("""
-      update {access.points_for_staff(staff)}
+      update {access.all_points(turn)}
       set status = ({statuses}::text[])[array_position({ids}::bigint[], id)],
         reading_id = ({reading_ids}::bigint[])[array_position({ids}::bigint[], id)]
       where id = any({ids})

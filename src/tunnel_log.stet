@@ -1,18 +1,17 @@
 // The tunnel makes one run at a time, so the times of its runs put them all in one order.
 import error
 import server/db { Tx }
-import server/http { Staff }
-import ./access
+import ./access { Turn }
 
 // Takes a time for a run or a reference. A repeated upload is refused here, as its time is taken.
-pub fn enter(staff: Staff<Text>, edit tx: Tx, ran_at: Moment) {
+pub fn enter(turn: Turn, edit tx: Tx, ran_at: Moment) {
   // A passing reference that was dated ahead would vouch for runs that haven't been made yet.
   if tx.one<Bool>("select {ran_at} > now()") == true {
     fail error.with_field(error.bad_request("is in the future"), "ran_at")
   }
 
   added = tx.execute_and_count(
-    "insert into {access.tunnel_log(staff)} (ran_at) values ({ran_at}) on conflict do nothing"
+    "insert into {access.tunnel_log(turn)} (ran_at) values ({ran_at}) on conflict do nothing"
   )
   if added == 0 {
     fail error.conflict("a run or a reference already has that time", code: "time_taken")
