@@ -40,3 +40,11 @@ with server():
     assert len(timed(otto, "/references", reference(150))["points"]["accepted"]) == 5000
     bill = ok(ann, f"{path}/bill")
     assert bill["total"] == bill["quote"] == 62500 and len(bill["charges"]) == 5000
+
+    # The tunnel comes to owe every point again, and delivers them.
+    ok(otto, "/references/1/rejection", {"reason": "Loose balance"})
+    ok(otto, "/references", reference(300))
+    for at in range(5):
+        ok(otto, f"{path}/runs", run(301 + at, range(at * 40, at * 40 + 40), 25))
+    assert len(timed(otto, "/references", reference(400))["points"]["accepted"]) == 5000
+    assert ok(ann, f"{path}/bill") == bill
