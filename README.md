@@ -65,8 +65,8 @@ A point is `not_run`, `awaiting_reference` or `accepted`, or is owed as a free r
 
 A list takes `limit`, and `after` with the last page's `next`. Send an `idempotency-key` header with
 a write to make a retry safe. Speeds are in m/s and angles in degrees, with up to three decimal
-places, and coefficients have up to six. An order may have 200 lines, 5,000 points and 100,000
-readings, and a run 1,000 readings.
+places, and coefficients have up to six. An order may have 200 lines and 5,000 points, and any
+number of runs. A run may have 1,000 readings.
 
 ## What's proved, and what isn't
 

@@ -26,7 +26,6 @@ pub fn add_routes(edit router: http.Router<Text>) {
 }
 
 const max_run_readings = 1_000
-const max_order_readings = 100_000
 
 data Reading is Json, Row { speed: Speed, angle: Angle, loads: Loads }
 type Readings = List<Reading> where 1 <= it.size <= max_run_readings
@@ -52,7 +51,11 @@ fn upload_run(staff: Staff<Text>, edit tx: Tx, id: Int, new: NewRun) -> Created<
   }
 
   tunnel_log.enter(turn, edit tx, new.ran_at)
-  run_id = add_run(turn, edit tx, id, new)
+  run_id = row.required(tx.execute_one<Int>("""
+    insert into {access.all_runs(turn)} (order_id, configuration, ran_at, reading_count)
+    values ({id}, {new.configuration}, {new.ran_at}, {new.readings.size})
+    returning id
+    """))
 
   points = wanted.map(point => point.conditions)
   readings = new.readings.map(reading => {
@@ -68,23 +71,6 @@ fn upload_run(staff: Staff<Text>, edit tx: Tx, id: Int, new: NewRun) -> Created<
   _ = tx.insert_all(access.all_readings(turn), readings)
   changes = settlement.after_run(turn, edit tx, id, run_id)
   Created(Uploaded { id: run_id, readings: readings.map(each => each.outcome), points: changes })
-}
-
-// Returns the run's id.
-fn add_run(turn: Turn, edit tx: Tx, order_id: Int, new: NewRun) -> Int {
-  runs = access.all_runs(turn)
-  stored = row.required(
-    tx.one<Int>("select coalesce(sum(reading_count), 0) from {runs} where order_id = {order_id}")
-  )
-  if stored > max_order_readings - new.readings.size {
-    fail error.conflict("an order may have {max_order_readings} readings", code: "order_full")
-  }
-
-  row.required(tx.execute_one<Int>("""
-    insert into {runs} (order_id, configuration, ran_at, reading_count)
-    values ({order_id}, {new.configuration}, {new.ran_at}, {new.readings.size})
-    returning id
-    """))
 }
 
 data Run is Json, Row { id: Int, configuration: Text, ran_at: Moment, reading_count: Int }

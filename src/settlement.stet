@@ -17,7 +17,7 @@ pub Changes is Json
 data RunsOfOrder is Row { order_id: Int, run_ids: List<Int> }
 
 pub fn after_run(turn: Turn, edit tx: Tx, order_id: Int, run_id: Int) -> Changes {
-  settle(turn, edit tx, RunsOfOrder { order_id, run_ids: [run_id] })
+  settle(turn, edit tx, [RunsOfOrder { order_id, run_ids: [run_id] }])
 }
 
 // Only the runs from the reference before this one to the reference after it can depend on it.
@@ -34,42 +34,47 @@ pub fn after_reference(turn: Turn, edit tx: Tx, ran_at: Moment) -> Changes {
     group by run.order_id order by run.order_id
     """)
 
-  // One order at a time, since an order's size is limited and the number of orders isn't.
-  var changes = Changes {}
-  for runs in runs_by_order {
-    settled = settle(turn, edit tx, runs)
-    changes.accepted.extend(settled.accepted)
-    changes.reopened.extend(settled.reopened)
-  }
-
-  changes
-}
-
-fn settle(turn: Turn, edit tx: Tx, runs: RunsOfOrder) -> Changes {
-  changes = update_statuses(turn, edit tx, runs.run_ids)
-  billing.charge(turn, edit tx, runs.order_id, changes.accepted)
-  changes
+  settle(turn, edit tx, runs_by_order)
 }
 
 data Point is Row { id: Int, standing: Standing }
 data PointAttempt is Row { point_id: Int, attempt: Attempt }
 
-// Updates every point that these runs have a reading for.
-fn update_statuses(turn: Turn, edit tx: Tx, run_ids: [Int]) -> Changes {
-  (points, readings) = (access.all_points(turn), access.all_readings(turn))
-  tried = tx.all<Point>("""
-    select point.id, point.status, point.reading_id from {points}
-    where point.id in (select reading.point_id from {readings} where reading.run_id = any({run_ids}))
-    order by point.id
-    """)
+// An order may have any number of runs, so only this many points have their attempts in memory.
+const points_at_once = 1_000
 
+// Settles every point that these runs have a reading for.
+fn settle(turn: Turn, edit tx: Tx, runs_by_order: [RunsOfOrder]) -> Changes {
+  var changes = Changes {}
+  for runs in runs_by_order {
+    tried = tx.all<Point>("""
+      select point.id, point.status, point.reading_id from {access.all_points(turn)}
+      where point.id in (
+        select reading.point_id from {access.all_readings(turn)} where reading.run_id = any({runs.run_ids}))
+      order by point.id
+      """)
+
+    for points in tried.chunks(points_at_once) {
+      settled = update_statuses(turn, edit tx, points)
+      billing.charge(turn, edit tx, runs.order_id, settled.accepted)
+      changes.accepted.extend(settled.accepted)
+      changes.reopened.extend(settled.reopened)
+    }
+  }
+
+  changes
+}
+
+fn update_statuses(turn: Turn, edit tx: Tx, tried: [Point]) -> Changes {
+  // A run's hits of a point stand or fall together, as do its misses, so the first of each will do.
   rows = tx.all<PointAttempt>("""
-    select reading.point_id, reading.id as reading_id, run.ran_at, reading.fit
-    from {readings} join {access.all_runs(turn)} on run.id = reading.run_id
+    select reading.point_id, min(reading.id) as reading_id, run.ran_at, reading.fit
+    from {access.all_readings(turn)} join {access.all_runs(turn)} on run.id = reading.run_id
     where reading.point_id = any({tried.map(point => point.id)})
+    group by reading.point_id, run.ran_at, reading.fit
     """)
   times = rows.map(row => row.attempt.ran_at)
-  (some(first), some(last)) = (times.min(), times.max()) else return Changes {}
+  (some(first), some(last)) = (times.min(), times.max()) else panic("these points have readings")
   references = references_around(edit tx, first, last)
 
   var attempts = Map<Int, List<Attempt>>()
