@@ -39,6 +39,13 @@ test "only an admin hands out tokens, and a new token ends the last one" {
   })
 }
 
+test "the first admin's token is a setting, so a request to replace it is refused" {
+  with_server(() => {
+    refusal = admin().post("/accounts/1/token", "")
+    expect refusal.status() == 409 and refusal.text_at("code") == "token_is_setting"
+  })
+}
+
 // ## References
 
 test "a reference is judged once, by the standard that's newest when it's uploaded" {
