@@ -11,7 +11,7 @@ import server/two_worlds
 import ./helpers {
   add_account, admin, admin_token, bad_reference, column, good_reference, statuses, line, loads,
   open_tunnel, outline, place_order, reject, rows, run_angles, upload_run, set_standard,
-  upload_reference, time_of,
+  upload_reference, time_of, with_token,
 }
 import ./model { Event, Model, Point, Reading, Run }
 
@@ -43,6 +43,21 @@ test "the first admin's token is a setting, so a request to replace it is refuse
   with_server(() => {
     refusal = admin().post("/accounts/1/token", "")
     expect refusal.status() == 409 and refusal.text_at("code") == "token_is_setting"
+  })
+}
+
+test "whoever's token is replaced, only one token signs in to their account" {
+  with_server(() => {
+    holders = [admin()].list() + Role.all.map(role => add_account("new {role.name}", role))
+    for at, holder in holders {
+      reply = admin().post("/accounts/{at + 1}/token", "")
+      if reply.status() == 201 {
+        expect holder.get("/standards").status() == 401
+        expect with_token("heir", reply.text_at("token")).get("/standards").status() == 200
+      } else {
+        expect at == 0 and holder.get("/standards").status() == 200
+      }
+    }
   })
 }
 
