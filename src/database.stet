@@ -241,6 +241,15 @@ pub Migrations is db.Schema {
     ),
     db.step("drop_point_status_index", "drop index concurrently if exists point_by_status")
       .ignorable(),
+
+    // Account 1 signs in by ADMIN_TOKEN alone, so changing that setting ends all access to it.
+    db.step(
+      "check_admin_token",
+      """
+        update account set token_hash = null where id = 1;
+        alter table account add constraint admin_token_is_setting check (id <> 1 or token_hash is null)
+        """,
+    ),
   ]
 }
 

@@ -61,6 +61,20 @@ test "whoever's token is replaced, only one token signs in to their account" {
   })
 }
 
+test "an upgrade ends a token that was stored for the first admin, and no other" {
+  earlier = database.Migrations.steps[..14]
+  saved: Sql = """
+    update account set token_hash = 'first';
+    insert into account (name, role, token_hash) values ('Ada', 'admin', 'second')
+    """
+
+  test_db.run(main, earlier, settings: ["POINT_PRICE=12.50"], inserts: [saved], () => {
+    expect test_db.rows("select id from account where token_hash is not null") == [["2"]]
+    expect verdict_on("update account set token_hash = 'again' where id = 1")
+      == "admin_token_is_setting"
+  })
+}
+
 // ## References
 
 test "a reference is judged once, by the standard that's newest when it's uploaded" {
