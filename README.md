@@ -15,6 +15,11 @@ configuration, with the free repeats marked. NOTES.md has the finer rules and th
 
 That serves http://127.0.0.1:8080 on a development database. To use your own, set `DATABASE_URL` and
 run tmp/main itself. `HOST` and `PORT` change the address, and `HOSTS` lists the names it answers to.
+`ADMIN_TOKEN` is account 1's only token, so change the setting to replace it.
+
+Several copies of one build can share a database. Runs, references and rejections take turns across
+them all. Each holds a connection while it waits, so if staff send more than a dozen at once, raise
+`SQL_POOL` from 16, or other requests will wait too.
 
 Once it's listening, this takes an order from start to finish:
 
@@ -47,7 +52,7 @@ Operators and admins are staff, and see every order. An aerodynamicist sees only
 | Route | Who | What it does |
 |-|-|-|
 | `POST /accounts` | admin | Adds an `aerodynamicist`, an `operator` or an `admin` |
-| `POST /accounts/:id/token` | admin | Gives out a token, and ends the account's last one |
+| `POST /accounts/:id/token` | admin | Gives out a token, and ends the account's last one. Account 1 gets 409 |
 | `POST /standards` | admin | Sets what a reference should measure, and its limits |
 | `POST /orders` | aerodynamicist | Places an order |
 | `POST /orders/:id/runs` | staff | Uploads a run, and says which point each reading matched |
@@ -64,9 +69,9 @@ A point is `not_run`, `awaiting_reference` or `accepted`, or is owed as a free r
 `out_of_tolerance`, `drifted` or has `no_reference_before` it.
 
 A list takes `limit`, and `after` with the last page's `next`. Send an `idempotency-key` header with
-a write to make a retry safe. Speeds are in m/s and angles in degrees, with up to three decimal
-places, and coefficients have up to six. An order may have 200 lines and 5,000 points, and any
-number of runs. A run may have 1,000 readings.
+a write to make a retry safe. Speeds are 0 to 10,000 m/s and angles are within ±360 degrees, with up
+to three decimal places. Coefficients are within ±1,000, with up to six. An order may have 200 lines,
+whose sweeps add up to 5,000 points, and any number of runs. A run may have 1,000 readings.
 
 ## What's proved, and what isn't
 
@@ -101,13 +106,16 @@ reference at the same time, which uploading refuses.
   time and loads. No point, reading or reference can be deleted.
 
 These check what a write changes, so rows that were stored before a rule was added aren't checked
-until then. They refuse bad data, but don't see to it that good data is accepted.
+until then. `update point set status = status` checks every stored result. The rules refuse bad
+data, but don't see to it that good data is accepted.
 
 **Only tested:**
 
 - That each upload brings every point it affects up to date. So in the running server, it's only
   tested that a good point gets accepted, on its earliest reading, that no other point is reopened,
   and that none is left waiting or unlisted.
+- That uploads which arrive together act as if they came one at a time, and that a large one gets its
+  turn. The compiler does check that a route asks for a turn before it writes a run or a reference.
 - That the newest standard is the one used, and that each number is stored and shown in its place.
 - The replies, the bill's totals and the grouping of what remains.
 - Who may do and see what. One test calls each route as each kind of caller, and two look for any
@@ -115,4 +123,5 @@ until then. They refuse bad data, but don't see to it that good data is accepted
 
 The tests compare the server with a plain model on random uploads in any order, over two orders,
 configurations and speeds. They also race uploads, crash the server, send the database writes that
-it has to refuse, and run the largest order through the built program.
+it has to refuse, and run the largest order through the built program. The scripts in test/ need
+Python 3 and `psql`.
