@@ -4,25 +4,13 @@
 
 SPEC.md is a brief, so these were decided without the owner.
 
-- **When is a point billed?** When it is first accepted. If it is reopened later, the charge stands
-  and the tunnel owes a free repeat. So a drifted point is billed before it's delivered if its failed
-  reference is uploaded late. There are no refunds. The alternative is a credit until the repeat.
 - **Which standard judges a late reference?** The newest when it is uploaded, so one that failed the
   standard of its day can pass a later one. The alternative is a start time for each standard.
 - **What if an instrument reads off the scale?** The whole upload gets 400, as for a speed of -0.01
   with the wind off. A reference that's refused so isn't a failure until it's sent again with values
   in range. The alternative is to store these as stray readings and failed references.
-- **How much may one person order?** Any number of orders, each of 5,000 points. A point counts toward
-  that once for each line that asks for it, so an order with fewer distinct points can be refused.
-  The alternatives are a quota for each account, and counting distinct points.
-- **Which repeats are free?** Every repeat of a point that the tunnel has tried and not delivered,
-  whether it drifted or missed the tolerance. Repeating an accepted point takes a new order, and is
-  billed.
-- **How far apart may two references be?** Any distance. The spec gives no limit.
 - **How is a mistake undone?** It isn't, apart from rejecting a reference. An order can't be changed
   or canceled, and a run or a reference can't be edited or withdrawn.
-- **Is it a secret how much others order?** No, only what they order. Orders, points and runs are
-  numbered in sequence, so the gaps in my ids show how many other people have. Random ids would hide it.
 
 ## Rules that must always hold
 
@@ -38,9 +26,10 @@ SPEC.md is a brief, so these were decided without the owner.
 
 - There is one tunnel, and it makes one run at a time. No two runs or references may have the same
   `ran_at`, so a repeated upload gets 409. A `ran_at` in the future gets 400.
-- A run may be dated before its order was placed.
+- A run may be dated before its order was placed. Two references may be any distance apart.
 - A new standard changes no verdict. A value that is exactly at a limit or a tolerance passes.
-- A point that several lines of one order ask for is one point. Two orders never share a point.
+- A point that several lines of one order ask for is one point, but counts toward the order's 5,000
+  once for each line. Two orders never share a point, and there is no quota on orders.
 - A reading counts for one point at most: the nearest that it is within tolerance of, with each
   error measured as a share of its tolerance. A tie goes to the point that was ordered first.
 - A reading that hits no point is a missed attempt at the nearest one within five tolerances. If
@@ -54,4 +43,7 @@ SPEC.md is a brief, so these were decided without the owner.
   `no_reference_before` if it was hit but none is, and otherwise `out_of_tolerance`.
 - Staff may reject a reference that had passed, which makes it a failed one. A failure is final.
 - An order keeps the price at which it was placed.
+- A point is billed when it's first accepted, and keeps its charge if it's reopened. Repeating an
+  accepted point takes a new order, and is billed.
 - A point that only awaits its closing reference isn't listed as remaining.
+- Orders, points and runs are numbered in sequence, so gaps in my ids show how much others order.
