@@ -22,6 +22,9 @@ pub fn time_of(minute: Int) -> Text {
   "2027-02-28T{(minute / 60).zero_pad(2)}:{(minute % 60).zero_pad(2)}:00Z"
 }
 
+// A time such as "09:30", on a day some weeks before the scene.
+pub fn on_the_day(time: Str) -> Text { "2027-01-04T{time}:00Z" }
+
 // The defaults are the standard's.
 pub fn loads(lift: Str = "0.5", drag: Str = "0.03", moment: Str = "-0.1") -> Text {
   "\{\"lift\":{lift},\"drag\":{drag},\"moment\":{moment}}"
@@ -67,6 +70,21 @@ pub fn place_order(
   client.post("/orders", "\{\"title\":\"{title}\",{tolerance},\"lines\":[{lines.join(",")}]}")
 }
 
+pub fn reading(speed: Str, angle: Str, measured: Str) -> Text {
+  "\{\"speed\":{speed},\"angle\":{angle},\"loads\":{measured}}"
+}
+
+pub fn upload_readings(
+  client: TestClient,
+  order: Int,
+  ran_at: Str,
+  readings: [Text],
+  configuration: Str = "clean",
+) -> Reply {
+  head = "\"configuration\":\"{configuration}\",\"ran_at\":\"{ran_at}\""
+  client.post("/orders/{order}/runs", "\{{head},\"readings\":[{readings.join(",")}]}")
+}
+
 // Each reading is a speed and an angle. To show where it came from, its lift is the run's minute,
 // its drag is its place in the run, counting from 1, and its moment is minus the order's id.
 pub fn upload_run(
@@ -78,12 +96,10 @@ pub fn upload_run(
 ) -> Reply {
   items = List.filled_by(readings.size, at => {
     (speed, angle) = readings[at]
-    measured = loads(lift: "{minute}", drag: "{at + 1}", moment: "{-order}")
-    "\{\"speed\":{speed},\"angle\":{angle},\"loads\":{measured}}"
+    reading(speed, angle, loads(lift: "{minute}", drag: "{at + 1}", moment: "{-order}"))
   })
 
-  head = "\"configuration\":\"{configuration}\",\"ran_at\":\"{time_of(minute)}\""
-  client.post("/orders/{order}/runs", "\{{head},\"readings\":[{items.join(",")}]}")
+  upload_readings(client, order, time_of(minute), items, configuration)
 }
 
 // A run of the clean model at exactly 50 m/s.

@@ -11,7 +11,7 @@ import server/two_worlds
 import ./helpers {
   add_account, admin, admin_token, bad_reference, column, good_reference, statuses, line, loads,
   open_tunnel, outline, place_order, reject, rows, run_angles, upload_run, set_standard,
-  upload_reference, time_of, with_token,
+  upload_reference, time_of, with_token, on_the_day, reading, upload_readings,
 }
 import ./model { Event, Model, Point, Reading, Run }
 
@@ -376,6 +376,43 @@ test "an order keeps the price at which it was placed" {
     _ = run_angles(otto, later, 12, ["0"])
     expect bill(ann, id) == "12.50 of 37.50, 0 free"
     expect bill(ann, later) == "20.00 of 20.00, 0 free"
+  })
+}
+
+// ## The standard of the day
+
+fn reference_at(otto: TestClient, time: Str, lift: Str = "0.5") -> Reply {
+  upload_reference(otto, on_the_day(time), loads(lift))
+}
+
+// Hits all three points of `with_order`.
+fn good_run_at(otto: TestClient, order: Int, time: Str) -> Reply {
+  readings = ["0", "2", "4"].map(angle => reading("50", angle, loads()))
+  upload_readings(otto, order, on_the_day(time), readings)
+}
+
+// The id of the standard that judged a reference, and its verdict.
+fn judgment(reference: Reply) -> (Int, Bool) {
+  (reference.int_at("standard_id"), reference.json_at("has_passed") == "true")
+}
+
+test "a late reference isn't judged by a standard that was added after it ran" {
+  with_order((otto, ann, id) => {
+    _ = reference_at(otto, "09:00")
+    _ = good_run_at(otto, id, "09:30")
+    expect set_standard(admin(), lift: "0.52").status() == 201
+
+    had_drifted = each(true, false)
+    closing = reference_at(otto, "10:00", lift: if had_drifted { "0.52" } else { "0.5" })
+    expect judgment(closing) == (1, not had_drifted)
+    if had_drifted {
+      expect closing.json_at("points") == `{"accepted":[],"reopened":[1,2,3]}`
+      expect statuses(ann, id) == "drifted drifted drifted"
+      expect bill(ann, id) == "0.00 of 37.50, 3 free"
+    } else {
+      expect closing.json_at("points") == `{"accepted":[1,2,3],"reopened":[]}`
+      expect bill(ann, id) == "37.50 of 37.50, 0 free"
+    }
   })
 }
 
