@@ -30,9 +30,10 @@ pub fn loads(lift: Str = "0.5", drag: Str = "0.03", moment: Str = "-0.1") -> Tex
   "\{\"lift\":{lift},\"drag\":{drag},\"moment\":{moment}}"
 }
 
-pub fn set_standard(client: TestClient, lift: Str = "0.5") -> Reply {
+pub fn set_standard(client: TestClient, lift: Str = "0.5", starts_at: Text? = none) -> Reply {
   limits = `"lift_limit":0.01,"drag_limit":0.001,"moment_limit":0.005`
-  client.post("/standards", "\{\"expected\":{loads(lift)},{limits}}")
+  start = if starts_at is some(time) { ",\"starts_at\":\"{time}\"" } else { "" }
+  client.post("/standards", "\{\"expected\":{loads(lift)},{limits}{start}}")
 }
 
 // Sets the standard, and returns an operator.

@@ -672,8 +672,13 @@ type Aim = hit | miss_then_hit_twice | wrong_speed | wrong_angle | skip
 
 // A run aims at 0 and 2 degrees at 50 m/s, and at 0 degrees at 60 m/s.
 data Plan { is_second_order: Bool, is_flaps: Bool, aims: [Aim; 3] }
-type Action = pass(Minute) | drift(Minute) | reject(Minute) | run(Minute, Plan)
+
+// A reference passes or drifts by the standard of its day. A standard may be sent without a start.
+type Action = pass(Minute) | drift(Minute) | reject(Minute) | run(Minute, Plan) | standard(Minute?)
 type Actions = List<Action> where it.size <= 14
+
+// The scene itself comes after every Minute.
+const minute_of_scene = 14
 
 const spots = [(50_000, 0), (50_000, 2_000), (60_000, 0)]
 
@@ -781,13 +786,37 @@ fn send_run(otto: TestClient, minute: Int, run: Run, plain: Model) -> Reply {
   reply
 }
 
+// In thousandths. Each standard expects 0.02 more than the one before, so a reference that has
+// drifted from one would pass the next.
+fn lift_of_standard(position: Int) -> Int { 500 + 20 * position }
+
+fn send_standard(start: Minute?, edit plain: Model) {
+  lift = thousandths(lift_of_standard(plain.starts.size))
+  reply = set_standard(admin(), lift, start.map(minute => time_of(minute)))
+  expect reply.status() == if plain.add_standard(start else minute_of_scene) { 201 } else { 409 }
+  expect admin().get("/standards").int_at("items.size") == plain.starts.size
+}
+
+fn send_reference(otto: TestClient, minute: Int, lift_error: Int, plain: Model) -> Reply {
+  position = plain.standard_at(minute)
+  lift = thousandths(lift_of_standard(position) + lift_error)
+  reply = upload_reference(otto, time_of(minute), loads(lift))
+  if reply.status() != 201 { return reply }
+
+  standards = admin().get("/standards")
+  id = standards.int_at("items.{plain.starts.size - 1 - position}.id")
+  expect judgment(reply) == (id, lift_error <= 10)
+  reply
+}
+
 // Takes the action in both the server and the model. `ids` has each reference's id by its minute.
 fn act(otto: TestClient, action: Action, edit plain: Model, edit ids: Map<Int, Int>) {
   (minute, event, reply) = match action {
-    :pass(at) => (at, Event.reference(true), good_reference(otto, at))
-    :drift(at) => (at, Event.reference(false), bad_reference(otto, at))
+    :pass(at) => (at, Event.reference(true), send_reference(otto, at, 5, plain))
+    :drift(at) => (at, Event.reference(false), send_reference(otto, at, 20, plain))
     :reject(at) => (at, Event.reference(false), reject(otto, ids.get(at) else return))
     :run(at, plan) => (at, Event.run(plan.run()), send_run(otto, at, plan.run(), plain))
+    :standard(start) => return send_standard(start, edit plain)
   }
 
   expect reply.status() == match (action, plain.minutes[minute]) {
@@ -808,7 +837,8 @@ fn act(otto: TestClient, action: Action, edit plain: Model, edit ids: Map<Int, I
 fn compare_with_model(passes: [Minute], actions: [Action]) {
   with_server(() => {
     (otto, ann) = (open_tunnel(), add_account("ann", :aerodynamicist))
-    var plain = Model { points: place_twin_orders(ann), minutes: List.filled(14, none) }
+    points = place_twin_orders(ann)
+    var plain = Model { points, minutes: List.filled(14, none), starts: [minute_of_scene] }
     var ids = Map<Int, Int>()
     for minute in passes { act(otto, :pass(minute), edit plain, edit ids) }
 
@@ -827,6 +857,18 @@ test "the server agrees with a plain model after each upload, in any order" (
 ) {
   set_time_limit(5m)
   compare_with_model(if starts_empty { [] } else { [0, 5, 10] }, actions)
+}
+
+// A standard can't start before a stored reference, so few random lists would have several in use.
+test "the server agrees with the model on which of several standards judges each reference" (
+  starts: [Minute?; 3],
+  minutes: [Minute; 3],
+  late_start: Minute?,
+) {
+  set_time_limit(5m)
+  standards = starts.map(start => Action.standard(start))
+  references = minutes.map(minute => Action.drift(minute))
+  compare_with_model([], standards + references + [:standard(late_start), :pass(13)])
 }
 
 test "the server agrees with the model as points go through every status" {
@@ -879,6 +921,21 @@ test "a run that arrives together with the failure of its reference doesn't stay
 
     expect replies.all(reply => reply.status() < 300)
     expect statuses(ann, id) == "drifted not_run not_run"
+  })
+}
+
+test "a reference that arrives together with a standard is judged by the one that was in force" {
+  with_server(() => {
+    otto = open_tunnel()
+    start = each(none, some(time_of(5)))
+    replies = simulate(only: [], () => tasks.map_index(2, i => {
+      if i == 0 { set_standard(admin(), "0.52", start) } else { bad_reference(otto, 10) }
+    }))
+
+    // If the reference came first, it's too late for a standard to start before it.
+    is_in_force = start is not none and replies[0].status() == 201
+    expect judgment(replies[1]) == if is_in_force { (2, true) } else { (1, false) }
+    expect replies[0].status() == if is_in_force or start is none { 201 } else { 409 }
   })
 }
 

@@ -10,10 +10,31 @@ pub type Event = reference(Bool) | run(Run)
 // reference on that side passed.
 pub data Attempt { minute: Int, place: Int, reading: Reading, before: Bool?, after: Bool? }
 
-// `minutes` has what the tunnel did in each minute, as far as it has been uploaded.
-pub data Model { points: List<Point>, minutes: List<Event?>, billed: Set<Int> = Set() }
+// `minutes` has what the tunnel did in each minute, as far as it has been uploaded. `starts` has
+// the minute at which each standard starts, in the order in which they were added.
+pub data Model {
+  points: List<Point>,
+  minutes: List<Event?>,
+  starts: List<Int>,
+  billed: Set<Int> = Set(),
+}
 
 pub data Changes { accepted: List<Int>, reopened: List<Int> }
+
+// Which standard judges a reference, as a position in `starts`.
+pub fn Model.standard_at(self, minute: Int) -> Int {
+  @starts.find_last_where(start => start <= minute) else 0
+}
+
+// Returns false if the standard is refused.
+pub fn Model.add_standard(edit self, start: Int) -> Bool {
+  for minute, event in @minutes {
+    if event is some(:reference(_)) and start <= minute { return false }
+  }
+
+  @starts.push(start)
+  true
+}
 
 // The tolerances are 0.5 m/s and 0.1 degrees. No reading may be within five of two points.
 pub fn Point.is_within(self, tolerances: Int, reading: Reading) -> Bool {
