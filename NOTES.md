@@ -4,8 +4,6 @@
 
 SPEC.md is a brief, so these were decided without the owner.
 
-- **Which standard judges a late reference?** The newest when it is uploaded, so one that failed the
-  standard of its day can pass a later one. The alternative is a start time for each standard.
 - **What if an instrument reads off the scale?** The whole upload gets 400, as for a speed of -0.01
   with the wind off. A reference that's refused so isn't a failure until it's sent again with values
   in range. The alternative is to store these as stray readings and failed references.
@@ -21,12 +19,21 @@ SPEC.md is a brief, so these were decided without the owner.
 4. No point of my order gets lost: it is accepted, waiting for a reference, or listed as remaining.
 5. When the tunnel has tried a point and not delivered it, the repeat is free, however many it takes.
 6. Other aerodynamicists can't see my orders, and only the tunnel's staff can upload runs.
+7. A reference is judged by the standard in force when it ran, however late it's uploaded, and even
+   if a standard is added at the same moment.
 
 ## Other rules
 
 - There is one tunnel, and it makes one run at a time. No two runs or references may have the same
   `ran_at`, so a repeated upload gets 409. A `ran_at` in the future gets 400.
 - A run may be dated before its order was placed. Two references may be any distance apart.
+- The standard in force is the last-added one whose start is at or before the reference's `ran_at`.
+  If none had started by then, it's the first one ever added.
+- A standard that's sent without `starts_at` starts when it's added, which is after any uploads
+  that were ahead of it. A start in the future gets 400, and one at or before the `ran_at` of any
+  stored reference, even a failed one, gets 409.
+- Standards that were stored before they had starts have always been started, and show `starts_at`
+  as null. References that were stored by then keep their standards and verdicts.
 - A new standard changes no verdict. A value that is exactly at a limit or a tolerance passes.
 - A point that several lines of one order ask for is one point, but counts toward the order's 5,000
   once for each line. Two orders never share a point, and there is no quota on orders.

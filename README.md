@@ -17,9 +17,9 @@ That serves http://127.0.0.1:8080 on a development database. To use your own, se
 run tmp/main itself. `HOST` and `PORT` change the address, and `HOSTS` lists the names it answers to.
 `ADMIN_TOKEN` is account 1's only token, so change the setting to replace it.
 
-Several copies of one build can share a database. Runs, references and rejections take turns across
-them all. Each holds a connection while it waits, so if staff send more than a dozen at once, raise
-`SQL_POOL` from 16, or other requests will wait too.
+Several copies of one build can share a database. Standards, runs, references and rejections take
+turns across them all. Each holds a connection while it waits, so if staff send more than a dozen at
+once, raise `SQL_POOL` from 16, or other requests will wait too.
 
 Once it's listening, this takes an order from start to finish:
 
@@ -30,7 +30,7 @@ Once it's listening, this takes an order from start to finish:
     OTTO=$(api $ADMIN_TOKEN /accounts/3/token '{}' | cut -d'"' -f4)
 
     LOADS='{"lift": 0.5, "drag": 0.03, "moment": -0.1}'
-    api $ADMIN_TOKEN /standards '{"expected": '"$LOADS"',
+    api $ADMIN_TOKEN /standards '{"starts_at": "2027-01-04T08:00:00Z", "expected": '"$LOADS"',
       "lift_limit": 0.01, "drag_limit": 0.001, "moment_limit": 0.005}'
     api $ANN /orders '{"title": "Wing B", "tolerance": {"speed": 0.5, "angle": 0.1}, "lines": [
       {"configuration": "flaps-20", "speed": 50, "sweep": {"first": 0, "last": 4, "step": 2}}]}'
@@ -53,10 +53,10 @@ Operators and admins are staff, and see every order. An aerodynamicist sees only
 |-|-|-|
 | `POST /accounts` | admin | Adds an `aerodynamicist`, an `operator` or an `admin` |
 | `POST /accounts/:id/token` | admin | Gives out a token, and ends the account's last one. Account 1 gets 409 |
-| `POST /standards` | admin | Sets what a reference should measure, and its limits |
+| `POST /standards` | admin | Sets what a reference should measure, and its limits, from `starts_at` or else from now |
 | `POST /orders` | aerodynamicist | Places an order |
 | `POST /orders/:id/runs` | staff | Uploads a run, and says which point each reading matched |
-| `POST /references` | staff | Uploads a reference, and says which points it accepted or reopened |
+| `POST /references` | staff | Judges a reference by the standard in force at its `ran_at`, and says which points it accepted or reopened |
 | `POST /references/:id/rejection` | staff | Fails a reference that had passed, with a `reason` |
 | `GET /standards`, `/references` | any account | Lists them, newest first |
 | `GET /orders`, `/orders/:id`, `/orders/:id/runs` | owner, staff | Shows orders and their runs |
@@ -115,8 +115,10 @@ data, but don't see to it that good data is accepted.
   tested that a good point gets accepted, on its earliest reading, that no other point is reopened,
   and that none is left waiting or unlisted.
 - That uploads which arrive together act as if they came one at a time, and that a large one gets its
-  turn. The compiler does check that a route asks for a turn before it writes a run or a reference.
-- That the newest standard is the one used, and that each number is stored and shown in its place.
+  turn. The compiler does check that a route asks for a turn before it writes a standard, a run or
+  a reference.
+- That a reference is judged by the standard in force when it ran, and that each number is stored
+  and shown in its place.
 - The replies, the bill's totals and the grouping of what remains.
 - Who may do and see what. One test calls each route as each kind of caller, and two look for any
   reply to an aerodynamicist that depends on another's order, apart from the ids of their own.

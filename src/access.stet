@@ -20,12 +20,14 @@ pub type Role = aerodynamicist | operator | admin
 pub Role is Json
 pub Role is Row
 
-pub check Admin {}
+pub check Admin { pub staff: Staff<Text> }
 
 pub Admin is verbs.Caller<Text> {
   checks = ["admin"]
   role = Int(Role.admin)
-  fn admit(take _by: SignedIn<Text>, _given: (), edit _tx: verbs.NoDatabase) -> Admin { Admin {} }
+  fn admit(take by: Staff<Text>, _given: (), edit _tx: verbs.NoDatabase) -> Admin {
+    Admin { staff: by }
+  }
 }
 
 // An order is billed to whoever places it, so the tunnel's own staff can't.
@@ -66,8 +68,9 @@ pub fn account_id(staff: Staff<Text>) -> Int {
 
 // ## Turns
 
-// A point's status depends on every run and reference, so the transactions that change those go
-// one at a time, across all copies of the server. Their tables can't be written without a Turn.
+// A point's status depends on every run and reference, and a reference's verdict on the standards.
+// So the transactions that change those go one at a time, across all copies of the server. Their
+// tables can't be written without a Turn.
 pub check Turn { staff: read Staff<Text> }
 
 // Waits for those ahead in the queue. The turn lasts until the transaction ends.
@@ -101,7 +104,10 @@ pub References is row_ids.Table {
 pub fn standards() -> sql.Rows<Standards> { Standards.rows().read_only() }
 pub fn references() -> sql.Rows<References> { References.rows().read_only() }
 
-pub fn standards_for_admin(_: Admin) -> sql.Writable<Standards, sql.Everyone> { Standards.rows() }
+pub fn standards_for_admin(_: Admin, _: Turn) -> sql.Writable<Standards, sql.Everyone> {
+  Standards.rows()
+}
+
 pub fn tunnel_log(_: Turn) -> sql.Writable<TunnelLog, sql.Everyone> { TunnelLog.rows() }
 
 pub fn all_references(_: Turn) -> sql.Writable<References, sql.Everyone> { References.rows() }

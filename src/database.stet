@@ -250,6 +250,9 @@ pub Migrations is db.Schema {
         alter table account add constraint admin_token_is_setting check (id <> 1 or token_hash is null)
         """,
     ),
+
+    // It's null for the standards that were already stored, which have always been started.
+    db.step("add_standard_start", "alter table standard add starts_at timestamptz"),
   ]
 }
 

@@ -5,7 +5,7 @@ import sql
 import tasks
 import server/access_test { Customer }
 import server/db { Schema }
-import server/scenarios { Reply, TestClient, anonymous, kill, start }
+import server/scenarios { Reply, TestClient, anonymous, kill, start, wait }
 import server/test_db
 import server/two_worlds
 import ./helpers {
@@ -77,7 +77,7 @@ test "an upgrade ends a token that was stored for the first admin, and no other"
 
 // ## References
 
-test "a reference is judged once, by the standard that's newest when it's uploaded" {
+test "a reference is judged once, and a new standard changes no verdict" {
   with_server(() => {
     otto = add_account("otto", :operator)
     expect good_reference(otto, 1).text_at("code") == "no_standard"
@@ -85,7 +85,7 @@ test "a reference is judged once, by the standard that's newest when it's upload
     expect set_standard(admin()).status() == 201
     expect good_reference(otto, 1).status() == 201 and bad_reference(otto, 2).status() == 201
 
-    expect set_standard(admin(), lift: "0.52").status() == 201
+    expect set_standard(admin(), lift: "0.52", starts_at: time_of(3)).status() == 201
     expect otto.get("/standards").json_at("items.0.standard.expected.lift") == "0.520000"
     expect good_reference(otto, 3).status() == 201 and bad_reference(otto, 4).status() == 201
 
@@ -138,7 +138,11 @@ test "a standard and a reference read back as they were sent" {
     expect column(standard, "standard.drag_limit") == "0.001000"
     expect column(standard, "standard.moment_limit") == "0.005000"
 
-    newest = set_standard(admin()).int_at("id")
+    added = set_standard(admin(), starts_at: "2027-02-28T01:02:03.000003+01:00")
+    expect added.text_at("starts_at") == "2027-02-28T00:02:03.000003Z"
+    expect otto.get("/standards").json_at("items.0") == added.body
+
+    newest = added.int_at("id")
     measured = loads("0.500001", "0.030002", "-0.100003")
     id = upload_reference(otto, "2027-02-28T01:02:03.000004+01:00", measured).int_at("id")
     expect reject(otto, id).json_at("loads") == measured
@@ -413,6 +417,88 @@ test "a late reference isn't judged by a standard that was added after it ran" {
       expect closing.json_at("points") == `{"accepted":[1,2,3],"reopened":[]}`
       expect bill(ann, id) == "37.50 of 37.50, 0 free"
     }
+  })
+}
+
+fn standard_from(time: Str, lift: Str = "0.52") -> Reply {
+  set_standard(admin(), lift, starts_at: on_the_day(time))
+}
+
+test "a standard judges from its start, and the first one judges what ran before any had started" {
+  with_order((otto, _, _) => {
+    expect standard_from("10:00").status() == 201
+    expect judgment(reference_at(otto, "10:00", lift: "0.52")) == (2, true)
+    expect judgment(reference_at(otto, "09:59", lift: "0.52")) == (1, false)
+  })
+}
+
+test "a standard can't start in the future, or by the time of a stored reference" {
+  with_order((otto, _, _) => {
+    _ = reference_at(otto, "10:00")
+    for time in ["10:00", "09:00"] {
+      refusal = standard_from(time)
+      expect refusal.status() == 409 and refusal.text_at("code") == "starts_too_early"
+    }
+
+    for time in ["2999-01-04T10:00:00Z", "{Clock.now() + 1s}", "10:01"] {
+      refusal = set_standard(admin(), starts_at: time)
+      expect refusal.status() == 400 and refusal.text_at("field") == "starts_at"
+    }
+
+    expect standard_from("10:01").status() == 201
+    expect otto.get("/standards").int_at("items.size") == 2
+  })
+}
+
+test "of the standards that have started, the last added judges, even if it started first" {
+  with_order((otto, _, _) => {
+    expect standard_from("10:00", lift: "5.2").status() == 201
+    expect standard_from("09:00").status() == 201
+    expect judgment(reference_at(otto, "11:00", lift: "0.52")) == (3, true)
+  })
+}
+
+test "a standard with no start begins when it's added" {
+  with_server(() => {
+    otto = open_tunnel()
+    wait(1m)
+    sent = Clock.now()
+    starts_at = json.decode<Moment>(set_standard(admin(), lift: "0.52").json_at("starts_at"))
+    expect sent <= starts_at <= Clock.now()
+    expect judgment(upload_reference(otto, "{starts_at - 1us}", loads())) == (1, true)
+    expect judgment(upload_reference(otto, "{starts_at}", loads())) == (2, false)
+  })
+}
+
+test "a misspelled start is refused, and isn't taken for a standard that starts now" {
+  with_server(() => {
+    standard = set_standard(admin()).json_at("standard")
+    expect admin().post("/standards", standard).status() == 201
+    misspelled = standard.replace(`"expected"`, `"start_at":"2027-01-04T10:00:00Z","expected"`)
+    expect admin().post("/standards", misspelled).status() == 400
+  })
+}
+
+// The release before starts judged the reference at 10:00 by standard 1, and then added another.
+test "standards from before an upgrade have always been started, and their references stand" {
+  earlier = database.Migrations.steps[..35]
+  saved: Sql = """
+    insert into standard (lift, drag, moment, lift_limit, drag_limit, moment_limit)
+      values (0.5, 0.03, -0.1, 0.01, 0.001, 0.005), (0.52, 0.03, -0.1, 0.01, 0.001, 0.005);
+    insert into tunnel_log values ('2027-01-04T10:00Z');
+    insert into reference (ran_at, standard_id, lift, drag, moment, has_passed)
+      values ('2027-01-04T10:00Z', 1, 0.5, 0.03, -0.1, true)
+    """
+
+  test_db.run(main, earlier, settings: ["POINT_PRICE=12.50"], inserts: [saved], () => {
+    expect standard_from("10:00").status() == 409
+    expect standard_from("11:00", lift: "0.54").status() == 201
+    expect column(admin().get("/standards"), "starts_at") == "2027-01-04T11:00:00.000Z null null"
+
+    for time in ["09:00", "10:59", "11:00"] { _ = reference_at(admin(), time, lift: "0.52") }
+    expect rows(admin().get("/references"), "items", ["standard_id", "has_passed"])
+      == ["3 false", "2 true", "1 true", "2 true"]
+    expect judgment(reject(admin(), 1)) == (1, false)
   })
 }
 

@@ -15,12 +15,13 @@ import ./settlement { Changes }
 import ./tunnel_log
 
 pub fn add_routes(edit router: http.Router<Text>) {
-  router.change("POST /standards", add_standard)
   router.read("GET /standards", list_standards)
   router.read("GET /references", list_references)
 
-  // One reference may settle many orders, and the largest order takes about two seconds.
+  // One reference may settle many orders, and the largest order takes about two seconds. A standard
+  // may have to wait for that turn to end.
   router.with(http.Options { time_limit: 5m, cpu: 2s }, group => {
+    group.change("POST /standards", add_standard)
     group.change("POST /references", add_reference)
     group.change("POST /references/:id/rejection", reject_reference)
   })
@@ -28,17 +29,48 @@ pub fn add_routes(edit router: http.Router<Text>) {
 
 type Paging = owned.Wanted<200>
 
-data SavedStandard is Json, Row { id: Int, standard: Standard }
+data NewStandard is Json { starts_at: Moment? = none, standard: format.Flat<Standard> }
 
-// The newest standard judges each reference that's uploaded from then on.
-fn add_standard(admin: Admin, edit tx: Tx, new: Standard) -> Created<SavedStandard> {
+// One with no start was stored before standards had them, and has always been started.
+data SavedStandard is Row { id: Int, starts_at: Moment?, standard: Standard }
+SavedStandard is Json { writes_null = true }
+
+fn add_standard(admin: Admin, edit tx: Tx, new: NewStandard) -> Created<SavedStandard> {
+  turn = access.take_turn(admin.staff, edit tx)
+
+  // now() is from before the wait, and a reference that went first may have run since then.
+  now = row.required(tx.one<Moment>("select clock_timestamp()"))
+  starts_at = new.starts_at else now
+  if starts_at > now {
+    fail error.with_field(error.bad_request("is in the future"), "starts_at")
+  }
+
+  // A stored reference keeps its verdict, so the standard of its day can't be replaced.
+  if tx.one<Int>("select id from {access.references()} where ran_at >= {starts_at} limit 1")
+      is not none {
+    fail error.conflict(
+      "a standard has to start after every stored reference",
+      code: "starts_too_early",
+    )
+  }
+
+  standard = new.standard.value
   Created(row.required(tx.execute_one<SavedStandard>("""
-    insert into {access.standards_for_admin(admin)}
-      (lift, drag, moment, lift_limit, drag_limit, moment_limit)
-    values ({new.expected.lift}, {new.expected.drag}, {new.expected.moment},
-      {new.lift_limit}, {new.drag_limit}, {new.moment_limit})
+    insert into {access.standards_for_admin(admin, turn)}
+      (starts_at, lift, drag, moment, lift_limit, drag_limit, moment_limit)
+    values ({starts_at}, {standard.expected.lift}, {standard.expected.drag}, {standard.expected.moment},
+      {standard.lift_limit}, {standard.drag_limit}, {standard.moment_limit})
     returning *
     """)))
+}
+
+// The last-added standard that had started by then, or the first ever added if none had.
+fn standard_at(edit tx: Tx, time: Moment) -> SavedStandard? {
+  standards = access.standards()
+  tx.one<SavedStandard>("""
+    select * from {standards} where starts_at is null or starts_at <= {time} order by id desc limit 1
+    """)
+    else tx.one<SavedStandard>("select * from {standards} order by id limit 1")
 }
 
 fn list_standards(_: SignedIn<Text>, paging: Paging) -> Page<SavedStandard> {
@@ -61,15 +93,15 @@ data Judged is Json { reference: format.Flat<Reference>, points: Changes }
 
 fn add_reference(staff: Staff<Text>, edit tx: Tx, new: NewReference) -> Created<Judged> {
   turn = access.take_turn(staff, edit tx)
-  newest = tx.one<SavedStandard>("select * from {access.standards()} order by id desc limit 1")
+  in_force = standard_at(edit tx, new.ran_at)
     else fail error.conflict("an admin has to set the standard first", code: "no_standard")
 
   tunnel_log.enter(turn, edit tx, new.ran_at)
   reference = row.required(tx.execute_one<Reference>("""
     insert into {access.all_references(turn)}
       (ran_at, standard_id, lift, drag, moment, has_passed)
-    values ({new.ran_at}, {newest.id}, {new.loads.lift}, {new.loads.drag}, {new.loads.moment},
-      {newest.standard.is_met_by(new.loads)})
+    values ({new.ran_at}, {in_force.id}, {new.loads.lift}, {new.loads.drag}, {new.loads.moment},
+      {in_force.standard.is_met_by(new.loads)})
     returning *
     """))
 

@@ -11,6 +11,7 @@ import urllib.request
 ADMIN = "the-admin-token-for-scripts"
 PORT = int(os.environ["PORT"])
 LOADS = {"lift": 0.5, "drag": 0.03, "moment": -0.1}
+STANDARD = {"expected": LOADS, "lift_limit": 0.01, "drag_limit": 0.001, "moment_limit": 0.005}
 
 
 def call(token, path, body=None, port=PORT):
@@ -63,8 +64,7 @@ def add_account(role):
 
 def open_tunnel():
     """Sets the standard. Returns the tokens of an operator and an aerodynamicist."""
-    limits = {"lift_limit": 0.01, "drag_limit": 0.001, "moment_limit": 0.005}
-    ok(ADMIN, "/standards", {"expected": LOADS} | limits)
+    ok(ADMIN, "/standards", STANDARD)
     return add_account("operator"), add_account("aerodynamicist")
 
 

@@ -1,0 +1,35 @@
+#!/usr/bin/env python3
+"""Adds standards while references arrive at two servers, and behind a turn that takes a long time."""
+import time
+from concurrent.futures import ThreadPoolExecutor
+
+from support.tunnel import ADMIN, PORT, STANDARD, call, ok, open_tunnel, reference, server, sql, time_of
+
+# This outlasts a request's usual time limit, and ends by saving a reference that has only just run.
+LONG_TURN = """
+    select pg_advisory_xact_lock(hashtext(current_schema() || '.tunnel'));
+    select pg_sleep(33);
+    with logged as (insert into tunnel_log values (clock_timestamp()) returning *)
+    insert into reference (ran_at, standard_id, lift, drag, moment, has_passed)
+    select ran_at, (select max(id) from standard), 0.5, 0.03, -0.1, true from logged"""
+
+with server(), server(PORT + 1), ThreadPoolExecutor() as pool:
+    otto, _ = open_tunnel()
+    in_force = 1
+    for minute in range(100):
+        adding = pool.submit(call, ADMIN, "/standards", STANDARD | {"starts_at": time_of(minute)}, PORT + 1)
+        judged = ok(otto, "/references", reference(minute))
+        status, added = adding.result()
+
+        # If the reference came first, it's too late for the standard.
+        assert status in (201, 409), added
+        in_force = added["id"] if status == 201 else in_force
+        assert judged["standard_id"] == in_force, (judged, added)
+
+    turn = pool.submit(sql, LONG_TURN)
+    while sql("select count(*) from pg_stat_activity where datname = current_database() and wait_event = 'PgSleep'") == "0":
+        assert not turn.done(), turn.result()
+        time.sleep(0.05)
+    added = ok(ADMIN, "/standards", STANDARD)
+    turn.result()
+    assert sql(f"select '{added['starts_at']}' > max(ran_at) from reference") == "t"
