@@ -100,7 +100,8 @@ reference at the same time, which uploading refuses.
   leave a result standing on it.
 - An accepted point has a charge. A point has at most one, which is made while it's accepted, is at
   its order's price, and never changes.
-- A new reference's verdict is that of its standard, and a failed one stays failed.
+- A new reference has the standard that was in force when it ran, and that standard's verdict. A
+  failed one stays failed. A new standard starts after every stored reference.
 - A point that has been tried never goes back to `not_run`.
 - Standards, orders, runs and readings can't be edited, nor can a point's target or a reference's
   time and loads. No point, reading or reference can be deleted.
@@ -117,8 +118,7 @@ data, but don't see to it that good data is accepted.
 - That uploads which arrive together act as if they came one at a time, and that a large one gets its
   turn. The compiler does check that a route asks for a turn before it writes a standard, a run or
   a reference.
-- That a reference is judged by the standard in force when it ran, and that each number is stored
-  and shown in its place.
+- That a standard starts when it was asked to, and that each number is stored and shown in its place.
 - The replies, the bill's totals and the grouping of what remains.
 - Who may do and see what. One test calls each route as each kind of caller, and two look for any
   reply to an aerodynamicist that depends on another's order, apart from the ids of their own.

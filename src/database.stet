@@ -253,6 +253,23 @@ pub Migrations is db.Schema {
 
     // It's null for the standards that were already stored, which have always been started.
     db.step("add_standard_start", "alter table standard add starts_at timestamptz"),
+
+    // Together these keep each new reference with the standard of its day, whichever is added
+    // first.
+    db_rules.on_insert(
+      "reference_has_its_days_standard",
+      "reference",
+      """
+        new.standard_id = coalesce(
+          (select max(id) from standard where coalesce(starts_at, '-infinity') <= new.ran_at),
+          (select min(id) from standard))
+        """,
+    ),
+    db_rules.on_insert(
+      "standard_starts_after_references",
+      "standard",
+      "new.starts_at is not null and not exists (select 1 from reference where ran_at >= new.starts_at)",
+    ),
   ]
 }
 

@@ -611,11 +611,11 @@ test "the database refuses a point that's accepted on a drifted reading, or that
 }
 
 // Adds a reference, and leaves the points as they are.
-fn verdict_on_reference(minute: Int, measured: Str, has_passed: Bool) -> Text {
+fn verdict_on_reference(minute: Int, measured: Str, has_passed: Bool, standard: Int = 1) -> Text {
   verdict_on("""
     with logged as (insert into tunnel_log values ({time_of(minute)}::text::timestamptz) returning *)
     insert into reference (ran_at, standard_id, lift, drag, moment, has_passed)
-    select ran_at, 1, lift, drag, moment, {has_passed}
+    select ran_at, {standard}, lift, drag, moment, {has_passed}
     from logged, json_to_record({measured}::text::json) as (lift numeric, drag numeric, moment numeric)
     """)
 }
@@ -629,6 +629,38 @@ test "the database refuses a reference whose verdict isn't its standard's" {
     at_limits = loads("0.49", "0.031", "-0.105")
     expect verdict_on_reference(40, at_limits, false) == "reference_meets_its_standard"
     expect verdict_on_reference(40, at_limits, true) == "saved"
+  })
+}
+
+test "the database refuses a reference that's judged by the standard of another day" {
+  with_history((_, _) => {
+    for minute in [60, 50, 70] { _ = set_standard(admin(), starts_at: time_of(minute)) }
+    for (minute, in_force) in [(49, 1), (50, 3), (60, 3), (70, 4)] {
+      for standard in 1..=4 {
+        if standard == in_force { continue }
+        expect verdict_on_reference(minute, loads(), true, standard)
+          == "reference_has_its_days_standard"
+      }
+
+      expect verdict_on_reference(minute, loads(), true, in_force) == "saved"
+    }
+  })
+}
+
+fn verdict_on_standard(starts_at: Text?) -> Text {
+  verdict_on("""
+    insert into standard (starts_at, lift, drag, moment, lift_limit, drag_limit, moment_limit)
+    values ({starts_at}::text::timestamptz, 0, 0, 0, 0, 0, 0)
+    """)
+}
+
+test "the database refuses a standard that doesn't start after every reference" {
+  with_history((_, _) => {
+    for start in [none, some(time_of(5)), some(time_of(30))] {
+      expect verdict_on_standard(start) == "standard_starts_after_references"
+    }
+
+    expect verdict_on_standard(time_of(31)) == "saved"
   })
 }
 
