@@ -502,6 +502,32 @@ test "standards from before an upgrade have always been started, and their refer
   })
 }
 
+// ## Off the scale
+
+test "a closing reference that reads off the scale fails, and its points aren't billed" {
+  with_order((otto, ann, id) => {
+    _ = reference_at(otto, "09:00")
+    _ = good_run_at(otto, id, "09:30")
+    _ = reference_at(otto, "10:00", lift: "9999")
+    _ = reference_at(otto, "11:00")
+    expect statuses(ann, id) == "drifted drifted drifted"
+    expect bill(ann, id) == "0.00 of 37.50, 3 free"
+  })
+}
+
+test "a late reference that reads off the scale is listed, and reopens its points" {
+  with_order((otto, ann, id) => {
+    for time in ["09:00", "11:00"] { _ = reference_at(otto, time) }
+    expect good_run_at(otto, id, "09:30").json_at("points.accepted") == "[1,2,3]"
+
+    broken = reference_at(otto, "10:00", lift: "9999")
+    expect broken.status() == 201 and judgment(broken) == (1, false)
+    expect broken.json_at("points") == `{"accepted":[],"reopened":[1,2,3]}`
+    expect column(ann.get("/references"), "loads.lift") == "0.500000 9999.000000 0.500000"
+    expect bill(ann, id) == "37.50 of 37.50, 3 free"
+  })
+}
+
 // ## The database's own rules
 
 // Sends statements in one transaction, as a faulty route would. Returns the name of the constraint
