@@ -528,6 +528,36 @@ test "a late reference that reads off the scale is listed, and reopens its point
   })
 }
 
+// All that an instrument may report. This is written apart from the server's own types.
+type AnyCoefficient = Decimal(6) where -1_000_000_000 <= it <= 1_000_000_000
+
+// A coefficient that's none is what the standard expects.
+fn loads_with(values: [AnyCoefficient?; 3]) -> Text {
+  (lift, drag, moment) = (values[0] else 0.5, values[1] else 0.03, values[2] else -0.1)
+  loads(lift.text(), drag.text(), moment.text())
+}
+
+test "whatever a reference measures, it's kept as it was sent and judged" (
+  values: [AnyCoefficient?; 3],
+) {
+  set_time_limit(5m)
+  should_pass = values[0].map(lift => 0.49 <= lift <= 0.51) != false
+    and values[1].map(drag => 0.029 <= drag <= 0.031) != false
+    and values[2].map(moment => -0.105 <= moment <= -0.095) != false
+
+  with_order((otto, ann, id) => {
+    _ = reference_at(otto, "09:00")
+    _ = good_run_at(otto, id, "09:30")
+    closing = upload_reference(otto, on_the_day("10:00"), loads_with(values))
+    expect closing.status() == 201 and judgment(closing) == (1, should_pass)
+    expect ann.get("/references").json_at("items.0.loads") == loads_with(values)
+
+    _ = reference_at(otto, "11:00")
+    expect bill(ann, id)
+      == if should_pass { "37.50 of 37.50, 0 free" } else { "0.00 of 37.50, 3 free" }
+  })
+}
+
 // ## The database's own rules
 
 // Sends statements in one transaction, as a faulty route would. Returns the name of the constraint
