@@ -4,9 +4,8 @@
 
 SPEC.md is a brief, so these were decided without the owner.
 
-- **What if an instrument reads off the scale?** The whole upload gets 400, as for a speed of -0.01
-  with the wind off. A reference that's refused so isn't a failure until it's sent again with values
-  in range. The alternative is to store these as stray readings and failed references.
+- **What if an instrument reads off the scale?** The whole run gets 400, as for a speed of -0.01
+  with the wind off. The alternative is to store these as stray readings.
 - **How is a mistake undone?** It isn't, apart from rejecting a reference. An order can't be changed
   or canceled, and a run or a reference can't be edited or withdrawn.
 
@@ -34,6 +33,7 @@ SPEC.md is a brief, so these were decided without the owner.
   stored reference, even a failed one, gets 409.
 - Standards that were stored before they had starts have always been started, and show `starts_at`
   as null. References that were stored by then keep their standards and verdicts.
+- A reference that reads off the scale is stored, shown as it was sent, and judged like any other.
 - A new standard changes no verdict. A value that is exactly at a limit or a tolerance passes.
 - A point that several lines of one order ask for is one point, but counts toward the order's 5,000
   once for each line. Two orders never share a point, and there is no quota on orders.

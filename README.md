@@ -70,8 +70,9 @@ A point is `not_run`, `awaiting_reference` or `accepted`, or is owed as a free r
 
 A list takes `limit`, and `after` with the last page's `next`. Send an `idempotency-key` header with
 a write to make a retry safe. Speeds are 0 to 10,000 m/s and angles are within ±360 degrees, with up
-to three decimal places. Coefficients are within ±1,000, with up to six. An order may have 200 lines,
-whose sweeps add up to 5,000 points, and any number of runs. A run may have 1,000 readings.
+to three decimal places. Coefficients are within ±1,000, with up to six, but a reference's may be
+anything within ±1,000,000,000. An order may have 200 lines, whose sweeps add up to 5,000 points,
+and any number of runs. A run may have 1,000 readings.
 
 ## What's proved, and what isn't
 

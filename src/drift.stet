@@ -2,20 +2,32 @@
 import json { Json }
 import sql { Row }
 
-pub type Coefficient = Decimal(6) where -1_000 <= it <= 1_000
+// A broken balance reads far off its scale, and that has to be recorded too.
+pub type MeasuredCoefficient = Decimal(6) where -1_000_000_000 <= it <= 1_000_000_000
+pub type Coefficient = MeasuredCoefficient where -1_000 <= it <= 1_000
 pub type Limit = Coefficient where it >= 0
 
-// What the balance measured: the coefficients of lift, drag and pitching moment.
+// The coefficients of lift, drag and pitching moment, on the balance's scale.
 pub data Loads { lift: Coefficient, drag: Coefficient, moment: Coefficient }
 pub Loads is Json
 pub Loads is Row
+
+// What the balance reported, whether or not that's on its scale.
+pub data MeasuredLoads {
+  lift: MeasuredCoefficient,
+  drag: MeasuredCoefficient,
+  moment: MeasuredCoefficient,
+}
+
+pub MeasuredLoads is Json
+pub MeasuredLoads is Row
 
 // What the reference run should measure, and how far from that each coefficient may be.
 pub data Standard { expected: Loads, lift_limit: Limit, drag_limit: Limit, moment_limit: Limit }
 pub Standard is Json
 pub Standard is Row
 
-pub fn Standard.is_met_by(self, measured: Loads) -> Bool {
+pub fn Standard.is_met_by(self, measured: MeasuredLoads) -> Bool {
   claim result
     == (@expected.lift - @lift_limit <= measured.lift <= @expected.lift + @lift_limit
       and @expected.drag - @drag_limit <= measured.drag <= @expected.drag + @drag_limit
@@ -29,8 +41,9 @@ pub fn Standard.is_met_by(self, measured: Loads) -> Bool {
 test "a reference passes at its limits, and fails if any one coefficient is past them" {
   expected = Loads { lift: 0.5, drag: 0.03, moment: -0.1 }
   standard = Standard { expected, lift_limit: 0.01, drag_limit: 0.001, moment_limit: 0.005 }
-  expect standard.is_met_by(Loads { lift: 0.51, drag: 0.029, moment: -0.105 })
-  expect not standard.is_met_by(Loads { ..expected, lift: 0.489999 })
-  expect not standard.is_met_by(Loads { ..expected, drag: 0.031001 })
-  expect not standard.is_met_by(Loads { ..expected, moment: -0.094999 })
+  exact = MeasuredLoads { lift: 0.5, drag: 0.03, moment: -0.1 }
+  expect standard.is_met_by(MeasuredLoads { lift: 0.51, drag: 0.029, moment: -0.105 })
+  expect not standard.is_met_by(MeasuredLoads { ..exact, lift: 0.489999 })
+  expect not standard.is_met_by(MeasuredLoads { ..exact, drag: 0.031001 })
+  expect not standard.is_met_by(MeasuredLoads { ..exact, moment: -0.094999 })
 }

@@ -558,6 +558,26 @@ test "whatever a reference measures, it's kept as it was sent and judged" (
   })
 }
 
+// Loads in which just one coefficient has this value, for each coefficient.
+fn loads_with_one(value: Str) -> [Text; 3] {
+  [loads(lift: value), loads(drag: value), loads(moment: value)]
+}
+
+test "a reference may measure up to a billion, and a standard may expect up to a thousand" {
+  with_order((otto, _, _) => {
+    for measured in ["1000000000.000001", "-1000000000.000001", "1e30", "0.5000001"].flat_map(
+      value => loads_with_one(value).list()
+    ) {
+      expect upload_reference(otto, on_the_day("09:00"), measured).status() == 400
+    }
+
+    widest = loads("1000000000.000000", "-1000000000.000000", "999999999.999999")
+    expect upload_reference(otto, on_the_day("09:00"), widest).json_at("loads") == widest
+    expect set_standard(admin(), lift: "1000.000001").text_at("field") == "expected.lift"
+    expect set_standard(admin(), lift: "1000").status() == 201
+  })
+}
+
 // ## The database's own rules
 
 // Sends statements in one transaction, as a faulty route would. Returns the name of the constraint

@@ -10,7 +10,7 @@ import server/row
 import server/row_ids { Id }
 import server/verbs { Verbs }
 import ./access { Admin, References, Turn }
-import ./drift { Loads, Standard }
+import ./drift { MeasuredLoads, Standard }
 import ./settlement { Changes }
 import ./tunnel_log
 
@@ -77,13 +77,13 @@ fn list_standards(_: SignedIn<Text>, paging: Paging) -> Page<SavedStandard> {
   db.page<SavedStandard>(access.standards(), "id desc", paging.page())
 }
 
-data NewReference is Json { ran_at: Moment, loads: Loads }
+data NewReference is Json { ran_at: Moment, loads: MeasuredLoads }
 
 data Reference is Json, Row {
   id: Id<References>,
   ran_at: Moment,
   standard_id: Int,
-  loads: Loads,
+  loads: MeasuredLoads,
   has_passed: Bool,
   rejected_by: Int?,
   rejected_because: Text?,
