@@ -578,6 +578,58 @@ test "a reference may measure up to a billion, and a standard may expect up to a
   })
 }
 
+// Like `with_order`, with passing references at 09:00 and 10:00.
+fn between_passes(scene: fn(TestClient, TestClient, Int)) {
+  with_order((otto, ann, id) => {
+    for time in ["09:00", "10:00"] { _ = reference_at(otto, time) }
+    scene(otto, ann, id)
+  })
+}
+
+fn outcomes(run: Reply) -> List<Text> {
+  expect run.status() == 201
+  rows(run, "readings", ["point_id", "fit"])
+}
+
+test "a wind-off reading and one that's off the scale don't cost a run its good reading" {
+  between_passes((otto, ann, id) => {
+    readings = [
+      reading("-0.01", "0", loads()),
+      reading("50", "0", loads(lift: "9999")),
+      reading("50", "2", loads()),
+    ]
+    expect outcomes(upload_readings(otto, id, on_the_day("09:30"), readings))
+      == ["null null", "1 out_of_tolerance", "2 within_tolerance"]
+    expect statuses(ann, id) == "out_of_tolerance accepted not_run"
+    expect bill(ann, id) == "12.50 of 37.50, 1 free"
+  })
+}
+
+test "a reading is on the scale up to a thousand, and is stored up to a billion" {
+  between_passes((otto, ann, id) => {
+    readings = [("0", "-1000.000001"), ("0", "-1000"), ("2", "-1000000000")].map(
+      ((angle, moment)) => reading("50", angle, loads(moment: moment))
+    )
+    expect upload_readings(otto, id, on_the_day("09:30"), readings).status() == 201
+    expect statuses(ann, id) == "accepted out_of_tolerance not_run"
+    expect column(ann.get("/orders/{id}/results"), "loads.moment") == "-1000.000000"
+
+    beyond = reading("50", "4", loads(moment: "-1000000001"))
+    expect upload_readings(otto, id, on_the_day("09:40"), [beyond]).status() == 400
+  })
+}
+
+test "a result may have a speed that can't be ordered" {
+  between_passes((otto, ann, _) => {
+    id = place_order(ann, [line("clean", 0, 0, 0)]).int_at("id")
+    run = upload_readings(otto, id, on_the_day("09:30"), [reading("-0.01", "0", loads())])
+    expect outcomes(run) == ["4 within_tolerance"]
+    expect column(ann.get("/orders/{id}/results"), "speed") == "-0.010"
+    expect place_order(ann, [line("clean", 0, 0, 0).replace(`"speed":0`, `"speed":-0.01`)]).status()
+      == 400
+  })
+}
+
 // ## The database's own rules
 
 // Sends statements in one transaction, as a faulty route would. Returns the name of the constraint
