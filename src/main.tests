@@ -630,6 +630,68 @@ test "a result may have a speed that can't be ordered" {
   })
 }
 
+type AnyCondition = Decimal(3) where -1_000_000_000 <= it <= 1_000_000_000
+
+// The point is at the edge of what can be ordered, with the widest tolerances, so that readings
+// beyond that edge can hit it. A speed or an angle that's none is the point's own.
+fn try_reading(speed: AnyCondition?, angle: AnyCondition?, values: [AnyCoefficient?; 3]) {
+  (at_speed, at_angle) = (speed else 10_000, angle else -360)
+  is_aimed = -40_000 <= at_speed <= 60_000 and -2_160 <= at_angle <= 1_440
+  is_on_scale = values.all(value => value.map(each => -1_000 <= each <= 1_000) != false)
+  is_hit = 0 <= at_speed <= 20_000 and -720 <= at_angle <= 0 and is_on_scale
+
+  between_passes((otto, ann, _) => {
+    lines = [line("clean", 10_000, -360, -360)]
+    id = place_order(ann, lines, speed: "10000", angle: "360").int_at("id")
+    odd = reading(at_speed.text(), at_angle.text(), loads_with(values))
+    outcome = if is_hit {
+      "4 within_tolerance"
+    } else if is_aimed {
+      "4 out_of_tolerance"
+    } else {
+      "null null"
+    }
+
+    expect outcomes(upload_readings(otto, id, on_the_day("09:30"), [copy odd])) == [copy outcome]
+    expect bill(ann, id).starts_with(if is_hit { "12.50 of" } else { "0.00 of" })
+
+    good = reading("9999.000", "-359.000", loads_with([none, none, none]))
+    run = upload_readings(otto, id, on_the_day("09:40"), [copy odd, copy good])
+    expect outcomes(run) == [outcome, "4 within_tolerance"]
+
+    results = ann.get("/orders/{id}/results")
+    (shown_speed, shown_angle) = (column(results, "speed"), column(results, "angle"))
+    expect reading(shown_speed, shown_angle, results.json_at("items.0.loads"))
+      == if is_hit { odd } else { good }
+  })
+}
+
+test "whatever a reading measures, its run is kept, and it's given and billed only if it hit" (
+  speed: AnyCondition?,
+  angle: AnyCondition?,
+  values: [AnyCoefficient?; 3],
+) {
+  set_time_limit(5m)
+  try_reading(speed, angle, values)
+}
+
+test "readings at the ends of their ranges are matched like any others" {
+  edges: List<(AnyCondition, AnyCondition)> = [
+    (20_000, -720),
+    (20_000.001, -720),
+    (60_000, 1_440),
+    (-1_000_000_000, 1_000_000_000),
+  ]
+  (speed, angle) = each(edges)
+  try_reading(speed, angle, [1_000, -1_000, none])
+}
+
+test "any one coefficient can take a reading off the scale" {
+  var values: [AnyCoefficient?; 3] = [none, none, none]
+  values[each(0..3)] = each(1_000.000001, -1_000.000001)
+  try_reading(none, none, values)
+}
+
 // ## The database's own rules
 
 // Sends statements in one transaction, as a faulty route would. Returns the name of the constraint
@@ -914,7 +976,15 @@ test "a point that the tunnel tried and didn't deliver remains as a free repeat"
 // ## Against a plain model
 
 type Minute = Int where 0 <= it < 14
-type Aim = hit | miss_then_hit_twice | wrong_speed | wrong_angle | skip
+
+type Aim =
+  | hit
+  | miss_then_hit_twice
+  | wrong_speed
+  | wrong_angle
+  | off_scale
+  | off_scale_then_hit
+  | skip
 
 // A run aims at 0 and 2 degrees at 50 m/s, and at 0 degrees at 60 m/s.
 data Plan { is_second_order: Bool, is_flaps: Bool, aims: [Aim; 3] }
@@ -929,18 +999,20 @@ const minute_of_scene = 14
 const spots = [(50_000, 0), (50_000, 2_000), (60_000, 0)]
 
 fn Plan.run(self) -> Run {
-  var readings = [Reading { speed: 0, angle: 0 }].list()
+  var readings = [Reading { speed: 0, angle: 0 }, Reading { speed: -10, angle: 360_001 }].list()
   for at, (speed, angle) in spots {
-    errors: List<(Int, Int)> = match @aims[at] {
-      :hit => [(500, -100)]
-      :miss_then_hit_twice => [(0, -101), (-500, 100), (0, 0)]
-      :wrong_speed => [(-501, 0)]
-      :wrong_angle => [(0, 101)]
+    errors: List<(Int, Int, Int)> = match @aims[at] {
+      :hit => [(500, -100, 0)]
+      :miss_then_hit_twice => [(0, -101, 0), (-500, 100, 0), (0, 0, 0)]
+      :wrong_speed => [(-501, 0, 0)]
+      :wrong_angle => [(0, 101, 0)]
+      :off_scale => [(0, 0, -1_000_001)]
+      :off_scale_then_hit => [(0, 0, 1_000_001), (0, 0, 1_000_000)]
       :skip => []
     }
 
-    for (faster, steeper) in errors {
-      readings.push(Reading { speed: speed + faster, angle: angle + steeper })
+    for (faster, steeper, moment) in errors {
+      readings.push(Reading { speed: speed + faster, angle: angle + steeper, moment })
     }
   }
 
@@ -1019,14 +1091,19 @@ fn expect_same_work(client: TestClient, plain: Model) {
 }
 
 fn send_run(otto: TestClient, minute: Int, run: Run, plain: Model) -> Reply {
-  texts = run.readings.map(each => (thousandths(each.speed), thousandths(each.angle)))
-  readings = texts.map(each => (each.0[..], each.1[..]))
-  reply = upload_run(otto, run.order, minute, run.configuration, readings)
+  // To show where a result came from, its lift is its run's minute, and its drag is its place.
+  readings = List.filled_by(run.readings.size, at => {
+    taken = run.readings[at]
+    measured = loads("{minute}", "{at + 1}", thousandths(taken.moment))
+    reading(thousandths(taken.speed), thousandths(taken.angle), measured)
+  })
+
+  reply = upload_readings(otto, run.order, time_of(minute), readings, run.configuration)
   if reply.status() != 201 { return reply }
 
-  expect rows(reply, "readings", ["point_id", "fit"]) == run.readings.map(reading => {
-    point = plain.point_for(run, reading) else return "null null"
-    "{point.id} {if point.is_within(1, reading) { "within_tolerance" } else { "out_of_tolerance" }}"
+  expect rows(reply, "readings", ["point_id", "fit"]) == run.readings.map(taken => {
+    point = plain.point_for(run, taken) else return "null null"
+    "{point.id} {if point.is_hit_by(taken) { "within_tolerance" } else { "out_of_tolerance" }}"
   })
 
   reply

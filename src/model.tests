@@ -1,8 +1,8 @@
 // A slow and plain version of SPEC.md's rules, which calls nothing of the server's.
 
-// Speeds and angles are in thousandths.
+// Speeds, angles and moments are in thousandths. A moment stands for all three coefficients.
 pub data Point { id: Int, order: Int, configuration: Text, speed: Int, angle: Int }
-pub data Reading { speed: Int, angle: Int }
+pub data Reading { speed: Int, angle: Int, moment: Int = 0 }
 pub data Run { order: Int, configuration: Text, readings: List<Reading> }
 pub type Event = reference(Bool) | run(Run)
 
@@ -42,6 +42,10 @@ pub fn Point.is_within(self, tolerances: Int, reading: Reading) -> Bool {
     and (reading.angle - @angle).abs() <= 100 * tolerances
 }
 
+pub fn Point.is_hit_by(self, reading: Reading) -> Bool {
+  @is_within(1, reading) and reading.moment.abs() <= 1_000_000
+}
+
 pub fn Model.point_for(self, run: Run, reading: Reading) -> Point? {
   @points.first_where(point => {
     point.order == run.order
@@ -77,7 +81,7 @@ fn Model.attempts(self, point: Point) -> List<Attempt> {
 }
 
 fn Model.hits(self, point: Point) -> List<Attempt> {
-  @attempts(point).filter(attempt => point.is_within(1, attempt.reading))
+  @attempts(point).filter(attempt => point.is_hit_by(attempt.reading))
 }
 
 pub fn Model.result(self, point: Point) -> Attempt? {
