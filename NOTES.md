@@ -4,8 +4,6 @@
 
 SPEC.md is a brief, so these were decided without the owner.
 
-- **What if an instrument reads off the scale?** The whole run gets 400, as for a speed of -0.01
-  with the wind off. The alternative is to store these as stray readings.
 - **How is a mistake undone?** It isn't, apart from rejecting a reference. An order can't be changed
   or canceled, and a run or a reference can't be edited or withdrawn.
 
@@ -20,6 +18,7 @@ SPEC.md is a brief, so these were decided without the owner.
 6. Other aerodynamicists can't see my orders, and only the tunnel's staff can upload runs.
 7. A reference is judged by the standard in force when it ran, however late it's uploaded, and even
    if a standard is added at the same moment.
+8. I am never given, or billed for, a reading that was off the scale.
 
 ## Other rules
 
@@ -41,6 +40,11 @@ SPEC.md is a brief, so these were decided without the owner.
   error measured as a share of its tolerance. A tie goes to the point that was ordered first.
 - A reading that hits no point is a missed attempt at the nearest one within five tolerances. If
   there is none, it is stored and counts for nothing.
+- Speeds and angles are matched in that way whatever their size or sign, so a result may have one
+  that couldn't be ordered, such as -0.01 m/s. Angles don't wrap around at 360 degrees.
+- A reading with any coefficient beyond ±1,000 is off the scale. It is stored, and is never a hit.
+  It's an `out_of_tolerance` attempt at the point that it would otherwise have counted for, if there
+  is one. The run's other readings count as usual.
 - Runs and references may be uploaded in any order. Only `ran_at` says which references a run lies
   between, so a late reference can reopen a point or rescue one. References cover every order.
 - A point's result is its earliest good reading, and within a run the one that's listed first. If a

@@ -69,10 +69,14 @@ A point is `not_run`, `awaiting_reference` or `accepted`, or is owed as a free r
 `out_of_tolerance`, `drifted` or has `no_reference_before` it.
 
 A list takes `limit`, and `after` with the last page's `next`. Send an `idempotency-key` header with
-a write to make a retry safe. Speeds are 0 to 10,000 m/s and angles are within ±360 degrees, with up
-to three decimal places. Coefficients are within ±1,000, with up to six, but a reference's may be
-anything within ±1,000,000,000. An order may have 200 lines, whose sweeps add up to 5,000 points,
-and any number of runs. A run may have 1,000 readings.
+a write to make a retry safe. An order may have 200 lines, whose sweeps add up to 5,000 points, and
+any number of runs. A run may have 1,000 readings.
+
+An order's speeds are 0 to 10,000 m/s and its angles are within ±360 degrees. A standard's
+coefficients are within ±1,000. What a run or a reference measured may be anything within
+±1,000,000,000, and a value beyond that gets 400. A reading with a coefficient beyond ±1,000 is off
+the scale, so it's stored but is never a result. Speeds and angles have up to three decimal places,
+and coefficients up to six.
 
 ## What's proved, and what isn't
 
@@ -83,8 +87,11 @@ and any number of runs. A run may have 1,000 readings.
 - A reading that's within tolerance of any point counts for the nearest of those. Any other is a
   miss of the nearest point within five tolerances, or counts for nothing if there is none. A tie
   goes to the first point in the list.
-- A point is accepted exactly when one of its readings was within tolerance and between two passing
-  references, with no failed one between those. Its result is the earliest such reading.
+- A reading is a hit exactly when it's within its point's tolerance and on the scale. One that's off
+  the scale is a miss of the point that it would otherwise have counted for. No speed or angle that
+  can be uploaded makes the matching overflow.
+- A point is accepted exactly when one of its readings was a hit between two passing references,
+  with no failed one between those. Its result is the earliest such reading.
 - A failed reference reopens an accepted point exactly when all of its good readings depended on
   that reference, and likewise a waiting one. A passing reference reopens nothing.
 - A point has work left unless it's accepted or awaits its closing reference. That work is a free

@@ -22,6 +22,12 @@ pub data MeasuredLoads {
 pub MeasuredLoads is Json
 pub MeasuredLoads is Row
 
+pub fn MeasuredLoads.is_on_scale(self) -> Bool {
+  Coefficient.of(@lift) is not none
+    and Coefficient.of(@drag) is not none
+    and Coefficient.of(@moment) is not none
+}
+
 // What the reference run should measure, and how far from that each coefficient may be.
 pub data Standard { expected: Loads, lift_limit: Limit, drag_limit: Limit, moment_limit: Limit }
 pub Standard is Json

@@ -9,6 +9,10 @@ pub type Speed = MetersPerSecond where 0 <= it <= 10_000
 pub type Angle = Degrees where -360 <= it <= 360
 pub type Step = Degrees where 0 < it <= 720
 
+// An instrument may report what nobody could order, such as -0.01 m/s with the wind off.
+pub type MeasuredSpeed = MetersPerSecond where -1_000_000_000 <= it <= 1_000_000_000
+pub type MeasuredAngle = Degrees where -1_000_000_000 <= it <= 1_000_000_000
+
 // Runs are matched and work is grouped by this name, so it has only one spelling.
 pub type Configuration = Text
   where is_configuration(it), "must be 1 to 64 lower-case letters, digits, '.', '_' or '-'"

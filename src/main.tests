@@ -619,6 +619,25 @@ test "a reading is on the scale up to a thousand, and is stored up to a billion"
   })
 }
 
+test "a run is refused whole for a value beyond a billion, or with too many places" {
+  between_passes((otto, ann, id) => {
+    for value in ["1000000000.001", "-1000000000.001", "0.0000001"] {
+      odd_loads = loads_with_one(value).map(measured => reading("50", "0", measured))
+      for odd in odd_loads + [
+        reading(value, "0", loads()),
+        reading("50", value, loads()),
+        reading("50.0001", "0", loads()),
+        reading("50", "0.0001", loads()),
+      ] {
+        readings = [reading("50", "2", loads()), copy odd]
+        expect upload_readings(otto, id, on_the_day("09:30"), readings).status() == 400
+      }
+    }
+
+    expect statuses(ann, id) == "not_run not_run not_run"
+  })
+}
+
 test "a result may have a speed that can't be ordered" {
   between_passes((otto, ann, _) => {
     id = place_order(ann, [line("clean", 0, 0, 0)]).int_at("id")

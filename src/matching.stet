@@ -1,7 +1,8 @@
 // Which requested point a measurement is for.
 import json { Json }
 import sql { Row }
-import ./lines { Angle, Speed }
+import ./drift { MeasuredLoads }
+import ./lines { Angle, MeasuredAngle, MeasuredSpeed, Speed }
 
 pub type SpeedTolerance = Speed where it > 0
 pub type AngleTolerance = Angle where it > 0
@@ -15,7 +16,7 @@ pub Tolerance is Row {
   angle as "angle_tolerance"
 }
 
-pub data Conditions { speed: Speed, angle: Angle }
+pub data Conditions { speed: MeasuredSpeed, angle: MeasuredAngle }
 pub Conditions is Row
 
 // A reading that's within this many tolerances of a point was aimed at it. One that's further from
@@ -56,7 +57,33 @@ spec fn Tolerance.is_nearer(self, a: Conditions, b: Conditions, measured: Condit
 }
 
 // Finds the one point that a reading counts for, among the points of its run's configuration.
-pub fn Tolerance.match_reading(self, points: [Conditions], measured: Conditions) -> Match? {
+pub fn Tolerance.judge_reading(
+  self,
+  points: [Conditions],
+  measured: Conditions,
+  loads: MeasuredLoads,
+) -> Match? {
+  claim never panics
+
+  // Its loads make no difference to which point that is.
+  claim result?.at == @match_reading(points, measured)?.at
+
+  // It's a hit exactly if it's within that point's tolerance, and on the scale.
+  claim if result is some(found) {
+    found.at < points.size
+      and (found.fit == :within_tolerance)
+        == (@allows(points[found.at], measured)
+          and -1_000 <= loads.lift <= 1_000
+          and -1_000 <= loads.drag <= 1_000
+          and -1_000 <= loads.moment <= 1_000)
+  }
+
+  found = try @match_reading(points, measured)
+  if loads.is_on_scale() { found } else { Match { ..found, fit: :out_of_tolerance } }
+}
+
+// What a reading would count for by its speed and angle alone.
+fn Tolerance.match_reading(self, points: [Conditions], measured: Conditions) -> Match? {
   claim if result is some(found) {
     found.at < points.size
       and (found.fit == :within_tolerance) == @allows(points[found.at], measured)

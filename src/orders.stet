@@ -13,7 +13,7 @@ import server/verbs { Verbs }
 import ./acceptance { Status }
 import ./access { Aerodynamicist, Orders }
 import ./drift { Loads }
-import ./lines { Angle, Line, Speed, Target }
+import ./lines { Line, MeasuredAngle, MeasuredSpeed, Target }
 import ./matching { Tolerance }
 
 pub fn add_routes(edit router: http.Router<Text>) {
@@ -99,8 +99,8 @@ fn list_points(
 data Result is Json, Row {
   point_id: Int,
   configuration: Text,
-  speed: Speed,
-  angle: Angle,
+  speed: MeasuredSpeed,
+  angle: MeasuredAngle,
   loads: Loads,
   run_id: Int,
 }

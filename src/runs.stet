@@ -8,8 +8,8 @@ import server/owned
 import server/row
 import server/verbs { Verbs }
 import ./access { Turn }
-import ./drift { Loads }
-import ./lines { Angle, Configuration, Speed }
+import ./drift { MeasuredLoads }
+import ./lines { Configuration, MeasuredAngle, MeasuredSpeed }
 import ./matching { Conditions, Fit }
 import ./orders { Order }
 import ./settlement { Changes }
@@ -27,7 +27,7 @@ pub fn add_routes(edit router: http.Router<Text>) {
 
 const max_run_readings = 1_000
 
-data Reading is Json, Row { speed: Speed, angle: Angle, loads: Loads }
+data Reading is Json, Row { speed: MeasuredSpeed, angle: MeasuredAngle, loads: MeasuredLoads }
 type Readings = List<Reading> where 1 <= it.size <= max_run_readings
 data NewRun is Json { configuration: Configuration, ran_at: Moment, readings: Readings }
 
@@ -60,7 +60,7 @@ fn upload_run(staff: Staff<Text>, edit tx: Tx, id: Int, new: NewRun) -> Created<
   points = wanted.map(point => point.conditions)
   readings = new.readings.map(reading => {
     measured = Conditions { speed: reading.speed, angle: reading.angle }
-    outcome = match order.tolerance.match_reading(points, measured) {
+    outcome = match order.tolerance.judge_reading(points, measured, reading.loads) {
       some(found) => Outcome { point_id: wanted[found.at].id, fit: found.fit }
       none => Outcome {}
     }
