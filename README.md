@@ -104,8 +104,8 @@ reference at the same time, which uploading refuses.
 **Checked by the database** at each commit, whichever route or program writes:
 
 - An accepted point's reading is from a run of its order and configuration, is within the order's
-  tolerance, and has a passing reference as its nearest on each side. A reference can't fail and
-  leave a result standing on it.
+  tolerance and on the scale, and has a passing reference as its nearest on each side. A reference
+  can't fail and leave a result standing on it.
 - An accepted point has a charge. A point has at most one, which is made while it's accepted, is at
   its order's price, and never changes.
 - A new reference has the standard that was in force when it ran, and that standard's verdict. A

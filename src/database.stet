@@ -270,6 +270,17 @@ pub Migrations is db.Schema {
       "standard",
       "new.starts_at is not null and not exists (select 1 from reference where ran_at >= new.starts_at)",
     ),
+
+    // Readings that are off the scale are stored too, but none may be a point's result.
+    db_rules.on_update(
+      "accepted_is_on_scale",
+      "point",
+      """
+        new.reading_id is null or exists (
+          select 1 from reading
+          where id = new.reading_id and greatest(abs(lift), abs(drag), abs(moment)) <= 1000)
+        """,
+    ),
   ]
 }
 

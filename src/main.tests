@@ -764,6 +764,7 @@ fn verdict_on_result(
   speed: Str = "50",
   angle: Str = "4",
   charge: Str? = "12.50",
+  measured: Text = loads(),
 ) -> Text {
   verdict_on("""
     with logged as (insert into tunnel_log values ({time_of(minute)}::text::timestamptz) returning *),
@@ -772,8 +773,10 @@ fn verdict_on_result(
         select 1, {configuration}, ran_at, 1 from logged returning id),
       taken as (
         insert into reading (order_id, run_id, speed, angle, lift, drag, moment, point_id, fit)
-        select 1, id, {speed}::text::numeric, {angle}::text::numeric, 0, 0, 0, 3, 'within_tolerance'
-        from made returning id),
+        select 1, id, {speed}::text::numeric, {angle}::text::numeric, lift, drag, moment, 3,
+          'within_tolerance'
+        from made, json_to_record({measured}::text::json) as (lift numeric, drag numeric, moment numeric)
+        returning id),
       billed as (
         insert into charge (order_id, point_id, amount)
         select 1, 3, {charge}::text::numeric where {charge}::text is not null)
@@ -802,6 +805,18 @@ test "the database accepts a point only within tolerance, between two passes and
     expect verdict_on_result(charge: none) == "accepted_is_charged"
     expect verdict_on_result(charge: "13") == "charge_is_earned"
     expect verdict_on_result(speed: "50.5", angle: "3.9") == "saved"
+  })
+}
+
+test "the database refuses a point that's accepted on a reading that's off the scale" {
+  with_history((_, _) => {
+    for value in ["1000.000001", "-1000.000001"] {
+      for measured in loads_with_one(value) {
+        expect verdict_on_result(measured: measured) == "accepted_is_on_scale"
+      }
+    }
+
+    expect verdict_on_result(measured: loads("1000", "-1000", "1000")) == "saved"
   })
 }
 
