@@ -47,3 +47,14 @@ with server():
         ok(otto, f"{path}/runs", run(301 + at, range(at * 40, at * 40 + 40), 25))
     assert len(timed(otto, "/references", reference(400))["points"]["accepted"]) == 5000
     assert ok(ann, f"{path}/bill") == bill
+
+    # The largest run again, with every value at its limit, and then off the scale at real points.
+    far = 1_000_000_000
+    broken = {"lift": far, "drag": -far, "moment": far}
+    strays = [{"speed": -far, "angle": far, "loads": broken}] * 1000
+    reply = timed(otto, f"{path}/runs", run(310, [], 0) | {"readings": strays})
+    assert [each["fit"] for each in reply["readings"]] == [None] * 1000
+    misses = [each | {"loads": broken} for each in run(0, range(40), 25)["readings"]]
+    reply = timed(otto, f"{path}/runs", run(311, [], 0) | {"readings": misses})
+    assert [each["fit"] for each in reply["readings"]] == ["out_of_tolerance"] * 1000
+    assert len(timed(otto, "/references", reference(350) | {"loads": broken})["points"]["reopened"]) == 5000
