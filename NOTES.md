@@ -5,7 +5,8 @@
 SPEC.md is a brief, so these were decided without the owner.
 
 - **How is a mistake undone?** It isn't, apart from rejecting a reference. An order can't be changed
-  or canceled, and a run or a reference can't be edited or withdrawn.
+  or canceled, and a run or a reference can't be edited or withdrawn. A mistyped standard can be
+  replaced only from after the latest stored reference, so it still judges late ones from before that.
 
 ## Rules that must always hold
 
@@ -38,8 +39,8 @@ SPEC.md is a brief, so these were decided without the owner.
   once for each line. Two orders never share a point, and there is no quota on orders.
 - A reading counts for one point at most: the nearest that it is within tolerance of, with each
   error measured as a share of its tolerance. A tie goes to the point that was ordered first.
-- A reading that hits no point is a missed attempt at the nearest one within five tolerances. If
-  there is none, it is stored and counts for nothing.
+- A reading that's within tolerance of no point is a missed attempt at the nearest one within five
+  tolerances. If there is none, it is stored and counts for nothing.
 - Speeds and angles are matched in that way whatever their size or sign, so a result may have one
   that couldn't be ordered, such as -0.01 m/s. Angles don't wrap around at 360 degrees.
 - A reading with any coefficient beyond ±1,000 is off the scale. It is stored, and is never a hit.

@@ -132,6 +132,7 @@ data, but don't see to it that good data is accepted.
   reply to an aerodynamicist that depends on another's order, apart from the ids of their own.
 
 The tests compare the server with a plain model on random uploads in any order, over two orders,
-configurations and speeds. They also race uploads, crash the server, send the database writes that
-it has to refuse, and run the largest order through the built program. The scripts in test/ need
-Python 3 and `psql`.
+configurations and speeds, and several standards. They draw readings and references from their whole
+ranges. They also race uploads and standards, crash the server, send the database writes that it has
+to refuse, and run the largest order through the built program. The scripts in test/ need Python 3
+and `psql`.
