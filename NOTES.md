@@ -4,33 +4,42 @@
 
 SPEC.md is a brief, so these were decided without the owner.
 
-- **How is a mistake undone?** It isn't, apart from rejecting a reference. An order can't be changed
-  or canceled, and a run or a reference can't be edited or withdrawn. A mistyped standard can be
-  replaced only from after the latest stored reference, so it still judges late ones from before that.
+- **Does a point that only a failed replacement spoils earn a credit?** Yes, since a withdrawal and
+  its replacement are one step. The same failed reference, uploaded by itself, would earn none.
+- **Should a charge stand once the run that earned it is withdrawn?** It does in one case, as the
+  rule on credits is worded: a failed reference had already reopened the point, and another attempt
+  keeps it from going back to `not_run`. Its repeat is free, so it's still paid for only once.
 
 ## Rules that must always hold
 
 1. I am never given a point unless it was measured within my tolerance, between two passing
    reference runs, with no failed one between those.
 2. A failed reference reopens every point that depended on it, and no other.
-3. I am never billed twice for a point, or for one that was never accepted.
+3. After credits, I pay once for an accepted point, nothing for one that's `not_run` or was never
+   accepted, and never twice for any.
 4. No point of my order gets lost: it is accepted, waiting for a reference, or listed as remaining.
 5. When the tunnel has tried a point and not delivered it, the repeat is free, however many it takes.
 6. Other aerodynamicists can't see my orders, and only the tunnel's staff can upload runs.
 7. A reference is judged by the standard in force when it ran, however late it's uploaded, and even
    if a standard is added at the same moment.
 8. I am never given, or billed for, a reading that was off the scale.
+9. My points' statuses and results are exactly what they would be had the withdrawn runs and
+   references never been uploaded. In every other rule, what's withdrawn counts for nothing.
+10. A failed reference stops counting only when an admin withdraws it, and I can always see who did
+    so and why.
+11. No measurement is ever edited or erased, and orders and standards can't be changed or canceled.
 
 ## Other rules
 
 - There is one tunnel, and it makes one run at a time. No two runs or references may have the same
-  `ran_at`, so a repeated upload gets 409. A `ran_at` in the future gets 400.
+  `ran_at`, so a repeated upload gets 409, but a withdrawal frees its time. A `ran_at` in the future
+  gets 400.
 - A run may be dated before its order was placed. Two references may be any distance apart.
 - The standard in force is the last-added one whose start is at or before the reference's `ran_at`.
   If none had started by then, it's the first one ever added.
 - A standard that's sent without `starts_at` starts when it's added, which is after any uploads
   that were ahead of it. A start in the future gets 400, and one at or before the `ran_at` of any
-  stored reference, even a failed one, gets 409.
+  reference that isn't withdrawn, even a failed one, gets 409.
 - Standards that were stored before they had starts have always been started, and show `starts_at`
   as null. References that were stored by then keep their standards and verdicts.
 - A reference that reads off the scale is stored, shown as it was sent, and judged like any other.
@@ -53,9 +62,20 @@ SPEC.md is a brief, so these were decided without the owner.
   changes. A late upload of an earlier good reading changes it too.
 - A point that's owed is `drifted` if any reading that hit it is next to a failed reference,
   `no_reference_before` if it was hit but none is, and otherwise `out_of_tolerance`.
-- Staff may reject a reference that had passed, which makes it a failed one. A failure is final.
+- Staff may reject a reference that had passed, which makes it a failed one. It never passes again.
+- A withdrawal is final. Withdrawing it again, or rejecting a withdrawn reference, gets 409
+  `already_withdrawn`. An operator gets 403 for a failed reference, even if it's already withdrawn.
+- What's withdrawn stays listed as it was, with `withdrawn_by`, `withdrawn_because` and
+  `withdrawn_at`, which the others don't have. Where listed times tie, the higher id comes first.
+- A reference's withdrawal and its replacement are one step, so points, charges and credits go
+  straight from how they stood before to how they stand after both. If the replacement would be
+  refused as an upload, the request gets that refusal and changes nothing.
 - An order keeps the price at which it was placed.
-- A point is billed when it's first accepted, and keeps its charge if it's reopened. Repeating an
-  accepted point takes a new order, and is billed.
+- A point is charged when it's accepted, unless it has a charge that hasn't been credited. Repeating
+  an accepted point takes a new order, and is billed.
+- A charged point is credited in full when a withdrawal takes it out of `accepted`, or back to
+  `not_run`. Nothing else earns a credit, so a failed or rejected reference leaves the charge standing.
+- A bill lists every charge and credit ever made, by point and then oldest first. Those and
+  withdrawals are dated when their request's turn came, which is after any that were ahead of it.
 - A point that only awaits its closing reference isn't listed as remaining.
 - Orders, points and runs are numbered in sequence, so gaps in my ids show how much others order.
