@@ -8,6 +8,7 @@ import sql { Row }
 import server/auth
 import server/db { Tx }
 import server/http { MaybeStaff, SignedIn, Staff }
+import server/row
 import server/row_ids
 import server/tables
 import server/verbs
@@ -71,12 +72,14 @@ pub fn account_id(staff: Staff<Text>) -> Int {
 // A point's status depends on every run and reference, and a reference's verdict on the standards.
 // So the transactions that change those go one at a time, across all copies of the server. Their
 // tables can't be written without a Turn.
-pub check Turn { staff: read Staff<Text> }
+pub check Turn { staff: read Staff<Text>, pub began_at: Moment }
 
 // Waits for those ahead in the queue. The turn lasts until the transaction ends.
 pub fn take_turn(staff: Staff<Text>, edit tx: Tx) -> Turn {
   tx.execute("select pg_advisory_xact_lock(hashtext(current_schema() || '.tunnel'))")
-  Turn { staff }
+
+  // now() is from before the wait, so it could date this turn's work before that of the last one.
+  Turn { staff, began_at: row.required(tx.one<Moment>("select clock_timestamp()")) }
 }
 
 // ## Tables

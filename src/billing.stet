@@ -19,11 +19,17 @@ pub fn charge(turn: Turn, edit tx: Tx, order_id: Int, accepted: [Int]) {
   price = row.required(
     tx.one<Price>("select point_price from {access.all_orders(turn)} where id = {order_id}")
   )
-  charges = accepted.map(point_id => NewCharge { order_id, point_id, amount: price })
+  charges = accepted.map(point_id => NewCharge {
+    order_id,
+    point_id,
+    amount: price,
+    billed_at: turn.began_at,
+  })
+
   _ = tx.insert_all_new_and_count(access.all_charges(turn), "point_id", charges)
 }
 
-data NewCharge is Row { order_id: Int, point_id: Int, amount: Price }
+data NewCharge is Row { order_id: Int, point_id: Int, amount: Price, billed_at: Moment }
 data Charge is Json, Row { point_id: Int, amount: Price, billed_at: Moment }
 
 // `quote` is what the total will be once every point has been accepted.

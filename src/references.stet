@@ -37,11 +37,8 @@ SavedStandard is Json { writes_null = true }
 
 fn add_standard(admin: Admin, edit tx: Tx, new: NewStandard) -> Created<SavedStandard> {
   turn = access.take_turn(admin.staff, edit tx)
-
-  // now() is from before the wait, and a reference that went first may have run since then.
-  now = row.required(tx.one<Moment>("select clock_timestamp()"))
-  starts_at = new.starts_at else now
-  if starts_at > now {
+  starts_at = new.starts_at else turn.began_at
+  if starts_at > turn.began_at {
     fail error.with_field(error.bad_request("is in the future"), "starts_at")
   }
 

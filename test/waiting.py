@@ -1,0 +1,35 @@
+#!/usr/bin/env python3
+"""Checks that what a request records is dated after its wait for a turn, so the record is in order."""
+import time
+from concurrent.futures import ThreadPoolExecutor
+
+from support.tunnel import ok, open_tunnel, order, reference, run, server, sql
+
+OTHER_TURN = """
+    select pg_advisory_xact_lock(hashtext(current_schema() || '.tunnel'));
+    select pg_sleep(2);
+    select clock_timestamp()"""
+SLEEPERS = "select count(*) from pg_stat_activity where datname = current_database() and wait_event = 'PgSleep'"
+
+
+def behind_a_turn(path, body):
+    """Returns the reply, and the time at which the turn that was ahead of it ended."""
+    turn = pool.submit(sql, OTHER_TURN)
+    while not turn.done() and sql(SLEEPERS) == "0":
+        time.sleep(0.05)
+    return ok(otto, path, body), turn.result()
+
+
+def is_after(later, earlier):
+    return sql(f"select '{later}'::timestamptz > '{earlier}'") == "t"
+
+
+with server(), ThreadPoolExecutor() as pool:
+    otto, ann = open_tunnel()
+    path = f"/orders/{ok(ann, '/orders', order([50], 1))['id']}"
+    for minute in (0, 10):
+        ok(otto, "/references", reference(minute))
+
+    _, turn_ended = behind_a_turn(f"{path}/runs", run(5, [50], 1))
+    [charge] = ok(ann, f"{path}/bill")["charges"]
+    assert is_after(charge["billed_at"], turn_ended)
