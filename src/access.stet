@@ -171,6 +171,11 @@ Runs is tables.OfParent {
   parent_column = "order_id"
 }
 
+pub Runs is row_ids.Table {
+  Key = Int
+  fn column() -> row_ids.Column { Runs.whole(Orders.whole()).ids_in("id") }
+}
+
 pub type Readings {}
 
 Readings is tables.OfParent {
@@ -181,6 +186,11 @@ Readings is tables.OfParent {
 
 pub fn all_runs(turn: Turn) -> sql.Writable<Runs, sql.Everyone> {
   Runs.whole(Orders.whole()).for_staff(turn.staff)
+}
+
+// A withdrawn run stays on the record, but counts for nothing.
+pub fn counted_runs(turn: Turn) -> sql.Rows<Runs> {
+  all_runs(turn).read_only().where("withdrawn_at is null")
 }
 
 pub fn all_readings(turn: Turn) -> sql.Writable<Readings, sql.Everyone> {

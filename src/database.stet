@@ -281,6 +281,67 @@ pub Migrations is db.Schema {
           where id = new.reading_id and greatest(abs(lift), abs(drag), abs(moment)) <= 1000)
         """,
     ),
+
+    // What's withdrawn keeps its row and its time, which another upload may then take. An older
+    // build would go on counting it, so it must not start.
+    db.step("add_free_times", "alter table tunnel_log add is_free boolean not null default false")
+      .block_rollback(),
+    db.step(
+      "add_run_withdrawal",
+      """
+        alter table run
+          add withdrawn_by bigint references account,
+          add withdrawn_because text,
+          add withdrawn_at timestamptz,
+          add constraint run_withdrawal_is_whole
+            check (num_nulls(withdrawn_by, withdrawn_because, withdrawn_at) in (0, 3)),
+          drop constraint run_ran_at_key;
+        create unique index run_ran_at_key on run (ran_at) where withdrawn_at is null
+        """,
+    ),
+
+    // From here on, a step that drops a rule follows the one that takes its place.
+    db_rules.on_update(
+      "run_is_only_withdrawn",
+      "run",
+      """
+        old.withdrawn_at is null and new.withdrawn_at is not null
+          and (new.id, new.order_id, new.configuration, new.ran_at, new.reading_count)
+            = (old.id, old.order_id, old.configuration, old.ran_at, old.reading_count)
+        """,
+    ),
+    db_rules.drop("run_is_final"),
+    db_rules.on_update(
+      "tried_stays_tried_unless_withdrawn",
+      "point",
+      """
+        new.status <> 'not_run' or old.status = 'not_run' or not exists (
+          select 1 from reading join run on run.id = reading.run_id
+          where reading.point_id = new.id and run.withdrawn_at is null)
+        """,
+    ),
+    db_rules.drop("tried_stays_tried"),
+
+    // Together these keep every result off a withdrawn run, whichever is written first.
+    db_rules.on_update(
+      "accepted_is_not_withdrawn",
+      "point",
+      """
+        new.reading_id is null or exists (
+          select 1 from reading join run on run.id = reading.run_id
+          where reading.id = new.reading_id and run.withdrawn_at is null)
+        """,
+    ),
+    db_rules.on_update(
+      "withdrawn_run_gives_no_result",
+      "run",
+      """
+        not exists (
+          select 1 from reading
+            join point on point.id = reading.point_id and point.reading_id = reading.id
+          where reading.run_id = new.id)
+        """,
+    ),
   ]
 }
 

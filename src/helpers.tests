@@ -126,6 +126,11 @@ pub fn reject(client: TestClient, reference: Int) -> Reply {
   client.post("/references/{reference}/rejection", `{"reason":"The balance was loose."}`)
 }
 
+pub fn withdraw_run(client: TestClient, order: Int, run: Int, reason: Str = "Misfiled.") -> Reply {
+  body = json.object().text("reason", reason).finish()
+  client.post("/orders/{order}/runs/{run}/withdrawal", body)
+}
+
 // A page of remaining work, as in "clean: 1 2*; flaps: 3". A star marks a free repeat.
 pub fn outline(page: Reply) -> Text {
   groups = List.filled_by(Size(page.int_at("configurations.size")), at => {

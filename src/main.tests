@@ -11,7 +11,7 @@ import server/two_worlds
 import ./helpers {
   add_account, admin, admin_token, bad_reference, column, good_reference, statuses, line, loads,
   open_tunnel, outline, place_order, reject, rows, run_angles, upload_run, set_standard,
-  upload_reference, time_of, with_token, on_the_day, reading, upload_readings,
+  upload_reference, time_of, with_token, on_the_day, reading, upload_readings, withdraw_run,
 }
 import ./model { Event, Model, Point, Reading, Run }
 
@@ -390,9 +390,9 @@ fn reference_at(otto: TestClient, time: Str, lift: Str = "0.5") -> Reply {
 }
 
 // Hits all three points of `with_order`.
-fn good_run_at(otto: TestClient, order: Int, time: Str) -> Reply {
+fn good_run_at(otto: TestClient, order: Int, time: Str, configuration: Str = "clean") -> Reply {
   readings = ["0", "2", "4"].map(angle => reading("50", angle, loads()))
-  upload_readings(otto, order, on_the_day(time), readings)
+  upload_readings(otto, order, on_the_day(time), readings, configuration)
 }
 
 // The id of the standard that judged a reference, and its verdict.
@@ -711,6 +711,116 @@ test "any one coefficient can take a reading off the scale" {
   try_reading(none, none, values)
 }
 
+// ## Withdrawing a run
+
+// Like `with_order`, and the order also asks for flaps-20, as points 4 to 6. There are passing
+// references at these times, with ids from 1. Otto's account is 2.
+fn with_flaps_order(passes: [Str], scene: fn(TestClient, TestClient, Int)) {
+  with_server(() => {
+    (otto, ann) = (open_tunnel(), add_account("ann", :aerodynamicist))
+    id = place_order(ann, [line("clean", 50, 0, 4), line("flaps-20", 50, 0, 4)]).int_at("id")
+    for time in passes { expect judgment(reference_at(otto, time)) == (1, true) }
+    scene(otto, ann, id)
+  })
+}
+
+// The statuses of that order's clean points, while the others haven't been run.
+fn clean_statuses(client: TestClient, order: Int) -> Text {
+  statuses(client, order).trim_suffix(" not_run not_run not_run")
+}
+
+// The ids in a list, when it's read one item at a time.
+fn ids_by_page(client: TestClient, path: Str) -> List<Int> {
+  var page = client.get("{path}?limit=1"), ids = [page.int_at("items.0.id")].list()
+  while page.contains(`"next":"`) {
+    page = client.get("{path}?limit=1&after={page.text_at("next")}")
+    ids.push(page.int_at("items.0.id"))
+  }
+
+  ids
+}
+
+test "a withdrawn run's points are first attempts again, and its time is free" {
+  with_flaps_order(["09:00", "10:00"], (otto, ann, id) => {
+    _ = good_run_at(otto, id, "09:30")
+    withdrawn = withdraw_run(otto, id, 1)
+    expect withdrawn.status() == 200
+    expect withdrawn.json_at("points") == `{"accepted":[],"reopened":[1,2,3]}`
+    expect clean_statuses(ann, id) == "not_run not_run not_run"
+    expect outline(ann.get("/remaining")) == "clean: 1 2 3; flaps-20: 4 5 6"
+    expect ann.get("/orders/{id}/results").int_at("items.size") == 0
+
+    refiled = good_run_at(otto, id, "09:30", "flaps-20")
+    expect refiled.status() == 201 and refiled.json_at("points.accepted") == "[4,5,6]"
+    expect ids_by_page(ann, "/orders/{id}/runs") == [2, 1]
+    expect ann.get("/orders/{id}/runs").text_at("items.1.withdrawn_because") == "Misfiled."
+
+    expect good_run_at(otto, id, "09:45").json_at("points.accepted") == "[1,2,3]"
+  })
+}
+
+test "a withdrawn run's points stand on whatever other attempts they have" {
+  with_flaps_order(["09:00", "10:00"], (otto, ann, id) => {
+    _ = good_run_at(otto, id, "09:20")
+    readings = [reading("50", "0", loads()), reading("51", "2", loads())]
+    _ = upload_readings(otto, id, on_the_day("09:40"), readings)
+
+    expect withdraw_run(otto, id, 1).json_at("points") == `{"accepted":[],"reopened":[2,3]}`
+    expect clean_statuses(ann, id) == "accepted out_of_tolerance not_run"
+    expect rows(ann.get("/orders/{id}/results"), "items", ["point_id", "run_id"]) == ["1 2"]
+  })
+}
+
+test "withdrawing a run needs staff, the run's own order and a reason" {
+  with_flaps_order(["09:00", "10:00"], (otto, ann, id) => {
+    _ = good_run_at(otto, id, "09:30")
+    other = place_order(ann, [line("clean", 50, 0, 4)]).int_at("id")
+    expect withdraw_run(ann, id, 1).status() == 403
+    expect withdraw_run(otto, other, 1).status() == 404
+    expect withdraw_run(otto, id, 2).status() == 404 and withdraw_run(otto, 9, 1).status() == 404
+    for reason in ["", "x".repeat(1_001)] {
+      expect withdraw_run(otto, id, 1, reason).status() == 400
+    }
+
+    expect clean_statuses(ann, id) == "accepted accepted accepted"
+    expect withdraw_run(admin(), id, 1, "é".repeat(1_000)).status() == 200
+  })
+}
+
+// The time in a reply, at this path.
+fn time_at(reply: Reply, path: Str) -> Moment { json.decode<Moment>(reply.json_at(path)) }
+
+test "a withdrawn run is listed as it was, with who withdrew it, why and when" {
+  with_flaps_order([], (otto, ann, id) => {
+    _ = good_run_at(otto, id, "09:30")
+    before = ann.get("/orders/{id}/runs").json_at("items.0")
+    sent = Clock.now()
+    reply = withdraw_run(otto, id, 1)
+    expect sent <= time_at(reply, "withdrawn_at") <= Clock.now()
+
+    listed = before.trim_suffix("}")
+      + `,"withdrawn_by":2,"withdrawn_because":"Misfiled.","withdrawn_at":`
+      + reply.json_at("withdrawn_at")
+    expect ann.get("/orders/{id}/runs").json_at("items.0") == listed + "}"
+    expect reply.body == "{listed},\"points\":{reply.json_at("points")}}"
+  })
+}
+
+test "a run's withdrawal is final, and its time can be taken by one upload at a time" {
+  with_flaps_order([], (otto, ann, id) => {
+    for run in 1..=2 {
+      _ = good_run_at(otto, id, "09:30")
+      expect withdraw_run(otto, id, run).status() == 200
+    }
+
+    expect reference_at(otto, "09:30").status() == 201
+    again = withdraw_run(otto, id, 1, "Another reason.")
+    expect again.status() == 409 and again.text_at("code") == "already_withdrawn"
+    expect good_run_at(otto, id, "09:30").text_at("code") == "time_taken"
+    expect column(ann.get("/orders/{id}/runs"), "withdrawn_because") == "Misfiled. Misfiled."
+  })
+}
+
 // ## The database's own rules
 
 // Sends statements in one transaction, as a faulty route would. Returns the name of the constraint
@@ -914,7 +1024,8 @@ test "the database refuses a failed reference that leaves a result standing on i
 test "the database refuses an unknown status, and a repeat that's no longer free" {
   with_history((_, _) => {
     expect verdict_on("update point set status = 'lost' where id = 2") == "status_is_known"
-    expect verdict_on("update point set status = 'not_run' where id = 2") == "tried_stays_tried"
+    expect verdict_on("update point set status = 'not_run' where id = 2")
+      == "tried_stays_tried_unless_withdrawn"
   })
 }
 
@@ -954,7 +1065,7 @@ test "the database keeps what was ordered and measured as it was" {
   with_history((otto, _) => {
     expect verdict_on("update standard set drag_limit = 1") == "standard_is_final"
     expect verdict_on("update test_order set speed_tolerance = 1") == "order_is_final"
-    expect verdict_on("update run set configuration = 'flaps'") == "run_is_final"
+    expect verdict_on("update run set configuration = 'flaps'") == "run_is_only_withdrawn"
     expect verdict_on("update reading set drag = 0") == "reading_is_final"
     expect verdict_on("delete from reading where id = 2") == "reading_is_kept"
     expect verdict_on("delete from point where id = 3") == "point_is_kept"
@@ -969,6 +1080,31 @@ test "the database keeps what was ordered and measured as it was" {
       update reference set has_passed = false, ran_at = ran_at - interval '19 minutes' where id = {id}
       """)
       == "reference_keeps_its_loads"
+  })
+}
+
+const by_otto: Sql = "withdrawn_by = 2, withdrawn_because = 'Misfiled.', withdrawn_at = now()"
+
+test "the database lets a run be withdrawn once, on the record, and with no result left on it" {
+  with_history((otto, id) => {
+    expect verdict_on("update run set withdrawn_at = now() where id = 2")
+      == "run_withdrawal_is_whole"
+    expect verdict_on("update run set {by_otto}, configuration = 'flaps' where id = 2")
+      == "run_is_only_withdrawn"
+    expect verdict_on("update run set {by_otto} where id = 1") == "withdrawn_run_gives_no_result"
+
+    _ = withdraw_run(otto, id, run_angles(otto, id, 12, ["0"]).int_at("id"))
+    expect verdict_on("update point set reading_id = 3 where id = 1") == "accepted_is_not_withdrawn"
+    expect verdict_on("update run set {by_otto} where id = 3") == "run_is_only_withdrawn"
+    expect verdict_on("""
+      update run set withdrawn_by = null, withdrawn_because = null, withdrawn_at = null where id = 3
+      """)
+      == "run_is_only_withdrawn"
+    expect verdict_on("""
+      insert into run (order_id, configuration, ran_at, reading_count)
+      select 1, 'clean', ran_at, 1 from run where id = 1
+      """)
+      == "run_ran_at_key"
   })
 }
 
@@ -1330,11 +1466,13 @@ fn set_up_customer(name: Str) -> Customer {
   _ = run_angles(otto, ids[0], minute + 1, ["0", "2.2"])
   _ = run_angles(otto, ids[0], minute + 2, ["4"])
   _ = reject(otto, good_reference(otto, minute + 6).int_at("id"))
+  misfiled = run_angles(otto, ids[1], minute + 3, ["0"]).int_at("id")
+  _ = withdraw_run(otto, ids[1], misfiled, "It wasn't {name}'s.")
 
   Customer {
     people: [member],
     staff: [admin(), otto],
-    staff_only: ["/accounts/*", "POST /standards", "POST /references/*", "POST /orders/:id/runs"],
+    staff_only: ["/accounts/*", "POST /standards", "POST /references/*", "POST /orders/:id/runs/*"],
   }
 }
 

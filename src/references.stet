@@ -12,7 +12,7 @@ import server/verbs { Verbs }
 import ./access { Admin, References, Turn }
 import ./drift { MeasuredLoads, Standard }
 import ./settlement { Changes }
-import ./tunnel_log
+import ./tunnel_log { Reason }
 
 pub fn add_routes(edit router: http.Router<Text>) {
   router.read("GET /standards", list_standards)
@@ -105,7 +105,6 @@ fn add_reference(staff: Staff<Text>, edit tx: Tx, new: NewReference) -> Created<
   Created(settle(turn, edit tx, reference))
 }
 
-type Reason = Text where 1 <= it.char_count() <= 1_000
 data Rejection is Json { reason: Reason }
 
 // Fails a reference that had passed, as when its calibration turns out to have been wrong.

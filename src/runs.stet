@@ -1,25 +1,28 @@
 // The routes for the test runs that operators upload.
 import error
+import format
 import json { Json }
 import sql { Row }
 import server/db { Page, Tx }
 import server/http { Created, MaybeStaff, Staff }
 import server/owned
 import server/row
+import server/row_ids { Id }
 import server/verbs { Verbs }
-import ./access { Turn }
+import ./access { Runs, Turn }
 import ./drift { MeasuredLoads }
 import ./lines { Configuration, MeasuredAngle, MeasuredSpeed }
 import ./matching { Conditions, Fit }
 import ./orders { Order }
 import ./settlement { Changes }
-import ./tunnel_log
+import ./tunnel_log { Reason }
 
 pub fn add_routes(edit router: http.Router<Text>) {
   // Matching the largest run to the largest order takes about a tenth of a second. It may have to
   // wait for a reference's turn to end.
   router.with(http.Options { max_body: 1_000_000, time_limit: 5m, cpu: 2s }, group => {
     group.change("POST /orders/:id/runs", upload_run)
+    group.change("POST /orders/:id/runs/:run_id/withdrawal", withdraw_run)
   })
 
   router.query("GET /orders/:id/runs", list_runs)
@@ -73,9 +76,46 @@ fn upload_run(staff: Staff<Text>, edit tx: Tx, id: Int, new: NewRun) -> Created<
   Created(Uploaded { id: run_id, readings: readings.map(each => each.outcome), points: changes })
 }
 
-data Run is Json, Row { id: Int, configuration: Text, ran_at: Moment, reading_count: Int }
+data Run is Json, Row {
+  id: Id<Runs>,
+  configuration: Text,
+  ran_at: Moment,
+  reading_count: Int,
+  withdrawn_by: Int?,
+  withdrawn_because: Text?,
+  withdrawn_at: Moment?,
+}
+
+data Withdrawal is Json { reason: Reason }
+data Withdrawn is Json { run: format.Flat<Run>, points: Changes }
+
+// Takes back a run that was filed by mistake. Its readings are kept.
+fn withdraw_run(
+  staff: Staff<Text>,
+  edit tx: Tx,
+  id: Int,
+  run_id: Int,
+  withdrawal: Withdrawal,
+) -> Withdrawn {
+  turn = access.take_turn(staff, edit tx)
+  runs = access.all_runs(turn).where("order_id = {id}")
+  if error.found(tx.find<Run>(runs, run_id)).withdrawn_at is not none {
+    fail error.conflict("that run has been withdrawn", code: "already_withdrawn")
+  }
+
+  run = row.required(tx.execute_one<Run>("""
+    update {runs}
+    set withdrawn_by = {access.account_id(staff)}, withdrawn_because = {withdrawal.reason},
+      withdrawn_at = {turn.began_at}
+    where id = {run_id} returning *
+    """))
+
+  tunnel_log.free(turn, edit tx, run.ran_at)
+  Withdrawn { run: format.Flat(run), points: settlement.after_run(turn, edit tx, id, run_id) }
+}
 
 fn list_runs(user: MaybeStaff<Text>, edit tx: Tx, id: Int, paging: owned.Wanted<200>) -> Page<Run> {
   _ = orders.find(user, edit tx, id)
-  tx.page<Run>(access.visible_runs(user).where("order_id = {id}"), "ran_at desc", paging.page())
+  runs = access.visible_runs(user).where("order_id = {id}")
+  tx.page<Run>(runs, "ran_at desc, id desc", paging.page())
 }

@@ -1,7 +1,7 @@
 // Keeps each point's stored status up to date, and charges for those that are accepted. Whatever
-// adds a run, or adds or fails a reference, calls this in the same transaction. A status is always
-// worked out afresh from all of the point's attempts, so the order of uploads makes no difference
-// to it.
+// adds or withdraws a run, or adds or fails a reference, calls this in the same transaction. A
+// status is always worked out afresh from all of the point's attempts, so the order of uploads
+// makes no difference to it.
 import json { Json }
 import sql { Row }
 import server/db { Tx }
@@ -24,7 +24,7 @@ pub fn after_run(turn: Turn, edit tx: Tx, order_id: Int, run_id: Int) -> Changes
 pub fn after_reference(turn: Turn, edit tx: Tx, ran_at: Moment) -> Changes {
   references = access.references()
   runs_by_order = tx.all<RunsOfOrder>("""
-    select run.order_id, array_agg(run.id) as run_ids from {access.all_runs(turn)}
+    select run.order_id, array_agg(run.id) as run_ids from {access.counted_runs(turn)}
     where run.ran_at > coalesce(
         (select max(reference.ran_at) from {references} where reference.ran_at < {ran_at}),
         '-infinity')
@@ -69,20 +69,19 @@ fn update_statuses(turn: Turn, edit tx: Tx, tried: [Point]) -> Changes {
   // A run's hits of a point stand or fall together, as do its misses, so the first of each will do.
   rows = tx.all<PointAttempt>("""
     select reading.point_id, min(reading.id) as reading_id, run.ran_at, reading.fit
-    from {access.all_readings(turn)} join {access.all_runs(turn)} on run.id = reading.run_id
+    from {access.all_readings(turn)} join {access.counted_runs(turn)} on run.id = reading.run_id
     where reading.point_id = any({tried.map(point => point.id)})
     group by reading.point_id, run.ran_at, reading.fit
     """)
   times = rows.map(row => row.attempt.ran_at)
-  (some(first), some(last)) = (times.min(), times.max()) else panic("these points have readings")
-  references = references_around(edit tx, first, last)
+  references = references_around(edit tx, times)
 
   var attempts = Map<Int, List<Attempt>>()
   for row in rows { attempts.get_or_insert(row.point_id, []).push(row.attempt) }
 
   var changes = Changes {}, changed = List<Point>()
   for point in tried {
-    own = attempts.get(point.id) else panic("each of these points has a reading")
+    own = attempts.get(point.id) else []  // All of its runs may have been withdrawn.
     standing = acceptance.standing(own, references)
     if standing == point.standing { continue }
 
@@ -113,8 +112,9 @@ fn save_standings(turn: Turn, edit tx: Tx, points: [Point]) {
   }
 }
 
-// Every reference from the last one before `first` to the first one after `last`.
-fn references_around(edit tx: Tx, first: Moment, last: Moment) -> Timeline {
+// Every reference from the last one before these times to the first one after them.
+fn references_around(edit tx: Tx, times: [Moment]) -> Timeline {
+  (some(first), some(last)) = (times.min(), times.max()) else return Timeline { checks: [] }
   references = access.references()
   checks = tx.all<Check>("""
     select ran_at, has_passed from {references}

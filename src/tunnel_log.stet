@@ -3,6 +3,9 @@ import error
 import server/db { Tx }
 import ./access { Turn }
 
+// Why something that was uploaded is rejected or withdrawn.
+pub type Reason = Text where 1 <= it.char_count() <= 1_000
+
 // Takes a time for a run or a reference. A repeated upload is refused here, as its time is taken.
 pub fn enter(turn: Turn, edit tx: Tx, ran_at: Moment) {
   // A passing reference that was dated ahead would vouch for runs that haven't been made yet.
@@ -10,10 +13,16 @@ pub fn enter(turn: Turn, edit tx: Tx, ran_at: Moment) {
     fail error.with_field(error.bad_request("is in the future"), "ran_at")
   }
 
-  added = tx.execute_and_count(
-    "insert into {access.tunnel_log(turn)} (ran_at) values ({ran_at}) on conflict do nothing"
-  )
+  added = tx.execute_and_count("""
+    insert into {access.tunnel_log(turn)} (ran_at) values ({ran_at})
+    on conflict (ran_at) do update set is_free = false where tunnel_log.is_free
+    """)
   if added == 0 {
     fail error.conflict("a run or a reference already has that time", code: "time_taken")
   }
+}
+
+// Gives up the time of a run or a reference that has just been withdrawn.
+pub fn free(turn: Turn, edit tx: Tx, ran_at: Moment) {
+  tx.must_change("update {access.tunnel_log(turn)} set is_free = true where ran_at = {ran_at}")
 }
