@@ -342,6 +342,51 @@ pub Migrations is db.Schema {
           where reading.run_id = new.id)
         """,
     ),
+
+    // A point may have many charges, as long as all but one have been credited.
+    db.step(
+      "add_charge_credit",
+      """
+        alter table charge
+          add credited_at timestamptz,
+          drop constraint billed_once;
+        create unique index billed_once on charge (point_id) where credited_at is null;
+        alter table charge add primary key (point_id, billed_at)
+        """,
+    ),
+    db_rules.on_update(
+      "charge_is_only_credited",
+      "charge",
+      """
+        old.credited_at is null and new.credited_at is not null
+          and (new.point_id, new.order_id, new.amount, new.billed_at)
+            = (old.point_id, old.order_id, old.amount, old.billed_at)
+        """,
+    ),
+    db_rules.drop("charge_is_final"),
+    db_rules.on_insert("charge_starts_uncredited", "charge", "new.credited_at is null"),
+    db_rules.on_update(
+      "credited_is_not_accepted",
+      "charge",
+      "exists (select 1 from point where id = new.point_id and status <> 'accepted')",
+    ),
+    db_rules.on_update(
+      "accepted_is_paid_for",
+      "point",
+      """
+        new.reading_id is null
+          or exists (select 1 from charge where point_id = new.id and credited_at is null)
+        """,
+    ),
+    db_rules.drop("accepted_is_charged"),
+    db_rules.on_update(
+      "not_run_costs_nothing",
+      "point",
+      """
+        new.status <> 'not_run'
+          or not exists (select 1 from charge where point_id = new.id and credited_at is null)
+        """,
+    ),
   ]
 }
 

@@ -729,6 +729,13 @@ fn clean_statuses(client: TestClient, order: Int) -> Text {
   statuses(client, order).trim_suffix(" not_run not_run not_run")
 }
 
+// The point of each of a bill's charges and credits.
+fn entries(client: TestClient, order: Int) -> Text {
+  reply = client.get("/orders/{order}/bill")
+  (charged, credited) = (rows(reply, "charges", ["point_id"]), rows(reply, "credits", ["point_id"]))
+  "charged {charged.join(" ")}; credited {credited.join(" ")}"
+}
+
 // The ids in a list, when it's read one item at a time.
 fn ids_by_page(client: TestClient, path: Str) -> List<Int> {
   var page = client.get("{path}?limit=1"), ids = [page.int_at("items.0.id")].list()
@@ -745,7 +752,8 @@ test "a withdrawn run's points are first attempts again, and its time is free" {
     _ = good_run_at(otto, id, "09:30")
     withdrawn = withdraw_run(otto, id, 1)
     expect withdrawn.status() == 200
-    expect withdrawn.json_at("points") == `{"accepted":[],"reopened":[1,2,3]}`
+    expect withdrawn.json_at("points") == `{"accepted":[],"reopened":[1,2,3],"credited":[1,2,3]}`
+    expect bill(ann, id) == "0.00 of 75.00, 0 free"
     expect clean_statuses(ann, id) == "not_run not_run not_run"
     expect outline(ann.get("/remaining")) == "clean: 1 2 3; flaps-20: 4 5 6"
     expect ann.get("/orders/{id}/results").int_at("items.size") == 0
@@ -756,6 +764,8 @@ test "a withdrawn run's points are first attempts again, and its time is free" {
     expect ann.get("/orders/{id}/runs").text_at("items.1.withdrawn_because") == "Misfiled."
 
     expect good_run_at(otto, id, "09:45").json_at("points.accepted") == "[1,2,3]"
+    expect bill(ann, id) == "75.00 of 75.00, 0 free"
+    expect entries(ann, id) == "charged 1 1 2 2 3 3 4 5 6; credited 1 2 3"
   })
 }
 
@@ -765,7 +775,9 @@ test "a withdrawn run's points stand on whatever other attempts they have" {
     readings = [reading("50", "0", loads()), reading("51", "2", loads())]
     _ = upload_readings(otto, id, on_the_day("09:40"), readings)
 
-    expect withdraw_run(otto, id, 1).json_at("points") == `{"accepted":[],"reopened":[2,3]}`
+    expect withdraw_run(otto, id, 1).json_at("points")
+      == `{"accepted":[],"reopened":[2,3],"credited":[2,3]}`
+    expect bill(ann, id) == "12.50 of 75.00, 1 free"
     expect clean_statuses(ann, id) == "accepted out_of_tolerance not_run"
     expect rows(ann.get("/orders/{id}/results"), "items", ["point_id", "run_id"]) == ["1 2"]
   })
@@ -821,6 +833,55 @@ test "a run's withdrawal is final, and its time can be taken by one upload at a 
   })
 }
 
+test "a rejection leaves a charge standing, until its point goes back to not_run" {
+  with_flaps_order(["09:00", "10:00"], (otto, ann, id) => {
+    _ = good_run_at(otto, id, "09:30")
+    _ = reject(otto, 2)
+    expect clean_statuses(ann, id) == "drifted drifted drifted"
+    expect bill(ann, id) == "37.50 of 75.00, 3 free"
+
+    expect withdraw_run(otto, id, 1).json_at("points")
+      == `{"accepted":[],"reopened":[],"credited":[1,2,3]}`
+    expect clean_statuses(ann, id) == "not_run not_run not_run"
+    expect bill(ann, id) == "0.00 of 75.00, 0 free"
+  })
+}
+
+test "a point that was already reopened, and has another attempt, keeps its one charge" {
+  with_flaps_order(["09:00", "10:00"], (otto, ann, id) => {
+    _ = good_run_at(otto, id, "09:30")
+    _ = upload_readings(otto, id, on_the_day("09:40"), [reading("51", "0", loads())])
+    _ = reject(otto, 2)
+    expect withdraw_run(otto, id, 1).json_at("points.credited") == "[2,3]"
+    expect bill(ann, id) == "12.50 of 75.00, 1 free"
+
+    for time in ["11:00", "12:00"] { _ = reference_at(otto, time) }
+    _ = good_run_at(otto, id, "11:30")
+    expect entries(ann, id) == "charged 1 2 2 3 3; credited 2 3"
+  })
+}
+
+test "charges and credits are at the order's price, by point and then oldest first" {
+  with_flaps_order(["09:00", "10:00"], (otto, ann, id) => {
+    kill()
+    start(["POINT_PRICE=20"])
+    var billed_at = List<Text>(), credited_at = List<Text>()
+    for run in 1..=2 {
+      readings = [reading("50", "2", loads()), reading("50", "0", loads())]
+      _ = upload_readings(otto, id, on_the_day("09:30"), readings)
+      billed_at.push(ann.get("/orders/{id}/bill").text_at("charges.{run * 2 - 1}.billed_at"))
+      credited_at.push(withdraw_run(otto, id, run).text_at("withdrawn_at"))
+    }
+
+    expect billed_at[0] < credited_at[0] < billed_at[1] < credited_at[1]
+    reply = ann.get("/orders/{id}/bill")
+    expect rows(reply, "charges", ["point_id", "amount", "billed_at"])
+      == [1, 2].flat_map(point => billed_at.map(time => "{point} 12.50 {time}"))
+    expect rows(reply, "credits", ["point_id", "amount", "credited_at"])
+      == [1, 2].flat_map(point => credited_at.map(time => "{point} 12.50 {time}"))
+  })
+}
+
 // ## The database's own rules
 
 // Sends statements in one transaction, as a faulty route would. Returns the name of the constraint
@@ -857,7 +918,7 @@ test "the database itself refuses a wrong charge, and the return of a failed ref
       == "billed_once"
     expect verdict_on("insert into charge (order_id, point_id, amount) values (1, 2, 12.5)")
       == "charge_is_earned"
-    expect verdict_on("update charge set amount = 25") == "charge_is_final"
+    expect verdict_on("update charge set amount = 25") == "charge_is_only_credited"
     expect verdict_on("delete from charge") == "charge_is_kept"
     expect verdict_on("update reference set has_passed = true where id = 3") == "failure_is_final"
     expect verdict_on("update point set status = 'accepted' where id = 2") == "accepted_has_reading"
@@ -912,7 +973,7 @@ test "the database accepts a point only within tolerance, between two passes and
       expect verdict_on_result(minute) == "accepted_is_between_passes"
     }
 
-    expect verdict_on_result(charge: none) == "accepted_is_charged"
+    expect verdict_on_result(charge: none) == "accepted_is_paid_for"
     expect verdict_on_result(charge: "13") == "charge_is_earned"
     expect verdict_on_result(speed: "50.5", angle: "3.9") == "saved"
   })
@@ -1105,6 +1166,34 @@ test "the database lets a run be withdrawn once, on the record, and with no resu
       select 1, 'clean', ran_at, 1 from run where id = 1
       """)
       == "run_ran_at_key"
+  })
+}
+
+test "the database refuses a wrong credit, and a charge that outlasts all of its point's runs" {
+  with_history((otto, id) => {
+    expect verdict_on("update charge set credited_at = now()") == "credited_is_not_accepted"
+    expect verdict_on("""
+      insert into charge (order_id, point_id, amount, credited_at) values (1, 1, 12.5, now())
+      """)
+      == "charge_starts_uncredited"
+    expect verdict_on(
+      "update run set {by_otto} where id = 1",
+      "update point set status = 'not_run', reading_id = null where id = 1",
+    ) == "not_run_costs_nothing"
+
+    _ = reject(otto, 2)
+    expect verdict_on("update charge set credited_at = now(), amount = 1")
+      == "charge_is_only_credited"
+    _ = withdraw_run(otto, id, 1)
+    expect verdict_on("update charge set credited_at = null") == "charge_is_only_credited"
+  })
+}
+
+test "the database doesn't let a credited charge pay for a point" {
+  with_history((otto, id) => {
+    _ = withdraw_run(otto, id, run_angles(otto, id, 12, ["4"]).int_at("id"))
+    expect verdict_on_result(charge: none) == "accepted_is_paid_for"
+    expect verdict_on_result() == "saved"
   })
 }
 

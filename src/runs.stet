@@ -72,7 +72,7 @@ fn upload_run(staff: Staff<Text>, edit tx: Tx, id: Int, new: NewRun) -> Created<
   })
 
   _ = tx.insert_all(access.all_readings(turn), readings)
-  changes = settlement.after_run(turn, edit tx, id, run_id)
+  changes = settlement.after_run(turn, edit tx, :upload, id, run_id)
   Created(Uploaded { id: run_id, readings: readings.map(each => each.outcome), points: changes })
 }
 
@@ -111,7 +111,8 @@ fn withdraw_run(
     """))
 
   tunnel_log.free(turn, edit tx, run.ran_at)
-  Withdrawn { run: format.Flat(run), points: settlement.after_run(turn, edit tx, id, run_id) }
+  points = settlement.after_run(turn, edit tx, :withdrawal, id, run_id)
+  Withdrawn { run: format.Flat(run), points }
 }
 
 fn list_runs(user: MaybeStaff<Text>, edit tx: Tx, id: Int, paging: owned.Wanted<200>) -> Page<Run> {

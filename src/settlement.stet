@@ -1,23 +1,23 @@
-// Keeps each point's stored status up to date, and charges for those that are accepted. Whatever
-// adds or withdraws a run, or adds or fails a reference, calls this in the same transaction. A
-// status is always worked out afresh from all of the point's attempts, so the order of uploads
-// makes no difference to it.
+// Keeps each point's stored status and its bill up to date. Whatever adds or withdraws a run, or
+// adds or fails a reference, calls this in the same transaction. A status is always worked out
+// afresh from all of the point's attempts, so the order of uploads makes no difference to it.
 import json { Json }
 import sql { Row }
 import server/db { Tx }
 import ./acceptance { Attempt, Standing }
 import ./access { Turn }
-import ./billing
+import ./billing { Move }
+import ./payment { Cause }
 import ./timeline { Check, Timeline }
 
-// The ids of the points that a request has accepted or reopened.
-pub data Changes { accepted: List<Int> = [], reopened: List<Int> = [] }
+// The ids of the points that a request has changed. Only a withdrawal's reply has `credited`.
+pub data Changes { accepted: List<Int>, reopened: List<Int>, credited: List<Int>? }
 pub Changes is Json
 
 data RunsOfOrder is Row { order_id: Int, run_ids: List<Int> }
 
-pub fn after_run(turn: Turn, edit tx: Tx, order_id: Int, run_id: Int) -> Changes {
-  settle(turn, edit tx, [RunsOfOrder { order_id, run_ids: [run_id] }])
+pub fn after_run(turn: Turn, edit tx: Tx, cause: Cause, order_id: Int, run_id: Int) -> Changes {
+  settle(turn, edit tx, cause, [RunsOfOrder { order_id, run_ids: [run_id] }])
 }
 
 // Only the runs from the reference before this one to the reference after it can depend on it.
@@ -34,7 +34,7 @@ pub fn after_reference(turn: Turn, edit tx: Tx, ran_at: Moment) -> Changes {
     group by run.order_id order by run.order_id
     """)
 
-  settle(turn, edit tx, runs_by_order)
+  settle(turn, edit tx, :upload, runs_by_order)
 }
 
 data Point is Row { id: Int, standing: Standing }
@@ -44,8 +44,8 @@ data PointAttempt is Row { point_id: Int, attempt: Attempt }
 const points_at_once = 1_000
 
 // Settles every point that these runs have a reading for.
-fn settle(turn: Turn, edit tx: Tx, runs_by_order: [RunsOfOrder]) -> Changes {
-  var changes = Changes {}
+fn settle(turn: Turn, edit tx: Tx, cause: Cause, runs_by_order: [RunsOfOrder]) -> Changes {
+  var accepted = List<Int>(), reopened = List<Int>(), credited = List<Int>()
   for runs in runs_by_order {
     tried = tx.all<Point>("""
       select point.id, point.status, point.reading_id from {access.all_points(turn)}
@@ -55,17 +55,19 @@ fn settle(turn: Turn, edit tx: Tx, runs_by_order: [RunsOfOrder]) -> Changes {
       """)
 
     for points in tried.chunks(points_at_once) {
-      settled = update_statuses(turn, edit tx, points)
-      billing.charge(turn, edit tx, runs.order_id, settled.accepted)
-      changes.accepted.extend(settled.accepted)
-      changes.reopened.extend(settled.reopened)
+      moves = update_statuses(turn, edit tx, points)
+      credited.append(billing.record(turn, edit tx, runs.order_id, cause, moves))
+      for move in moves {
+        if move.was != :accepted and move.now == :accepted { accepted.push(move.point_id) }
+        if acceptance.is_reopened(move.was, move.now) { reopened.push(move.point_id) }
+      }
     }
   }
 
-  changes
+  Changes { accepted, reopened, credited: if cause == :withdrawal { credited } else { none } }
 }
 
-fn update_statuses(turn: Turn, edit tx: Tx, tried: [Point]) -> Changes {
+fn update_statuses(turn: Turn, edit tx: Tx, tried: [Point]) -> List<Move> {
   // A run's hits of a point stand or fall together, as do its misses, so the first of each will do.
   rows = tx.all<PointAttempt>("""
     select reading.point_id, min(reading.id) as reading_id, run.ran_at, reading.fit
@@ -79,20 +81,18 @@ fn update_statuses(turn: Turn, edit tx: Tx, tried: [Point]) -> Changes {
   var attempts = Map<Int, List<Attempt>>()
   for row in rows { attempts.get_or_insert(row.point_id, []).push(row.attempt) }
 
-  var changes = Changes {}, changed = List<Point>()
+  var moves = List<Move>(), changed = List<Point>()
   for point in tried {
     own = attempts.get(point.id) else []  // All of its runs may have been withdrawn.
     standing = acceptance.standing(own, references)
     if standing == point.standing { continue }
 
     changed.push(Point { ..point, standing })
-    (was, now) = (point.standing.status, standing.status)
-    if was != :accepted and now == :accepted { changes.accepted.push(point.id) }
-    if acceptance.is_reopened(was, now) { changes.reopened.push(point.id) }
+    moves.push(Move { point_id: point.id, was: point.standing.status, now: standing.status })
   }
 
   save_standings(turn, edit tx, changed)
-  changes
+  moves
 }
 
 // Each statement costs the database a setup of its rules, and each row a search of its batch.
