@@ -31,6 +31,8 @@ pub Admin is verbs.Caller<Text> {
   }
 }
 
+pub fn is_admin(staff: Staff<Text>) -> Bool { staff.role == Int(Role.admin) }
+
 // An order is billed to whoever places it, so the tunnel's own staff can't.
 pub check Aerodynamicist { owner: auth.Owner }
 
@@ -106,6 +108,9 @@ pub References is row_ids.Table {
 // Everyone's points depend on the standards and the references, so everyone may read those.
 pub fn standards() -> sql.Rows<Standards> { Standards.rows().read_only() }
 pub fn references() -> sql.Rows<References> { References.rows().read_only() }
+
+// A withdrawn reference stays on the record, but counts for nothing.
+pub fn counted_references() -> sql.Rows<References> { references().where("withdrawn_at is null") }
 
 pub fn standards_for_admin(_: Admin, _: Turn) -> sql.Writable<Standards, sql.Everyone> {
   Standards.rows()

@@ -387,6 +387,75 @@ pub Migrations is db.Schema {
           or not exists (select 1 from charge where point_id = new.id and credited_at is null)
         """,
     ),
+    db.step(
+      "add_reference_withdrawal",
+      """
+        alter table reference
+          add withdrawn_by bigint references account,
+          add withdrawn_because text,
+          add withdrawn_at timestamptz,
+          add constraint reference_withdrawal_is_whole
+            check (num_nulls(withdrawn_by, withdrawn_because, withdrawn_at) in (0, 3)),
+          drop constraint reference_ran_at_key;
+        create unique index reference_ran_at_key on reference (ran_at) where withdrawn_at is null;
+        create index reference_by_time on reference (ran_at, id)
+        """,
+    ),
+    db_rules.on_update(
+      "reference_is_only_failed_or_withdrawn",
+      "reference",
+      """
+        old.withdrawn_at is null and case
+          when new.withdrawn_at is null then old.has_passed and not new.has_passed
+          else (new.has_passed, new.rejected_by, new.rejected_because)
+            is not distinct from (old.has_passed, old.rejected_by, old.rejected_because)
+        end
+        """,
+    ),
+    db_rules.drop("failure_is_final"),
+    db_rules.on_update(
+      "failure_is_withdrawn_by_admin",
+      "reference",
+      """
+        new.withdrawn_at is null or new.has_passed
+          or exists (select 1 from account where id = new.withdrawn_by and role = 'admin')
+        """,
+    ),
+
+    // These are the earlier rules on references, with the withdrawn ones left out.
+    db_rules.on_update(
+      "accepted_is_between_counted_passes",
+      "point",
+      """
+        new.reading_id is null or exists (
+          select 1 from reading join run on run.id = reading.run_id
+          where reading.id = new.reading_id
+            and (select has_passed from reference
+              where reference.withdrawn_at is null and reference.ran_at < run.ran_at
+              order by reference.ran_at desc limit 1)
+            and (select has_passed from reference
+              where reference.withdrawn_at is null and reference.ran_at > run.ran_at
+              order by reference.ran_at limit 1))
+        """,
+    ),
+    db_rules.drop("accepted_is_between_passes"),
+    db_rules.on_insert("new_reference_leaves_sound_results", "reference", no_unsound_result_nearby),
+    db_rules.drop("failure_reopens_its_points"),
+    db_rules.on_update(
+      "changed_reference_leaves_sound_results",
+      "reference",
+      no_unsound_result_nearby,
+    ),
+    db_rules.drop("rejection_reopens_its_points"),
+    db_rules.on_insert(
+      "standard_starts_after_counted_references",
+      "standard",
+      """
+        new.starts_at is not null
+          and not exists (select 1 from reference where withdrawn_at is null and ran_at >= new.starts_at)
+        """,
+    ),
+    db_rules.drop("standard_starts_after_references"),
   ]
 }
 
@@ -401,4 +470,26 @@ const no_result_on_a_failure: Literal = """
         (select max(reference.ran_at) from reference where reference.ran_at < new.ran_at), '-infinity')
       and run.ran_at < coalesce(
         (select min(reference.ran_at) from reference where reference.ran_at > new.ran_at), 'infinity'))
+  """
+
+// If this reference has failed or been withdrawn, each result from a run between its neighbors
+// still has a pass on both sides. Steps that have run use this, so never edit it.
+const no_unsound_result_nearby: Literal = """
+  (new.has_passed and new.withdrawn_at is null) or not exists (
+    select 1 from run
+      join reading on reading.run_id = run.id
+      join point on point.id = reading.point_id and point.reading_id = reading.id
+    where run.withdrawn_at is null
+      and run.ran_at > coalesce(
+        (select max(reference.ran_at) from reference
+          where reference.withdrawn_at is null and reference.ran_at < new.ran_at), '-infinity')
+      and run.ran_at < coalesce(
+        (select min(reference.ran_at) from reference
+          where reference.withdrawn_at is null and reference.ran_at > new.ran_at), 'infinity')
+      and ((select has_passed from reference
+          where reference.withdrawn_at is null and reference.ran_at < run.ran_at
+          order by reference.ran_at desc limit 1)
+        and (select has_passed from reference
+          where reference.withdrawn_at is null and reference.ran_at > run.ran_at
+          order by reference.ran_at limit 1)) is not true)
   """

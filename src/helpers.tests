@@ -131,6 +131,10 @@ pub fn withdraw_run(client: TestClient, order: Int, run: Int, reason: Str = "Mis
   client.post("/orders/{order}/runs/{run}/withdrawal", body)
 }
 
+pub fn withdraw_reference(client: TestClient, reference: Int) -> Reply {
+  client.post("/references/{reference}/withdrawal", `{"reason":"Mistyped."}`)
+}
+
 // A page of remaining work, as in "clean: 1 2*; flaps: 3". A star marks a free repeat.
 pub fn outline(page: Reply) -> Text {
   groups = List.filled_by(Size(page.int_at("configurations.size")), at => {

@@ -5,13 +5,16 @@ import sql
 import tasks
 import server/access_test { Customer }
 import server/db { Schema }
-import server/scenarios { Reply, TestClient, anonymous, kill, start, wait }
+import server/scenarios {
+  Reply, TestClient, anonymous, becomes_true, kill, start, start_command, wait,
+}
 import server/test_db
 import server/two_worlds
 import ./helpers {
   add_account, admin, admin_token, bad_reference, column, good_reference, statuses, line, loads,
   open_tunnel, outline, place_order, reject, rows, run_angles, upload_run, set_standard,
   upload_reference, time_of, with_token, on_the_day, reading, upload_readings, withdraw_run,
+  withdraw_reference,
 }
 import ./model { Event, Model, Point, Reading, Run }
 
@@ -23,6 +26,17 @@ with Keys, KeyChecks =
 
 fn with_server(scene: fn()) {
   test_db.run(main, database.Migrations.steps, settings: ["POINT_PRICE=12.50"], scene)
+}
+
+// Starts the server on a database that has only the `earlier` migrations, and these rows. On the
+// simulated network, the rest can take longer than the ten seconds that `run` allows for a start.
+fn after_upgrade(earlier: [db.Step], saved: Sql, scene: fn()) {
+  settings = ["POINT_PRICE=12.50", "PORT=8090"]
+  test_db.run(main, earlier, autostart: false, settings: settings, inserts: [saved], () => {
+    _ = start_command("")
+    expect becomes_true(1m, () => anonymous().get("/healthz").end is :status(200))
+    scene()
+  })
 }
 
 // ## Accounts
@@ -68,7 +82,7 @@ test "an upgrade ends a token that was stored for the first admin, and no other"
     insert into account (name, role, token_hash) values ('Ada', 'admin', 'second')
     """
 
-  test_db.run(main, earlier, settings: ["POINT_PRICE=12.50"], inserts: [saved], () => {
+  after_upgrade(earlier, saved, () => {
     expect test_db.rows("select id from account where token_hash is not null") == [["2"]]
     expect verdict_on("update account set token_hash = 'again' where id = 1")
       == "admin_token_is_setting"
@@ -490,7 +504,7 @@ test "standards from before an upgrade have always been started, and their refer
       values ('2027-01-04T10:00Z', 1, 0.5, 0.03, -0.1, true)
     """
 
-  test_db.run(main, earlier, settings: ["POINT_PRICE=12.50"], inserts: [saved], () => {
+  after_upgrade(earlier, saved, () => {
     expect standard_from("10:00").status() == 409
     expect standard_from("11:00", lift: "0.54").status() == 201
     expect column(admin().get("/standards"), "starts_at") == "2027-01-04T11:00:00.000Z null null"
@@ -882,6 +896,82 @@ test "charges and credits are at the order's price, by point and then oldest fir
   })
 }
 
+// ## Withdrawing a reference
+
+test "withdrawing a closing reference credits its points, which wait for another" {
+  with_flaps_order(["09:00", "10:00"], (otto, ann, id) => {
+    _ = good_run_at(otto, id, "09:30")
+    expect withdraw_reference(ann, 2).status() == 403
+      and withdraw_reference(otto, 3).status() == 404
+    for body in [`{"reason":""}`, "\{}"] {
+      expect otto.post("/references/2/withdrawal", body).status() == 400
+    }
+
+    withdrawn = withdraw_reference(otto, 2)
+    expect withdrawn.status() == 200
+    expect withdrawn.json_at("points") == `{"accepted":[],"reopened":[1,2,3],"credited":[1,2,3]}`
+    expect clean_statuses(ann, id) == "awaiting_reference awaiting_reference awaiting_reference"
+    expect bill(ann, id) == "0.00 of 75.00, 0 free"
+    for again in [withdraw_reference(otto, 2), reject(otto, 2)] {
+      expect again.status() == 409 and again.text_at("code") == "already_withdrawn"
+    }
+
+    expect reference_at(otto, "10:30").json_at("points.accepted") == "[1,2,3]"
+    expect bill(ann, id) == "37.50 of 75.00, 0 free"
+  })
+}
+
+test "only an admin withdraws a failed reference, and everyone sees who did and why" {
+  with_flaps_order(["09:00", "11:00"], (otto, ann, id) => {
+    is_rejected = each(true, false)
+    _ = reference_at(otto, "10:00", lift: if is_rejected { "0.5" } else { "5" })
+    if is_rejected { _ = reject(otto, 3) }
+    _ = good_run_at(otto, id, "09:30")
+    before = ann.get("/references").json_at("items.1")
+    expect withdraw_reference(otto, 3).status() == 403
+    expect clean_statuses(ann, id) == "drifted drifted drifted"
+
+    sent = Clock.now()
+    reply = withdraw_reference(add_account("ada", :admin), 3)
+    expect sent <= time_at(reply, "withdrawn_at") <= Clock.now()
+    listed = before.trim_suffix("}")
+      + `,"withdrawn_by":4,"withdrawn_because":"Mistyped.","withdrawn_at":`
+      + reply.json_at("withdrawn_at")
+    expect ann.get("/references").json_at("items.1") == listed + "}"
+    expect reply.body == listed + `,"points":{"accepted":[1,2,3],"reopened":[],"credited":[]}}`
+    expect withdraw_reference(otto, 3).status() == 403
+    expect withdraw_reference(admin(), 3).status() == 409
+  })
+}
+
+test "a mistyped standard can be replaced once the references that it judged are withdrawn" {
+  with_flaps_order([], (otto, ann, id) => {
+    expect standard_from("09:45", lift: "5.2").status() == 201
+    _ = reference_at(otto, "09:00")
+    _ = good_run_at(otto, id, "09:30")
+    expect judgment(reference_at(otto, "10:00", lift: "0.52")) == (2, false)
+    expect standard_from("09:45").status() == 409
+
+    expect withdraw_reference(admin(), 2).status() == 200
+    expect clean_statuses(ann, id) == "awaiting_reference awaiting_reference awaiting_reference"
+    expect standard_from("09:45").status() == 201
+
+    again = reference_at(otto, "10:00", lift: "0.52")
+    expect judgment(again) == (3, true) and again.json_at("points.accepted") == "[1,2,3]"
+    expect bill(ann, id) == "37.50 of 75.00, 0 free"
+    expect ids_by_page(ann, "/references") == [3, 2, 1]
+  })
+}
+
+test "a run may take a withdrawn reference's time, and lies between the ones that count" {
+  with_flaps_order(["09:00", "10:00", "11:00"], (otto, _, id) => {
+    _ = withdraw_reference(otto, 2)
+    expect good_run_at(otto, id, "10:00").json_at("points.accepted") == "[1,2,3]"
+    expect reference_at(otto, "10:00").text_at("code") == "time_taken"
+    expect reject(otto, 1).json_at("points.reopened") == "[1,2,3]"
+  })
+}
+
 // ## The database's own rules
 
 // Sends statements in one transaction, as a faulty route would. Returns the name of the constraint
@@ -920,7 +1010,8 @@ test "the database itself refuses a wrong charge, and the return of a failed ref
       == "charge_is_earned"
     expect verdict_on("update charge set amount = 25") == "charge_is_only_credited"
     expect verdict_on("delete from charge") == "charge_is_kept"
-    expect verdict_on("update reference set has_passed = true where id = 3") == "failure_is_final"
+    expect verdict_on("update reference set has_passed = true where id = 3")
+      == "reference_is_only_failed_or_withdrawn"
     expect verdict_on("update point set status = 'accepted' where id = 2") == "accepted_has_reading"
     expect verdict_on("update point set status = 'accepted', reading_id = 1 where id = 2")
       == "reading_is_of_point"
@@ -970,7 +1061,7 @@ test "the database accepts a point only within tolerance, between two passes and
     // These have no reference before, a failed one after, a failed one before, and none after.
     _ = good_reference(otto, 40)
     for minute in [5, 25, 35, 45] {
-      expect verdict_on_result(minute) == "accepted_is_between_passes"
+      expect verdict_on_result(minute) == "accepted_is_between_counted_passes"
     }
 
     expect verdict_on_result(charge: none) == "accepted_is_paid_for"
@@ -996,7 +1087,7 @@ test "the database refuses a point that's accepted on a drifted reading, or that
     expect verdict_on(
       "update point set status = 'accepted', reading_id = 2 where id = 2",
       "insert into charge (order_id, point_id, amount) values (1, 2, 12.5)",
-    ) == "accepted_is_between_passes"
+    ) == "accepted_is_between_counted_passes"
     expect verdict_on("""
       insert into point (order_id, configuration, speed, angle, status)
       values (1, 'clean', 50, 6, 'awaiting_reference')
@@ -1052,7 +1143,7 @@ fn verdict_on_standard(starts_at: Text?) -> Text {
 test "the database refuses a standard that doesn't start after every reference" {
   with_history((_, _) => {
     for start in [none, some(time_of(5)), some(time_of(30))] {
-      expect verdict_on_standard(start) == "standard_starts_after_references"
+      expect verdict_on_standard(start) == "standard_starts_after_counted_references"
     }
 
     expect verdict_on_standard(time_of(31)) == "saved"
@@ -1063,12 +1154,13 @@ test "the database refuses a failed reference that leaves a result standing on i
   with_history((otto, id) => {
     _ = run_angles(otto, id, 15, ["4"])
     for minute in [12, 16] {
-      expect verdict_on_reference(minute, loads("0.6"), false) == "failure_reopens_its_points"
+      expect verdict_on_reference(minute, loads("0.6"), false)
+        == "new_reference_leaves_sound_results"
     }
 
     for reference in [1, 2] {
       expect verdict_on("update reference set has_passed = false where id = {reference}")
-        == "rejection_reopens_its_points"
+        == "changed_reference_leaves_sound_results"
     }
 
     for minute in [9, 22] {
@@ -1113,9 +1205,9 @@ test "the database's rules are added to one that's in use, and its points go on 
     insert into charge (order_id, point_id, amount) values (1, 1, 12.5)
     """
 
-  test_db.run(main, earlier, settings: ["POINT_PRICE=12.50"], inserts: [saved], () => {
+  after_upgrade(earlier, saved, () => {
     expect verdict_on("update reference set has_passed = false where id = 1")
-      == "rejection_reopens_its_points"
+      == "changed_reference_leaves_sound_results"
     expect good_reference(admin(), 30).json_at("points") == `{"accepted":[2],"reopened":[]}`
     expect reject(admin(), 1).json_at("points") == `{"accepted":[],"reopened":[1]}`
     expect bill(admin(), 1) == "25.00 of 25.00, 1 free"
@@ -1194,6 +1286,47 @@ test "the database doesn't let a credited charge pay for a point" {
     _ = withdraw_run(otto, id, run_angles(otto, id, 12, ["4"]).int_at("id"))
     expect verdict_on_result(charge: none) == "accepted_is_paid_for"
     expect verdict_on_result() == "saved"
+  })
+}
+
+test "the database lets a reference be withdrawn once and as it was, and a failure only by an admin" {
+  with_history((otto, _) => {
+    expect verdict_on("update reference set withdrawn_at = now() where id = 3")
+      == "reference_withdrawal_is_whole"
+    expect verdict_on("update reference set {by_otto} where id = 3")
+      == "failure_is_withdrawn_by_admin"
+    expect verdict_on("update reference set {by_otto}, has_passed = true where id = 3")
+      == "reference_is_only_failed_or_withdrawn"
+
+    id = good_reference(otto, 40).int_at("id")
+    expect verdict_on("update reference set {by_otto} where id = {id}") == "saved"
+    expect verdict_on("update reference set has_passed = false where id = {id}")
+      == "reference_is_only_failed_or_withdrawn"
+    expect verdict_on("update reference set withdrawn_because = 'Other.' where id = {id}")
+      == "reference_is_only_failed_or_withdrawn"
+    expect verdict_on("""
+      insert into reference (ran_at, standard_id, lift, drag, moment, has_passed)
+      select ran_at, standard_id, lift, drag, moment, has_passed from reference where id = 1
+      """)
+      == "reference_ran_at_key"
+  })
+}
+
+test "the database lets no result stand on a withdrawn reference, or be sheltered by one" {
+  with_history((otto, _) => {
+    for reference in [1, 2] {
+      expect verdict_on("update reference set {by_otto} where id = {reference}")
+        == "changed_reference_leaves_sound_results"
+    }
+
+    for minute in [13, 26] {
+      _ = withdraw_reference(otto, good_reference(otto, minute).int_at("id"))
+    }
+
+    expect verdict_on_result(25) == "accepted_is_between_counted_passes"
+    expect verdict_on_reference(14, loads("0.6"), false) == "new_reference_leaves_sound_results"
+    expect verdict_on("update reference set has_passed = false where id = 2")
+      == "changed_reference_leaves_sound_results"
   })
 }
 
@@ -1555,6 +1688,7 @@ fn set_up_customer(name: Str) -> Customer {
   _ = run_angles(otto, ids[0], minute + 1, ["0", "2.2"])
   _ = run_angles(otto, ids[0], minute + 2, ["4"])
   _ = reject(otto, good_reference(otto, minute + 6).int_at("id"))
+  _ = withdraw_reference(otto, good_reference(otto, minute + 7).int_at("id"))
   misfiled = run_angles(otto, ids[1], minute + 3, ["0"]).int_at("id")
   _ = withdraw_run(otto, ids[1], misfiled, "It wasn't {name}'s.")
 

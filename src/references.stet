@@ -11,6 +11,7 @@ import server/row_ids { Id }
 import server/verbs { Verbs }
 import ./access { Admin, References, Turn }
 import ./drift { MeasuredLoads, Standard }
+import ./payment { Cause }
 import ./settlement { Changes }
 import ./tunnel_log { Reason }
 
@@ -24,6 +25,7 @@ pub fn add_routes(edit router: http.Router<Text>) {
     group.change("POST /standards", add_standard)
     group.change("POST /references", add_reference)
     group.change("POST /references/:id/rejection", reject_reference)
+    group.change("POST /references/:id/withdrawal", withdraw_reference)
   })
 }
 
@@ -42,9 +44,9 @@ fn add_standard(admin: Admin, edit tx: Tx, new: NewStandard) -> Created<SavedSta
     fail error.with_field(error.bad_request("is in the future"), "starts_at")
   }
 
-  // A stored reference keeps its verdict, so the standard of its day can't be replaced.
-  if tx.one<Int>("select id from {access.references()} where ran_at >= {starts_at} limit 1")
-      is not none {
+  // A reference keeps its verdict, so the standard of its day can't be replaced while it counts.
+  references = access.counted_references()
+  if tx.one<Int>("select id from {references} where ran_at >= {starts_at} limit 1") is not none {
     fail error.conflict(
       "a standard has to start after every stored reference",
       code: "starts_too_early",
@@ -84,6 +86,15 @@ data Reference is Json, Row {
   has_passed: Bool,
   rejected_by: Int?,
   rejected_because: Text?,
+  withdrawn_by: Int?,
+  withdrawn_because: Text?,
+  withdrawn_at: Moment?,
+}
+
+fn Reference.refuse_if_withdrawn(self) {
+  if @withdrawn_at is not none {
+    fail error.conflict("that reference has been withdrawn", code: "already_withdrawn")
+  }
 }
 
 data Judged is Json { reference: format.Flat<Reference>, points: Changes }
@@ -102,7 +113,7 @@ fn add_reference(staff: Staff<Text>, edit tx: Tx, new: NewReference) -> Created<
     returning *
     """))
 
-  Created(settle(turn, edit tx, reference))
+  Created(settle(turn, edit tx, :upload, reference))
 }
 
 data Rejection is Json { reason: Reason }
@@ -111,7 +122,9 @@ data Rejection is Json { reason: Reason }
 fn reject_reference(staff: Staff<Text>, edit tx: Tx, id: Int, rejection: Rejection) -> Judged {
   turn = access.take_turn(staff, edit tx)
   references = access.all_references(turn)
-  if not error.found(tx.find<Reference>(references, id)).has_passed {
+  stored = error.found(tx.find<Reference>(references, id))
+  stored.refuse_if_withdrawn()
+  if not stored.has_passed {
     fail error.conflict("that reference has already failed", code: "already_failed")
   }
 
@@ -121,14 +134,37 @@ fn reject_reference(staff: Staff<Text>, edit tx: Tx, id: Int, rejection: Rejecti
     where id = {id} returning *
     """))
 
-  settle(turn, edit tx, reference)
+  settle(turn, edit tx, :upload, reference)
 }
 
-fn settle(turn: Turn, edit tx: Tx, take reference: Reference) -> Judged {
-  points = settlement.after_reference(turn, edit tx, reference.ran_at)
+data Withdrawal is Json { reason: Reason }
+
+// Takes back a reference that was filed by mistake.
+fn withdraw_reference(staff: Staff<Text>, edit tx: Tx, id: Int, withdrawal: Withdrawal) -> Judged {
+  turn = access.take_turn(staff, edit tx)
+  references = access.all_references(turn)
+  stored = error.found(tx.find<Reference>(references, id))
+
+  // Taking a failure away lets data through.
+  if not stored.has_passed and not access.is_admin(staff) { fail error.forbidden() }
+  stored.refuse_if_withdrawn()
+
+  reference = row.required(tx.execute_one<Reference>("""
+    update {references}
+    set withdrawn_by = {access.account_id(staff)}, withdrawn_because = {withdrawal.reason},
+      withdrawn_at = {turn.began_at}
+    where id = {id} returning *
+    """))
+
+  tunnel_log.free(turn, edit tx, reference.ran_at)
+  settle(turn, edit tx, :withdrawal, reference)
+}
+
+fn settle(turn: Turn, edit tx: Tx, cause: Cause, take reference: Reference) -> Judged {
+  points = settlement.after_reference(turn, edit tx, cause, reference.ran_at)
   Judged { reference: format.Flat(reference), points }
 }
 
 fn list_references(_: SignedIn<Text>, paging: Paging) -> Page<Reference> {
-  db.page<Reference>(access.references(), "ran_at desc", paging.page())
+  db.page<Reference>(access.references(), "ran_at desc, id desc", paging.page())
 }

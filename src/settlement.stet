@@ -1,6 +1,6 @@
-// Keeps each point's stored status and its bill up to date. Whatever adds or withdraws a run, or
-// adds or fails a reference, calls this in the same transaction. A status is always worked out
-// afresh from all of the point's attempts, so the order of uploads makes no difference to it.
+// Keeps each point's stored status and its bill up to date. Whatever adds or withdraws a run or a
+// reference, or fails a reference, calls this in the same transaction. A status is always worked
+// out afresh from all of the point's attempts, so the order of uploads makes no difference to it.
 import json { Json }
 import sql { Row }
 import server/db { Tx }
@@ -21,8 +21,8 @@ pub fn after_run(turn: Turn, edit tx: Tx, cause: Cause, order_id: Int, run_id: I
 }
 
 // Only the runs from the reference before this one to the reference after it can depend on it.
-pub fn after_reference(turn: Turn, edit tx: Tx, ran_at: Moment) -> Changes {
-  references = access.references()
+pub fn after_reference(turn: Turn, edit tx: Tx, cause: Cause, ran_at: Moment) -> Changes {
+  references = access.counted_references()
   runs_by_order = tx.all<RunsOfOrder>("""
     select run.order_id, array_agg(run.id) as run_ids from {access.counted_runs(turn)}
     where run.ran_at > coalesce(
@@ -34,7 +34,7 @@ pub fn after_reference(turn: Turn, edit tx: Tx, ran_at: Moment) -> Changes {
     group by run.order_id order by run.order_id
     """)
 
-  settle(turn, edit tx, :upload, runs_by_order)
+  settle(turn, edit tx, cause, runs_by_order)
 }
 
 data Point is Row { id: Int, standing: Standing }
@@ -115,7 +115,7 @@ fn save_standings(turn: Turn, edit tx: Tx, points: [Point]) {
 // Every reference from the last one before these times to the first one after them.
 fn references_around(edit tx: Tx, times: [Moment]) -> Timeline {
   (some(first), some(last)) = (times.min(), times.max()) else return Timeline { checks: [] }
-  references = access.references()
+  references = access.counted_references()
   checks = tx.all<Check>("""
     select ran_at, has_passed from {references}
     where ran_at >= coalesce(
