@@ -135,6 +135,12 @@ pub fn withdraw_reference(client: TestClient, reference: Int) -> Reply {
   client.post("/references/{reference}/withdrawal", `{"reason":"Mistyped."}`)
 }
 
+pub fn replace_reference(client: TestClient, reference: Int, ran_at: Str, measured: Str) -> Reply {
+  replacement = "\{\"ran_at\":\"{ran_at}\",\"loads\":{measured}}"
+  body = "\{\"reason\":\"Mistyped.\",\"replacement\":{replacement}}"
+  client.post("/references/{reference}/withdrawal", body)
+}
+
 // A page of remaining work, as in "clean: 1 2*; flaps: 3". A star marks a free repeat.
 pub fn outline(page: Reply) -> Text {
   groups = List.filled_by(Size(page.int_at("configurations.size")), at => {

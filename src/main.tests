@@ -14,7 +14,7 @@ import ./helpers {
   add_account, admin, admin_token, bad_reference, column, good_reference, statuses, line, loads,
   open_tunnel, outline, place_order, reject, rows, run_angles, upload_run, set_standard,
   upload_reference, time_of, with_token, on_the_day, reading, upload_readings, withdraw_run,
-  withdraw_reference,
+  withdraw_reference, replace_reference,
 }
 import ./model { Event, Model, Point, Reading, Run }
 
@@ -898,6 +898,8 @@ test "charges and credits are at the order's price, by point and then oldest fir
 
 // ## Withdrawing a reference
 
+const no_changes: Str = `{"accepted":[],"reopened":[],"credited":[]}`
+
 test "withdrawing a closing reference credits its points, which wait for another" {
   with_flaps_order(["09:00", "10:00"], (otto, ann, id) => {
     _ = good_run_at(otto, id, "09:30")
@@ -918,6 +920,11 @@ test "withdrawing a closing reference credits its points, which wait for another
 
     expect reference_at(otto, "10:30").json_at("points.accepted") == "[1,2,3]"
     expect bill(ann, id) == "37.50 of 75.00, 0 free"
+
+    before = ann.get("/orders/{id}/bill").body
+    expect replace_reference(otto, 3, on_the_day("10:15"), loads()).json_at("points") == no_changes
+    expect clean_statuses(ann, id) == "accepted accepted accepted"
+    expect ann.get("/orders/{id}/bill").body == before
   })
 }
 
@@ -969,6 +976,86 @@ test "a run may take a withdrawn reference's time, and lies between the ones tha
     expect good_run_at(otto, id, "10:00").json_at("points.accepted") == "[1,2,3]"
     expect reference_at(otto, "10:00").text_at("code") == "time_taken"
     expect reject(otto, 1).json_at("points.reopened") == "[1,2,3]"
+  })
+}
+
+// ## Replacing a reference
+
+// References pass at 09:00 and 11:00. Reference 3, at 10:00, was mistyped, and spoils a good run.
+fn with_mistyped_reference(scene: fn(TestClient, TestClient, Int)) {
+  with_flaps_order(["09:00", "11:00"], (otto, ann, id) => {
+    _ = reference_at(otto, "10:00", lift: "5")
+    _ = good_run_at(otto, id, "09:30")
+    expect clean_statuses(ann, id) == "drifted drifted drifted"
+    scene(otto, ann, id)
+  })
+}
+
+test "a mistyped reference is corrected at its own time, and listed after its replacement" {
+  with_mistyped_reference((otto, ann, id) => {
+    expect replace_reference(otto, 3, on_the_day("10:00"), loads()).status() == 403
+
+    reply = replace_reference(admin(), 3, on_the_day("10:00"), loads())
+    expect reply.status() == 200 and reply.int_at("id") == 3
+    expect reply.json_at("points") == `{"accepted":[1,2,3],"reopened":[],"credited":[]}`
+    expect bill(ann, id) == "37.50 of 75.00, 0 free"
+
+    listed = ann.get("/references")
+    expect rows(listed, "items", ["id", "loads.lift", "has_passed"])
+      == ["2 0.500000 true", "4 0.500000 true", "3 5.000000 false", "1 0.500000 true"]
+    expect listed.json_at("items.1") == reply.json_at("replacement")
+    expect listed.int_at("items.2.withdrawn_by") == 1
+    expect listed.text_at("items.2.withdrawn_because") == "Mistyped."
+    expect ids_by_page(ann, "/references") == [2, 4, 3, 1]
+  })
+}
+
+test "a replacement that would be refused as an upload withdraws nothing" {
+  with_mistyped_reference((otto, ann, id) => {
+    before = ann.get("/references").body
+    for time in ["09:30", "11:00"] {
+      refusal = replace_reference(admin(), 3, on_the_day(time), loads())
+      expect refusal.status() == 409 and refusal.text_at("code") == "time_taken"
+    }
+
+    expect replace_reference(admin(), 3, "2999-01-04T10:00:00Z", loads()).status() == 400
+    expect replace_reference(admin(), 3, on_the_day("10:00"), loads("1e30")).status() == 400
+    expect ann.get("/references").body == before
+    expect reference_at(otto, "10:00").text_at("code") == "time_taken"
+    expect clean_statuses(ann, id) == "drifted drifted drifted"
+  })
+}
+
+test "when one failure replaces another, nothing is accepted or charged in between" {
+  with_mistyped_reference((_, ann, id) => {
+    reply = replace_reference(admin(), 3, on_the_day("10:00"), loads("0.52"))
+    expect reply.status() == 200 and reply.json_at("replacement.has_passed") == "false"
+    expect reply.json_at("points") == no_changes
+    expect clean_statuses(ann, id) == "drifted drifted drifted"
+    expect entries(ann, id) == "charged ; credited "
+  })
+}
+
+test "a replacement at another time settles the runs around both times, in every order" {
+  with_flaps_order(["09:00", "11:00", "12:00", "13:00"], (otto, ann, id) => {
+    other = place_order(ann, [line("clean", 50, 0, 4)]).int_at("id")
+    _ = reference_at(otto, "10:00", lift: "5")
+    _ = good_run_at(otto, other, "09:30")
+    _ = good_run_at(otto, id, "12:15")
+
+    expect replace_reference(admin(), 5, on_the_day("12:30"), loads("5")).json_at("points")
+      == `{"accepted":[7,8,9],"reopened":[1,2,3],"credited":[1,2,3]}`
+    expect bill(ann, id) == "0.00 of 75.00, 3 free"
+    expect bill(ann, other) == "37.50 of 37.50, 0 free"
+  })
+}
+
+test "a replacement is judged by the standard of its own time" {
+  with_flaps_order(["09:00"], (otto, _, _) => {
+    _ = standard_from("09:45")
+    reply = replace_reference(otto, 1, on_the_day("10:00"), loads("0.52"))
+    expect reply.int_at("standard_id") == 1 and reply.int_at("replacement.standard_id") == 2
+    expect reply.json_at("replacement.has_passed") == "true"
   })
 }
 

@@ -11,7 +11,6 @@ import server/row_ids { Id }
 import server/verbs { Verbs }
 import ./access { Admin, References, Turn }
 import ./drift { MeasuredLoads, Standard }
-import ./payment { Cause }
 import ./settlement { Changes }
 import ./tunnel_log { Reason }
 
@@ -101,19 +100,22 @@ data Judged is Json { reference: format.Flat<Reference>, points: Changes }
 
 fn add_reference(staff: Staff<Text>, edit tx: Tx, new: NewReference) -> Created<Judged> {
   turn = access.take_turn(staff, edit tx)
+  reference = judge_and_store(turn, edit tx, new)
+  Created(settle(turn, edit tx, reference))
+}
+
+fn judge_and_store(turn: Turn, edit tx: Tx, new: NewReference) -> Reference {
   in_force = standard_at(edit tx, new.ran_at)
     else fail error.conflict("an admin has to set the standard first", code: "no_standard")
 
   tunnel_log.enter(turn, edit tx, new.ran_at)
-  reference = row.required(tx.execute_one<Reference>("""
+  row.required(tx.execute_one<Reference>("""
     insert into {access.all_references(turn)}
       (ran_at, standard_id, lift, drag, moment, has_passed)
     values ({new.ran_at}, {in_force.id}, {new.loads.lift}, {new.loads.drag}, {new.loads.moment},
       {in_force.standard.is_met_by(new.loads)})
     returning *
     """))
-
-  Created(settle(turn, edit tx, :upload, reference))
 }
 
 data Rejection is Json { reason: Reason }
@@ -134,13 +136,29 @@ fn reject_reference(staff: Staff<Text>, edit tx: Tx, id: Int, rejection: Rejecti
     where id = {id} returning *
     """))
 
-  settle(turn, edit tx, :upload, reference)
+  settle(turn, edit tx, reference)
 }
 
-data Withdrawal is Json { reason: Reason }
+fn settle(turn: Turn, edit tx: Tx, take reference: Reference) -> Judged {
+  points = settlement.after_references(turn, edit tx, :upload, [reference.ran_at])
+  Judged { reference: format.Flat(reference), points }
+}
 
-// Takes back a reference that was filed by mistake.
-fn withdraw_reference(staff: Staff<Text>, edit tx: Tx, id: Int, withdrawal: Withdrawal) -> Judged {
+data Withdrawal is Json { reason: Reason, replacement: NewReference? = none }
+
+data Withdrawn is Json {
+  reference: format.Flat<Reference>,
+  replacement: Reference?,
+  points: Changes,
+}
+
+// Takes back a reference that was filed by mistake, and may store the right one in the same step.
+fn withdraw_reference(
+  staff: Staff<Text>,
+  edit tx: Tx,
+  id: Int,
+  withdrawal: Withdrawal,
+) -> Withdrawn {
   turn = access.take_turn(staff, edit tx)
   references = access.all_references(turn)
   stored = error.found(tx.find<Reference>(references, id))
@@ -157,12 +175,13 @@ fn withdraw_reference(staff: Staff<Text>, edit tx: Tx, id: Int, withdrawal: With
     """))
 
   tunnel_log.free(turn, edit tx, reference.ran_at)
-  settle(turn, edit tx, :withdrawal, reference)
-}
+  replacement = withdrawal.replacement.map(new => judge_and_store(turn, edit tx, new))
 
-fn settle(turn: Turn, edit tx: Tx, cause: Cause, take reference: Reference) -> Judged {
-  points = settlement.after_reference(turn, edit tx, cause, reference.ran_at)
-  Judged { reference: format.Flat(reference), points }
+  // Points are settled once, after both, so nothing is charged or credited for a state in between.
+  var times: List<Moment> = [reference.ran_at]
+  if replacement is some(added) { times.push_unique(added.ran_at) }
+  points = settlement.after_references(turn, edit tx, :withdrawal, times)
+  Withdrawn { reference: format.Flat(reference), replacement, points }
 }
 
 fn list_references(_: SignedIn<Text>, paging: Paging) -> Page<Reference> {

@@ -20,10 +20,23 @@ pub fn after_run(turn: Turn, edit tx: Tx, cause: Cause, order_id: Int, run_id: I
   settle(turn, edit tx, cause, [RunsOfOrder { order_id, run_ids: [run_id] }])
 }
 
-// Only the runs from the reference before this one to the reference after it can depend on it.
-pub fn after_reference(turn: Turn, edit tx: Tx, cause: Cause, ran_at: Moment) -> Changes {
+// `times` are those of the references that were added, failed or withdrawn.
+pub fn after_references(turn: Turn, edit tx: Tx, cause: Cause, times: [Moment]) -> Changes {
+  var affected = Map<Int, List<Int>>()
+  for ran_at in times {
+    for runs in runs_around(turn, edit tx, ran_at) {
+      affected.get_or_insert(runs.order_id, []).extend(runs.run_ids)
+    }
+  }
+
+  runs_by_order = affected.map((order_id, run_ids) => RunsOfOrder { order_id, run_ids })
+  settle(turn, edit tx, cause, runs_by_order.sorted_by(runs => runs.order_id))
+}
+
+// Only the runs from the reference before this time to the one after it can depend on what's there.
+fn runs_around(turn: Turn, edit tx: Tx, ran_at: Moment) -> List<RunsOfOrder> {
   references = access.counted_references()
-  runs_by_order = tx.all<RunsOfOrder>("""
+  tx.all<RunsOfOrder>("""
     select run.order_id, array_agg(run.id) as run_ids from {access.counted_runs(turn)}
     where run.ran_at > coalesce(
         (select max(reference.ran_at) from {references} where reference.ran_at < {ran_at}),
@@ -31,10 +44,8 @@ pub fn after_reference(turn: Turn, edit tx: Tx, cause: Cause, ran_at: Moment) ->
       and run.ran_at < coalesce(
         (select min(reference.ran_at) from {references} where reference.ran_at > {ran_at}),
         'infinity')
-    group by run.order_id order by run.order_id
+    group by run.order_id
     """)
-
-  settle(turn, edit tx, cause, runs_by_order)
 }
 
 data Point is Row { id: Int, standing: Standing }
