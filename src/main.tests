@@ -1468,8 +1468,18 @@ type Aim =
 // A run aims at 0 and 2 degrees at 50 m/s, and at 0 degrees at 60 m/s.
 data Plan { is_second_order: Bool, is_flaps: Bool, aims: [Aim; 3] }
 
+// `replacement` is a minute and whether it passes, and is only sent for a reference.
+data Withdrawal { minute: Minute, is_by_admin: Bool = true, replacement: (Minute, Bool)? = none }
+
 // A reference passes or drifts by the standard of its day. A standard may be sent without a start.
-type Action = pass(Minute) | drift(Minute) | reject(Minute) | run(Minute, Plan) | standard(Minute?)
+type Action =
+  | pass(Minute)
+  | drift(Minute)
+  | reject(Minute)
+  | run(Minute, Plan)
+  | standard(Minute?)
+  | withdraw(Withdrawal)
+
 type Actions = List<Action> where it.size <= 14
 
 // The scene itself comes after every Minute.
@@ -1540,9 +1550,11 @@ fn expect_same_order(client: TestClient, order: Int, plain: Model) {
   expect rows(client.get("/orders/{order}/results"), "items", fields) == results
 
   reply = client.get("/orders/{order}/bill")
-  billed = points.filter(point => plain.billed.has(point.id))
-  expect rows(reply, "charges", ["point_id", "amount"]) == billed.map(point => "{point.id} 12.50")
-  expect reply.json_at("total") == dollars(billed.size)
+  charges = plain.charges.filter(id => points.any(point => point.id == id)).sorted()
+  credits = plain.credits.filter(id => points.any(point => point.id == id)).sorted()
+  expect rows(reply, "charges", ["point_id", "amount"]) == charges.map(id => "{id} 12.50")
+  expect rows(reply, "credits", ["point_id", "amount"]) == credits.map(id => "{id} 12.50")
+  expect reply.json_at("total") == dollars(charges.size - credits.size)
   expect reply.json_at("quote") == dollars(points.size)
   expect reply.int_at("free_repeats_owed")
     == points.count(point => plain.remains(point) and plain.was_tried(point))
@@ -1611,14 +1623,54 @@ fn send_reference(otto: TestClient, minute: Int, lift_error: Int, plain: Model) 
   reply
 }
 
-// Takes the action in both the server and the model. `ids` has each reference's id by its minute.
+// Withdraws the first upload from that minute on, if there is one, in both the server and the
+// model.
+fn send_withdrawal(
+  otto: TestClient,
+  wanted: Withdrawal,
+  edit plain: Model,
+  edit ids: Map<Int, Int>,
+) {
+  later = plain.minutes[wanted.minute..].find_where(event => event is not none) else return
+  minute = wanted.minute + later
+  event = plain.minutes[minute] else panic("it was just found")
+  id = ids.get(minute) else panic("each upload has an id")
+  replacement: (Int, Bool)? = if event is :reference(_) {
+    wanted.replacement.map(((at, passes)) => (Int(at), passes))
+  } else {
+    none
+  }
+
+  client = if wanted.is_by_admin { admin() } else { copy otto }
+  reply = match (event, replacement) {
+    (:run(run), _) => withdraw_run(client, run.order, id)
+    (_, none) => withdraw_reference(client, id)
+    (_, some((at, passes))) => {
+      lift = lift_of_standard(plain.standard_at(at)) + if passes { 5 } else { 20 }
+      replace_reference(client, id, time_of(at), loads(thousandths(lift)))
+    }
+  }
+
+  is_forbidden = event == :reference(false) and not wanted.is_by_admin
+  is_taken = replacement is some((at, _)) and at != minute and plain.minutes[at] is not none
+  expect reply.status() == if is_forbidden { 403 } else if is_taken { 409 } else { 200 }
+  if reply.status() != 200 { return }
+
+  if replacement is some((at, _)) { ids[at] = reply.int_at("replacement.id") }
+  expect reply.json_at("points") == json.encode(plain.withdraw(minute, replacement))
+}
+
+// Takes the action in both the server and the model. `ids` has each upload's id by its minute.
 fn act(otto: TestClient, action: Action, edit plain: Model, edit ids: Map<Int, Int>) {
   (minute, event, reply) = match action {
     :pass(at) => (at, Event.reference(true), send_reference(otto, at, 5, plain))
     :drift(at) => (at, Event.reference(false), send_reference(otto, at, 20, plain))
-    :reject(at) => (at, Event.reference(false), reject(otto, ids.get(at) else return))
+    :reject(at) if plain.minutes[at] is not some(:reference(_)) => return
+    :reject(at) =>
+      (at, Event.reference(false), reject(otto, ids.get(at) else panic("it has an id")))
     :run(at, plan) => (at, Event.run(plan.run()), send_run(otto, at, plan.run(), plain))
     :standard(start) => return send_standard(start, edit plain)
+    :withdraw(wanted) => return send_withdrawal(otto, wanted, edit plain, edit ids)
   }
 
   expect reply.status() == match (action, plain.minutes[minute]) {
@@ -1629,10 +1681,8 @@ fn act(otto: TestClient, action: Action, edit plain: Model, edit ids: Map<Int, I
 
   if reply.status() == 409 { return }
 
-  if event is :reference(_) { ids[minute] = reply.int_at("id") }
-  changes = plain.record(minute, event)
-  expect reply.json_at("points.accepted") == json.encode(changes.accepted)
-  expect reply.json_at("points.reopened") == json.encode(changes.reopened)
+  ids[minute] = reply.int_at("id")
+  expect reply.json_at("points") == json.encode(plain.record(minute, event))
 }
 
 // The references in `passes` come first, and only their replies are compared.
@@ -1692,6 +1742,47 @@ test "the server agrees with the model as points go through every status" {
       :run(8, flaps),
       :reject(6),
       :reject(6),
+    ],
+  )
+}
+
+// Few random lists would withdraw something that a charge depends on, so these start with some.
+test "the server agrees with the model as uploads are withdrawn from among charged points" (
+  plans: [Plan; 2],
+  rejected: Minute,
+  withdrawals: [Withdrawal; 4],
+  last: Action,
+) {
+  set_time_limit(5m)
+  good = Plan { ..plans[0], aims: [:hit, :hit, :hit] }
+  uploads: List<Action> = [
+    :run(2, good),
+    :run(7, plans[0]),
+    :run(8, plans[1]),
+    :reject(rejected),
+    :drift(12),
+  ]
+  compare_with_model([0, 5, 10], uploads + withdrawals.map(each => Action.withdraw(each)) + [last])
+}
+
+test "the server agrees with the model as points are charged, credited and charged again" {
+  clean = Plan { is_second_order: false, is_flaps: false, aims: [:hit, :hit, :hit] }
+  partial = Plan { ..clean, aims: [:hit, :wrong_speed, :skip] }
+  compare_with_model(
+    [0, 5, 10],
+    [
+      :run(2, clean),
+      :run(7, partial),
+      :withdraw(Withdrawal { minute: 5, replacement: (4, false) }),  // Both runs drift.
+      :withdraw(Withdrawal { minute: 4, is_by_admin: false }),
+      :withdraw(Withdrawal { minute: 4, replacement: (7, true) }),
+      :withdraw(Withdrawal { minute: 4 }),
+      :reject(10),
+      :withdraw(Withdrawal { minute: 2 }),  // Only the point with no other attempt is credited.
+      :run(2, Plan { ..clean, is_second_order: true }),
+      :withdraw(Withdrawal { minute: 10, replacement: (10, true) }),
+      :withdraw(Withdrawal { minute: 0 }),
+      :withdraw(Withdrawal { minute: 7 }),
     ],
   )
 }

@@ -1,4 +1,5 @@
 // A slow and plain version of SPEC.md's rules, which calls nothing of the server's.
+import json { Json }
 
 // Speeds, angles and moments are in thousandths. A moment stands for all three coefficients.
 pub data Point { id: Int, order: Int, configuration: Text, speed: Int, angle: Int }
@@ -11,15 +12,18 @@ pub type Event = reference(Bool) | run(Run)
 pub data Attempt { minute: Int, place: Int, reading: Reading, before: Bool?, after: Bool? }
 
 // `minutes` has what the tunnel did in each minute, as far as it has been uploaded. `starts` has
-// the minute at which each standard starts, in the order in which they were added.
+// the minute at which each standard starts, in the order in which they were added. `charges` and
+// `credits` have a point's id for each that was made.
 pub data Model {
   points: List<Point>,
   minutes: List<Event?>,
   starts: List<Int>,
-  billed: Set<Int> = Set(),
+  charges: List<Int> = [],
+  credits: List<Int> = [],
 }
 
-pub data Changes { accepted: List<Int>, reopened: List<Int> }
+pub data Changes { accepted: List<Int>, reopened: List<Int>, credited: List<Int>? }
+pub Changes is Json
 
 // Which standard judges a reference, as a position in `starts`.
 pub fn Model.standard_at(self, minute: Int) -> Int {
@@ -103,14 +107,39 @@ pub fn Model.remains(self, point: Point) -> Bool {
 
 pub fn Model.was_tried(self, point: Point) -> Bool { not @attempts(point).is_empty() }
 
+fn Model.is_charged(self, point: Point) -> Bool {
+  @charges.count(id => id == point.id) > @credits.count(id => id == point.id)
+}
+
 pub fn Model.record(edit self, minute: Int, take event: Event) -> Changes {
   earlier = copy self
   @minutes[minute] = event
+  @changes_since(earlier)
+}
 
-  var changes = Changes { accepted: [], reopened: [] }
+// What's withdrawn is forgotten, as if it had never been uploaded. A replacement is a reference's
+// minute and whether it passed.
+pub fn Model.withdraw(edit self, minute: Int, replacement: (Int, Bool)?) -> Changes {
+  earlier = copy self
+  @minutes[minute] = none
+  if replacement is some((at, has_passed)) { @minutes[at] = Event.reference(has_passed) }
+
+  credited = earlier.points
+    .filter(point => {
+      has_lost_result = earlier.result(point) is not none and @result(point) is none
+      earlier.is_charged(point) and (has_lost_result or not @was_tried(point))
+    })
+    .map(point => point.id)
+
+  @credits.extend(credited)
+  Changes { ..@changes_since(earlier), credited }
+}
+
+fn Model.changes_since(edit self, earlier: Model) -> Changes {
+  var changes = Changes { accepted: [], reopened: [], credited: none }
   for point in earlier.points {
     (had_result, has_result) = (earlier.result(point) is not none, @result(point) is not none)
-    if has_result { @billed.add(point.id) }
+    if has_result and not @is_charged(point) { @charges.push(point.id) }
     if has_result and not had_result { changes.accepted.push(point.id) }
     if (had_result and not has_result) or (@remains(point) and not earlier.remains(point)) {
       changes.reopened.push(point.id)
