@@ -456,6 +456,23 @@ pub Migrations is db.Schema {
         """,
     ),
     db_rules.drop("standard_starts_after_references"),
+
+    // A credit has the time of the withdrawal that earned it.
+    db.step(
+      "index_withdrawals",
+      """
+        create index run_by_withdrawal on run (withdrawn_at) where withdrawn_at is not null;
+        create index reference_by_withdrawal on reference (withdrawn_at) where withdrawn_at is not null
+        """,
+    ),
+    db_rules.on_update(
+      "credit_needs_a_withdrawal",
+      "charge",
+      """
+        exists (select 1 from run where withdrawn_at = new.credited_at)
+          or exists (select 1 from reference where withdrawn_at = new.credited_at)
+        """,
+    ),
   ]
 }
 

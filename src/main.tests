@@ -1350,7 +1350,10 @@ test "the database lets a run be withdrawn once, on the record, and with no resu
 
 test "the database refuses a wrong credit, and a charge that outlasts all of its point's runs" {
   with_history((otto, id) => {
-    expect verdict_on("update charge set credited_at = now()") == "credited_is_not_accepted"
+    expect verdict_on(
+      "update run set {by_otto} where id = 2",
+      "update charge set credited_at = now()",
+    ) == "credited_is_not_accepted"
     expect verdict_on("""
       insert into charge (order_id, point_id, amount, credited_at) values (1, 1, 12.5, now())
       """)
@@ -1361,6 +1364,7 @@ test "the database refuses a wrong credit, and a charge that outlasts all of its
     ) == "not_run_costs_nothing"
 
     _ = reject(otto, 2)
+    expect verdict_on("update charge set credited_at = now()") == "credit_needs_a_withdrawal"
     expect verdict_on("update charge set credited_at = now(), amount = 1")
       == "charge_is_only_credited"
     _ = withdraw_run(otto, id, 1)
