@@ -1298,6 +1298,12 @@ test "the database's rules are added to one that's in use, and its points go on 
     expect good_reference(admin(), 30).json_at("points") == `{"accepted":[2],"reopened":[]}`
     expect reject(admin(), 1).json_at("points") == `{"accepted":[],"reopened":[1]}`
     expect bill(admin(), 1) == "25.00 of 25.00, 1 free"
+
+    // What was stored before there were withdrawals can be withdrawn, and its charge credited.
+    expect withdraw_run(admin(), 1, 1).json_at("points.credited") == "[1]"
+    expect replace_reference(admin(), 1, time_of(10), loads()).json_at("points") == no_changes
+    expect run_angles(admin(), 1, 11, ["0"]).json_at("points.accepted") == "[1]"
+    expect entries(admin(), 1) == "charged 1 1 2; credited 1"
   })
 }
 
@@ -1847,6 +1853,61 @@ test "whatever fails, a reference that's sent again accepts and bills its points
     expect good_reference(retrying, 20).json_at("points.accepted") == "[1,2]"
     expect statuses(ann, id) == "accepted accepted not_run"
     expect bill(ann, id) == "25.00 of 37.50, 0 free"
+  })
+}
+
+test "of two withdrawals that arrive together, one is refused, and each point is credited once" {
+  between_passes((otto, ann, id) => {
+    _ = good_run_at(otto, id, "09:30")
+    is_run = each(true, false)
+    replies = simulate(only: [], () => tasks.map_index(2, _ => {
+      if is_run { withdraw_run(otto, id, 1) } else { withdraw_reference(otto, 2) }
+    }))
+
+    expect replies.map(reply => reply.status()).sorted() == [200, 409]
+    expect entries(ann, id) == "charged 1 2 3; credited 1 2 3"
+  })
+}
+
+test "an operator's withdrawal that arrives together with a rejection takes no failure away" {
+  between_passes((otto, ann, id) => {
+    _ = good_run_at(otto, id, "09:30")
+    _ = reference_at(otto, "11:00")
+    replies = simulate(only: [], () => tasks.map_index(2, i => {
+      if i == 0 { reject(otto, 2) } else { withdraw_reference(otto, 2) }
+    }))
+
+    was_rejected = replies[0].status() == 200
+    expect replies.map(reply => reply.status())
+      == if was_rejected { [200, 403] } else { [409, 200] }
+    expect bill(ann, id) == "37.50 of 37.50, {if was_rejected { 3 } else { 0 }} free"
+  })
+}
+
+test "a run that arrives together with a withdrawal leaves each point paid for once" {
+  between_passes((otto, ann, id) => {
+    _ = good_run_at(otto, id, "09:30")
+    replies = simulate(only: [], () => tasks.map_index(2, i => {
+      if i == 0 { withdraw_run(otto, id, 1) } else { good_run_at(otto, id, "09:45") }
+    }))
+
+    expect replies[0].json_at("points.credited") == replies[1].json_at("points.accepted")
+    expect column(ann.get("/orders/{id}/results"), "run_id") == "2 2 2"
+    expect bill(ann, id) == "37.50 of 37.50, 0 free"
+  })
+}
+
+test "whatever fails, a replacement that's sent again is stored once, and credits its points once" {
+  set_time_limit(5m)
+  between_passes((otto, ann, id) => {
+    _ = good_run_at(otto, id, "09:30")
+
+    retrying = otto.with_header("idempotency-key", "correction")
+    _ = simulate(() => replace_reference(retrying, 2, on_the_day("10:00"), loads("0.52")))
+    again = replace_reference(retrying, 2, on_the_day("10:00"), loads("0.52"))
+    expect again.json_at("points.credited") == "[1,2,3]"
+    expect column(ann.get("/references"), "has_passed") == "false true true"
+    expect entries(ann, id) == "charged 1 2 3; credited 1 2 3"
   })
 }
 
