@@ -2,7 +2,7 @@
 """Takes the largest order, with over 100,000 readings, through each route."""
 import time
 
-from support.tunnel import call, ok, open_tunnel, order, reference, run, server
+from support.tunnel import ADMIN, call, ok, open_tunnel, order, reference, run, server
 
 
 def timed(token, path, body=None):
@@ -57,4 +57,23 @@ with server():
     misses = [each | {"loads": broken} for each in run(0, range(40), 25)["readings"]]
     reply = timed(otto, f"{path}/runs", run(311, [], 0) | {"readings": misses})
     assert [each["fit"] for each in reply["readings"]] == ["out_of_tolerance"] * 1000
-    assert len(timed(otto, "/references", reference(350) | {"loads": broken})["points"]["reopened"]) == 5000
+    failed = timed(otto, "/references", reference(350) | {"loads": broken})
+    assert len(failed["points"]["reopened"]) == 5000
+
+    def withdraw(token, upload, **more):
+        """Returns how many points were accepted, reopened and credited."""
+        points = timed(token, f"{upload}/withdrawal", {"reason": "\U0001f4a8" * 1000} | more)["points"]
+        return [len(points[change]) for change in ("accepted", "reopened", "credited")]
+
+    # Every point is rescued, credited and charged again, and then 1,000 lose their run.
+    assert withdraw(ADMIN, f"/references/{failed['id']}") == [5000, 0, 0]
+    last = failed["id"] - 1
+    assert withdraw(otto, f"/references/{last}", replacement=reference(400)) == [0, 0, 0]
+    assert withdraw(otto, f"/references/{last + 2}", replacement=reference(400, passes=False)) == [0, 5000, 5000]
+    assert withdraw(ADMIN, "/references/1", replacement=reference(0)) == [5000, 0, 0]
+    assert withdraw(otto, f"{path}/runs/1") == [0, 0, 0]
+    assert withdraw(otto, "/references/3") == [0, 5000, 5000]
+    assert withdraw(ADMIN, f"/references/{last + 3}", replacement=reference(400)) == [5000, 0, 0]
+    assert withdraw(otto, f"{path}/runs/101") == [0, 1000, 1000]
+    bill = timed(ann, f"{path}/bill")
+    assert (bill["total"], len(bill["charges"]), len(bill["credits"])) == (50000, 15000, 11000)

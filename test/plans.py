@@ -6,7 +6,7 @@ Postgres gathers those when it likes, and plans by them. This counts rows, since
 import os
 import time
 
-from support.tunnel import ok, open_tunnel, order, reference, run, server, sql
+from support.tunnel import ADMIN, ok, open_tunnel, order, reference, run, server, sql
 
 POINTS = 2000
 
@@ -23,7 +23,7 @@ def stages(has_history):
     path = f"/orders/{ok(ann, '/orders', order(range(80), 25))['id']}"
     yield "ordered"
 
-    ok(otto, f"{path}/runs", run(101, range(40), 25))
+    first = ok(otto, f"{path}/runs", run(101, range(40), 25))
     ok(otto, f"{path}/runs", run(102, range(40, 80), 25))
     yield "run"
 
@@ -36,6 +36,12 @@ def stages(has_history):
     ok(otto, f"/references/{closing['id']}/rejection", {"reason": "Loose balance"})
     for caller in (ann, otto):
         assert len(ok(caller, "/remaining")["configurations"][0]["points"]) == POINTS
+
+    mistake = {"reason": "Misfiled"}
+    fixed = ok(ADMIN, f"/references/{closing['id']}/withdrawal", mistake | {"replacement": reference(103)})
+    assert len(ok(otto, f"{path}/runs/{first['id']}/withdrawal", mistake)["points"]["credited"]) == POINTS / 2
+    rest = ok(otto, f"/references/{fixed['replacement']['id']}/withdrawal", mistake)
+    assert len(rest["points"]["credited"]) == POINTS / 2
 
 
 def rows_read(has_history, analyzed_at):

@@ -1,9 +1,10 @@
 #!/usr/bin/env python3
-"""Uploads a day's runs and references in a random order, through two servers at once."""
+"""Uploads a day's runs and references in a random order, and corrects some, through two servers at once."""
 import random
+from collections import Counter
 from concurrent.futures import ThreadPoolExecutor
 
-from support.tunnel import PORT, ok, open_tunnel, order, reference, run, server
+from support.tunnel import ADMIN, LOADS, PORT, ok, open_tunnel, order, reference, run, server
 
 with server(), server(PORT + 1):
     otto, ann = open_tunnel()
@@ -26,3 +27,23 @@ with server(), server(PORT + 1):
     bill = ok(ann, f"{path}/bill")
     assert [charge["point_id"] for charge in bill["charges"]] == sorted(ever_accepted)
     assert bill["total"] == 12.5 * len(ever_accepted) and bill["free_repeats_owed"] == 20
+
+    # Both failures were mistyped, and are replaced. Speeds 0 to 4 lose both runs, and the rest one.
+    mistake = {"reason": "Misfiled"}
+    corrections = []
+    for (upload, body), reply in zip(uploads, replies):
+        withdrawal = f"{upload}/{reply['id']}/withdrawal"
+        if reply.get("has_passed") is False:
+            corrections.append((withdrawal, mistake | {"replacement": body | {"loads": LOADS}}))
+        elif "readings" in body and (body["readings"][0]["speed"] < 5 or body["ran_at"].endswith("1:00+00:00")):
+            corrections.append((withdrawal, mistake))
+    with ThreadPoolExecutor(8) as pool:
+        list(pool.map(lambda at: ok(ADMIN, *corrections[at], PORT + at % 2), range(len(corrections))))
+
+    bill = ok(ann, f"{path}/bill")
+    payments = Counter(charge["point_id"] for charge in bill["charges"])
+    payments.subtract(credit["point_id"] for credit in bill["credits"])
+    for point in ok(ann, f"{path}/points")["items"]:
+        expected = ("not_run", 0) if point["target"]["speed"] < 5 else ("accepted", 1)
+        assert (point["status"], payments[point["id"]]) == expected, point
+    assert bill["total"] == 12.5 * 75

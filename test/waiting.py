@@ -33,3 +33,7 @@ with server(), ThreadPoolExecutor() as pool:
     _, turn_ended = behind_a_turn(f"{path}/runs", run(5, [50], 1))
     [charge] = ok(ann, f"{path}/bill")["charges"]
     assert is_after(charge["billed_at"], turn_ended)
+
+    withdrawn, turn_ended = behind_a_turn(f"{path}/runs/1/withdrawal", {"reason": "Misfiled"})
+    [credit] = ok(ann, f"{path}/bill")["credits"]
+    assert is_after(withdrawn["withdrawn_at"], turn_ended) and is_after(credit["credited_at"], turn_ended)
