@@ -312,27 +312,6 @@ pub Migrations is db.Schema {
     ),
     db_rules.drop("run_is_final"),
     db_rules.on_update(
-      "tried_stays_tried_unless_withdrawn",
-      "point",
-      """
-        new.status <> 'not_run' or old.status = 'not_run' or not exists (
-          select 1 from reading join run on run.id = reading.run_id
-          where reading.point_id = new.id and run.withdrawn_at is null)
-        """,
-    ),
-    db_rules.drop("tried_stays_tried"),
-
-    // Together these keep every result off a withdrawn run, whichever is written first.
-    db_rules.on_update(
-      "accepted_is_not_withdrawn",
-      "point",
-      """
-        new.reading_id is null or exists (
-          select 1 from reading join run on run.id = reading.run_id
-          where reading.id = new.reading_id and run.withdrawn_at is null)
-        """,
-    ),
-    db_rules.on_update(
       "withdrawn_run_gives_no_result",
       "run",
       """
@@ -365,28 +344,27 @@ pub Migrations is db.Schema {
     ),
     db_rules.drop("charge_is_final"),
     db_rules.on_insert("charge_starts_uncredited", "charge", "new.credited_at is null"),
+
+    // An accepted point is paid for. One that's not_run isn't, and has no attempt that counts.
+    // These are one rule, since each that has a subquery slows the saving of every point.
     db_rules.on_update(
-      "credited_is_not_accepted",
-      "charge",
-      "exists (select 1 from point where id = new.point_id and status <> 'accepted')",
-    ),
-    db_rules.on_update(
-      "accepted_is_paid_for",
+      "status_fits_charges_and_runs",
       "point",
       """
-        new.reading_id is null
-          or exists (select 1 from charge where point_id = new.id and credited_at is null)
+        case new.status
+          when 'accepted' then
+            exists (select 1 from charge where point_id = new.id and credited_at is null)
+          when 'not_run' then
+            not exists (select 1 from charge where point_id = new.id and credited_at is null)
+              and not exists (
+                select 1 from reading join run on run.id = reading.run_id
+                where reading.point_id = new.id and run.withdrawn_at is null)
+          else true
+        end
         """,
     ),
     db_rules.drop("accepted_is_charged"),
-    db_rules.on_update(
-      "not_run_costs_nothing",
-      "point",
-      """
-        new.status <> 'not_run'
-          or not exists (select 1 from charge where point_id = new.id and credited_at is null)
-        """,
-    ),
+    db_rules.drop("tried_stays_tried"),
     db.step(
       "add_reference_withdrawal",
       """
@@ -422,14 +400,14 @@ pub Migrations is db.Schema {
         """,
     ),
 
-    // These are the earlier rules on references, with the withdrawn ones left out.
+    // These are the earlier rules on references, with whatever is withdrawn left out.
     db_rules.on_update(
       "accepted_is_between_counted_passes",
       "point",
       """
         new.reading_id is null or exists (
           select 1 from reading join run on run.id = reading.run_id
-          where reading.id = new.reading_id
+          where reading.id = new.reading_id and run.withdrawn_at is null
             and (select has_passed from reference
               where reference.withdrawn_at is null and reference.ran_at < run.ran_at
               order by reference.ran_at desc limit 1)
@@ -466,11 +444,12 @@ pub Migrations is db.Schema {
         """,
     ),
     db_rules.on_update(
-      "credit_needs_a_withdrawal",
+      "credit_is_earned",
       "charge",
       """
-        exists (select 1 from run where withdrawn_at = new.credited_at)
-          or exists (select 1 from reference where withdrawn_at = new.credited_at)
+        exists (select 1 from point where id = new.point_id and status <> 'accepted')
+          and (exists (select 1 from run where withdrawn_at = new.credited_at)
+            or exists (select 1 from reference where withdrawn_at = new.credited_at))
         """,
     ),
   ]

@@ -1151,7 +1151,7 @@ test "the database accepts a point only within tolerance, between two passes and
       expect verdict_on_result(minute) == "accepted_is_between_counted_passes"
     }
 
-    expect verdict_on_result(charge: none) == "accepted_is_paid_for"
+    expect verdict_on_result(charge: none) == "status_fits_charges_and_runs"
     expect verdict_on_result(charge: "13") == "charge_is_earned"
     expect verdict_on_result(speed: "50.5", angle: "3.9") == "saved"
   })
@@ -1265,7 +1265,7 @@ test "the database refuses an unknown status, and a repeat that's no longer free
   with_history((_, _) => {
     expect verdict_on("update point set status = 'lost' where id = 2") == "status_is_known"
     expect verdict_on("update point set status = 'not_run' where id = 2")
-      == "tried_stays_tried_unless_withdrawn"
+      == "status_fits_charges_and_runs"
   })
 }
 
@@ -1340,7 +1340,8 @@ test "the database lets a run be withdrawn once, on the record, and with no resu
     expect verdict_on("update run set {by_otto} where id = 1") == "withdrawn_run_gives_no_result"
 
     _ = withdraw_run(otto, id, run_angles(otto, id, 12, ["0"]).int_at("id"))
-    expect verdict_on("update point set reading_id = 3 where id = 1") == "accepted_is_not_withdrawn"
+    expect verdict_on("update point set reading_id = 3 where id = 1")
+      == "accepted_is_between_counted_passes"
     expect verdict_on("update run set {by_otto} where id = 3") == "run_is_only_withdrawn"
     expect verdict_on("""
       update run set withdrawn_by = null, withdrawn_because = null, withdrawn_at = null where id = 3
@@ -1359,7 +1360,7 @@ test "the database refuses a wrong credit, and a charge that outlasts all of its
     expect verdict_on(
       "update run set {by_otto} where id = 2",
       "update charge set credited_at = now()",
-    ) == "credited_is_not_accepted"
+    ) == "credit_is_earned"
     expect verdict_on("""
       insert into charge (order_id, point_id, amount, credited_at) values (1, 1, 12.5, now())
       """)
@@ -1367,10 +1368,10 @@ test "the database refuses a wrong credit, and a charge that outlasts all of its
     expect verdict_on(
       "update run set {by_otto} where id = 1",
       "update point set status = 'not_run', reading_id = null where id = 1",
-    ) == "not_run_costs_nothing"
+    ) == "status_fits_charges_and_runs"
 
     _ = reject(otto, 2)
-    expect verdict_on("update charge set credited_at = now()") == "credit_needs_a_withdrawal"
+    expect verdict_on("update charge set credited_at = now()") == "credit_is_earned"
     expect verdict_on("update charge set credited_at = now(), amount = 1")
       == "charge_is_only_credited"
     _ = withdraw_run(otto, id, 1)
@@ -1381,7 +1382,7 @@ test "the database refuses a wrong credit, and a charge that outlasts all of its
 test "the database doesn't let a credited charge pay for a point" {
   with_history((otto, id) => {
     _ = withdraw_run(otto, id, run_angles(otto, id, 12, ["4"]).int_at("id"))
-    expect verdict_on_result(charge: none) == "accepted_is_paid_for"
+    expect verdict_on_result(charge: none) == "status_fits_charges_and_runs"
     expect verdict_on_result() == "saved"
   })
 }
