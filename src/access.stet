@@ -110,7 +110,7 @@ pub fn standards() -> sql.Rows<Standards> { Standards.rows().read_only() }
 pub fn references() -> sql.Rows<References> { References.rows().read_only() }
 
 // A withdrawn reference stays on the record, but counts for nothing.
-pub fn counted_references() -> sql.Rows<References> { references().where("withdrawn_at is null") }
+pub fn counted_references() -> sql.Rows<References> { references().where("not is_withdrawn") }
 
 pub fn standards_for_admin(_: Admin, _: Turn) -> sql.Writable<Standards, sql.Everyone> {
   Standards.rows()
@@ -195,7 +195,7 @@ pub fn all_runs(turn: Turn) -> sql.Writable<Runs, sql.Everyone> {
 
 // A withdrawn run stays on the record, but counts for nothing.
 pub fn counted_runs(turn: Turn) -> sql.Rows<Runs> {
-  all_runs(turn).read_only().where("withdrawn_at is null")
+  all_runs(turn).read_only().where("not is_withdrawn")
 }
 
 pub fn all_readings(turn: Turn) -> sql.Writable<Readings, sql.Everyone> {

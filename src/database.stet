@@ -286,17 +286,21 @@ pub Migrations is db.Schema {
     // build would go on counting it, so it must not start.
     db.step("add_free_times", "alter table tunnel_log add is_free boolean not null default false")
       .block_rollback(),
+
+    // Statements test `is_withdrawn`. Until it has statistics, Postgres expects almost no row to
+    // pass `withdrawn_at is null`, and would read every run or reference for each point.
     db.step(
       "add_run_withdrawal",
       """
         alter table run
+          add is_withdrawn boolean not null default false,
           add withdrawn_by bigint references account,
           add withdrawn_because text,
           add withdrawn_at timestamptz,
           add constraint run_withdrawal_is_whole
-            check (num_nulls(withdrawn_by, withdrawn_because, withdrawn_at) in (0, 3)),
+            check (num_nonnulls(withdrawn_by, withdrawn_because, withdrawn_at) = 3 * is_withdrawn::int),
           drop constraint run_ran_at_key;
-        create unique index run_ran_at_key on run (ran_at) where withdrawn_at is null
+        create unique index run_ran_at_key on run (ran_at) where not is_withdrawn
         """,
     ),
 
@@ -305,7 +309,7 @@ pub Migrations is db.Schema {
       "run_is_only_withdrawn",
       "run",
       """
-        old.withdrawn_at is null and new.withdrawn_at is not null
+        not old.is_withdrawn and new.is_withdrawn
           and (new.id, new.order_id, new.configuration, new.ran_at, new.reading_count)
             = (old.id, old.order_id, old.configuration, old.ran_at, old.reading_count)
         """,
@@ -358,7 +362,7 @@ pub Migrations is db.Schema {
             not exists (select 1 from charge where point_id = new.id and credited_at is null)
               and not exists (
                 select 1 from reading join run on run.id = reading.run_id
-                where reading.point_id = new.id and run.withdrawn_at is null)
+                where reading.point_id = new.id and not run.is_withdrawn)
           else true
         end
         """,
@@ -369,13 +373,14 @@ pub Migrations is db.Schema {
       "add_reference_withdrawal",
       """
         alter table reference
+          add is_withdrawn boolean not null default false,
           add withdrawn_by bigint references account,
           add withdrawn_because text,
           add withdrawn_at timestamptz,
           add constraint reference_withdrawal_is_whole
-            check (num_nulls(withdrawn_by, withdrawn_because, withdrawn_at) in (0, 3)),
+            check (num_nonnulls(withdrawn_by, withdrawn_because, withdrawn_at) = 3 * is_withdrawn::int),
           drop constraint reference_ran_at_key;
-        create unique index reference_ran_at_key on reference (ran_at) where withdrawn_at is null;
+        create unique index reference_ran_at_key on reference (ran_at) where not is_withdrawn;
         create index reference_by_time on reference (ran_at, id)
         """,
     ),
@@ -383,8 +388,8 @@ pub Migrations is db.Schema {
       "reference_is_only_failed_or_withdrawn",
       "reference",
       """
-        old.withdrawn_at is null and case
-          when new.withdrawn_at is null then old.has_passed and not new.has_passed
+        not old.is_withdrawn and case
+          when not new.is_withdrawn then old.has_passed and not new.has_passed
           else (new.has_passed, new.rejected_by, new.rejected_because)
             is not distinct from (old.has_passed, old.rejected_by, old.rejected_because)
         end
@@ -395,7 +400,7 @@ pub Migrations is db.Schema {
       "failure_is_withdrawn_by_admin",
       "reference",
       """
-        new.withdrawn_at is null or new.has_passed
+        not new.is_withdrawn or new.has_passed
           or exists (select 1 from account where id = new.withdrawn_by and role = 'admin')
         """,
     ),
@@ -407,12 +412,12 @@ pub Migrations is db.Schema {
       """
         new.reading_id is null or exists (
           select 1 from reading join run on run.id = reading.run_id
-          where reading.id = new.reading_id and run.withdrawn_at is null
+          where reading.id = new.reading_id and not run.is_withdrawn
             and (select has_passed from reference
-              where reference.withdrawn_at is null and reference.ran_at < run.ran_at
+              where not reference.is_withdrawn and reference.ran_at < run.ran_at
               order by reference.ran_at desc limit 1)
             and (select has_passed from reference
-              where reference.withdrawn_at is null and reference.ran_at > run.ran_at
+              where not reference.is_withdrawn and reference.ran_at > run.ran_at
               order by reference.ran_at limit 1))
         """,
     ),
@@ -430,7 +435,7 @@ pub Migrations is db.Schema {
       "standard",
       """
         new.starts_at is not null
-          and not exists (select 1 from reference where withdrawn_at is null and ran_at >= new.starts_at)
+          and not exists (select 1 from reference where not is_withdrawn and ran_at >= new.starts_at)
         """,
     ),
     db_rules.drop("standard_starts_after_references"),
@@ -471,21 +476,21 @@ const no_result_on_a_failure: Literal = """
 // If this reference has failed or been withdrawn, each result from a run between its neighbors
 // still has a pass on both sides. Steps that have run use this, so never edit it.
 const no_unsound_result_nearby: Literal = """
-  (new.has_passed and new.withdrawn_at is null) or not exists (
+  (new.has_passed and not new.is_withdrawn) or not exists (
     select 1 from run
       join reading on reading.run_id = run.id
       join point on point.id = reading.point_id and point.reading_id = reading.id
-    where run.withdrawn_at is null
+    where not run.is_withdrawn
       and run.ran_at > coalesce(
         (select max(reference.ran_at) from reference
-          where reference.withdrawn_at is null and reference.ran_at < new.ran_at), '-infinity')
+          where not reference.is_withdrawn and reference.ran_at < new.ran_at), '-infinity')
       and run.ran_at < coalesce(
         (select min(reference.ran_at) from reference
-          where reference.withdrawn_at is null and reference.ran_at > new.ran_at), 'infinity')
+          where not reference.is_withdrawn and reference.ran_at > new.ran_at), 'infinity')
       and ((select has_passed from reference
-          where reference.withdrawn_at is null and reference.ran_at < run.ran_at
+          where not reference.is_withdrawn and reference.ran_at < run.ran_at
           order by reference.ran_at desc limit 1)
         and (select has_passed from reference
-          where reference.withdrawn_at is null and reference.ran_at > run.ran_at
+          where not reference.is_withdrawn and reference.ran_at > run.ran_at
           order by reference.ran_at limit 1)) is not true)
   """

@@ -1329,11 +1329,12 @@ test "the database keeps what was ordered and measured as it was" {
   })
 }
 
-const by_otto: Sql = "withdrawn_by = 2, withdrawn_because = 'Misfiled.', withdrawn_at = now()"
+const by_otto: Sql =
+  "is_withdrawn = true, withdrawn_by = 2, withdrawn_because = 'Misfiled.', withdrawn_at = now()"
 
 test "the database lets a run be withdrawn once, on the record, and with no result left on it" {
   with_history((otto, id) => {
-    expect verdict_on("update run set withdrawn_at = now() where id = 2")
+    expect verdict_on("update run set is_withdrawn = true, withdrawn_at = now() where id = 2")
       == "run_withdrawal_is_whole"
     expect verdict_on("update run set {by_otto}, configuration = 'flaps' where id = 2")
       == "run_is_only_withdrawn"
@@ -1344,7 +1345,8 @@ test "the database lets a run be withdrawn once, on the record, and with no resu
       == "accepted_is_between_counted_passes"
     expect verdict_on("update run set {by_otto} where id = 3") == "run_is_only_withdrawn"
     expect verdict_on("""
-      update run set withdrawn_by = null, withdrawn_because = null, withdrawn_at = null where id = 3
+      update run set is_withdrawn = false, withdrawn_by = null, withdrawn_because = null, withdrawn_at = null
+      where id = 3
       """)
       == "run_is_only_withdrawn"
     expect verdict_on("""
@@ -1389,7 +1391,7 @@ test "the database doesn't let a credited charge pay for a point" {
 
 test "the database lets a reference be withdrawn once and as it was, and a failure only by an admin" {
   with_history((otto, _) => {
-    expect verdict_on("update reference set withdrawn_at = now() where id = 3")
+    expect verdict_on("update reference set is_withdrawn = true, withdrawn_at = now() where id = 3")
       == "reference_withdrawal_is_whole"
     expect verdict_on("update reference set {by_otto} where id = 3")
       == "failure_is_withdrawn_by_admin"

@@ -169,8 +169,8 @@ fn withdraw_reference(
 
   reference = row.required(tx.execute_one<Reference>("""
     update {references}
-    set withdrawn_by = {access.account_id(staff)}, withdrawn_because = {withdrawal.reason},
-      withdrawn_at = {turn.began_at}
+    set is_withdrawn = true, withdrawn_by = {access.account_id(staff)},
+      withdrawn_because = {withdrawal.reason}, withdrawn_at = {turn.began_at}
     where id = {id} returning *
     """))
 

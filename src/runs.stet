@@ -105,8 +105,8 @@ fn withdraw_run(
 
   run = row.required(tx.execute_one<Run>("""
     update {runs}
-    set withdrawn_by = {access.account_id(staff)}, withdrawn_because = {withdrawal.reason},
-      withdrawn_at = {turn.began_at}
+    set is_withdrawn = true, withdrawn_by = {access.account_id(staff)},
+      withdrawn_because = {withdrawal.reason}, withdrawn_at = {turn.began_at}
     where id = {run_id} returning *
     """))
 
