@@ -4,7 +4,8 @@ An HTTP service, on Postgres, that matches wind tunnel runs to the test points t
 Aerodynamicists order lines, each a configuration, a speed and a sweep of angles. Operators upload
 runs, and repeats of a standard reference run. A point is accepted when it was measured within
 tolerance between two passing references, and is billed once. What remains is listed by
-configuration, with the free repeats marked. NOTES.md has the finer rules and the open questions.
+configuration, with the free repeats marked. Staff can withdraw a run or a reference that was filed
+by mistake. NOTES.md has the finer rules and the open questions.
 
 ## Running it
 
@@ -17,9 +18,10 @@ That serves http://127.0.0.1:8080 on a development database. To use your own, se
 run tmp/main itself. `HOST` and `PORT` change the address, and `HOSTS` lists the names it answers to.
 `ADMIN_TOKEN` is account 1's only token, so change the setting to replace it.
 
-Several copies of one build can share a database. Standards, runs, references and rejections take
-turns across them all. Each holds a connection while it waits, so if staff send more than a dozen at
-once, raise `SQL_POOL` from 16, or other requests will wait too.
+Several copies of one build can share a database. Standards, runs, references, rejections and
+withdrawals take turns across them all. Each holds a connection while it waits, so if staff send more
+than a dozen at once, raise `SQL_POOL` from 16, or other requests will wait too. Stop the older
+copies before you start a newer build.
 
 Once it's listening, this takes an order from start to finish:
 
@@ -45,6 +47,43 @@ Once it's listening, this takes an order from start to finish:
     api $ANN /remaining         # 2 degrees is a free repeat, and 4 hasn't been tried
     api $ANN /orders/1/bill     # 12.50 so far, of 37.50
 
+## Correcting a mistake
+
+What's withdrawn counts for nothing, and its time is free again. It stays listed, with who withdrew
+it, why and when. A charged point is credited if that takes it out of `accepted` or back to
+`not_run`, and is charged again when it's next accepted. These go on from the example above.
+
+**A run.** Withdraw it, and upload it again, to any order.
+
+    api $OTTO /orders/1/runs/1/withdrawal '{"reason": "This was the sweep at 4 degrees."}'
+    api $OTTO /orders/1/runs '{"configuration": "flaps-20", "ran_at": "2027-01-04T09:30:00Z", "readings": [
+      {"speed": 50.1, "angle": 4.02, "loads": {"lift": 0.81, "drag": 0.052, "moment": -0.2}}]}'
+    api $ANN /orders/1/bill     # 0 degrees was credited, and 4 is charged
+
+**A reference.** Withdraw it with a `replacement`. The two are one step, so nothing is credited or
+charged in between. Only an admin may withdraw one that has failed or been rejected.
+
+    api $OTTO /references/2/withdrawal '{"reason": "The lift was mistyped.", "replacement":
+      {"ran_at": "2027-01-04T10:00:00Z", "loads": {"lift": 0.505, "drag": 0.03, "moment": -0.1}}}'
+
+**A standard** can't be changed, but a new one with the same start takes its place. Withdraw every
+reference from that start on, add the right standard, and upload those references again.
+
+    LIMITS='"lift_limit": 0.01, "drag_limit": 0.001, "moment_limit": 0.005'
+    standard() { api $ADMIN_TOKEN /standards '{"starts_at": "2027-01-04T11:00:00Z",
+      "expected": {"lift": '$1', "drag": 0.03, "moment": -0.1}, '"$LIMITS"'}'; }
+    NOON='{"ran_at": "2027-01-04T12:00:00Z", "loads": {"lift": 0.52, "drag": 0.03, "moment": -0.1}}'
+    standard 5.2                   # mistyped
+    api $OTTO /references "$NOON"  # so this fails
+
+    api $ADMIN_TOKEN /references/4/withdrawal '{"reason": "Its standard was mistyped."}'
+    standard 0.52
+    api $OTTO /references "$NOON"  # this passes
+
+The last-added standard wins, so if others were meant to follow the mistyped one, add them again
+before you upload. The first standard also judges references from before its start, so to correct
+that one, start at the earliest reference. A reference that had been rejected has to be rejected again.
+
 ## Routes
 
 Operators and admins are staff, and see every order. An aerodynamicist sees only their own.
@@ -56,13 +95,15 @@ Operators and admins are staff, and see every order. An aerodynamicist sees only
 | `POST /standards` | admin | Sets what a reference should measure, and its limits, from `starts_at` or else from now |
 | `POST /orders` | aerodynamicist | Places an order |
 | `POST /orders/:id/runs` | staff | Uploads a run, and says which point each reading matched |
+| `POST /orders/:id/runs/:run_id/withdrawal` | staff | Withdraws a run, with a `reason`, and says which points it accepted, reopened or credited |
 | `POST /references` | staff | Judges a reference by the standard in force at its `ran_at`, and says which points it accepted or reopened |
 | `POST /references/:id/rejection` | staff | Fails a reference that had passed, with a `reason` |
+| `POST /references/:id/withdrawal` | staff, or admin if it failed | Withdraws a reference in the same way, and stores its `replacement` if there is one |
 | `GET /standards`, `/references` | any account | Lists them, newest first |
 | `GET /orders`, `/orders/:id`, `/orders/:id/runs` | owner, staff | Shows orders and their runs |
 | `GET /orders/:id/points` | owner, staff | Gives each point's status |
 | `GET /orders/:id/results` | owner, staff | Gives the accepted readings |
-| `GET /orders/:id/bill` | owner, staff | Gives the charges, and the number of free repeats owed |
+| `GET /orders/:id/bill` | owner, staff | Gives the charges, the credits, their total, and the number of free repeats owed |
 | `GET /remaining` | owner, staff | Lists what's left by configuration, for all orders or one `?order_id=` |
 
 A point is `not_run`, `awaiting_reference` or `accepted`, or is owed as a free repeat because it's
@@ -96,23 +137,31 @@ and coefficients up to six.
   that reference, and likewise a waiting one. A passing reference reopens nothing.
 - A point has work left unless it's accepted or awaits its closing reference. That work is a free
   repeat exactly when the point has been tried, and its status gives the reason as NOTES.md says.
+- A point is charged exactly when it's accepted and is uncharged. A charged one is credited exactly
+  when a withdrawal takes it out of `accepted` or back to `not_run`.
+- So after credits, a point costs one charge if it's accepted, none if it's `not_run` or was never
+  accepted, and never more than one. That takes it as given that only a withdrawal returns a point
+  to `not_run`.
 
-The proofs stop at the SQL. They don't show that those functions get the right points, readings and
-references, or that their answers are saved and shown. They also say nothing of a run and a
-reference at the same time, which uploading refuses.
+The proofs stop at the SQL. They don't show that those functions get the right points, readings,
+references and charges, that what's withdrawn is left out of those, or that their answers are saved
+and shown. They also say nothing of a run and a reference at the same time, which uploading refuses.
 
 **Checked by the database** at each commit, whichever route or program writes:
 
-- An accepted point's reading is from a run of its order and configuration, is within the order's
-  tolerance and on the scale, and has a passing reference as its nearest on each side. A reference
-  can't fail and leave a result standing on it.
-- An accepted point has a charge. A point has at most one, which is made while it's accepted, is at
-  its order's price, and never changes.
+- An accepted point's reading is from a run of its order and configuration that isn't withdrawn, is
+  within the order's tolerance and on the scale, and has a passing reference as its nearest on each
+  side, leaving out the withdrawn ones. A failure or a withdrawal can't leave a result that breaks that.
+- A point has at most one charge that hasn't been credited. It has one if it's accepted, and none if
+  it's `not_run`. A charge is made while its point is accepted, and is at its order's price.
+- A charge changes only by being credited, in full and once. A credit has the time of some
+  withdrawal, and is for a point that isn't accepted.
 - A new reference has the standard that was in force when it ran, and that standard's verdict. A
-  failed one stays failed. A new standard starts after every stored reference.
-- A point that has been tried never goes back to `not_run`.
-- Standards, orders, runs and readings can't be edited, nor can a point's target or a reference's
-  time and loads. No point, reading or reference can be deleted.
+  failed one stays failed. A new standard starts after every reference that isn't withdrawn.
+- A withdrawal says who, why and when, and never changes. For a failed reference, it names an admin.
+- A point that has been tried goes back to `not_run` only if all of its runs have been withdrawn.
+- Standards, orders and readings can't be edited, nor can a run except to withdraw it, a point's
+  target, or a reference's time and loads. No point, reading, reference or charge can be deleted.
 
 These check what a write changes, so rows that were stored before a rule was added aren't checked
 until then. `update point set status = status` checks every stored result. The rules refuse bad
@@ -120,19 +169,21 @@ data, but don't see to it that good data is accepted.
 
 **Only tested:**
 
-- That each upload brings every point it affects up to date. So in the running server, it's only
-  tested that a good point gets accepted, on its earliest reading, that no other point is reopened,
-  and that none is left waiting or unlisted.
-- That uploads which arrive together act as if they came one at a time, and that a large one gets its
-  turn. The compiler does check that a route asks for a turn before it writes a standard, a run or
-  a reference.
+- That each upload and withdrawal brings every point it affects up to date. So in the running server,
+  it's only tested that a good point gets accepted, on its earliest reading, that no other point is
+  reopened, and that none is left waiting or unlisted.
+- That points stand as if what's withdrawn had never been uploaded, that its time is freed, and that
+  a withdrawal and its replacement are one step.
+- That uploads and withdrawals which arrive together act as if they came one at a time, and that a
+  large one gets its turn. The compiler does check that a route asks for a turn before it writes a
+  standard, a run or a reference.
 - That a standard starts when it was asked to, and that each number is stored and shown in its place.
 - The replies, the bill's totals and the grouping of what remains.
 - Who may do and see what. One test calls each route as each kind of caller, and two look for any
   reply to an aerodynamicist that depends on another's order, apart from the ids of their own.
 
-The tests compare the server with a plain model on random uploads in any order, over two orders,
-configurations and speeds, and several standards. They draw readings and references from their whole
-ranges. They also race uploads and standards, crash the server, send the database writes that it has
-to refuse, and run the largest order through the built program. The scripts in test/ need Python 3
-and `psql`.
+The tests compare the server with a plain model on random uploads and withdrawals in any order, over
+two orders, configurations and speeds, and several standards. They draw readings and references from
+their whole ranges. They also race uploads, withdrawals and standards, crash the server, send the
+database writes that it has to refuse, and run the largest order through the built program. The
+scripts in test/ need Python 3 and `psql`.
