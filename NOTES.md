@@ -2,13 +2,12 @@
 
 ## Open questions
 
-SPEC.md is a brief, so these were decided without the owner.
+This was decided without the owner.
 
-- **Does a point that only a failed replacement spoils earn a credit?** Yes, since a withdrawal and
-  its replacement are one step. The same failed reference, uploaded by itself, would earn none.
-- **Should a charge stand once the run that earned it is withdrawn?** It does in one case, as the
-  rule on credits is worded: a failed reference had already reopened the point, and another attempt
-  keeps it from going back to `not_run`. Its repeat is free, so it's still paid for only once.
+- **Should a value pass if only rounding brings it within a tolerance, a limit or the scale?** It
+  doesn't, since rules 1, 7 and 8 are about what was measured. At 50 ± 0.5 m/s, a reading of 50.5004
+  is a miss, and its repeat is free. At 0.5 ± 0.01, a reference with a lift of 0.5100004 fails, though
+  it's shown as 0.510000. The same files would pass if an operator rounded them first.
 
 ## Rules that must always hold
 
@@ -42,7 +41,13 @@ SPEC.md is a brief, so these were decided without the owner.
   reference that isn't withdrawn, even a failed one, gets 409.
 - Standards that were stored before they had starts have always been started, and show `starts_at`
   as null. References that were stored by then keep their standards and verdicts.
-- A reference that reads off the scale is stored, shown as it was sent, and judged like any other.
+- What a run or a reference measured is stored with all of its digits, and shown rounded: a speed or
+  an angle to three places, and a coefficient to six. A half goes away from zero.
+- The digits as sent say whether a value is within a tolerance, a standard's limits, the scale or
+  ±1,000,000,000. The rounded ones say which point is nearest, and what's within five tolerances.
+- A measurement may need 350 decimal places. Zeros at its end don't count, and it may be in quotes.
+  An order or a standard with extra places gets 400.
+- A reference that reads off the scale is stored, shown and judged like any other.
 - A new standard changes no verdict. A value that is exactly at a limit or a tolerance passes.
 - A point that several lines of one order ask for is one point, but counts toward the order's 5,000
   once for each line. Two orders never share a point, and there is no quota on orders.
@@ -75,6 +80,8 @@ SPEC.md is a brief, so these were decided without the owner.
   an accepted point takes a new order, and is billed.
 - A charged point is credited in full when a withdrawal takes it out of `accepted`, or back to
   `not_run`. Nothing else earns a credit, so a failed or rejected reference leaves the charge standing.
+- So a point that a failed replacement spoils is credited. A charge stands when its run is withdrawn,
+  if a failure had already reopened the point and another attempt keeps it from `not_run`.
 - A bill lists every charge and credit ever made, by point and then oldest first. Those and
   withdrawals are dated when their request's turn came, which is after any that were ahead of it.
 - A point that only awaits its closing reference isn't listed as remaining.
