@@ -579,7 +579,7 @@ fn loads_with_one(value: Str) -> [Text; 3] {
 
 test "a reference may measure up to a billion, and a standard may expect up to a thousand" {
   with_order((otto, _, _) => {
-    for measured in ["1000000000.000001", "-1000000000.000001", "1e30", "0.5000001"].flat_map(
+    for measured in ["1000000000.000001", "-1000000000.000001", "1e30", "1e-351"].flat_map(
       value => loads_with_one(value).list()
     ) {
       expect upload_reference(otto, on_the_day("09:00"), measured).status() == 400
@@ -635,7 +635,7 @@ test "a reading is on the scale up to a thousand, and is stored up to a billion"
 
 test "a run is refused whole for a value beyond a billion, or with too many places" {
   between_passes((otto, ann, id) => {
-    for value in ["1000000000.001", "-1000000000.001", "0.0000001"] {
+    for value in ["1000000000.001", "-1000000000.001", "1e-351"] {
       odd_loads = loads_with_one(value).map(measured => reading("50", "0", measured))
       for odd in odd_loads + [
         reading(value, "0", loads()),
@@ -723,6 +723,69 @@ test "any one coefficient can take a reading off the scale" {
   var values: [AnyCoefficient?; 3] = [none, none, none]
   values[each(0..3)] = each(1_000.000001, -1_000.000001)
   try_reading(none, none, values)
+}
+
+// ## Extra decimal places
+
+test "references and a replacement with extra places are judged, and shown rounded" {
+  with_order((otto, ann, id) => {
+    expect judgment(reference_at(otto, "09:00", lift: "0.50312345")) == (1, true)
+    expect column(ann.get("/references"), "loads.lift") == "0.503123"
+    _ = good_run_at(otto, id, "09:30")
+
+    closing = reference_at(otto, "10:00", lift: "0.5312345")
+    expect closing.status() == 201 and judgment(closing) == (1, false)
+    expect closing.json_at("loads.lift") == "0.531235"
+    expect statuses(ann, id) == "drifted drifted drifted"
+
+    replaced = replace_reference(admin(), 2, on_the_day("10:00"), loads("0.4987654321"))
+    expect replaced.json_at("loads.lift") == "0.531235"
+    expect replaced.json_at("replacement.has_passed") == "true"
+    expect replaced.json_at("replacement.loads.lift") == "0.498765"
+    expect replaced.json_at("points.accepted") == "[1,2,3]"
+    expect bill(ann, id) == "37.50 of 37.50, 0 free"
+  })
+}
+
+// Digits to write after a value's last place, which take it as little further from zero as can be.
+fn a_hair_after(places: Size) -> Text { "{"0".repeat(349 - places)}1" }
+
+test "rounding doesn't bring a reference within its limits" {
+  with_order((otto, ann, id) => {
+    _ = reference_at(otto, "09:00")
+    _ = good_run_at(otto, id, "09:30")
+    for minute, measured in [
+      loads(lift: "0.51{a_hair_after(2)}"),
+      loads(lift: "0.4899996"),
+      loads(drag: "0.0310004"),
+      loads(drag: "0.0289995"),
+      loads(moment: "-0.105{a_hair_after(3)}"),
+      loads(moment: "-0.0949999999"),
+    ] {
+      expect judgment(upload_reference(otto, time_of(minute), measured)) == (1, false)
+    }
+
+    expect bill(ann, id) == "0.00 of 37.50, 3 free"
+
+    inside = loads("0.5099999999", "0.0290004", "-0.1049995")
+    replaced = replace_reference(admin(), 2, time_of(0), inside)
+    expect replaced.json_at("replacement.loads") == loads("0.510000", "0.029000", "-0.105000")
+    expect bill(ann, id) == "37.50 of 37.50, 0 free"
+  })
+}
+
+test "rounding doesn't bring a reading onto the scale" {
+  between_passes((otto, ann, id) => {
+    beyond =
+      ["1000.0000004", "-1000.{a_hair_after(0)}"].flat_map(value => loads_with_one(value).list())
+    readings = beyond.map(measured => reading("50", "0", measured))
+      + [reading("50", "2", loads("999.9999996", "-999.9999995"))]
+    expect outcomes(upload_readings(otto, id, on_the_day("09:30"), readings))
+      == List<Text>.filled(6, "1 out_of_tolerance") + ["2 within_tolerance"]
+    expect ann.get("/orders/{id}/results").json_at("items.0.loads")
+      == loads("1000.000000", "-1000.000000", "-0.100000")
+    expect bill(ann, id) == "12.50 of 37.50, 1 free"
+  })
 }
 
 // ## Withdrawing a run

@@ -73,9 +73,12 @@ pub fn Tolerance.judge_reading(
     found.at < points.size
       and (found.fit == :within_tolerance)
         == (@allows(points[found.at], measured)
-          and -1_000 <= loads.lift <= 1_000
-          and -1_000 <= loads.drag <= 1_000
-          and -1_000 <= loads.moment <= 1_000)
+          and -1_000 <= loads.lift.floor
+          and loads.lift.ceiling <= 1_000
+          and -1_000 <= loads.drag.floor
+          and loads.drag.ceiling <= 1_000
+          and -1_000 <= loads.moment.floor
+          and loads.moment.ceiling <= 1_000)
   }
 
   found = try @match_reading(points, measured)

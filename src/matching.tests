@@ -25,7 +25,7 @@ test "where tolerances overlap, a reading counts for the nearest point, or the f
 }
 
 test "a reading that's off the scale misses the point that it would have hit, and not a nearer one" {
-  broken = MeasuredLoads { lift: 9_999, drag: 0, moment: 0 }
+  broken = json.decode<MeasuredLoads>(`{"lift":9999,"drag":0,"moment":0}`)
   expect usual.judge_reading([at(50, 2.11), at(50.5, 2.1)], at(50, 2), broken) == miss(1)
   expect usual.judge_reading([at(50, 2)], at(0, 2), broken) is none
 }

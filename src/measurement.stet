@@ -2,12 +2,13 @@
 import decimal { Unbounded }
 import format
 import json { Json }
+import server/row_ids
 
 const max_places = 350
 const max_value = 1_000_000_000
 
-// Two Decimals that are the same or one unit apart, with the number that was sent between them.
-// Every tolerance and limit is a Decimal too, so these say exactly which side of one it's on.
+// `floor` and `ceiling` are the number that was sent, rounded down and up. Tolerances and limits
+// have no more places than D, so those two say exactly which side of one the number is on.
 pub type Measurement<D: Decimal> {
   pub readonly floor: D,
   pub readonly rounded: D,
@@ -15,6 +16,17 @@ pub type Measurement<D: Decimal> {
   sent: Unbounded,
 }
   claim @floor.units <= @rounded.units <= @ceiling.units <= @floor.units + 1
+  claim is_in_range(@floor) and is_in_range(@ceiling)
+
+fn is_in_range<D: Decimal>(value: D) -> Bool {
+  max_units = max_value * 10.pow(D.places)
+  -max_units <= value.units <= max_units
+}
+
+// Whether it was at most `margin` from `target`, before it was rounded.
+pub fn Measurement.is_near(self, target: D, margin: D) -> Bool {
+  target - margin <= @floor and @ceiling <= target + margin
+}
 
 table Refusal     | reason: Str {
   not_a_number    | "must be a number"
@@ -39,7 +51,7 @@ fn parse<D: Decimal>(text: Str) -> Measurement<D> {
   lower = kept.to_int() else panic("ten digits and a few places fit an Int")
   upper = if dropped.is_empty() { lower } else { lower + 1 }
   nearest = if dropped >= "5" { upper } else { lower }
-  if upper > max_value * 10.pow(D.places) { fail Refusal.out_of_range }
+  if not is_in_range(D.units(upper)) { fail Refusal.out_of_range }
 
   (floor, rounded, ceiling) = if written.is_negative {
     (-upper, -nearest, -lower)
@@ -63,9 +75,14 @@ pub Measurement<D: Decimal> is Json {
   fn put_to(self, edit out: json.Out, _: format.Levels) { out.put_units(@rounded.units, D.places) }
 
   fn get_from<I: format.Reader of json.In>(edit input: I, _: format.Levels) -> Measurement<D>? {
+    if input.is_null() { return input.read_or_unfit(none, "is null") }
+
     // A number may be in quotes, as any Decimal may.
     source = try input.json(value => json.unquote(value) else Text(value))
     number = try input.read_or_unfit(json.Number.of(source), Refusal.not_a_number.reason)
     parse<D>(number.source) catch refusal { input.read_or_unfit(none, refusal.reason) }
   }
 }
+
+// In a reply it's a number, so it needs no row's id beside it, as text would.
+pub Measurement<D: Decimal + row_ids.Searchable> is row_ids.Searchable { skip sent }

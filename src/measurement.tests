@@ -70,6 +70,7 @@ test "whatever was read as a Decimal is read as the same value" {
 }
 
 test "anything but a number is refused" {
+  expect shown<Millionths>("null") == "is null"
   for sent in ["true", "[1]", "\{}", `""`, `"NaN"`, `"+1"`, `".5"`, `"01"`, `"1 "`] {
     expect shown<Millionths>(sent) == "must be a number"
   }

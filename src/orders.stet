@@ -12,7 +12,7 @@ import server/row_ids { Id }
 import server/verbs { Verbs }
 import ./acceptance { Status }
 import ./access { Aerodynamicist, Orders }
-import ./drift { Loads }
+import ./drift { MeasuredLoads }
 import ./lines { Line, MeasuredAngle, MeasuredSpeed, Target }
 import ./matching { Tolerance }
 
@@ -101,7 +101,7 @@ data Result is Json, Row {
   configuration: Text,
   speed: MeasuredSpeed,
   angle: MeasuredAngle,
-  loads: Loads,
+  loads: MeasuredLoads,
   run_id: Int,
 }
 
