@@ -1,6 +1,7 @@
 // An order's lines, and the test points that they ask for.
 import json { Json }
 import sql { Row }
+import ./measurement { Measurement }
 
 pub type MetersPerSecond = Decimal(3)
 pub type Degrees = Decimal(3)
@@ -10,8 +11,8 @@ pub type Angle = Degrees where -360 <= it <= 360
 pub type Step = Degrees where 0 < it <= 720
 
 // An instrument may report what nobody could order, such as -0.01 m/s with the wind off.
-pub type MeasuredSpeed = MetersPerSecond where -1_000_000_000 <= it <= 1_000_000_000
-pub type MeasuredAngle = Degrees where -1_000_000_000 <= it <= 1_000_000_000
+pub type MeasuredSpeed = Measurement<MetersPerSecond>
+pub type MeasuredAngle = Measurement<Degrees>
 
 // Runs are matched and work is grouped by this name, so it has only one spelling.
 pub type Configuration = Text

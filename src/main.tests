@@ -637,12 +637,7 @@ test "a run is refused whole for a value beyond a billion, or with too many plac
   between_passes((otto, ann, id) => {
     for value in ["1000000000.001", "-1000000000.001", "1e-351"] {
       odd_loads = loads_with_one(value).map(measured => reading("50", "0", measured))
-      for odd in odd_loads + [
-        reading(value, "0", loads()),
-        reading("50", value, loads()),
-        reading("50.0001", "0", loads()),
-        reading("50", "0.0001", loads()),
-      ] {
+      for odd in odd_loads + [reading(value, "0", loads()), reading("50", value, loads())] {
         readings = [reading("50", "2", loads()), copy odd]
         expect upload_readings(otto, id, on_the_day("09:30"), readings).status() == 400
       }
@@ -727,6 +722,111 @@ test "any one coefficient can take a reading off the scale" {
 
 // ## Extra decimal places
 
+// The point, speed, angle and coefficients of each of an order's results.
+fn results(client: TestClient, order: Int) -> List<Text> {
+  fields = ["point_id", "speed", "angle", "loads.lift", "loads.drag", "loads.moment"]
+  rows(client.get("/orders/{order}/results"), "items", fields)
+}
+
+test "a reading with extra places is accepted and billed, and its result is rounded" {
+  between_passes((otto, ann, id) => {
+    measured = loads("0.8123456789", "0.0520004", "-0.2000006")
+    readings = [reading("50.12345678901234", "0.0204999", measured)]
+    run = upload_readings(otto, id, on_the_day("09:30"), readings)
+    expect run.status() == 201 and run.json_at("points.accepted") == "[1]"
+    expect results(ann, id) == ["1 50.123 0.020 0.812346 0.052000 -0.200001"]
+    expect bill(ann, id) == "12.50 of 37.50, 0 free"
+  })
+}
+
+test "a result's halves go away from zero, and it's rounded only once" {
+  between_passes((otto, ann, id) => {
+    _ = upload_readings(otto, id, on_the_day("09:30"), [
+      reading("50.0005", "-0.0125", loads(lift: "0.8000005", moment: "-0.2000025")),
+      reading("49.99949999", "1.9995", loads()),
+    ])
+    expect results(ann, id) == [
+      "1 50.001 -0.013 0.800001 0.030000 -0.200003",
+      "2 49.999 2.000 0.500000 0.030000 -0.100000",
+    ]
+    expect bill(ann, id) == "25.00 of 37.50, 0 free"
+  })
+}
+
+test "a reading may have exponents, and a result that rounds to zero has no minus sign" {
+  between_passes((otto, ann, id) => {
+    readings = [
+      reading("-0.0123456", "0.30000000000000004", loads()),
+      reading("5.00123456e1", "-1.2246467991473532e-16", loads(drag: "1.26e-5")),
+    ]
+    expect outcomes(upload_readings(otto, id, on_the_day("09:30"), readings))
+      == ["null null", "1 within_tolerance"]
+    expect results(ann, id) == ["1 50.012 0.000 0.500000 0.000013 -0.100000"]
+  })
+}
+
+test "a reading with extra places may miss its point, or be off the scale" {
+  between_passes((otto, ann, id) => {
+    readings = [
+      reading("50.9123456", "2.00004", loads()),
+      reading("50", "4", loads("9999.12345678")),
+    ]
+    expect upload_readings(otto, id, on_the_day("09:30"), readings).status() == 201
+    expect statuses(ann, id) == "not_run out_of_tolerance out_of_tolerance"
+    expect bill(ann, id) == "0.00 of 37.50, 2 free"
+  })
+}
+
+// The field that a 400 names.
+fn refused_field(reply: Reply) -> Text {
+  expect reply.status() == 400
+  reply.text_at("field")
+}
+
+test "an order or a standard may have no extra places, and a reading may have 350" {
+  between_passes((otto, ann, id) => {
+    too_fine = line("clean", 50, 0, 4).replace(`"speed":50`, `"speed":50.0001`)
+    expect refused_field(place_order(ann, [too_fine])) == "lines[0].speed"
+    expect refused_field(place_order(ann, [line("clean", 50, 0, 4)], angle: "0.1001"))
+      == "tolerance.angle"
+    expect refused_field(set_standard(admin(), lift: "0.5000001")) == "expected.lift"
+
+    for (speed, angle, field) in [
+      ("1000000001.0001", "0", "readings[0].speed"),
+      ("1000000000.0001", "0", "readings[0].speed"),
+      ("50", "1e-351", "readings[0].angle"),
+    ] {
+      readings = [reading(speed, angle, loads())]
+      expect refused_field(upload_readings(otto, id, on_the_day("09:30"), readings)) == field
+    }
+
+    expect ann.get("/orders/{id}/runs").int_at("items.size") == 0
+
+    run = upload_readings(otto, id, on_the_day("09:30"), [reading("50", "1e-350", loads())])
+    expect run.status() == 201 and run.json_at("points.accepted") == "[1]"
+    expect results(ann, id) == ["1 50.000 0.000 0.500000 0.030000 -0.100000"]
+  })
+}
+
+test "a coefficient that's too large or has too many places is named, and nothing is stored" {
+  between_passes((otto, ann, id) => {
+    for value in ["-1000000000.0000001", "0.5{a_hair_after(0)}"] {
+      for at, measured in loads_with_one(value) {
+        field = "loads.{["lift", "drag", "moment"][at]}"
+        time = on_the_day("09:30")
+        readings = [reading("50", "0", loads()), reading("50", "2", measured)]
+        expect refused_field(upload_readings(otto, id, time, readings)) == "readings[1].{field}"
+        expect refused_field(upload_reference(otto, time, measured)) == field
+        expect refused_field(replace_reference(otto, 2, time, measured)) == "replacement.{field}"
+      }
+    }
+
+    expect ann.get("/orders/{id}/runs").int_at("items.size") == 0
+    expect column(ann.get("/references"), "id") == "2 1"
+    expect not ann.get("/references").contains("withdrawn")
+  })
+}
+
 test "references and a replacement with extra places are judged, and shown rounded" {
   with_order((otto, ann, id) => {
     expect judgment(reference_at(otto, "09:00", lift: "0.50312345")) == (1, true)
@@ -771,6 +871,21 @@ test "rounding doesn't bring a reference within its limits" {
     replaced = replace_reference(admin(), 2, time_of(0), inside)
     expect replaced.json_at("replacement.loads") == loads("0.510000", "0.029000", "-0.105000")
     expect bill(ann, id) == "37.50 of 37.50, 0 free"
+  })
+}
+
+test "rounding doesn't bring a reading within tolerance" {
+  between_passes((otto, ann, id) => {
+    readings = [
+      reading("50.5004", "0", loads()),
+      reading("50", "-0.1{a_hair_after(1)}", loads()),
+      reading("49.4995", "2", loads()),
+      reading("50.4999999", "3.9000001", loads()),
+    ]
+    expect outcomes(upload_readings(otto, id, on_the_day("09:30"), readings))
+      == ["1 out_of_tolerance", "1 out_of_tolerance", "2 out_of_tolerance", "3 within_tolerance"]
+    expect results(ann, id) == ["3 50.500 3.900 0.500000 0.030000 -0.100000"]
+    expect bill(ann, id) == "12.50 of 37.50, 2 free"
   })
 }
 

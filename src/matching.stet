@@ -2,7 +2,7 @@
 import json { Json }
 import sql { Row }
 import ./drift { MeasuredLoads }
-import ./lines { Angle, MeasuredAngle, MeasuredSpeed, Speed }
+import ./lines { Angle, Degrees, MeasuredAngle, MeasuredSpeed, MetersPerSecond, Speed }
 
 pub type SpeedTolerance = Speed where it > 0
 pub type AngleTolerance = Angle where it > 0
@@ -16,8 +16,20 @@ pub Tolerance is Row {
   angle as "angle_tolerance"
 }
 
-pub data Conditions { speed: MeasuredSpeed, angle: MeasuredAngle }
+type RoundedSpeed = MetersPerSecond where -1_000_000_000 <= it <= 1_000_000_000
+type RoundedAngle = Degrees where -1_000_000_000 <= it <= 1_000_000_000
+
+pub data Conditions { speed: RoundedSpeed, angle: RoundedAngle }
 pub Conditions is Row
+
+// Only the test for a hit uses every digit, so rounding can't bring a reading within tolerance.
+pub data Measured { speed: MeasuredSpeed, angle: MeasuredAngle }
+
+fn Measured.rounded(self) -> Conditions {
+  claim result.speed == @speed.rounded and result.angle == @angle.rounded
+
+  Conditions { speed: @speed.rounded, angle: @angle.rounded }
+}
 
 // A reading that's within this many tolerances of a point was aimed at it. One that's further from
 // every point, such as a reading with the wind off, wasn't requested.
@@ -30,29 +42,30 @@ pub Fit is Row
 // `at` is a position in the list of points.
 pub data Match { at: Size, fit: Fit }
 
-spec fn Tolerance.allows(self, wanted: Conditions, measured: Conditions) -> Bool {
-  wanted.speed - @speed <= measured.speed <= wanted.speed + @speed
-    and wanted.angle - @angle <= measured.angle <= wanted.angle + @angle
+spec fn Tolerance.allows(self, wanted: Conditions, measured: Measured) -> Bool {
+  wanted.speed - @speed <= measured.speed.floor
+    and measured.speed.ceiling <= wanted.speed + @speed
+    and wanted.angle - @angle <= measured.angle.floor
+    and measured.angle.ceiling <= wanted.angle + @angle
 }
 
 // Whether a reading is close enough to a point to have been aimed at it.
-spec fn Tolerance.is_aimed_at(self, wanted: Conditions, measured: Conditions) -> Bool {
-  wanted.speed - @speed * 5 <= measured.speed <= wanted.speed + @speed * 5
-    and wanted.angle - @angle * 5 <= measured.angle <= wanted.angle + @angle * 5
+spec fn Tolerance.is_aimed_at(self, wanted: Conditions, measured: Measured) -> Bool {
+  wanted.speed - @speed * 5 <= measured.speed.rounded <= wanted.speed + @speed * 5
+    and wanted.angle - @angle * 5 <= measured.angle.rounded <= wanted.angle + @angle * 5
 }
 
 // The points among which a reading with this fit chooses.
-spec fn Tolerance.could_take(self, wanted: Conditions, measured: Conditions, fit: Fit) -> Bool {
+spec fn Tolerance.could_take(self, wanted: Conditions, measured: Measured, fit: Fit) -> Bool {
   if fit == :within_tolerance { @allows(wanted, measured) } else { @is_aimed_at(wanted, measured) }
 }
 
 // Whether a's errors add up to less than b's, with each as a share of its tolerance. That is, what
 // a loses in speed over the speed's tolerance is less than what it gains in angle over the angle's.
-spec fn Tolerance.is_nearer(self, a: Conditions, b: Conditions, measured: Conditions) -> Bool {
-  speed_lost =
-    (a.speed.units - measured.speed.units).abs() - (b.speed.units - measured.speed.units).abs()
-  angle_gained =
-    (b.angle.units - measured.angle.units).abs() - (a.angle.units - measured.angle.units).abs()
+spec fn Tolerance.is_nearer(self, a: Conditions, b: Conditions, measured: Measured) -> Bool {
+  (speed, angle) = (measured.speed.rounded.units, measured.angle.rounded.units)
+  speed_lost = (a.speed.units - speed).abs() - (b.speed.units - speed).abs()
+  angle_gained = (b.angle.units - angle).abs() - (a.angle.units - angle).abs()
   speed_lost * @angle.units < angle_gained * @speed.units
 }
 
@@ -60,7 +73,7 @@ spec fn Tolerance.is_nearer(self, a: Conditions, b: Conditions, measured: Condit
 pub fn Tolerance.judge_reading(
   self,
   points: [Conditions],
-  measured: Conditions,
+  measured: Measured,
   loads: MeasuredLoads,
 ) -> Match? {
   claim never panics
@@ -86,7 +99,7 @@ pub fn Tolerance.judge_reading(
 }
 
 // What a reading would count for by its speed and angle alone.
-fn Tolerance.match_reading(self, points: [Conditions], measured: Conditions) -> Match? {
+fn Tolerance.match_reading(self, points: [Conditions], measured: Measured) -> Match? {
   claim if result is some(found) {
     found.at < points.size
       and (found.fit == :within_tolerance) == @allows(points[found.at], measured)
@@ -110,32 +123,34 @@ fn Tolerance.match_reading(self, points: [Conditions], measured: Conditions) -> 
     }
   }
 
-  if @nearest(points, measured, 1) is some(at) { return Match { at, fit: :within_tolerance } }
-  Match { at: try @nearest(points, measured, miss_width), fit: :out_of_tolerance }
+  if @nearest(points, measured, :within_tolerance) is some(at) {
+    return Match { at, fit: :within_tolerance }
+  }
+
+  Match { at: try @nearest(points, measured, :out_of_tolerance), fit: :out_of_tolerance }
 }
 
-type Width = Int where 1 <= it <= miss_width
-
-// The nearest of the points that are within `width` tolerances, or the first of those that tie.
-fn Tolerance.nearest(self, points: [Conditions], measured: Conditions, width: Width) -> Size? {
+// The nearest of the points that a reading reaches with this fit, or the first of those that tie.
+fn Tolerance.nearest(self, points: [Conditions], measured: Measured, fit: Fit) -> Size? {
   claim match result {
-    some(at) => at < points.size and @reaches(points[at], measured, width)
-    none => every point in points { not @reaches(point, measured, width) }
+    some(at) => at < points.size and @reaches(points[at], measured, fit)
+    none => every point in points { not @reaches(point, measured, fit) }
   }
 
   claim if result is some(at) {
     every other in 0..points.size {
-      if @reaches(points[other], measured, width) {
+      if @reaches(points[other], measured, fit) {
         not @is_nearer(points[other], points[at], measured)
           and (at <= other or @is_nearer(points[at], points[other], measured))
       }
     }
   }
 
+  rounded = measured.rounded()
   var best: Size? = none
   for at, point in points {
-    if not @reaches(point, measured, width) { continue }
-    if best is some(other) and @distance(points[other], measured) <= @distance(point, measured) {
+    if not @reaches(point, measured, fit) { continue }
+    if best is some(other) and @distance(points[other], rounded) <= @distance(point, rounded) {
       continue
     }
 
@@ -145,9 +160,13 @@ fn Tolerance.nearest(self, points: [Conditions], measured: Conditions, width: Wi
   best
 }
 
-fn Tolerance.reaches(self, wanted: Conditions, measured: Conditions, width: Width) -> Bool {
-  (measured.speed - wanted.speed).abs() <= @speed * width
-    and (measured.angle - wanted.angle).abs() <= @angle * width
+fn Tolerance.reaches(self, wanted: Conditions, measured: Measured, fit: Fit) -> Bool {
+  match fit {
+    :within_tolerance =>
+      measured.speed.is_near(wanted.speed, @speed) and measured.angle.is_near(wanted.angle, @angle)
+    :out_of_tolerance => (measured.speed.rounded - wanted.speed).abs() <= @speed * miss_width
+      and (measured.angle.rounded - wanted.angle).abs() <= @angle * miss_width
+  }
 }
 
 // The sum of the two errors, each as a share of its tolerance. It's scaled to avoid dividing.

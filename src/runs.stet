@@ -12,7 +12,7 @@ import server/verbs { Verbs }
 import ./access { Runs, Turn }
 import ./drift { MeasuredLoads }
 import ./lines { Configuration, MeasuredAngle, MeasuredSpeed }
-import ./matching { Conditions, Fit }
+import ./matching { Conditions, Fit, Measured }
 import ./orders { Order }
 import ./settlement { Changes }
 import ./tunnel_log { Reason }
@@ -62,7 +62,7 @@ fn upload_run(staff: Staff<Text>, edit tx: Tx, id: Int, new: NewRun) -> Created<
 
   points = wanted.map(point => point.conditions)
   readings = new.readings.map(reading => {
-    measured = Conditions { speed: reading.speed, angle: reading.angle }
+    measured = Measured { speed: reading.speed, angle: reading.angle }
     outcome = match order.tolerance.judge_reading(points, measured, reading.loads) {
       some(found) => Outcome { point_id: wanted[found.at].id, fit: found.fit }
       none => Outcome {}
