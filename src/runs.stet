@@ -21,7 +21,11 @@ pub fn add_routes(edit router: http.Router<Text>) {
   // Matching the largest run to the largest order takes about a tenth of a second. It may have to
   // wait for a reference's turn to end.
   router.with(http.Options { max_body: 1_000_000, time_limit: 5m, cpu: 2s }, group => {
-    group.change("POST /orders/:id/runs", upload_run)
+    // The largest run's 5,000 values may have 1.75 MB of decimal places among them.
+    group.with(http.Options { max_body: 3_000_000 }, uploads => {
+      uploads.change("POST /orders/:id/runs", upload_run)
+    })
+
     group.change("POST /orders/:id/runs/:run_id/withdrawal", withdraw_run)
   })
 

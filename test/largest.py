@@ -1,16 +1,6 @@
 #!/usr/bin/env python3
 """Takes the largest order, with over 100,000 readings, through each route."""
-import time
-
-from support.tunnel import ADMIN, call, ok, open_tunnel, order, reference, run, server
-
-
-def timed(token, path, body=None):
-    started = time.monotonic()
-    reply = ok(token, path, body)
-    print(f"{time.monotonic() - started:6.2f} s {path}", flush=True)
-    return reply
-
+from support.tunnel import ADMIN, call, ok, open_tunnel, order, reference, run, server, timed
 
 with server():
     otto, ann = open_tunnel()

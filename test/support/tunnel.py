@@ -15,10 +15,12 @@ STANDARD = {"expected": LOADS, "lift_limit": 0.01, "drag_limit": 0.001, "moment_
 
 
 def call(token, path, body=None, port=PORT):
-    """Sends a GET, or a POST if there's a body. Returns the status and the reply's JSON."""
+    """Sends a GET, or a POST if there's a body, which may be JSON text. Returns the status and the reply's JSON."""
+    if body is not None and not isinstance(body, str):
+        body = json.dumps(body)
     request = urllib.request.Request(
         f"http://127.0.0.1:{port}{path}",
-        data=None if body is None else json.dumps(body).encode(),
+        data=None if body is None else body.encode(),
         headers={"authorization": f"Bearer {token}", "content-type": "application/json"},
     )
     try:
@@ -31,6 +33,13 @@ def call(token, path, body=None, port=PORT):
 def ok(token, path, body=None, port=PORT):
     status, reply = call(token, path, body, port)
     assert status in (200, 201), (path, status, reply)
+    return reply
+
+
+def timed(token, path, body=None):
+    started = time.monotonic()
+    reply = ok(token, path, body)
+    print(f"{time.monotonic() - started:6.2f} s {path}", flush=True)
     return reply
 
 
