@@ -1,4 +1,5 @@
 // These tests run the real server beside an empty database, on a simulated network and clock.
+import decimal
 import json
 import keys { FakeKeys }
 import sql
@@ -1313,11 +1314,11 @@ fn verdict_on_result(
 
 test "the database accepts a point only within tolerance, between two passes and with its charge" {
   with_history((otto, _) => {
-    for speed in ["49.499", "50.501"] {
+    for speed in ["49.499", "50.501", "50.5000001"] {
       expect verdict_on_result(speed: speed) == "accepted_is_within_tolerance"
     }
 
-    for angle in ["3.899", "4.101"] {
+    for angle in ["3.899", "4.101", "3.8999999"] {
       expect verdict_on_result(angle: angle) == "accepted_is_within_tolerance"
     }
 
@@ -1337,7 +1338,7 @@ test "the database accepts a point only within tolerance, between two passes and
 
 test "the database refuses a point that's accepted on a reading that's off the scale" {
   with_history((_, _) => {
-    for value in ["1000.000001", "-1000.000001"] {
+    for value in ["1000.000001", "-1000.000001", "1000.0000001"] {
       for measured in loads_with_one(value) {
         expect verdict_on_result(measured: measured) == "accepted_is_on_scale"
       }
@@ -1376,6 +1377,8 @@ test "the database refuses a reference whose verdict isn't its standard's" {
     for drifted in [loads(lift: "0.489999"), loads(drag: "0.031001"), loads(moment: "-0.105001")] {
       expect verdict_on_reference(40, drifted, true) == "reference_meets_its_standard"
     }
+
+    expect verdict_on_reference(40, loads("0.5100001"), true) == "reference_meets_its_standard"
 
     at_limits = loads("0.49", "0.031", "-0.105")
     expect verdict_on_reference(40, at_limits, false) == "reference_meets_its_standard"
@@ -1654,6 +1657,8 @@ type Aim =
   | wrong_angle
   | off_scale
   | off_scale_then_hit
+  | hit_with_extra_places
+  | miss_by_extra_places
   | skip
 
 // A run aims at 0 and 2 degrees at 50 m/s, and at 0 degrees at 60 m/s.
@@ -1676,18 +1681,25 @@ type Actions = List<Action> where it.size <= 14
 // The scene itself comes after every Minute.
 const minute_of_scene = 14
 
-const spots = [(50_000, 0), (50_000, 2_000), (60_000, 0)]
+const spots = [(500_000, 0), (500_000, 20_000), (600_000, 0)]
 
 fn Plan.run(self) -> Run {
-  var readings = [Reading { speed: 0, angle: 0 }, Reading { speed: -10, angle: 360_001 }].list()
+  var readings = [Reading { speed: 0, angle: 0 }, Reading { speed: -100, angle: 3_600_010 }].list()
   for at, (speed, angle) in spots {
     errors: List<(Int, Int, Int)> = match @aims[at] {
-      :hit => [(500, -100, 0)]
-      :miss_then_hit_twice => [(0, -101, 0), (-500, 100, 0), (0, 0, 0)]
-      :wrong_speed => [(-501, 0, 0)]
-      :wrong_angle => [(0, 101, 0)]
-      :off_scale => [(0, 0, -1_000_001)]
-      :off_scale_then_hit => [(0, 0, 1_000_001), (0, 0, 1_000_000)]
+      :hit => [(5_000, -1_000, 0)]
+      :miss_then_hit_twice => [(0, -1_010, 0), (-5_000, 1_000, 0), (0, 0, 0)]
+      :wrong_speed => [(-5_010, 0, 0)]
+      :wrong_angle => [(0, 1_010, 0)]
+      :off_scale => [(0, 0, -10_000_010_000)]
+      :off_scale_then_hit => [(0, 0, 10_000_010_000), (0, 0, 10_000_000_000)]
+      :hit_with_extra_places => [(25_005, 0, 0), (4_995, -125, -9_999_999_995)]
+      :miss_by_extra_places => [
+        (5_001, 0, 0),
+        (0, -1_004, 0),
+        (0, 0, 10_000_000_001),
+        (-25_005, 5_004, 0),
+      ]
       :skip => []
     }
 
@@ -1725,6 +1737,7 @@ fn place_twin_orders(client: TestClient) -> List<Point> {
 }
 
 fn thousandths(count: Int) -> Text { (F64(count) / 1000).to_fixed(3) }
+fn shown(sent: Int) -> Text { thousandths(model.rounded(sent)) }
 fn dollars(points: Int) -> Text { (F64(points) * 12.5).to_fixed(2) }
 
 fn expect_same_order(client: TestClient, order: Int, plain: Model) {
@@ -1733,11 +1746,14 @@ fn expect_same_order(client: TestClient, order: Int, plain: Model) {
 
   results = points.filter_map(point => {
     found = try plain.result(point)
-    "{point.id} {point.configuration} {thousandths(found.reading.speed)} "
-      + "{thousandths(found.reading.angle)} {found.minute}.000000 {found.place + 1}.000000"
+    "{point.id} {point.configuration} {shown(found.reading.speed)} "
+      + "{shown(found.reading.angle)} {found.minute}.000000 {found.place + 1}.000000 "
+      + decimal.text(model.rounded(found.reading.moment), 6)
   })
 
-  fields = ["point_id", "configuration", "speed", "angle", "loads.lift", "loads.drag"]
+  fields = [
+    "point_id", "configuration", "speed", "angle", "loads.lift", "loads.drag", "loads.moment",
+  ]
   expect rows(client.get("/orders/{order}/results"), "items", fields) == results
 
   reply = client.get("/orders/{order}/bill")
@@ -1776,8 +1792,8 @@ fn send_run(otto: TestClient, minute: Int, run: Run, plain: Model) -> Reply {
   // To show where a result came from, its lift is its run's minute, and its drag is its place.
   readings = List.filled_by(run.readings.size, at => {
     taken = run.readings[at]
-    measured = loads("{minute}", "{at + 1}", thousandths(taken.moment))
-    reading(thousandths(taken.speed), thousandths(taken.angle), measured)
+    measured = loads("{minute}", "{at + 1}", "{taken.moment}e-7")
+    reading(decimal.text(taken.speed, 4), decimal.text(taken.angle, 4), measured)
   })
 
   reply = upload_readings(otto, run.order, time_of(minute), readings, run.configuration)
@@ -1935,6 +1951,13 @@ test "the server agrees with the model as points go through every status" {
       :reject(6),
     ],
   )
+}
+
+test "the server agrees with the model on readings that have extra places" {
+  aims = [Aim.hit_with_extra_places, :miss_by_extra_places, :hit_with_extra_places]
+  first = Plan { is_second_order: false, is_flaps: false, aims }
+  again = Plan { ..first, aims: [:miss_by_extra_places, :hit_with_extra_places, :skip] }
+  compare_with_model([0, 5], [:run(2, first), :run(3, again), :withdraw(Withdrawal { minute: 2 })])
 }
 
 // Few random lists would withdraw something that a charge depends on, so these start with some.

@@ -1,7 +1,8 @@
 // A slow and plain version of SPEC.md's rules, which calls nothing of the server's.
 import json { Json }
 
-// Speeds, angles and moments are in thousandths. A moment stands for all three coefficients.
+// A point's speed and angle are in thousandths, and what a reading sent is in ten-thousandths. A
+// moment stands for all three coefficients, and is in ten-millionths.
 pub data Point { id: Int, order: Int, configuration: Text, speed: Int, angle: Int }
 pub data Reading { speed: Int, angle: Int, moment: Int = 0 }
 pub data Run { order: Int, configuration: Text, readings: List<Reading> }
@@ -40,21 +41,26 @@ pub fn Model.add_standard(edit self, start: Int) -> Bool {
   true
 }
 
+// Drops the last digit. A half goes away from zero.
+pub fn rounded(sent: Int) -> Int { sent.sign() * ((sent.abs() + 5) / 10) }
+
 // The tolerances are 0.5 m/s and 0.1 degrees. No reading may be within five of two points.
-pub fn Point.is_within(self, tolerances: Int, reading: Reading) -> Bool {
-  (reading.speed - @speed).abs() <= 500 * tolerances
-    and (reading.angle - @angle).abs() <= 100 * tolerances
+fn Point.is_aimed_at_by(self, reading: Reading) -> Bool {
+  (rounded(reading.speed) - @speed).abs() <= 2_500
+    and (rounded(reading.angle) - @angle).abs() <= 500
 }
 
 pub fn Point.is_hit_by(self, reading: Reading) -> Bool {
-  @is_within(1, reading) and reading.moment.abs() <= 1_000_000
+  (reading.speed - @speed * 10).abs() <= 5_000
+    and (reading.angle - @angle * 10).abs() <= 1_000
+    and reading.moment.abs() <= 10_000_000_000
 }
 
 pub fn Model.point_for(self, run: Run, reading: Reading) -> Point? {
   @points.first_where(point => {
     point.order == run.order
       and point.configuration == run.configuration
-      and point.is_within(5, reading)
+      and point.is_aimed_at_by(reading)
   })
 }
 
