@@ -904,6 +904,32 @@ test "rounding doesn't bring a reading onto the scale" {
   })
 }
 
+// The release before this stored every value with exactly three or six places.
+test "measurements from before an upgrade are shown as they were" {
+  saved: Sql = """
+    insert into standard (starts_at, lift, drag, moment, lift_limit, drag_limit, moment_limit)
+      values ('2027-01-04T08:00Z', 0.5, 0.03, -0.1, 0.01, 0.001, 0.005);
+    insert into tunnel_log values ('2027-01-04T08:00Z'), ('2027-01-04T09:30Z');
+    insert into reference (ran_at, standard_id, lift, drag, moment, has_passed)
+      values ('2027-01-04T08:00Z', 1, -1000000000.000000, 999999999.999999, 0.000000, false);
+    insert into test_order (owner_id, title, speed_tolerance, angle_tolerance, lines, point_price)
+      values (1, 'Wing', 0.5, 0.1, '[]', 12.5);
+    insert into point (order_id, configuration, speed, angle) values (1, 'clean', 50, 0);
+    insert into run (order_id, configuration, ran_at, reading_count)
+      values (1, 'clean', '2027-01-04T09:30Z', 1);
+    insert into reading (order_id, run_id, speed, angle, lift, drag, moment, point_id, fit)
+      values (1, 1, 50.500, -0.001, 1000.000000, 0.000001, -0.100000, 1, 'within_tolerance');
+    update point set status = 'drifted'
+    """
+
+  after_upgrade(database.Migrations.steps, saved, () => {
+    expect admin().get("/references").json_at("items.0.loads")
+      == loads("-1000000000.000000", "999999999.999999", "0.000000")
+    for time in ["09:00", "10:00"] { _ = reference_at(admin(), time) }
+    expect results(admin(), 1) == ["1 50.500 -0.001 1000.000000 0.000001 -0.100000"]
+  })
+}
+
 // ## Withdrawing a run
 
 // Like `with_order`, and the order also asks for flaps-20, as points 4 to 6. There are passing
