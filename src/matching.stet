@@ -149,6 +149,11 @@ fn Tolerance.nearest(self, points: [Conditions], measured: Measured, fit: Fit) -
   rounded = measured.rounded()
   var best: Size? = none
   for at, point in points {
+    // Only a point that's this near has a distance that can't overflow.
+    invariant if best is some(other) {
+      other < points.size and @is_aimed_at(points[other], measured)
+    }
+
     if not @reaches(point, measured, fit) { continue }
     if best is some(other) and @distance(points[other], rounded) <= @distance(point, rounded) {
       continue
