@@ -111,13 +111,29 @@ A point is `not_run`, `awaiting_reference` or `accepted`, or is owed as a free r
 
 A list takes `limit`, and `after` with the last page's `next`. Send an `idempotency-key` header with
 a write to make a retry safe. An order may have 200 lines, whose sweeps add up to 5,000 points, and
-any number of runs. A run may have 1,000 readings.
+any number of runs. A run may have 1,000 readings, in up to 3 MB.
 
 An order's speeds are 0 to 10,000 m/s and its angles are within ±360 degrees. A standard's
 coefficients are within ±1,000. What a run or a reference measured may be anything within
 ±1,000,000,000, and a value beyond that gets 400. A reading with a coefficient beyond ±1,000 is off
-the scale, so it's stored but is never a result. Speeds and angles have up to three decimal places,
-and coefficients up to six.
+the scale, so it's stored but is never a result.
+
+## Decimal places
+
+Upload runs, references and replacements with all the digits that the tunnel writes, such as
+`50.12345678901234` or `1e-05`. A value may need up to 350 decimal places when it's written out in
+full. One that needs more gets 400, which names the field, and nothing is stored.
+
+Speeds and angles are rounded to three places, and coefficients to six. Each is rounded once, from
+the digits that were sent, to the nearest, and a half goes away from zero. So -0.0125 degrees is
+-0.013, and -0.0004 is 0.000. Replies, lists and results show the rounded values.
+
+Rounding never brings a value within a tolerance, a standard's limit, the scale or ±1,000,000,000.
+At 50 ± 0.5 m/s, 50.4996 is a hit and 50.5004 is a miss, though both round to 50.500. In the same way
+a reference can fail and be shown exactly at its limit. The database keeps every digit.
+
+Orders and standards aren't rounded. Their speeds and angles may have three places and their
+coefficients six, and more gets 400.
 
 ## What's proved, and what isn't
 
@@ -143,11 +159,15 @@ and coefficients up to six.
   accepted, and never more than one. That takes it as given that only a withdrawal returns a point
   to `not_run`.
 
+In those, a measurement is within a tolerance, a limit or the scale if it's so both when it's rounded
+down and when it's rounded up. Which point is nearest, and what's within five tolerances, go by the
+value that's shown. Working those three numbers out from the digits that were sent is only tested.
+
 The proofs stop at the SQL. They don't show that those functions get the right points, readings,
 references and charges, that what's withdrawn is left out of those, or that their answers are saved
 and shown. They also say nothing of a run and a reference at the same time, which uploading refuses.
 
-**Checked by the database** at each commit, whichever route or program writes:
+**Checked by the database** at each commit, whichever route or program writes, on every stored digit:
 
 - An accepted point's reading is from a run of its order and configuration that isn't withdrawn, is
   within the order's tolerance and on the scale, and has a passing reference as its nearest on each
@@ -177,6 +197,8 @@ data, but don't see to it that good data is accepted.
 - That uploads and withdrawals which arrive together act as if they came one at a time, and that a
   large one gets its turn. The compiler does check that a route asks for a turn before it writes a
   standard, a run or a reference.
+- How measurements are read and rounded, and which are refused. That's compared with exact division
+  of whole numbers, and with Python's decimals on the largest runs, with 350 places in every value.
 - That a standard starts when it was asked to, and that each number is stored and shown in its place.
 - The replies, the bill's totals and the grouping of what remains.
 - Who may do and see what. One test calls each route as each kind of caller, and two look for any
