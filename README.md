@@ -143,29 +143,37 @@ coefficients six, and more gets 400.
 - An order has each point of its lines once, and no other.
 - A reading that's within tolerance of any point counts for the nearest of those. Any other is a
   miss of the nearest point within five tolerances, or counts for nothing if there is none. A tie
-  goes to the first point in the list.
+  goes to the first point that the function is given.
 - A reading is a hit exactly when it's within its point's tolerance and on the scale. One that's off
-  the scale is a miss of the point that it would otherwise have counted for. No speed or angle that
-  can be uploaded makes the matching overflow.
-- A point is accepted exactly when one of its readings was a hit between two passing references,
-  with no failed one between those. Its result is the earliest such reading.
-- A failed reference reopens an accepted point exactly when all of its good readings depended on
-  that reference, and likewise a waiting one. A passing reference reopens nothing.
+  the scale is a miss of the point that it would otherwise have counted for.
+- No speed or angle that can be uploaded makes the matching overflow.
+- A point is accepted exactly when it has a good reading: a hit between two passing references, with
+  no failed one between those. Its result is the earliest good reading.
+- A failed reference spoils the runs on each side of it, as far as the next reference, and no others.
+  It reopens an accepted point exactly when it spoils all of its good readings, and a waiting point
+  when it spoils all of the hits that were waiting.
+- Uploading a passing reference reopens nothing. A withdrawal may, even if its replacement passes.
 - A point has work left unless it's accepted or awaits its closing reference. That work is a free
   repeat exactly when the point has been tried, and its status gives the reason as NOTES.md says.
-- A point is charged exactly when it's accepted and is uncharged. A charged one is credited exactly
-  when a withdrawal takes it out of `accepted` or back to `not_run`.
+- A point is charged exactly when it's accepted and has no charge standing. The charge is credited
+  exactly when a withdrawal takes the point out of `accepted` or back to `not_run`.
 - So after credits, a point costs one charge if it's accepted, none if it's `not_run` or was never
-  accepted, and never more than one. That takes it as given that only a withdrawal returns a point
-  to `not_run`.
+  accepted, and never more than one. A point stays charged, with no result, when it loses its
+  acceptance because a failed reference is uploaded or a passing one is rejected.
 
-In those, a measurement is within a tolerance, a limit or the scale if it's so both when it's rounded
-down and when it's rounded up. Which point is nearest, and what's within five tolerances, go by the
-value that's shown. Working those three numbers out from the digits that were sent is only tested.
+Every digit counts toward whether a value is within a tolerance, a limit or the scale. The rounded
+value says which point is nearest, and what's within five tolerances.
 
-The proofs stop at the SQL. They don't show that those functions get the right points, readings,
-references and charges, that what's withdrawn is left out of those, or that their answers are saved
-and shown. They also say nothing of a run and a reference at the same time, which uploading refuses.
+The proofs don't cover the code around those functions:
+
+- Reading a measurement's digits, and rounding them.
+- Giving the functions the right standard, tolerance, points, readings, references and charges, with
+  whatever is withdrawn left out, and the points in the order in which they were asked for.
+- Telling them whether a request is an upload or a withdrawal, and the amount of a charge.
+- Saving and showing their answers.
+
+They also take it as given that no run has the same time as a reference, which uploading refuses, and
+that only a withdrawal returns a point to `not_run`.
 
 **Checked by the database** at each commit, whichever route or program writes, on every stored digit:
 
