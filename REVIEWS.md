@@ -42,3 +42,44 @@ the standard are those of the ticket's cases, unless they say otherwise.
    `GET /orders/1` got 504 after 30 s. The uploads were all saved. README.md says to raise `SQL_POOL`.
 6. **The last release can't be gone back to.** Once a reference with extra places is stored, the build
    from before still starts, and `GET /references` gets 500.
+
+## 2027-01-09, second review, at d8e114d
+
+**No bug was found.** This looked where the review above didn't, on the built program and Postgres:
+
+- 5,000 random writes from ten callers at once, over two servers, while about 1,200 database
+  connections were cut. Each was retried under its key. None was lost or done twice, and statuses,
+  results, credits and paged lists agreed with a separate model. No bill that was read meanwhile
+  charged a point twice.
+- Upgrades from the first release, both directly and through two later ones, and a dump restored
+  with configurations sorted as in English. Each agreed with the model, before and after more writes.
+- 104 trials with stale or missing table statistics and 10,000 points on one reference, where no
+  request took 3 s. After a history of 5,000 orders, runs and references, the largest order was
+  accepted in 1.1 s. Its bill could still be read after 100 rounds of charges and credits (76 MB).
+- Times from year 0 and under a microsecond apart, huge exponents, a value with 2.9 million zeros,
+  misspelled and repeated fields, sweeps and prices at their limits, and another's paging cursors.
+
+### For the owner to decide
+
+These go on from the six above, with the same order and standard. The documents allow each, and all
+were seen.
+
+7. **Uploading again under the same idempotency key stores nothing, and gets 201.** References pass at
+   09:00 and 11:00, around a good run at 09:30. One that fails at 10:00 is uploaded with its file's name
+   as the key, and an admin withdraws it. Sent again, it gets the first reply, which says that it
+   reopened all three points. They stay accepted, and only an `x-already-done` header shows that it was
+   a repeat. README.md's corrections say to upload things again, but not that this needs a new key.
+8. **The same measurements cost 37.50 or nothing, by the order of their uploads.** Take the run and the
+   three references of case 7, with no withdrawal. The points end `drifted`, with no results. The total
+   is 0 if the references are uploaded in the order in which they ran, and 37.50 if the 11:00 one comes
+   before the failure. An operator chooses that order. Should a late failure earn a credit?
+9. **"Who withdrew it and why" can say very little.** Rule 10's "who" is an account's number, and no
+   route gives its name, even to an admin. The reason may be one space. An admin can also take another
+   admin's token and withdraw a failure in that name, or an aerodynamicist's and order at their cost.
+   That ends the other's token, but no route shows who took it.
+10. **A reference with a mistyped year vouches for runs.** With no other before it, a pass dated in
+    the year 0020 opened a run 2,000 years later, which the next pass accepted for 37.50. NOTES.md lets
+    references be any distance apart, and lets a run be dated before its order. Should there be a limit?
+11. **A sweep that's well off isn't shown as tried.** A run at 0.6, 2.6 and 4.6 degrees is over five
+    tolerances from each point. They stay `not_run`, and the bill shows no free repeats owed, though
+    rule 5 can be read as promising three. The price is the same either way.
