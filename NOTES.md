@@ -2,12 +2,7 @@
 
 ## Open questions
 
-This was decided without the owner.
-
-- **Should a value pass if only rounding brings it within a tolerance, a limit or the scale?** It
-  doesn't, since rules 1, 7 and 8 are about what was measured. At 50 ± 0.5 m/s, a reading of 50.5004
-  is a miss, and its repeat is free. At 0.5 ± 0.01, a reference with a lift of 0.5100004 fails, though
-  it's shown as 0.510000. The same files would pass if an operator rounded them first.
+There are none.
 
 ## Rules that must always hold
 
@@ -45,6 +40,7 @@ This was decided without the owner.
   an angle to three places, and a coefficient to six. A half goes away from zero.
 - The digits as sent say whether a value is within a tolerance, a standard's limits, the scale or
   ±1,000,000,000. The rounded ones say which point is nearest, and what's within five tolerances.
+  So at 0.5 ± 0.01, a reference with a lift of 0.5100004 fails, though it's shown as 0.510000.
 - A measurement may need 350 decimal places. Zeros at its end don't count, and it may be in quotes.
   An order or a standard with extra places gets 400.
 - A reference that reads off the scale is stored, shown and judged like any other.
