@@ -1264,6 +1264,53 @@ test "a replacement is judged by the standard of its own time" {
   })
 }
 
+// ## Correcting a standard
+
+// Follows README.md, and calls `watch` after each step that can change a point. The right standard
+// expects `lift`.
+fn correct_standard(otto: TestClient, starts_at: Text, lift: Str, watch: fn()) {
+  listed = otto.get("/references")
+  start = json.decode<Moment>(json.quote(starts_at))
+  newest_first = List
+    .filled_by(Size(listed.int_at("items.size")), at => "items.{at}")
+    .filter(item => time_at(listed, "{item}.ran_at") >= start)
+
+  for item in reverse newest_first {
+    expect withdraw_reference(admin(), listed.int_at("{item}.id")).status() == 200
+    watch()
+  }
+
+  expect set_standard(admin(), lift, starts_at).status() == 201
+  for item in reverse newest_first {
+    (ran_at, measured) = (listed.text_at("{item}.ran_at"), listed.json_at("{item}.loads"))
+    again = upload_reference(otto, ran_at, measured)
+    expect again.status() == 201
+    watch()
+    if listed.json_at(item).contains("rejected_because") {
+      _ = reject(otto, again.int_at("id"))
+      watch()
+    }
+  }
+}
+
+// Reference 2, at 10:00, has been rejected, so a good run at 09:30 has drifted. It was never
+// billed.
+fn with_rejected_reference(scene: fn(TestClient, TestClient, Int)) {
+  between_passes((otto, ann, id) => {
+    _ = reject(otto, 2)
+    _ = good_run_at(otto, id, "09:30")
+    scene(otto, ann, id)
+  })
+}
+
+test "correcting a standard doesn't bill for a run that a rejected reference had spoiled" {
+  with_rejected_reference((otto, ann, id) => {
+    correct_standard(otto, on_the_day("09:45"), "0.5", () => {})
+    expect statuses(ann, id) == "drifted drifted drifted"
+    expect bill(ann, id) == "0.00 of 37.50, 3 free"
+  })
+}
+
 // ## The database's own rules
 
 // Sends statements in one transaction, as a faulty route would. Returns the name of the constraint
