@@ -1311,6 +1311,84 @@ test "correcting a standard doesn't bill for a run that a rejected reference had
   })
 }
 
+// Which standards a reference meets. The mistyped one expects 0.5, and the right one 0.51.
+table Meets     | lift: Str | mistyped: Bool | right: Bool {
+  both          | "0.505"   | true           | true
+  only_mistyped | "0.495"   | true           | false
+  only_right    | "0.515"   | false          | true
+  neither       | "0.55"    | false          | false
+}
+
+data Filed { meets: Meets, is_rejected: Bool }
+type FiledAt = Int where 0 <= it < 5
+
+// Point n is run between the nth reference and the next. Those from `start` on are judged again.
+fn try_correction(filed: [Filed; 5], start: FiledAt, are_runs_late: Bool) {
+  was_passing = filed.map(each => each.meets.mistyped and not each.is_rejected)
+  is_passing = List.filled_by(5, at => {
+    was_rejected = filed[at].meets.mistyped and filed[at].is_rejected
+    if at < start { was_passing[at] } else { filed[at].meets.right and not was_rejected }
+  })
+
+  points = [1, 2, 3, 4]
+  before = points.filter(n => was_passing[n - 1] and was_passing[n]).map(n => "{n}")
+  after = points.filter(n => is_passing[n - 1] and is_passing[n]).map(n => "{n}")
+
+  with_server(() => {
+    (otto, ann) = (open_tunnel(), add_account("ann", :aerodynamicist))
+    id = place_order(ann, [line("clean", 50, 2, 8)]).int_at("id")
+    for at, each in filed {
+      _ = upload_reference(otto, time_of(at * 10), loads(each.meets.lift))
+    }
+
+    if not are_runs_late { run_each_point(otto, id) }
+    for at, each in filed {
+      if each.is_rejected { _ = reject(otto, at + 1) }
+    }
+
+    if are_runs_late { run_each_point(otto, id) }
+    expect given_points(ann, id) == before
+
+    was_billed = billed_points(ann, id)
+    correct_standard(otto, time_of(start * 10), "0.51", () => {
+      expect given_points(ann, id).all(point => before.has(point) or after.has(point))
+    })
+
+    expect given_points(ann, id) == after
+    expect billed_points(ann, id).filter(point => not before.has(point) and not after.has(point))
+      == was_billed.filter(point => not before.has(point) and not after.has(point))
+  })
+}
+
+fn run_each_point(otto: TestClient, order: Int) {
+  for n in 1..=4 { _ = run_angles(otto, order, n * 10 - 5, ["{n * 2}"]) }
+}
+
+fn given_points(client: TestClient, order: Int) -> List<Text> {
+  rows(client.get("/orders/{order}/results"), "items", ["point_id"])
+}
+
+fn billed_points(client: TestClient, order: Int) -> List<Text> {
+  rows(client.get("/orders/{order}/bill"), "charges", ["point_id"])
+}
+
+test "a correction gives and bills only points that are accepted before it or after it" (
+  filed: [Filed; 5],
+  start: FiledAt,
+  are_runs_late: Bool,
+) {
+  set_time_limit(5m)
+  try_correction(filed, start, are_runs_late)
+}
+
+test "one bad reference among good ones spoils its points all through a correction" {
+  set_time_limit(5m)
+  var filed = [Filed { meets: :both, is_rejected: false }; 5]
+  filed[each(1..4)] =
+    each(Filed { meets: :neither, is_rejected: false }, Filed { meets: :both, is_rejected: true })
+  try_correction(filed, 1, true)
+}
+
 // ## The database's own rules
 
 // Sends statements in one transaction, as a faulty route would. Returns the name of the constraint
