@@ -22,6 +22,8 @@ There are none.
 10. A failed reference stops counting only when an admin withdraws it, and I can always see who did
     so and why.
 11. No measurement is ever edited or erased, and orders and standards can't be changed or canceled.
+12. Correcting a standard as README.md says never gives me, or bills me for, a point that is accepted
+    neither before the correction nor after it.
 
 ## Other rules
 
@@ -64,6 +66,8 @@ There are none.
 - A point that's owed is `drifted` if any reading that hit it is next to a failed reference,
   `no_reference_before` if it was hit but none is, and otherwise `out_of_tolerance`.
 - Staff may reject a reference that had passed, which makes it a failed one. It never passes again.
+- A reference or a replacement that's sent with `rejected_because` is stored as rejected by its
+  sender, whatever it measured. It's a failed one from the start.
 - A withdrawal is final. Withdrawing it again, or rejecting a withdrawn reference, gets 409
   `already_withdrawn`. An operator gets 403 for a failed reference, even if it's already withdrawn.
 - What's withdrawn stays listed as it was, with `withdrawn_by`, `withdrawn_because` and

@@ -66,8 +66,18 @@ charged in between. Only an admin may withdraw one that has failed or been rejec
     api $OTTO /references/2/withdrawal '{"reason": "The lift was mistyped.", "replacement":
       {"ran_at": "2027-01-04T10:00:00Z", "loads": {"lift": 0.505, "drag": 0.03, "moment": -0.1}}}'
 
-**A standard** can't be changed, but a new one with the same start takes its place. Withdraw every
-reference from that start on, add the right standard, and upload those references again.
+**A standard** can't be changed, but a new one with the same start takes its place. Keep to this order,
+since any other can give out drifted points and bill for them.
+
+1. Have staff hold their other uploads, rejections and withdrawals until you've finished. A pass that
+   arrived while a failure was withdrawn would accept the points that it had spoiled.
+2. As an admin, withdraw every reference from that start on, **newest first**, with no replacement.
+3. Add the right standard.
+4. Upload those references again, **oldest first**. Take them from their files, since the list
+   rounds them. Send each one that had been rejected with its reason, as `rejected_because`. It's then
+   stored as rejected by you, and never counts as passing.
+
+For example:
 
     LIMITS='"lift_limit": 0.01, "drag_limit": 0.001, "moment_limit": 0.005'
     standard() { api $ADMIN_TOKEN /standards '{"starts_at": "2027-01-04T11:00:00Z",
@@ -82,7 +92,7 @@ reference from that start on, add the right standard, and upload those reference
 
 The last-added standard wins, so if others were meant to follow the mistyped one, add them again
 before you upload. The first standard also judges references from before its start, so to correct
-that one, start at the earliest reference. A reference that had been rejected has to be rejected again.
+that one, start at the earliest reference.
 
 ## Routes
 
@@ -96,7 +106,7 @@ Operators and admins are staff, and see every order. An aerodynamicist sees only
 | `POST /orders` | aerodynamicist | Places an order |
 | `POST /orders/:id/runs` | staff | Uploads a run, and says which point each reading matched |
 | `POST /orders/:id/runs/:run_id/withdrawal` | staff | Withdraws a run, with a `reason`, and says which points it accepted, reopened or credited |
-| `POST /references` | staff | Judges a reference by the standard in force at its `ran_at`, and says which points it accepted or reopened |
+| `POST /references` | staff | Judges a reference by the standard in force at its `ran_at`, and says which points it accepted or reopened. With `rejected_because`, it fails whatever it measured |
 | `POST /references/:id/rejection` | staff | Fails a reference that had passed, with a `reason` |
 | `POST /references/:id/withdrawal` | staff, or admin if it failed | Withdraws a reference in the same way, and stores its `replacement` if there is one |
 | `GET /standards`, `/references` | any account | Lists them, newest first |
@@ -139,7 +149,7 @@ coefficients six, and more gets 400.
 
 **Proved,** of the functions that decide, for whatever they are given:
 
-- A reference passes exactly when all three coefficients are within the standard's limits.
+- A reference meets a standard exactly when all three coefficients are within its limits.
 - An order has each point of its lines once, and no other.
 - A reading that's within tolerance of any point counts for the nearest of those. Any other is a
   miss of the nearest point within five tolerances, or counts for nothing if there is none. A tie
@@ -167,6 +177,7 @@ value says which point is nearest, and what's within five tolerances.
 The proofs don't cover the code around those functions:
 
 - Reading a measurement's digits, and rounding them.
+- Failing a reference that's rejected, whatever it measured.
 - Giving the functions the right standard, tolerance, points, readings, references and charges, with
   whatever is withdrawn left out, and the points in the order in which they were asked for.
 - Telling them whether a request is an upload or a withdrawal, and the amount of a charge.
@@ -184,8 +195,9 @@ that only a withdrawal returns a point to `not_run`.
   it's `not_run`. A charge is made while its point is accepted, and is at its order's price.
 - A charge changes only by being credited, in full and once. A credit has the time of some
   withdrawal, and is for a point that isn't accepted.
-- A new reference has the standard that was in force when it ran, and that standard's verdict. A
-  failed one stays failed. A new standard starts after every reference that isn't withdrawn.
+- A new reference has the standard that was in force when it ran. It passes exactly when it meets that
+  and didn't arrive rejected. A failed one stays failed. A new standard starts after every reference
+  that isn't withdrawn.
 - A withdrawal says who, why and when, and never changes. For a failed reference, it names an admin.
 - A point that has been tried goes back to `not_run` only if all of its runs have been withdrawn.
 - Standards, orders and readings can't be edited, nor can a run except to withdraw it, a point's

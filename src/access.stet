@@ -65,10 +65,6 @@ pub fn sign_in(request: http.SignInRequest, admin_token: keys.Key) -> auth.SignI
   })
 }
 
-pub fn account_id(staff: Staff<Text>) -> Int {
-  staff.id.to_int() else panic("sign_in gives each caller their account's id")
-}
-
 // ## Turns
 
 // A point's status depends on every run and reference, and a reference's verdict on the standards.
@@ -82,6 +78,11 @@ pub fn take_turn(staff: Staff<Text>, edit tx: Tx) -> Turn {
 
   // now() is from before the wait, so it could date this turn's work before that of the last one.
   Turn { staff, began_at: row.required(tx.one<Moment>("select clock_timestamp()")) }
+}
+
+// Whose turn it is.
+pub fn Turn.account_id(self) -> Int {
+  @staff.id.to_int() else panic("sign_in gives each caller their account's id")
 }
 
 // ## Tables

@@ -457,6 +457,22 @@ pub Migrations is db.Schema {
             or exists (select 1 from reference where withdrawn_at = new.credited_at))
         """,
     ),
+
+    // A reference may arrive rejected, and has then failed whatever it measured.
+    db_rules.on_insert(
+      "reference_is_judged_or_rejected",
+      "reference",
+      """
+        (new.rejected_by is null) = (new.rejected_because is null)
+          and new.has_passed = (
+            select new.rejected_by is null
+              and abs(new.lift - lift) <= lift_limit
+              and abs(new.drag - drag) <= drag_limit
+              and abs(new.moment - moment) <= moment_limit
+            from standard where id = new.standard_id)
+        """,
+    ),
+    db_rules.drop("reference_meets_its_standard"),
   ]
 }
 

@@ -42,8 +42,18 @@ pub fn open_tunnel() -> TestClient {
   add_account("otto", :operator)
 }
 
-pub fn upload_reference(client: TestClient, ran_at: Str, measured: Str) -> Reply {
-  client.post("/references", "\{\"ran_at\":\"{ran_at}\",\"loads\":{measured}}")
+fn new_reference(ran_at: Str, measured: Str, rejected_because: Str?) -> Text {
+  rejection = rejected_because.map(reason => ",\"rejected_because\":{json.quote(reason)}") else ""
+  "\{\"ran_at\":\"{ran_at}\",\"loads\":{measured}{rejection}}"
+}
+
+pub fn upload_reference(
+  client: TestClient,
+  ran_at: Str,
+  measured: Str,
+  rejected_because: Str? = none,
+) -> Reply {
+  client.post("/references", new_reference(ran_at, measured, rejected_because))
 }
 
 pub fn good_reference(client: TestClient, minute: Int) -> Reply {
@@ -135,8 +145,14 @@ pub fn withdraw_reference(client: TestClient, reference: Int) -> Reply {
   client.post("/references/{reference}/withdrawal", `{"reason":"Mistyped."}`)
 }
 
-pub fn replace_reference(client: TestClient, reference: Int, ran_at: Str, measured: Str) -> Reply {
-  replacement = "\{\"ran_at\":\"{ran_at}\",\"loads\":{measured}}"
+pub fn replace_reference(
+  client: TestClient,
+  reference: Int,
+  ran_at: Str,
+  measured: Str,
+  rejected_because: Str? = none,
+) -> Reply {
+  replacement = new_reference(ran_at, measured, rejected_because)
   body = "\{\"reason\":\"Mistyped.\",\"replacement\":{replacement}}"
   client.post("/references/{reference}/withdrawal", body)
 }

@@ -1264,34 +1264,7 @@ test "a replacement is judged by the standard of its own time" {
   })
 }
 
-// ## Correcting a standard
-
-// Follows README.md, and calls `watch` after each step that can change a point. The right standard
-// expects `lift`.
-fn correct_standard(otto: TestClient, starts_at: Text, lift: Str, watch: fn()) {
-  listed = otto.get("/references")
-  start = json.decode<Moment>(json.quote(starts_at))
-  newest_first = List
-    .filled_by(Size(listed.int_at("items.size")), at => "items.{at}")
-    .filter(item => time_at(listed, "{item}.ran_at") >= start)
-
-  for item in reverse newest_first {
-    expect withdraw_reference(admin(), listed.int_at("{item}.id")).status() == 200
-    watch()
-  }
-
-  expect set_standard(admin(), lift, starts_at).status() == 201
-  for item in reverse newest_first {
-    (ran_at, measured) = (listed.text_at("{item}.ran_at"), listed.json_at("{item}.loads"))
-    again = upload_reference(otto, ran_at, measured)
-    expect again.status() == 201
-    watch()
-    if listed.json_at(item).contains("rejected_because") {
-      _ = reject(otto, again.int_at("id"))
-      watch()
-    }
-  }
-}
+// ## Uploading a reference that's already rejected
 
 // Reference 2, at 10:00, has been rejected, so a good run at 09:30 has drifted. It was never
 // billed.
@@ -1303,11 +1276,104 @@ fn with_rejected_reference(scene: fn(TestClient, TestClient, Int)) {
   })
 }
 
+const loose: Str = "The balance was loose."
+
+// The verdict of the reference at this path, and who rejected it and why.
+fn rejection_at(reply: Reply, path: Str = "") -> Text {
+  ["has_passed", "rejected_by", "rejected_because"]
+    .map(field => reply.text_at("{path}{field}"))
+    .join(" ")
+}
+
+test "a reference that's uploaded with its rejection never passes, and is a failure like any other" {
+  with_rejected_reference((otto, ann, id) => {
+    _ = withdraw_reference(admin(), 2)
+    _ = standard_from("09:45", lift: "0.5")
+
+    again = upload_reference(otto, on_the_day("10:00"), loads(), loose)
+    expect again.status() == 201 and judgment(again) == (2, false)
+    expect rejection_at(again) == "false 2 {loose}"
+    expect again.json_at("points") == `{"accepted":[],"reopened":[1,2,3]}`
+    expect statuses(ann, id) == "drifted drifted drifted"
+    expect entries(ann, id) == "charged ; credited "
+
+    refusal = reject(otto, 3)
+    expect refusal.status() == 409 and refusal.text_at("code") == "already_failed"
+    expect withdraw_reference(otto, 3).status() == 403
+  })
+}
+
+test "a replacement may arrive rejected, and so may a reference that would have failed anyway" {
+  with_rejected_reference((otto, ann, id) => {
+    reply = replace_reference(admin(), 2, on_the_day("10:05"), loads(), "It was still loose.")
+    expect rejection_at(reply, "replacement.") == "false 1 It was still loose."
+    expect statuses(ann, id) == "drifted drifted drifted"
+    expect entries(ann, id) == "charged ; credited "
+
+    drifted = upload_reference(otto, on_the_day("11:00"), loads("0.55"), loose)
+    expect drifted.status() == 201 and rejection_at(drifted) == "false 2 {loose}"
+    expect rejection_at(ann.get("/references"), "items.0.") == "false 2 {loose}"
+  })
+}
+
+test "a rejection that comes with its reference is a reason of 1 to 1,000 characters" {
+  between_passes((otto, _, _) => {
+    time = on_the_day("11:00")
+    for reason in ["", "x".repeat(1_001)] {
+      expect refused_field(upload_reference(otto, time, loads(), reason)) == "rejected_because"
+      expect refused_field(replace_reference(otto, 2, time, loads(), reason))
+        == "replacement.rejected_because"
+    }
+
+    expect upload_reference(otto, time, loads(), "é".repeat(1_000)).status() == 201
+  })
+}
+
+// ## Correcting a standard
+
+// Follows README.md, and calls `watch` after each step that can change a point. The right standard
+// expects `lift`.
+fn correct_standard(otto: TestClient, starts_at: Text, lift: Str, watch: fn()) {
+  listed = otto.get("/references")
+  start = json.decode<Moment>(json.quote(starts_at))
+  newest_first = List
+    .filled_by(Size(listed.int_at("items.size")), at => "items.{at}")
+    .filter(item => time_at(listed, "{item}.ran_at") >= start)
+
+  for item in newest_first {
+    expect withdraw_reference(admin(), listed.int_at("{item}.id")).status() == 200
+    watch()
+  }
+
+  expect set_standard(admin(), lift, starts_at).status() == 201
+  for item in reverse newest_first {
+    (ran_at, measured) = (listed.text_at("{item}.ran_at"), listed.json_at("{item}.loads"))
+    reason = json.parse(listed.json_at(item)).at("rejected_because").opt_text()
+    expect upload_reference(otto, ran_at, measured, reason).status() == 201
+    watch()
+  }
+}
+
 test "correcting a standard doesn't bill for a run that a rejected reference had spoiled" {
   with_rejected_reference((otto, ann, id) => {
     correct_standard(otto, on_the_day("09:45"), "0.5", () => {})
     expect statuses(ann, id) == "drifted drifted drifted"
     expect bill(ann, id) == "0.00 of 37.50, 3 free"
+  })
+}
+
+test "a failure that's withdrawn after the pass that follows it, and uploaded first, gives no result" {
+  with_order((otto, ann, id) => {
+    _ = reference_at(otto, "09:00")
+    _ = good_run_at(otto, id, "09:30")
+    _ = reference_at(otto, "10:00", lift: "0.55")
+    _ = reference_at(otto, "11:00")
+
+    correct_standard(otto, on_the_day("09:45"), "0.5", () => { expect results(ann, id).is_empty() })
+    expect rows(ann.get("/references"), "items", ["id", "standard_id"])
+      == ["5 2", "3 1", "4 2", "2 1", "1 1"]
+    expect statuses(ann, id) == "drifted drifted drifted"
+    expect entries(ann, id) == "charged ; credited "
   })
 }
 
@@ -1514,11 +1580,19 @@ test "the database refuses a point that's accepted on a drifted reading, or that
 }
 
 // Adds a reference, and leaves the points as they are.
-fn verdict_on_reference(minute: Int, measured: Str, has_passed: Bool, standard: Int = 1) -> Text {
+fn verdict_on_reference(
+  minute: Int,
+  measured: Str,
+  has_passed: Bool,
+  standard: Int = 1,
+  rejected_by: Int? = none,
+  rejected_because: Str? = none,
+) -> Text {
   verdict_on("""
     with logged as (insert into tunnel_log values ({time_of(minute)}::text::timestamptz) returning *)
-    insert into reference (ran_at, standard_id, lift, drag, moment, has_passed)
-    select ran_at, {standard}, lift, drag, moment, {has_passed}
+    insert into reference
+      (ran_at, standard_id, lift, drag, moment, has_passed, rejected_by, rejected_because)
+    select ran_at, {standard}, lift, drag, moment, {has_passed}, {rejected_by}, {rejected_because}
     from logged, json_to_record({measured}::text::json) as (lift numeric, drag numeric, moment numeric)
     """)
 }
@@ -1526,14 +1600,27 @@ fn verdict_on_reference(minute: Int, measured: Str, has_passed: Bool, standard: 
 test "the database refuses a reference whose verdict isn't its standard's" {
   with_history((_, _) => {
     for drifted in [loads(lift: "0.489999"), loads(drag: "0.031001"), loads(moment: "-0.105001")] {
-      expect verdict_on_reference(40, drifted, true) == "reference_meets_its_standard"
+      expect verdict_on_reference(40, drifted, true) == "reference_is_judged_or_rejected"
     }
 
-    expect verdict_on_reference(40, loads("0.5100001"), true) == "reference_meets_its_standard"
+    expect verdict_on_reference(40, loads("0.5100001"), true) == "reference_is_judged_or_rejected"
 
     at_limits = loads("0.49", "0.031", "-0.105")
-    expect verdict_on_reference(40, at_limits, false) == "reference_meets_its_standard"
+    expect verdict_on_reference(40, at_limits, false) == "reference_is_judged_or_rejected"
     expect verdict_on_reference(40, at_limits, true) == "saved"
+  })
+}
+
+test "the database takes a reference that arrives rejected only as a failure, with who and why" {
+  with_history((_, _) => {
+    expect verdict_on_reference(40, loads(), true, 1, 2, loose) == "rejected_has_failed"
+    expect verdict_on_reference(40, loads(), false, 1, 2, none) == "reference_is_judged_or_rejected"
+    for has_passed in [true, false] {
+      expect verdict_on_reference(40, loads(), has_passed, 1, none, loose)
+        == "reference_is_judged_or_rejected"
+    }
+
+    expect verdict_on_reference(40, loads(), false, 1, 2, loose) == "saved"
   })
 }
 
@@ -1815,14 +1902,20 @@ type Aim =
 // A run aims at 0 and 2 degrees at 50 m/s, and at 0 degrees at 60 m/s.
 data Plan { is_second_order: Bool, is_flaps: Bool, aims: [Aim; 3] }
 
-// `replacement` is a minute and whether it passes, and is only sent for a reference.
-data Withdrawal { minute: Minute, is_by_admin: Bool = true, replacement: (Minute, Bool)? = none }
+// `replacement` is a minute and whether it meets its standard, and is only sent for a reference.
+data Withdrawal {
+  minute: Minute,
+  is_by_admin: Bool = true,
+  replacement: (Minute, Bool)? = none,
+  is_replacement_rejected: Bool = false,
+}
 
 // A reference passes or drifts by the standard of its day. A standard may be sent without a start.
 type Action =
   | pass(Minute)
   | drift(Minute)
   | reject(Minute)
+  | arrive_rejected(Minute)
   | run(Minute, Plan)
   | standard(Minute?)
   | withdraw(Withdrawal)
@@ -1969,15 +2062,21 @@ fn send_standard(start: Minute?, edit plain: Model) {
   expect admin().get("/standards").int_at("items.size") == plain.starts.size
 }
 
-fn send_reference(otto: TestClient, minute: Int, lift_error: Int, plain: Model) -> Reply {
+fn send_reference(
+  otto: TestClient,
+  minute: Int,
+  lift_error: Int,
+  plain: Model,
+  rejected_because: Str? = none,
+) -> Reply {
   position = plain.standard_at(minute)
   lift = thousandths(lift_of_standard(position) + lift_error)
-  reply = upload_reference(otto, time_of(minute), loads(lift))
+  reply = upload_reference(otto, time_of(minute), loads(lift), rejected_because)
   if reply.status() != 201 { return reply }
 
   standards = admin().get("/standards")
   id = standards.int_at("items.{plain.starts.size - 1 - position}.id")
-  expect judgment(reply) == (id, lift_error <= 10)
+  expect judgment(reply) == (id, lift_error <= 10 and rejected_because is none)
   reply
 }
 
@@ -2005,7 +2104,8 @@ fn send_withdrawal(
     (_, none) => withdraw_reference(client, id)
     (_, some((at, passes))) => {
       lift = lift_of_standard(plain.standard_at(at)) + if passes { 5 } else { 20 }
-      replace_reference(client, id, time_of(at), loads(thousandths(lift)))
+      rejected_because: Str? = if wanted.is_replacement_rejected { loose } else { none }
+      replace_reference(client, id, time_of(at), loads(thousandths(lift)), rejected_because)
     }
   }
 
@@ -2015,7 +2115,8 @@ fn send_withdrawal(
   if reply.status() != 200 { return }
 
   if replacement is some((at, _)) { ids[at] = reply.int_at("replacement.id") }
-  expect reply.json_at("points") == json.encode(plain.withdraw(minute, replacement))
+  judged = replacement.map(((at, passes)) => (at, passes and not wanted.is_replacement_rejected))
+  expect reply.json_at("points") == json.encode(plain.withdraw(minute, judged))
 }
 
 // Takes the action in both the server and the model. `ids` has each upload's id by its minute.
@@ -2023,6 +2124,7 @@ fn act(otto: TestClient, action: Action, edit plain: Model, edit ids: Map<Int, I
   (minute, event, reply) = match action {
     :pass(at) => (at, Event.reference(true), send_reference(otto, at, 5, plain))
     :drift(at) => (at, Event.reference(false), send_reference(otto, at, 20, plain))
+    :arrive_rejected(at) => (at, Event.reference(false), send_reference(otto, at, 5, plain, loose))
     :reject(at) if plain.minutes[at] is not some(:reference(_)) => return
     :reject(at) =>
       (at, Event.reference(false), reject(otto, ids.get(at) else panic("it has an id")))

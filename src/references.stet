@@ -75,7 +75,8 @@ fn list_standards(_: SignedIn<Text>, paging: Paging) -> Page<SavedStandard> {
   db.page<SavedStandard>(access.standards(), "id desc", paging.page())
 }
 
-data NewReference is Json { ran_at: Moment, loads: MeasuredLoads }
+// One that arrives with its rejection never counts as passing, even for a moment.
+data NewReference is Json { ran_at: Moment, loads: MeasuredLoads, rejected_because: Reason? = none }
 
 data Reference is Json, Row {
   id: Id<References>,
@@ -108,12 +109,15 @@ fn judge_and_store(turn: Turn, edit tx: Tx, new: NewReference) -> Reference {
   in_force = standard_at(edit tx, new.ran_at)
     else fail error.conflict("an admin has to set the standard first", code: "no_standard")
 
+  rejected_by = new.rejected_because.map(_ => turn.account_id())
+  has_passed = rejected_by is none and in_force.standard.is_met_by(new.loads)
+
   tunnel_log.enter(turn, edit tx, new.ran_at)
   row.required(tx.execute_one<Reference>("""
     insert into {access.all_references(turn)}
-      (ran_at, standard_id, lift, drag, moment, has_passed)
+      (ran_at, standard_id, lift, drag, moment, has_passed, rejected_by, rejected_because)
     values ({new.ran_at}, {in_force.id}, {new.loads.lift}, {new.loads.drag}, {new.loads.moment},
-      {in_force.standard.is_met_by(new.loads)})
+      {has_passed}, {rejected_by}, {new.rejected_because})
     returning *
     """))
 }
@@ -132,7 +136,7 @@ fn reject_reference(staff: Staff<Text>, edit tx: Tx, id: Int, rejection: Rejecti
 
   reference = row.required(tx.execute_one<Reference>("""
     update {references}
-    set has_passed = false, rejected_by = {access.account_id(staff)}, rejected_because = {rejection.reason}
+    set has_passed = false, rejected_by = {turn.account_id()}, rejected_because = {rejection.reason}
     where id = {id} returning *
     """))
 
@@ -169,7 +173,7 @@ fn withdraw_reference(
 
   reference = row.required(tx.execute_one<Reference>("""
     update {references}
-    set is_withdrawn = true, withdrawn_by = {access.account_id(staff)},
+    set is_withdrawn = true, withdrawn_by = {turn.account_id()},
       withdrawn_because = {withdrawal.reason}, withdrawn_at = {turn.began_at}
     where id = {id} returning *
     """))

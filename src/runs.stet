@@ -109,7 +109,7 @@ fn withdraw_run(
 
   run = row.required(tx.execute_one<Run>("""
     update {runs}
-    set is_withdrawn = true, withdrawn_by = {access.account_id(staff)},
+    set is_withdrawn = true, withdrawn_by = {turn.account_id()},
       withdrawn_because = {withdrawal.reason}, withdrawn_at = {turn.began_at}
     where id = {run_id} returning *
     """))
