@@ -1455,6 +1455,56 @@ test "one bad reference among good ones spoils its points all through a correcti
   try_correction(filed, 1, true)
 }
 
+// ## Uploading again under the same key
+
+fn under_key(client: TestClient, key: Str) -> TestClient {
+  client.with_header("idempotency-key", key)
+}
+
+// A repeat has to have the first reply's status and body.
+fn whole(reply: Reply) -> Text { "{reply.status()} {reply.body}" }
+
+fn expect_already_withdrawn(reply: Reply) {
+  expect reply.status() == 409 and reply.text_at("code") == "already_withdrawn"
+}
+
+test "a reference that's been withdrawn is refused under its old key, and stored under a new one" {
+  with_order((otto, ann, id) => {
+    for time in ["09:00", "11:00"] { _ = reference_at(otto, time) }
+    _ = good_run_at(otto, id, "09:30")
+
+    by_file = under_key(otto, "reference-1000.json")
+    first = reference_at(by_file, "10:00", lift: "0.55")
+    expect first.status() == 201
+    expect whole(reference_at(by_file, "10:00", lift: "0.55")) == whole(first)
+
+    expect withdraw_reference(admin(), 3).json_at("points.accepted") == "[1,2,3]"
+    expect_already_withdrawn(reference_at(by_file, "10:00", lift: "0.55"))
+    expect ann.get("/references").int_at("items.size") == 3
+
+    again = reference_at(under_key(otto, "reference-1000.json-2"), "10:00", lift: "0.55")
+    expect again.status() == 201 and again.json_at("points.reopened") == "[1,2,3]"
+    expect ann.get("/references").int_at("items.size") == 4
+  })
+}
+
+test "a run that's been withdrawn is refused under its old key, and its withdrawal can be repeated" {
+  between_passes((otto, ann, id) => {
+    (by_file, withdrawing) = (under_key(otto, "run-0930.json"), under_key(otto, "withdraw-0930"))
+    _ = good_run_at(by_file, id, "09:30")
+    first = withdraw_run(withdrawing, id, 1)
+    expect first.status() == 200 and whole(withdraw_run(withdrawing, id, 1)) == whole(first)
+
+    expect_already_withdrawn(good_run_at(by_file, id, "09:30"))
+    expect statuses(ann, id) == "not_run not_run not_run"
+    expect bill(ann, id) == "0.00 of 37.50, 0 free"
+
+    expect good_run_at(under_key(otto, "run-0930.json-2"), id, "09:30").status() == 201
+    expect bill(ann, id) == "37.50 of 37.50, 0 free"
+    expect_already_withdrawn(good_run_at(by_file, id, "09:30"))
+  })
+}
+
 // ## The database's own rules
 
 // Sends statements in one transaction, as a faulty route would. Returns the name of the constraint
