@@ -1505,6 +1505,81 @@ test "a run that's been withdrawn is refused under its old key, and its withdraw
   })
 }
 
+type Nth = Int where 1 <= it <= 3
+
+// An upload is of the nth time, and the others are of the nth id.
+type Write =
+  | run(Nth)
+  | reference(Nth)
+  | reject(Nth)
+  | withdraw_run(Nth)
+  | withdraw_reference(Nth)
+  | replace(Nth)
+
+type Writes = List<Write> where it.size <= 6
+
+// Each write has a key of its own, so sending it again is a repeat.
+fn Write.send(self, order: Int) -> Reply {
+  client = under_key(admin(), "{self}")
+  match self {
+    :run(n) => run_angles(client, order, n * 10 + 5, ["0"])
+    :reference(n) => good_reference(client, n * 10)
+    :reject(n) => reject(client, n)
+    :withdraw_run(n) => withdraw_run(client, order, n)
+    :withdraw_reference(n) => withdraw_reference(client, n)
+    :replace(n) => replace_reference(client, n, time_of(n * 10), loads())
+  }
+}
+
+// Whether the run or the reference in an upload's reply is listed, and isn't withdrawn.
+fn Write.stands(self, order: Int, reply: Reply) -> Bool {
+  listed = admin().get(if self is :run(_) { "/orders/{order}/runs" } else { "/references" })
+  at = rows(listed, "items", ["id"]).find(reply.json_at("id")) else return false
+  not listed.json_at("items.{at}").contains("withdrawn_at")
+}
+
+fn all_that_is_stored(order: Int) -> List<Text> {
+  ["/references", "/orders/{order}/runs", "/orders/{order}/bill"].map(
+    path => admin().get(path).body
+  )
+}
+
+// Sends two references and a run between them, then these, and then all of them again.
+fn try_repeats(writes: [Write]) {
+  all = [Write.reference(1), :reference(2), :run(1)].list() + writes
+  with_order((_, _, id) => {
+    var firsts = Map<Write, Reply>()
+    for write in all + all {
+      before = all_that_is_stored(id)
+      reply = write.send(id)
+      if reply.status() == 201 { expect write.stands(id, reply) }
+
+      if firsts.get(write) is some(first) {
+        if first.status() == 201 and not write.stands(id, first) {
+          expect_already_withdrawn(reply)
+        } else {
+          expect whole(reply) == whole(first)
+        }
+
+        expect all_that_is_stored(id) == before
+      } else if reply.status() < 300 {
+        firsts[write] = reply
+      }
+    }
+  })
+}
+
+test "whatever is repeated, a 201 names an upload that stands, and all else gets its first reply" (
+  writes: Writes,
+) {
+  set_time_limit(5m)
+  try_repeats(writes)
+}
+
+test "a rejection and a replacement get their first replies, after their references are withdrawn" {
+  try_repeats([:reject(1), :withdraw_reference(1), :replace(2), :withdraw_reference(3)])
+}
+
 // ## The database's own rules
 
 // Sends statements in one transaction, as a faulty route would. Returns the name of the constraint
