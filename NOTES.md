@@ -24,6 +24,7 @@ There are none.
 11. No measurement is ever edited or erased, and orders and standards can't be changed or canceled.
 12. Correcting a standard as README.md says never gives me, or bills me for, a point that is accepted
     neither before the correction nor after it.
+13. When an upload gets 201, the run or reference in its reply is stored, and isn't withdrawn.
 
 ## Other rules
 
@@ -75,6 +76,8 @@ There are none.
 - A reference's withdrawal and its replacement are one step, so points, charges and credits go
   straight from how they stood before to how they stand after both. If the replacement would be
   refused as an upload, the request gets that refusal and changes nothing.
+- Repeating a rejection or a withdrawal under its key gets the first reply, even if that reference or
+  its replacement has since been withdrawn.
 - An order keeps the price at which it was placed.
 - A point is charged when it's accepted, unless it has a charge that hasn't been credited. Repeating
   an accepted point takes a new order, and is billed.

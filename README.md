@@ -53,6 +53,9 @@ What's withdrawn counts for nothing, and its time is free again. It stays listed
 it, why and when. A charged point is credited if that takes it out of `accepted` or back to
 `not_run`, and is charged again when it's next accepted. These go on from the example above.
 
+**Uploading anything again takes a new `idempotency-key`,** if you send one. Under the key of an
+upload that has been withdrawn, it gets 409 `already_withdrawn`, and nothing is stored.
+
 **A run.** Withdraw it, and upload it again, to any order.
 
     api $OTTO /orders/1/runs/1/withdrawal '{"reason": "This was the sweep at 4 degrees."}'
@@ -73,9 +76,10 @@ since any other can give out drifted points and bill for them.
    arrived while a failure was withdrawn would accept the points that it had spoiled.
 2. As an admin, withdraw every reference from that start on, **newest first**, with no replacement.
 3. Add the right standard.
-4. Upload those references again, **oldest first**. Take them from their files, since the list
-   rounds them. Send each one that had been rejected with its reason, as `rejected_because`. It's then
-   stored as rejected by you, and never counts as passing.
+4. Upload those references again under new keys, **oldest first**, and see that each gets 201 before
+   you send the next. Take them from their files, since the list rounds them. Send each one that had
+   been rejected with its reason, as `rejected_because`. It's then stored as rejected by you, and
+   never counts as passing.
 
 For example:
 
@@ -119,9 +123,12 @@ Operators and admins are staff, and see every order. An aerodynamicist sees only
 A point is `not_run`, `awaiting_reference` or `accepted`, or is owed as a free repeat because it's
 `out_of_tolerance`, `drifted` or has `no_reference_before` it.
 
-A list takes `limit`, and `after` with the last page's `next`. Send an `idempotency-key` header with
-a write to make a retry safe. An order may have 200 lines, whose sweeps add up to 5,000 points, and
-any number of runs. A run may have 1,000 readings, in up to 3 MB.
+A list takes `limit`, and `after` with the last page's `next`. An order may have 200 lines, whose
+sweeps add up to 5,000 points, and any number of runs. A run may have 1,000 readings, in up to 3 MB.
+
+Send an `idempotency-key` header with a write to make a retry safe. A repeat gets the first reply,
+unless it's of an upload that has since been withdrawn. Each account's keys are remembered for 24
+hours, and after that a repeat is taken as a new request.
 
 An order's speeds are 0 to 10,000 m/s and its angles are within ±360 degrees. A standard's
 coefficients are within ±1,000. What a run or a reference measured may be anything within

@@ -113,6 +113,10 @@ pub fn references() -> sql.Rows<References> { References.rows().read_only() }
 // A withdrawn reference stays on the record, but counts for nothing.
 pub fn counted_references() -> sql.Rows<References> { references().where("not is_withdrawn") }
 
+pub fn is_reference_withdrawn(id: Int) -> Bool {
+  row.required(db.one<Bool>("select is_withdrawn from {references()} where id = {id}"))
+}
+
 pub fn standards_for_admin(_: Admin, _: Turn) -> sql.Writable<Standards, sql.Everyone> {
   Standards.rows()
 }
@@ -197,6 +201,13 @@ pub fn all_runs(turn: Turn) -> sql.Writable<Runs, sql.Everyone> {
 // A withdrawn run stays on the record, but counts for nothing.
 pub fn counted_runs(turn: Turn) -> sql.Rows<Runs> {
   all_runs(turn).read_only().where("not is_withdrawn")
+}
+
+data Withdrawable is Row { is_withdrawn: Bool }
+
+// This reaches anyone's run, so the id has to come from a reply that the caller may see.
+pub fn is_run_withdrawn(id: Int) -> Bool {
+  row.required(Runs.whole(Orders.whole()).any_owner_lookup<Withdrawable>("id", id)).is_withdrawn
 }
 
 pub fn all_readings(turn: Turn) -> sql.Writable<Readings, sql.Everyone> {

@@ -15,6 +15,7 @@ import ./database
 import ./orders
 import ./references
 import ./remaining
+import ./repeated_uploads
 import ./runs
 
 fn add_routes(edit router: http.Router<Text>) {
@@ -64,6 +65,7 @@ fn main() {
         request => access.sign_in(request, admin_token),
         http.json_errors,
         add_routes,
+        order: repeated_uploads.RefuseWithdrawn {},
       )
     }
   })

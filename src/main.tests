@@ -1505,6 +1505,21 @@ test "a run that's been withdrawn is refused under its old key, and its withdraw
   })
 }
 
+test "a key is remembered for 24 hours, and only for the account that sent it" {
+  with_order((otto, _, _) => {
+    by_file = under_key(otto, "reference-1000.json")
+    _ = reference_at(by_file, "10:00")
+    _ = withdraw_reference(otto, 1)
+    expect reference_at(under_key(admin(), "reference-1000.json"), "10:00").int_at("id") == 2
+    _ = withdraw_reference(otto, 2)
+
+    wait(23h + 59m)
+    expect_already_withdrawn(reference_at(by_file, "10:00"))
+    wait(2m)
+    expect reference_at(by_file, "10:00").int_at("id") == 3
+  })
+}
+
 type Nth = Int where 1 <= it <= 3
 
 // An upload is of the nth time, and the others are of the nth id.
@@ -2476,6 +2491,21 @@ test "a run that arrives together with a withdrawal leaves each point paid for o
     expect replies[0].json_at("points.credited") == replies[1].json_at("points.accepted")
     expect column(ann.get("/orders/{id}/results"), "run_id") == "2 2 2"
     expect bill(ann, id) == "37.50 of 37.50, 0 free"
+  })
+}
+
+test "a repeat that arrives together with its upload's withdrawal stores nothing" {
+  between_passes((otto, ann, id) => {
+    by_file = under_key(otto, "run-0930.json")
+    first = good_run_at(by_file, id, "09:30")
+    replies = simulate(only: [], () => tasks.map_index(2, i => {
+      if i == 0 { withdraw_run(otto, id, 1) } else { good_run_at(by_file, id, "09:30") }
+    }))
+
+    expect replies[0].status() == 200
+    if whole(replies[1]) != whole(first) { expect_already_withdrawn(replies[1]) }
+    expect column(ann.get("/orders/{id}/runs"), "withdrawn_by") == "2"
+    expect bill(ann, id) == "0.00 of 37.50, 0 free"
   })
 }
 

@@ -1,0 +1,40 @@
+// A write that's repeated under its idempotency key gets its first reply, and its handler isn't
+// run. Once an upload has been withdrawn, that reply would say that it's stored.
+import error
+import json { Json }
+import server/http { Order, UsualOrder }
+import ./access
+
+// Answers as usual, except that the repeat of a withdrawn upload gets 409.
+pub data RefuseWithdrawn {}
+
+pub RefuseWithdrawn is Order<Text> {
+  fn answer(self, edit arrived: http.Arrived<Text>, steps: http.OrderSteps<Text>) -> http.Response {
+    response = UsualOrder {}.answer(edit arrived, steps)
+    if not response.is_repeat or response.status != 201 { return response }
+
+    route = arrived.require_route()
+    is_withdrawn = match arrived.pattern(route) {
+      "/references" => access.is_reference_withdrawn(id_in(response))
+      "/orders/:id/runs" => access.is_run_withdrawn(id_in(response))
+      else => false
+    }
+
+    if is_withdrawn {
+      fail error.conflict(
+        "that upload has been withdrawn, so send it again under a new key",
+        code: "already_withdrawn",
+      )
+    }
+
+    response
+  }
+}
+
+data Stored is Json { id: Int }
+
+fn id_in(response: http.Response) -> Int {
+  body = response.bytes() else panic("an upload's reply has no token to hide")
+  stored = json.decode<Stored>(body) catch _ { panic("an upload's reply has its id") }
+  stored.id
+}
