@@ -30,8 +30,13 @@ pub fn loads(lift: Str = "0.5", drag: Str = "0.03", moment: Str = "-0.1") -> Tex
   "\{\"lift\":{lift},\"drag\":{drag},\"moment\":{moment}}"
 }
 
-pub fn set_standard(client: TestClient, lift: Str = "0.5", starts_at: Text? = none) -> Reply {
-  limits = `"lift_limit":0.01,"drag_limit":0.001,"moment_limit":0.005`
+pub fn set_standard(
+  client: TestClient,
+  lift: Str = "0.5",
+  starts_at: Text? = none,
+  lift_limit: Str = "0.01",
+) -> Reply {
+  limits = "\"lift_limit\":{lift_limit}," + `"drag_limit":0.001,"moment_limit":0.005`
   start = if starts_at is some(time) { ",\"starts_at\":\"{time}\"" } else { "" }
   client.post("/standards", "\{\"expected\":{loads(lift)},{limits}{start}}")
 }

@@ -1455,6 +1455,26 @@ test "one bad reference among good ones spoils its points all through a correcti
   try_correction(filed, 1, true)
 }
 
+// Where README.md says to start the correction of the first standard.
+fn start_for_first_standard() -> Text {
+  rows(admin().get("/references"), "items", ["ran_at"]).last() else panic("there's a reference")
+}
+
+test "a mistyped first standard doesn't judge an earlier reference that arrives after its correction" {
+  with_server(() => {
+    _ = set_standard(admin(), lift_limit: "0.1")
+    (otto, ann) = (add_account("otto", :operator), add_account("ann", :aerodynamicist))
+    id = place_order(ann, [line("clean", 50, 0, 4)]).int_at("id")
+    _ = reference_at(otto, "11:00")
+    correct_standard(otto, start_for_first_standard(), "0.5", () => {})
+
+    expect judgment(reference_at(otto, "09:00", lift: "0.55")) == (2, false)
+    _ = good_run_at(otto, id, "09:30")
+    expect statuses(ann, id) == "drifted drifted drifted"
+    expect bill(ann, id) == "0.00 of 37.50, 3 free"
+  })
+}
+
 // ## Uploading again under the same key
 
 fn under_key(client: TestClient, key: Str) -> TestClient {
