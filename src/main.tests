@@ -1332,8 +1332,15 @@ test "a rejection that comes with its reference is a reason of 1 to 1,000 charac
 // ## Correcting a standard
 
 // Follows README.md, and calls `watch` after each step that can change a point. The right standard
-// expects `lift`.
-fn correct_standard(otto: TestClient, starts_at: Text, lift: Str, watch: fn()) {
+// expects `lift`, and `later` has the start and the lift of each that was added after the mistyped
+// one.
+fn correct_standard(
+  otto: TestClient,
+  starts_at: Text,
+  lift: Str,
+  later: [(Text, Text)] = [],
+  watch: fn(),
+) {
   listed = otto.get("/references")
   start = json.decode<Moment>(json.quote(starts_at))
   newest_first = List
@@ -1346,6 +1353,10 @@ fn correct_standard(otto: TestClient, starts_at: Text, lift: Str, watch: fn()) {
   }
 
   expect set_standard(admin(), lift, starts_at).status() == 201
+  for (its_start, its_lift) in later {
+    expect set_standard(admin(), its_lift, its_start).status() == 201
+  }
+
   for item in reverse newest_first {
     (ran_at, measured) = (listed.text_at("{item}.ran_at"), listed.json_at("{item}.loads"))
     reason = json.parse(listed.json_at(item)).at("rejected_because").opt_text()
@@ -1473,6 +1484,53 @@ test "a mistyped first standard doesn't judge an earlier reference that arrives 
     expect statuses(ann, id) == "drifted drifted drifted"
     expect bill(ann, id) == "0.00 of 37.50, 3 free"
   })
+}
+
+type Position = Int where 0 <= it < 3
+
+// One of three standards is mistyped, and is corrected when there's one reference, at `stored`.
+fn try_mistyped(starts: [Minute; 3], mistyped: Position, stored: Minute) {
+  typed_right = Model { points: [], minutes: [], starts: starts.list().map(start => Int(start)) }
+  lifts = [0, 1, 2].map(at => thousandths(lift_of_standard(at)))
+  with_server(() => {
+    for at, start in starts {
+      _ = set_standard(admin(), if at == mistyped { "5.2" } else { lifts[at] }, time_of(start))
+    }
+
+    _ = upload_reference(admin(), time_of(stored), loads(lifts[typed_right.standard_at(stored)]))
+
+    start = if mistyped == 0 { start_for_first_standard() } else { time_of(starts[mistyped]) }
+    later = [0, 1, 2].filter(at => at > mistyped).map(at => (time_of(starts[at]), copy lifts[at]))
+    correct_standard(admin(), start, lifts[mistyped], later, () => {})
+
+    // Each of these meets only the standard that should have been in force.
+    for minute in 0..minute_of_scene {
+      if minute == stored { continue }
+      _ = upload_reference(admin(), time_of(minute), loads(lifts[typed_right.standard_at(minute)]))
+    }
+
+    listed = admin().get("/references")
+    counted = List
+      .filled_by(Size(listed.int_at("items.size")), at => listed.json_at("items.{at}"))
+      .filter(item => not item.contains("withdrawn_at"))
+    expect counted.size == minute_of_scene
+      and counted.all(item => item.contains(`"has_passed":true`))
+  })
+}
+
+test "after a correction, every reference is judged as if the standard had been typed right" (
+  starts: [Minute; 3],
+  mistyped: Position,
+  stored: Minute,
+) {
+  set_time_limit(5m)
+  try_mistyped(starts, mistyped, stored)
+}
+
+test "any of three standards can be corrected, whether they start in order or not" {
+  set_time_limit(5m)
+  starts: [Minute; 3] = each([3, 6, 9], [9, 6, 3])
+  try_mistyped(starts, each(0..3), 4)
 }
 
 // ## Uploading again under the same key
