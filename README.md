@@ -69,13 +69,21 @@ charged in between. Only an admin may withdraw one that has failed or been rejec
     api $OTTO /references/2/withdrawal '{"reason": "The lift was mistyped.", "replacement":
       {"ran_at": "2027-01-04T10:00:00Z", "loads": {"lift": 0.505, "drag": 0.03, "moment": -0.1}}}'
 
-**A standard** can't be changed, but a new one with the same start takes its place. Keep to this order,
-since any other can give out drifted points and bill for them.
+**A standard** can't be changed, but a new one takes its place. First choose its start:
+
+- Usually that's the mistyped one's. If a standard that was added after it starts earlier, use the
+  earliest such start.
+- The first standard also judges references from before its start, and so does one whose `starts_at`
+  is null. Such a reference may yet arrive, so **start before the tunnel's first run**, as with
+  `2000-01-01T00:00:00Z`. The earliest reference that's stored isn't early enough.
+
+Then keep to this order, since another can give out drifted points and bill for them.
 
 1. Have staff hold their other uploads, rejections and withdrawals until you've finished. A pass that
    arrived while a failure was withdrawn would accept the points that it had spoiled.
 2. As an admin, withdraw every reference from that start on, **newest first**, with no replacement.
-3. Add the right standard.
+3. Add the right standard. The last-added wins, so then add again any that were added after the
+   mistyped one, in the same order and with the same starts.
 4. Upload those references again under new keys, **oldest first**, and see that each gets 201 before
    you send the next. Take them from their files, since the list rounds them. Send each one that had
    been rejected with its reason, as `rejected_because`. It's then stored as rejected by you, and
@@ -93,10 +101,6 @@ For example:
     api $ADMIN_TOKEN /references/4/withdrawal '{"reason": "Its standard was mistyped."}'
     standard 0.52
     api $OTTO /references "$NOON"  # this passes
-
-The last-added standard wins, so if others were meant to follow the mistyped one, add them again
-before you upload. The first standard also judges references from before its start, so to correct
-that one, start at the earliest reference.
 
 ## Routes
 

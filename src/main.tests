@@ -1466,9 +1466,12 @@ test "one bad reference among good ones spoils its points all through a correcti
   try_correction(filed, 1, true)
 }
 
-// Where README.md says to start the correction of the first standard.
-fn start_for_first_standard() -> Text {
-  rows(admin().get("/references"), "items", ["ran_at"]).last() else panic("there's a reference")
+// Where README.md says to start the correction of the standard with this id.
+fn start_to_correct(mistyped: Int) -> Text {
+  oldest_first = rows(admin().get("/standards"), "items", ["starts_at"]).reversed()
+  starts = oldest_first[mistyped - 1..]
+  if mistyped == 1 or starts[0] == "null" { return "2000-01-01T00:00:00Z" }
+  starts.min() else panic("it has its own start")
 }
 
 test "a mistyped first standard doesn't judge an earlier reference that arrives after its correction" {
@@ -1477,12 +1480,25 @@ test "a mistyped first standard doesn't judge an earlier reference that arrives 
     (otto, ann) = (add_account("otto", :operator), add_account("ann", :aerodynamicist))
     id = place_order(ann, [line("clean", 50, 0, 4)]).int_at("id")
     _ = reference_at(otto, "11:00")
-    correct_standard(otto, start_for_first_standard(), "0.5", () => {})
+    correct_standard(otto, start_to_correct(1), "0.5", () => {})
 
     expect judgment(reference_at(otto, "09:00", lift: "0.55")) == (2, false)
     _ = good_run_at(otto, id, "09:30")
     expect statuses(ann, id) == "drifted drifted drifted"
     expect bill(ann, id) == "0.00 of 37.50, 3 free"
+  })
+}
+
+test "a mistyped standard from before there were starts judges nothing after its correction" {
+  saved: Sql = """
+    insert into standard (lift, drag, moment, lift_limit, drag_limit, moment_limit)
+      values (0.5, 0.03, -0.1, 0.01, 0.001, 0.005), (0.5, 0.03, -0.1, 0.1, 0.001, 0.005)
+    """
+
+  after_upgrade(database.Migrations.steps[..35], saved, () => {
+    _ = reference_at(admin(), "11:00")
+    correct_standard(admin(), start_to_correct(2), "0.5", () => {})
+    expect judgment(reference_at(admin(), "09:00", lift: "0.55")) == (3, false)
   })
 }
 
@@ -1499,9 +1515,8 @@ fn try_mistyped(starts: [Minute; 3], mistyped: Position, stored: Minute) {
 
     _ = upload_reference(admin(), time_of(stored), loads(lifts[typed_right.standard_at(stored)]))
 
-    start = if mistyped == 0 { start_for_first_standard() } else { time_of(starts[mistyped]) }
     later = [0, 1, 2].filter(at => at > mistyped).map(at => (time_of(starts[at]), copy lifts[at]))
-    correct_standard(admin(), start, lifts[mistyped], later, () => {})
+    correct_standard(admin(), start_to_correct(mistyped + 1), lifts[mistyped], later, () => {})
 
     // Each of these meets only the standard that should have been in force.
     for minute in 0..minute_of_scene {
