@@ -1688,6 +1688,36 @@ test "a rejection and a replacement get their first replies, after their referen
   try_repeats([:reject(1), :withdraw_reference(1), :replace(2), :withdraw_reference(3)])
 }
 
+// ## Who did what
+
+// Reference 2, at 10:00, has failed, so a good run at 09:30 has drifted.
+fn with_failed_reference(scene: fn(TestClient, TestClient, Int)) {
+  with_order((otto, ann, id) => {
+    _ = reference_at(otto, "09:00")
+    _ = good_run_at(otto, id, "09:30")
+    _ = reference_at(otto, "10:00", lift: "0.55")
+    scene(otto, ann, id)
+  })
+}
+
+test "a pass that's slipped in before a failure shows who uploaded it, and that it came later" {
+  with_failed_reference((otto, ann, _) => {
+    sent = Clock.now()
+    slipped = upload_reference(otto, "2027-01-04T09:59:59.999999Z", loads())
+    expect slipped.status() == 201 and slipped.json_at("points.accepted") == "[1,2,3]"
+
+    listed = ann.get("/references")
+    expect rows(listed, "items", ["id", "uploaded_by"]) == ["2 2", "3 2", "1 2"]
+    uploaded_at = time_at(listed, "items.1.uploaded_at")
+    expect time_at(listed, "items.0.uploaded_at") < sent <= uploaded_at <= Clock.now()
+    expect time_at(slipped, "uploaded_at") == uploaded_at
+
+    _ = withdraw_reference(admin(), 3)
+    fields = ["uploaded_by", "uploaded_at"]
+    expect rows(ann.get("/references"), "items", fields) == rows(listed, "items", fields)
+  })
+}
+
 // ## The database's own rules
 
 // Sends statements in one transaction, as a faulty route would. Returns the name of the constraint
