@@ -473,6 +473,26 @@ pub Migrations is db.Schema {
         """,
     ),
     db_rules.drop("reference_meets_its_standard"),
+
+    // These are null for the references that were already stored. An older build would leave them
+    // out of new ones, so it must not start.
+    db.step(
+      "add_reference_upload",
+      "alter table reference add uploaded_by bigint references account, add uploaded_at timestamptz",
+    ).block_rollback(),
+    db_rules.on_insert(
+      "reference_names_its_uploader",
+      "reference",
+      """
+        new.uploaded_at is not null
+          and exists (select 1 from account where id = new.uploaded_by and role in ('operator', 'admin'))
+        """,
+    ),
+    db_rules.on_update(
+      "reference_keeps_its_uploader",
+      "reference",
+      "(new.uploaded_by, new.uploaded_at) is not distinct from (old.uploaded_by, old.uploaded_at)",
+    ),
   ]
 }
 

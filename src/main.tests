@@ -922,7 +922,7 @@ test "measurements from before an upgrade are shown as they were" {
     update point set status = 'drifted'
     """
 
-  after_upgrade(database.Migrations.steps, saved, () => {
+  after_upgrade(database.Migrations.steps[..65], saved, () => {
     expect admin().get("/references").json_at("items.0.loads")
       == loads("-1000000000.000000", "999999999.999999", "0.000000")
     for time in ["09:00", "10:00"] { _ = reference_at(admin(), time) }
@@ -1854,8 +1854,10 @@ fn verdict_on_reference(
   verdict_on("""
     with logged as (insert into tunnel_log values ({time_of(minute)}::text::timestamptz) returning *)
     insert into reference
-      (ran_at, standard_id, lift, drag, moment, has_passed, rejected_by, rejected_because)
-    select ran_at, {standard}, lift, drag, moment, {has_passed}, {rejected_by}, {rejected_because}
+      (ran_at, standard_id, lift, drag, moment, has_passed, rejected_by, rejected_because,
+        uploaded_by, uploaded_at)
+    select ran_at, {standard}, lift, drag, moment, {has_passed}, {rejected_by}, {rejected_because},
+      2, now()
     from logged, json_to_record({measured}::text::json) as (lift numeric, drag numeric, moment numeric)
     """)
 }
@@ -1884,6 +1886,31 @@ test "the database takes a reference that arrives rejected only as a failure, wi
     }
 
     expect verdict_on_reference(40, loads(), false, 1, 2, loose) == "saved"
+  })
+}
+
+fn verdict_on_upload(uploaded_by: Int?, uploaded_at: Moment?) -> Text {
+  verdict_on("""
+    with logged as (insert into tunnel_log values ({time_of(40)}::text::timestamptz) returning *)
+    insert into reference (ran_at, standard_id, lift, drag, moment, has_passed, uploaded_by, uploaded_at)
+    select ran_at, 1, 0.5, 0.03, -0.1, true, {uploaded_by}, {uploaded_at} from logged
+    """)
+}
+
+test "the database has each new reference say which of the staff uploaded it and when, for good" {
+  with_history((_, _) => {
+    for account in [none, some(3)] {
+      expect verdict_on_upload(account, Clock.now()) == "reference_names_its_uploader"
+    }
+
+    expect verdict_on_upload(2, none) == "reference_names_its_uploader"
+    expect verdict_on_upload(2, Clock.now()) == "saved"
+
+    // A reference may be changed only by failing or withdrawing it, so these do that too.
+    expect verdict_on("update reference set has_passed = false, uploaded_by = 1 where id = 4")
+      == "reference_keeps_its_uploader"
+    expect verdict_on("update reference set {by_otto}, uploaded_at = null where id = 4")
+      == "reference_keeps_its_uploader"
   })
 }
 

@@ -10,8 +10,8 @@ LONG_TURN = """
     select pg_advisory_xact_lock(hashtext(current_schema() || '.tunnel'));
     select pg_sleep(33);
     with logged as (insert into tunnel_log values (clock_timestamp()) returning *)
-    insert into reference (ran_at, standard_id, lift, drag, moment, has_passed)
-    select ran_at, (select max(id) from standard), 0.5, 0.03, -0.1, true from logged"""
+    insert into reference (ran_at, standard_id, lift, drag, moment, has_passed, uploaded_by, uploaded_at)
+    select ran_at, (select max(id) from standard), 0.5, 0.03, -0.1, true, 2, ran_at from logged"""
 
 with server(), server(PORT + 1), ThreadPoolExecutor() as pool:
     otto, _ = open_tunnel()
