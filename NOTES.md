@@ -69,6 +69,8 @@ There are none.
 - Staff may reject a reference that had passed, which makes it a failed one. It never passes again.
 - A reference or a replacement that's sent with `rejected_because` is stored as rejected by its
   sender, whatever it measured. It's a failed one from the start.
+- A reference's `uploaded_by` and `uploaded_at` never change. One that was stored before those were
+  kept has neither.
 - A withdrawal is final. Withdrawing it again, or rejecting a withdrawn reference, gets 409
   `already_withdrawn`. An operator gets 403 for a failed reference, even if it's already withdrawn.
 - What's withdrawn stays listed as it was, with `withdrawn_by`, `withdrawn_because` and
@@ -85,7 +87,8 @@ There are none.
   `not_run`. Nothing else earns a credit, so a failed or rejected reference leaves the charge standing.
 - So a point that a failed replacement spoils is credited. A charge stands when its run is withdrawn,
   if a failure had already reopened the point and another attempt keeps it from `not_run`.
-- A bill lists every charge and credit ever made, by point and then oldest first. Those and
-  withdrawals are dated when their request's turn came, which is after any that were ahead of it.
+- A bill lists every charge and credit ever made, by point and then oldest first. Those, withdrawals
+  and references' uploads are dated when their request's turn came, which is after any that were
+  ahead of it.
 - A point that only awaits its closing reference isn't listed as remaining.
 - Orders, points and runs are numbered in sequence, so gaps in my ids show how much others order.

@@ -20,8 +20,11 @@ run tmp/main itself. `HOST` and `PORT` change the address, and `HOSTS` lists the
 
 Several copies of one build can share a database. Standards, runs, references, rejections and
 withdrawals take turns across them all. Each holds a connection while it waits, so if staff send more
-than a dozen at once, raise `SQL_POOL` from 16, or other requests will wait too. Stop the older
-copies before you start a newer build.
+than a dozen at once, raise `SQL_POOL` from 16, or other requests will wait too.
+
+**An upgrade can't be undone.** A newer build changes the database as it starts, and an older one may
+then refuse to start, or fail on what's stored. So stop the older copies and back the database up
+before you start a newer build.
 
 Once it's listening, this takes an order from start to finish:
 
@@ -101,6 +104,20 @@ For example:
     api $ADMIN_TOKEN /references/4/withdrawal '{"reason": "Its standard was mistyped."}'
     standard 0.52
     api $OTTO /references "$NOON"  # this passes
+
+## Who did what
+
+A reference shows who uploaded it and when, as `uploaded_by` and `uploaded_at`, unless it was stored
+before those were kept. It also has any `rejected_by` and `withdrawn_by`. Each is an account's id.
+
+**Staff's times are taken on trust.** Nothing checks a `ran_at` against the tunnel's own clock. An
+operator can't withdraw a failure, but can upload a pass that's dated just before it, which accepts and
+bills the points in front of it. An honest late upload looks the same, so that's allowed. Its
+`uploaded_at` shows that it came after the failure.
+
+**An admin can take any other stored account's token,** with `POST /accounts/:id/token`, and then act
+in that account's name. That's every account but 1, whose token is a setting. The holder's own token
+stops working, but no route shows who took it.
 
 ## Routes
 
@@ -209,6 +226,7 @@ that only a withdrawal returns a point to `not_run`.
 - A new reference has the standard that was in force when it ran. It passes exactly when it meets that
   and didn't arrive rejected. A failed one stays failed. A new standard starts after every reference
   that isn't withdrawn.
+- A new reference says which of the staff uploaded it and when, and that never changes.
 - A withdrawal says who, why and when, and never changes. For a failed reference, it names an admin.
 - A point that has been tried goes back to `not_run` only if all of its runs have been withdrawn.
 - Standards, orders and readings can't be edited, nor can a run except to withdraw it, a point's

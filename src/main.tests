@@ -1307,6 +1307,7 @@ test "a replacement may arrive rejected, and so may a reference that would have 
   with_rejected_reference((otto, ann, id) => {
     reply = replace_reference(admin(), 2, on_the_day("10:05"), loads(), "It was still loose.")
     expect rejection_at(reply, "replacement.") == "false 1 It was still loose."
+    expect reply.int_at("replacement.uploaded_by") == 1
     expect statuses(ann, id) == "drifted drifted drifted"
     expect entries(ann, id) == "charged ; credited "
 
@@ -1718,6 +1719,35 @@ test "a pass that's slipped in before a failure shows who uploaded it, and that 
   })
 }
 
+test "a replacement was uploaded by whoever withdrew its reference, at the same moment" {
+  with_failed_reference((_, _, _) => {
+    reply = replace_reference(add_account("ada", :admin), 2, on_the_day("10:00"), loads())
+    expect reply.int_at("uploaded_by") == 2 and reply.int_at("replacement.uploaded_by") == 4
+    expect reply.json_at("replacement.uploaded_at") == reply.json_at("withdrawn_at")
+  })
+}
+
+// Before uploaders were kept, references 1 and 2 passed at 09:00 and 10:00.
+const two_earlier_references: Sql = """
+  insert into standard (starts_at, lift, drag, moment, lift_limit, drag_limit, moment_limit)
+    values ('2027-01-04T08:00Z', 0.5, 0.03, -0.1, 0.01, 0.001, 0.005);
+  insert into tunnel_log values ('2027-01-04T09:00Z'), ('2027-01-04T10:00Z');
+  insert into reference (ran_at, standard_id, lift, drag, moment, has_passed)
+    select ran_at, 1, 0.5, 0.03, -0.1, true from tunnel_log order by ran_at
+  """
+
+test "references from before an upgrade show no uploader, even once they're rejected or withdrawn" {
+  after_upgrade(database.Migrations.steps[..65], two_earlier_references, () => {
+    expect verdict_on("update reference set has_passed = false, uploaded_by = 1 where id = 1")
+      == "reference_keeps_its_uploader"
+    expect reject(admin(), 1).status() == 200
+    expect replace_reference(admin(), 2, on_the_day("10:00"), loads()).status() == 200
+
+    listed = admin().get("/references")
+    expect [0, 1, 2].map(at => listed.json_at("items.{at}").count("uploaded_")) == [2, 0, 0]
+  })
+}
+
 // ## The database's own rules
 
 // Sends statements in one transaction, as a faulty route would. Returns the name of the constraint
@@ -1907,9 +1937,9 @@ test "the database has each new reference say which of the staff uploaded it and
     expect verdict_on_upload(2, Clock.now()) == "saved"
 
     // A reference may be changed only by failing or withdrawing it, so these do that too.
-    expect verdict_on("update reference set has_passed = false, uploaded_by = 1 where id = 4")
+    expect verdict_on("update reference set has_passed = false, uploaded_by = 1 where id > 3")
       == "reference_keeps_its_uploader"
-    expect verdict_on("update reference set {by_otto}, uploaded_at = null where id = 4")
+    expect verdict_on("update reference set {by_otto}, uploaded_at = null where id > 3")
       == "reference_keeps_its_uploader"
   })
 }

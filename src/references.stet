@@ -84,6 +84,8 @@ data Reference is Json, Row {
   standard_id: Int,
   loads: MeasuredLoads,
   has_passed: Bool,
+  uploaded_by: Int?,  // These two are none if it was stored before they were kept.
+  uploaded_at: Moment?,
   rejected_by: Int?,
   rejected_because: Text?,
   withdrawn_by: Int?,
@@ -115,9 +117,10 @@ fn judge_and_store(turn: Turn, edit tx: Tx, new: NewReference) -> Reference {
   tunnel_log.enter(turn, edit tx, new.ran_at)
   row.required(tx.execute_one<Reference>("""
     insert into {access.all_references(turn)}
-      (ran_at, standard_id, lift, drag, moment, has_passed, rejected_by, rejected_because)
+      (ran_at, standard_id, lift, drag, moment, has_passed, uploaded_by, uploaded_at,
+        rejected_by, rejected_because)
     values ({new.ran_at}, {in_force.id}, {new.loads.lift}, {new.loads.drag}, {new.loads.moment},
-      {has_passed}, {rejected_by}, {new.rejected_because})
+      {has_passed}, {turn.account_id()}, {turn.began_at}, {rejected_by}, {new.rejected_because})
     returning *
     """))
 }

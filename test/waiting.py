@@ -37,3 +37,6 @@ with server(), ThreadPoolExecutor() as pool:
     withdrawn, turn_ended = behind_a_turn(f"{path}/runs/1/withdrawal", {"reason": "Misfiled"})
     [credit] = ok(ann, f"{path}/bill")["credits"]
     assert is_after(withdrawn["withdrawn_at"], turn_ended) and is_after(credit["credited_at"], turn_ended)
+
+    uploaded, turn_ended = behind_a_turn("/references", reference(20))
+    assert is_after(uploaded["uploaded_at"], turn_ended)
