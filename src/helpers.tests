@@ -137,8 +137,8 @@ pub fn statuses(client: TestClient, order: Int) -> Text {
   column(client.get("/orders/{order}/points"), "status")
 }
 
-pub fn reject(client: TestClient, reference: Int) -> Reply {
-  client.post("/references/{reference}/rejection", `{"reason":"The balance was loose."}`)
+pub fn reject(client: TestClient, reference: Int, reason: Str = "The balance was loose.") -> Reply {
+  client.post("/references/{reference}/rejection", json.object().text("reason", reason).finish())
 }
 
 pub fn withdraw_run(client: TestClient, order: Int, run: Int, reason: Str = "Misfiled.") -> Reply {
@@ -146,8 +146,8 @@ pub fn withdraw_run(client: TestClient, order: Int, run: Int, reason: Str = "Mis
   client.post("/orders/{order}/runs/{run}/withdrawal", body)
 }
 
-pub fn withdraw_reference(client: TestClient, reference: Int) -> Reply {
-  client.post("/references/{reference}/withdrawal", `{"reason":"Mistyped."}`)
+pub fn withdraw_reference(client: TestClient, reference: Int, reason: Str = "Mistyped.") -> Reply {
+  client.post("/references/{reference}/withdrawal", json.object().text("reason", reason).finish())
 }
 
 pub fn replace_reference(

@@ -1748,6 +1748,26 @@ test "references from before an upgrade show no uploader, even once they're reje
   })
 }
 
+fn name_account(name: Str) -> Reply {
+  admin().post("/accounts", json.object().text("name", name).text("role", "operator").finish())
+}
+
+test "a reason or a name that's only white space is refused, and any other is kept as it was sent" {
+  with_failed_reference((otto, ann, id) => {
+    expect refused_field(withdraw_reference(admin(), 2, " ")) == "reason"
+    expect refused_field(reject(otto, 1, "\t\n")) == "reason"
+    expect refused_field(withdraw_run(otto, id, 1, "\u{a0}")) == "reason"
+    expect refused_field(upload_reference(otto, on_the_day("11:00"), loads(), "  "))
+      == "rejected_because"
+    expect refused_field(name_account(" ")) == "name"
+    expect statuses(ann, id) == "drifted drifted drifted"
+    expect ann.get("/references").int_at("items.size") == 2
+
+    withdrawn = withdraw_reference(admin(), 2, " Mistyped. ")
+    expect withdrawn.status() == 200 and withdrawn.text_at("withdrawn_because") == " Mistyped. "
+  })
+}
+
 // ## The database's own rules
 
 // Sends statements in one transaction, as a faulty route would. Returns the name of the constraint
