@@ -1768,6 +1768,36 @@ test "a reason or a name that's only white space is refused, and any other is ke
   })
 }
 
+// Unicode's White_Space, and the two spaces that neither break nor have a width.
+const white_space: Str = "\t\n\u{b}\u{c}\r \u{85}\u{a0}\u{1680}\u{2000}\u{2001}\u{2002}\u{2003}\u{2004}\u{2005}\u{2006}\u{2007}\u{2008}\u{2009}\u{200a}\u{2028}\u{2029}\u{202f}\u{205f}\u{3000}\u{2060}\u{feff}"
+
+// Sends this text as every kind of reason, and as a name. Returns the statuses.
+fn send_everywhere(otto: TestClient, order: Int, text: Str) -> List<Int> {
+  replies = [
+    reject(otto, 1, text),
+    withdraw_reference(admin(), 1, text),
+    withdraw_run(otto, order, 1, text),
+    upload_reference(otto, on_the_day("11:00"), loads(), text),
+    replace_reference(admin(), 2, on_the_day("10:00"), loads(), text),
+    name_account(text),
+  ]
+  replies.map(reply => reply.status())
+}
+
+test "no kind of white space will do for any reason or name, unless there's something in it" {
+  with_failed_reference((otto, _, id) => {
+    before = all_that_is_stored(id)
+    for blank in white_space.char_list().map(space => "{space}") + [Text(white_space)] {
+      expect send_everywhere(otto, id, blank) == List.filled(6, 400)
+    }
+
+    expect all_that_is_stored(id) == before
+    expect test_db.rows("select count(*) from account") == [["3"]]
+    expect send_everywhere(otto, id, "{white_space}?{white_space}")
+      == [200, 200, 200, 201, 200, 201]
+  })
+}
+
 // ## The database's own rules
 
 // Sends statements in one transaction, as a faulty route would. Returns the name of the constraint
