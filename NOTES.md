@@ -71,6 +71,8 @@ There are none.
   sender, whatever it measured. It's a failed one from the start.
 - A reference's `uploaded_by` and `uploaded_at` never change. One that was stored before those were
   kept has neither.
+- A reason, or a new account's name, that's only white space gets 400. That includes non-breaking and
+  zero-width spaces. Any other is kept as it was sent, and so are blank ones that were already stored.
 - A withdrawal is final. Withdrawing it again, or rejecting a withdrawn reference, gets 409
   `already_withdrawn`. An operator gets 403 for a failed reference, even if it's already withdrawn.
 - What's withdrawn stays listed as it was, with `withdrawn_by`, `withdrawn_because` and

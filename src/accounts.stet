@@ -16,7 +16,9 @@ pub fn add_routes(edit router: http.Router<Text>) {
   router.change("POST /accounts/:id/token", replace_token, key: :ignored)
 }
 
-type Name = Text where 1 <= it.char_count() <= 100
+type Name = Text
+  where it.char_count() <= 100 and not it.is_blank(),
+    "must be 1 to 100 characters, and not only white space"
 
 data NewAccount is Json { name: Name, role: Role }
 data Added is Json, Row { id: Int }

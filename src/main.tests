@@ -1798,6 +1798,26 @@ test "no kind of white space will do for any reason or name, unless there's some
   })
 }
 
+test "blank reasons from before an upgrade are still listed, and don't get in a withdrawal's way" {
+  saved: Sql = """
+    {two_earlier_references};
+    update reference set has_passed = false, rejected_by = 1, rejected_because = ' ' where id = 1;
+    update reference set is_withdrawn = true, withdrawn_by = 1, withdrawn_because = ' ', withdrawn_at = now()
+      where id = 2;
+    insert into test_order (owner_id, title, speed_tolerance, angle_tolerance, lines, point_price)
+      values (1, 'Wing', 0.5, 0.1, '[]', 12.5);
+    insert into run (order_id, configuration, ran_at, reading_count, is_withdrawn, withdrawn_by,
+        withdrawn_because, withdrawn_at)
+      values (1, 'clean', '2027-01-04T10:00Z', 1, true, 1, ' ', now())
+    """
+
+  after_upgrade(database.Migrations.steps[..65], saved, () => {
+    expect admin().get("/references").text_at("items.0.withdrawn_because") == " "
+    expect admin().get("/orders/1/runs").text_at("items.0.withdrawn_because") == " "
+    expect withdraw_reference(admin(), 1).text_at("rejected_because") == " "
+  })
+}
+
 // ## The database's own rules
 
 // Sends statements in one transaction, as a faulty route would. Returns the name of the constraint

@@ -4,7 +4,9 @@ import server/db { Tx }
 import ./access { Turn }
 
 // Why something that was uploaded is rejected or withdrawn.
-pub type Reason = Text where 1 <= it.char_count() <= 1_000
+pub type Reason = Text
+  where it.char_count() <= 1_000 and not it.is_blank(),
+    "must be 1 to 1000 characters, and not only white space"
 
 // Takes a time for a run or a reference. A repeated upload is refused here, as its time is taken.
 pub fn enter(turn: Turn, edit tx: Tx, ran_at: Moment) {
