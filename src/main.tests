@@ -1818,6 +1818,51 @@ test "blank reasons from before an upgrade are still listed, and don't get in a 
   })
 }
 
+test "anyone who's signed in can look up the staff, and nobody can look up an aerodynamicist" {
+  with_order((otto, ann, _) => {
+    for caller in [ann, otto, admin()] {
+      expect whole(caller.get("/accounts/2")) == `200 {"id":2,"name":"otto","role":"operator"}`
+      expect whole(caller.get("/accounts/1")) == `200 {"id":1,"name":"admin","role":"admin"}`
+      for id in ["3", "99", "0", "-1", "9223372036854775807"] {
+        expect whole(caller.get("/accounts/{id}")) == whole(ann.get("/accounts/99"))
+      }
+
+      for id in ["99", "otto", "9223372036854775808"] {
+        expect caller.get("/accounts/{id}").status() == 404
+      }
+    }
+
+    expect anonymous().get("/accounts/2").status() == 401
+  })
+}
+
+test "whoever can upload, reject or withdraw a reference can be named by an aerodynamicist" {
+  between_passes((_, ann, _) => {
+    role = each(Role.all)
+    actor = add_account("somebody", role)
+    _ = reference_at(actor, "11:00")
+    _ = reject(actor, 1)
+    _ = replace_reference(actor, 2, on_the_day("10:00"), loads(), loose)
+
+    // A new token changes nothing about who they are.
+    _ = admin().post("/accounts/4/token", "")
+    var names = List<Text>()
+    for item in json.parse(ann.get("/references").body).at("items").items() {
+      for field in ["uploaded_by", "rejected_by", "withdrawn_by"] {
+        id = item.at(field).opt_int() else continue
+        names.push(ann.get("/accounts/{id}").text_at("name"))
+      }
+    }
+
+    expect names.join(" ")
+      == if role == :aerodynamicist {
+        "otto otto"
+      } else {
+        "somebody somebody somebody otto somebody otto somebody"
+      }
+  })
+}
+
 // ## The database's own rules
 
 // Sends statements in one transaction, as a faulty route would. Returns the name of the constraint
