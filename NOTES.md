@@ -25,6 +25,7 @@ There are none.
 12. Correcting a standard as README.md says never gives me, or bills me for, a point that is accepted
     neither before the correction nor after it.
 13. When an upload gets 201, the run or reference in its reply is stored, and isn't withdrawn.
+14. I can always name who withdrew, rejected or newly uploaded a reference.
 
 ## Other rules
 

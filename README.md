@@ -108,7 +108,8 @@ For example:
 ## Who did what
 
 A reference shows who uploaded it and when, as `uploaded_by` and `uploaded_at`, unless it was stored
-before those were kept. It also has any `rejected_by` and `withdrawn_by`. Each is an account's id.
+before those were kept. It also has any `rejected_by` and `withdrawn_by`. Each is an account's id,
+and `GET /accounts/:id` gives its name.
 
 **Staff's times are taken on trust.** Nothing checks a `ran_at` against the tunnel's own clock. An
 operator can't withdraw a failure, but can upload a pass that's dated just before it, which accepts and
@@ -134,6 +135,7 @@ Operators and admins are staff, and see every order. An aerodynamicist sees only
 | `POST /references` | staff | Judges a reference by the standard in force at its `ran_at`, and says which points it accepted or reopened. With `rejected_because`, it fails whatever it measured |
 | `POST /references/:id/rejection` | staff | Fails a reference that had passed, with a `reason` |
 | `POST /references/:id/withdrawal` | staff, or admin if it failed | Withdraws a reference in the same way, and stores its `replacement` if there is one |
+| `GET /accounts/:id` | any account | Gives the `id`, `name` and `role` of an operator or an admin. Any other id gets 404 |
 | `GET /standards`, `/references` | any account | Lists them, newest first |
 | `GET /orders`, `/orders/:id`, `/orders/:id/runs` | owner, staff | Shows orders and their runs |
 | `GET /orders/:id/points` | owner, staff | Gives each point's status |

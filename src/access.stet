@@ -92,6 +92,11 @@ Accounts is tables.Shared { name = "account" }
 
 pub fn accounts(_: Admin) -> sql.Writable<Accounts, sql.Everyone> { Accounts.rows() }
 
+// Runs and references name the staff who acted on them, so everyone may see who those are.
+pub fn staff_accounts() -> sql.Rows<Accounts> {
+  Accounts.rows().read_only().where("role in ('operator', 'admin')")
+}
+
 pub type Standards {}
 Standards is tables.Shared { name = "standard" }
 

@@ -1,15 +1,16 @@
-// The admin adds accounts, and hands out their tokens.
+// The admin adds accounts, and hands out their tokens. Anyone may look up the staff.
 import error
 import json { Json }
 import sql { Row }
 import server/auth
 import server/db { Tx }
-import server/http { Created }
+import server/http { Created, SignedIn }
 import server/row
 import server/verbs { Verbs }
 import ./access { Admin, Role }
 
 pub fn add_routes(edit router: http.Router<Text>) {
+  router.read("GET /accounts/:id", show_account)
   router.change("POST /accounts", add_account)
 
   // A token is never stored, so a retry can't be sent the same one. It gets a new one.
@@ -39,4 +40,13 @@ fn replace_token(admin: Admin, edit tx: Tx, id: Int) -> http.Response {
   token = auth.new_token()
   tx.must_change("update {access.accounts(admin)} set token_hash = {token.hash} where id = {id}")
   http.json_with_token(201, "token", token)
+}
+
+data Account is Json, Row { id: Int, name: Text, role: Role }
+
+// An aerodynamicist's account gets 404, as if it didn't exist.
+fn show_account(_: SignedIn<Text>, id: Int) -> Account {
+  error.found(
+    db.one<Account>("select id, name, role from {access.staff_accounts()} where id = {id}")
+  )
 }

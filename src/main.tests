@@ -1798,10 +1798,11 @@ test "no kind of white space will do for any reason or name, unless there's some
   })
 }
 
-test "blank reasons from before an upgrade are still listed, and don't get in a withdrawal's way" {
+test "blank reasons and names from before an upgrade are still shown, and get in nothing's way" {
   saved: Sql = """
     {two_earlier_references};
-    update reference set has_passed = false, rejected_by = 1, rejected_because = ' ' where id = 1;
+    insert into account (name, role) values (' ', 'operator');
+    update reference set has_passed = false, rejected_by = 2, rejected_because = ' ' where id = 1;
     update reference set is_withdrawn = true, withdrawn_by = 1, withdrawn_because = ' ', withdrawn_at = now()
       where id = 2;
     insert into test_order (owner_id, title, speed_tolerance, angle_tolerance, lines, point_price)
@@ -1815,6 +1816,8 @@ test "blank reasons from before an upgrade are still listed, and don't get in a 
     expect admin().get("/references").text_at("items.0.withdrawn_because") == " "
     expect admin().get("/orders/1/runs").text_at("items.0.withdrawn_because") == " "
     expect withdraw_reference(admin(), 1).text_at("rejected_because") == " "
+    expect admin().get("/accounts/2").text_at("name") == " "
+    expect admin().post("/accounts/2/token", "").status() == 201
   })
 }
 
@@ -2845,7 +2848,12 @@ fn set_up_customer(name: Str) -> Customer {
   Customer {
     people: [member],
     staff: [admin(), otto],
-    staff_only: ["/accounts/*", "POST /standards", "POST /references/*", "POST /orders/:id/runs/*"],
+    staff_only: [
+      "POST /accounts/*",
+      "POST /standards",
+      "POST /references/*",
+      "POST /orders/:id/runs/*",
+    ],
   }
 }
 
@@ -2854,6 +2862,7 @@ test "each route keeps aerodynamicists apart" {
   access_test.run(with_server, set_up_customer, [
     :shared_reply("GET /standards"),
     :shared_reply("GET /references"),
+    :shared_input("GET /accounts/:id", "id"),  // Everyone may look up the staff.
   ])
 }
 
