@@ -721,6 +721,34 @@ test "any one coefficient can take a reading off the scale" {
   try_reading(none, none, values)
 }
 
+// The database refuses such results now, so these are stored before it has that rule. Each is the
+// one result of its order, and only the first is on the scale.
+test "a result that's off the scale isn't shown, even if one is stored" {
+  saved: Sql = """
+    create table measured (id serial, lift numeric, drag numeric, moment numeric);
+    insert into measured (lift, drag, moment) values (1000, -1000, 999.9999996),
+      (9999, 0, 0), (0, 9999, 0), (0, 0, 9999), (-1000.000001, 0, 0), (0, -1000.000001, 0), (0, 0, -1000.000001),
+      (1000.0000004, 0, 0), (0, -1000.0000004, 0), (0, 0, 1000.0000004);
+    insert into test_order (id, owner_id, title, speed_tolerance, angle_tolerance, lines, point_price)
+      select id, 1, 'Wing', 0.5, 0.1, '[]', 12.5 from measured;
+    insert into tunnel_log select to_timestamp(id) from measured;
+    insert into point (id, order_id, configuration, speed, angle) select id, id, 'clean', 50, 0 from measured;
+    insert into run (id, order_id, configuration, ran_at, reading_count)
+      select id, id, 'clean', to_timestamp(id), 1 from measured;
+    insert into reading (id, order_id, run_id, speed, angle, lift, drag, moment, point_id, fit)
+      select id, id, id, 50, 0, lift, drag, moment, id, 'within_tolerance' from measured;
+    update point set status = 'accepted', reading_id = id;
+    drop table measured
+    """
+
+  after_upgrade(database.Migrations.steps[..14], saved, () => {
+    expect results(admin(), 1) == ["1 50.000 0.000 1000.000000 -1000.000000 1000.000000"]
+    for order in 2..=10 {
+      expect admin().get("/orders/{order}/results").status() == 500
+    }
+  })
+}
+
 // ## Extra decimal places
 
 // The point, speed, angle and coefficients of each of an order's results.
