@@ -238,6 +238,9 @@ These check what a write changes, so rows that were stored before a rule was add
 until then. `update point set status = status` checks every stored result. The rules refuse bad
 data, but don't see to it that good data is accepted.
 
+**Checked on every call:** a result's coefficients are on the scale, by every stored digit. If one
+that isn't were ever stored, its page of results would get 500, and wouldn't show it.
+
 **Only tested:**
 
 - That each upload and withdrawal brings every point it affects up to date. So in the running server,

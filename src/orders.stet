@@ -95,13 +95,16 @@ fn list_points(
   tx.page<Point>(access.visible_points(user).where("order_id = {id}"), "id", paging.page())
 }
 
+// No point is accepted on loads that are off the scale. If one were, its result couldn't be read.
+type LoadsOnScale = MeasuredLoads where it.is_on_scale()
+
 // The reading that was accepted for a point, with the speed and angle that were really measured.
 data Result is Json, Row {
   point_id: Int,
   configuration: Text,
   speed: MeasuredSpeed,
   angle: MeasuredAngle,
-  loads: MeasuredLoads,
+  loads: LoadsOnScale,
   run_id: Int,
 }
 
