@@ -67,3 +67,22 @@ with server():
     assert withdraw(otto, f"{path}/runs/101") == [0, 1000, 1000]
     bill = timed(ann, f"{path}/bill")
     assert (bill["total"], len(bill["charges"]), len(bill["credits"])) == (50000, 15000, 11000)
+
+    # A replacement that arrives rejected spoils the other 4,000, with both reasons at their longest.
+    rejection = {"rejected_because": "\U0001f4a8" * 1000}
+    assert withdraw(otto, f"/references/{last + 5}", replacement=reference(400) | rejection) == [0, 4000, 4000]
+    assert withdraw(ADMIN, f"/references/{last + 6}", replacement=reference(400)) == [4000, 0, 0]
+
+    # The largest replies are repeated under their keys, until their uploads are withdrawn.
+    for upload, body, change, count in [
+        (f"{path}/runs", run(301, range(40), 25), "accepted", 1000),
+        ("/references", reference(350) | rejection, "reopened", 5000),
+    ]:
+        status, first = call(otto, upload, body, key=upload)
+        assert status == 201 and len(first["points"][change]) == count
+        assert call(otto, upload, body, key=upload) == (201, first)
+        withdraw(ADMIN, f"{upload}/{first['id']}")
+        status, refusal = call(otto, upload, body, key=upload)
+        assert (status, refusal["code"]) == (409, "already_withdrawn")
+        if change == "accepted":
+            ok(otto, upload, body)

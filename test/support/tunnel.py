@@ -14,7 +14,7 @@ LOADS = {"lift": 0.5, "drag": 0.03, "moment": -0.1}
 STANDARD = {"expected": LOADS, "lift_limit": 0.01, "drag_limit": 0.001, "moment_limit": 0.005}
 
 
-def call(token, path, body=None, port=PORT):
+def call(token, path, body=None, port=PORT, key=None):
     """Sends a GET, or a POST if there's a body, which may be JSON text. Returns the status and the reply's JSON."""
     if body is not None and not isinstance(body, str):
         body = json.dumps(body)
@@ -23,6 +23,8 @@ def call(token, path, body=None, port=PORT):
         data=None if body is None else body.encode(),
         headers={"authorization": f"Bearer {token}", "content-type": "application/json"},
     )
+    if key is not None:
+        request.add_header("idempotency-key", key)
     try:
         with urllib.request.urlopen(request, timeout=320) as reply:
             return reply.status, json.load(reply)
