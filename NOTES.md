@@ -70,8 +70,6 @@ There are none.
 - Staff may reject a reference that had passed, which makes it a failed one. It never passes again.
 - A reference or a replacement that's sent with `rejected_because` is stored as rejected by its
   sender, whatever it measured. It's a failed one from the start.
-- A reference's `uploaded_by` and `uploaded_at` never change. One that was stored before those were
-  kept has neither.
 - A reason, or a new account's name, that's only white space gets 400. That includes non-breaking and
   zero-width spaces. Any other is kept as it was sent, and so are blank ones that were already stored.
 - A withdrawal is final. Withdrawing it again, or rejecting a withdrawn reference, gets 409

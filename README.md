@@ -67,7 +67,8 @@ upload that has been withdrawn, it gets 409 `already_withdrawn`, and nothing is 
     api $ANN /orders/1/bill     # 0 degrees was credited, and 4 is charged
 
 **A reference.** Withdraw it with a `replacement`. The two are one step, so nothing is credited or
-charged in between. Only an admin may withdraw one that has failed or been rejected.
+charged in between. Only an admin may withdraw one that has failed or been rejected. To keep a
+rejection, give the replacement its reason, as `rejected_because`.
 
     api $OTTO /references/2/withdrawal '{"reason": "The lift was mistyped.", "replacement":
       {"ran_at": "2027-01-04T10:00:00Z", "loads": {"lift": 0.505, "drag": 0.03, "moment": -0.1}}}'
@@ -84,7 +85,8 @@ Then keep to this order, since another can give out drifted points and bill for 
 
 1. Have staff hold their other uploads, rejections and withdrawals until you've finished. A pass that
    arrived while a failure was withdrawn would accept the points that it had spoiled.
-2. As an admin, withdraw every reference from that start on, **newest first**, with no replacement.
+2. As an admin, withdraw every reference that counts from that start on, **newest first**, with no
+   replacement.
 3. Add the right standard. The last-added wins, so then add again any that were added after the
    mistyped one, in the same order and with the same starts.
 4. Upload those references again under new keys, **oldest first**, and see that each gets 201 before
@@ -251,6 +253,11 @@ that isn't were ever stored, its page of results would get 500, and wouldn't sho
 - That uploads and withdrawals which arrive together act as if they came one at a time, and that a
   large one gets its turn. The compiler does check that a route asks for a turn before it writes a
   standard, a run or a reference.
+- That the steps above for correcting a standard give and bill no point that's accepted neither before
+  nor after, and leave the mistyped one judging nothing. The server doesn't make staff keep to them.
+- That an upload's 201 names a run or a reference that isn't withdrawn, even when it's a repeat.
+- That the account and the time on a reference are those of its request, that whoever it names can be
+  looked up, and that a blank reason or name is refused.
 - How measurements are read and rounded, and which are refused. That's compared with exact division
   of whole numbers, and with Python's decimals on the largest runs, with 350 places in every value.
 - That a standard starts when it was asked to, and that each number is stored and shown in its place.

@@ -1,5 +1,8 @@
 # Reviews
 
+Each review tells of the program as it was then. The owner has since decided all eleven cases below,
+and README.md and NOTES.md say what holds today.
+
 ## 2027-01-09, at 01a5146
 
 **No bug was found.** This is what was tried, on the built program and Postgres:

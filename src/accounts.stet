@@ -1,4 +1,4 @@
-// The admin adds accounts, and hands out their tokens. Anyone may look up the staff.
+// The admin adds accounts, and hands out their tokens. Any account may look up the staff.
 import error
 import json { Json }
 import sql { Row }
