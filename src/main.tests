@@ -1,44 +1,31 @@
 // These tests run the real server beside an empty database, on a simulated network and clock.
 import decimal
 import json
-import keys { FakeKeys }
 import sql
 import tasks
 import server/access_test { Customer }
 import server/db { Schema }
-import server/scenarios {
-  Reply, TestClient, anonymous, becomes_true, kill, start, start_command, wait,
-}
+import server/scenarios { Reply, TestClient, anonymous, kill, start, wait }
 import server/test_db
 import server/two_worlds
-import ./helpers {
-  add_account, admin, admin_token, bad_reference, column, good_reference, statuses, line, loads,
-  open_tunnel, outline, place_order, reject, rows, run_angles, upload_run, set_standard,
-  upload_reference, time_of, with_token, on_the_day, reading, upload_readings, withdraw_run,
-  withdraw_reference, replace_reference,
-}
 import ./model { Event, Model, Point, Reading, Run }
-
-with scenarios
-
-// The test database accepts any client, so its password is empty.
-with Keys, KeyChecks =
-  FakeKeys.with_keys([("DATABASE_URL", "".bytes), ("ADMIN_TOKEN", admin_token.bytes)])
-
-fn with_server(scene: fn()) {
-  test_db.run(main, database.Migrations.steps, settings: ["POINT_PRICE=12.50"], scene)
+import ./scenes/support/replies {
+  all_that_is_stored, bill, clean_statuses, column, entries, expect_already_withdrawn, ids_by_page,
+  judgment, no_changes, outcomes, outline, refused_field, results, rows, statuses, time_at, whole,
 }
-
-// Starts the server on a database that has only the `earlier` migrations, and these rows. On the
-// simulated network, the rest can take longer than the ten seconds that `run` allows for a start.
-fn after_upgrade(earlier: [db.Step], saved: Sql, scene: fn()) {
-  settings = ["POINT_PRICE=12.50", "PORT=8090"]
-  test_db.run(main, earlier, autostart: false, settings: settings, inserts: [saved], () => {
-    _ = start_command("")
-    expect becomes_true(1m, () => anonymous().get("/healthz").end is :status(200))
-    scene()
-  })
+import ./scenes/support/requests {
+  add_account, admin, bad_reference, good_reference, good_run_at, line, loads, loads_with_one,
+  loose, on_the_day, open_tunnel, place_order, reading, reference_at, reject, replace_reference,
+  run_angles, set_standard, standard_from, time_of, under_key, upload_readings, upload_reference,
+  upload_run, with_token, withdraw_reference, withdraw_run,
 }
+import ./scenes/support/setups {
+  between_passes, with_failed_reference, with_flaps_order, with_mistyped_reference, with_order,
+  with_rejected_reference,
+}
+import ./scenes/support/stored { two_earlier_references, verdict_on }
+
+with main
 
 // ## Accounts
 
@@ -269,15 +256,6 @@ test "a run needs an operator, a configuration of its order and a time of its ow
 
 // ## Acceptance
 
-// Runs a scene with an operator, an aerodynamicist and her order. Its points have the ids 1, 2 and
-// 3, and are at 0, 2 and 4 degrees.
-fn with_order(scene: fn(TestClient, TestClient, Int)) {
-  with_server(() => {
-    (otto, ann) = (open_tunnel(), add_account("ann", :aerodynamicist))
-    scene(otto, ann, place_order(ann, [line("clean", 50, 0, 4)]).int_at("id"))
-  })
-}
-
 test "a point that's within tolerance is accepted once a second reference passes" {
   with_order((otto, ann, id) => {
     _ = good_reference(otto, 10)
@@ -362,12 +340,6 @@ test "rejecting a reference reopens the points of every order that had nothing e
 
 // ## Billing
 
-// The total, the quote and the number of free repeats that are owed.
-fn bill(client: TestClient, order: Int) -> Text {
-  reply = client.get("/orders/{order}/bill")
-  "{reply.json_at("total")} of {reply.json_at("quote")}, {reply.int_at("free_repeats_owed")} free"
-}
-
 test "a point is billed when it's first accepted, and never again" {
   with_order((otto, ann, id) => {
     _ = good_reference(otto, 10)
@@ -400,21 +372,6 @@ test "an order keeps the price at which it was placed" {
 
 // ## The standard of the day
 
-fn reference_at(otto: TestClient, time: Str, lift: Str = "0.5") -> Reply {
-  upload_reference(otto, on_the_day(time), loads(lift))
-}
-
-// Hits all three points of `with_order`.
-fn good_run_at(otto: TestClient, order: Int, time: Str, configuration: Str = "clean") -> Reply {
-  readings = ["0", "2", "4"].map(angle => reading("50", angle, loads()))
-  upload_readings(otto, order, on_the_day(time), readings, configuration)
-}
-
-// The id of the standard that judged a reference, and its verdict.
-fn judgment(reference: Reply) -> (Int, Bool) {
-  (reference.int_at("standard_id"), reference.json_at("has_passed") == "true")
-}
-
 test "a late reference isn't judged by a standard that was added after it ran" {
   with_order((otto, ann, id) => {
     _ = reference_at(otto, "09:00")
@@ -433,10 +390,6 @@ test "a late reference isn't judged by a standard that was added after it ran" {
       expect bill(ann, id) == "37.50 of 37.50, 0 free"
     }
   })
-}
-
-fn standard_from(time: Str, lift: Str = "0.52") -> Reply {
-  set_standard(admin(), lift, starts_at: on_the_day(time))
 }
 
 test "a standard judges from its start, and the first one judges what ran before any had started" {
@@ -573,11 +526,6 @@ test "whatever a reference measures, it's kept as it was sent and judged" (
   })
 }
 
-// Loads in which just one coefficient has this value, for each coefficient.
-fn loads_with_one(value: Str) -> [Text; 3] {
-  [loads(lift: value), loads(drag: value), loads(moment: value)]
-}
-
 test "a reference may measure up to a billion, and a standard may expect up to a thousand" {
   with_order((otto, _, _) => {
     for measured in ["1000000000.000001", "-1000000000.000001", "1e30", "1e-351"].flat_map(
@@ -591,19 +539,6 @@ test "a reference may measure up to a billion, and a standard may expect up to a
     expect set_standard(admin(), lift: "1000.000001").text_at("field") == "expected.lift"
     expect set_standard(admin(), lift: "1000").status() == 201
   })
-}
-
-// Like `with_order`, with passing references at 09:00 and 10:00.
-fn between_passes(scene: fn(TestClient, TestClient, Int)) {
-  with_order((otto, ann, id) => {
-    for time in ["09:00", "10:00"] { _ = reference_at(otto, time) }
-    scene(otto, ann, id)
-  })
-}
-
-fn outcomes(run: Reply) -> List<Text> {
-  expect run.status() == 201
-  rows(run, "readings", ["point_id", "fit"])
 }
 
 test "a wind-off reading and one that's off the scale don't cost a run its good reading" {
@@ -751,12 +686,6 @@ test "a result that's off the scale isn't shown, even if one is stored" {
 
 // ## Extra decimal places
 
-// The point, speed, angle and coefficients of each of an order's results.
-fn results(client: TestClient, order: Int) -> List<Text> {
-  fields = ["point_id", "speed", "angle", "loads.lift", "loads.drag", "loads.moment"]
-  rows(client.get("/orders/{order}/results"), "items", fields)
-}
-
 test "a reading with extra places is accepted and billed, and its result is rounded" {
   between_passes((otto, ann, id) => {
     measured = loads("0.8123456789", "0.0520004", "-0.2000006")
@@ -804,12 +733,6 @@ test "a reading with extra places may miss its point, or be off the scale" {
     expect statuses(ann, id) == "not_run out_of_tolerance out_of_tolerance"
     expect bill(ann, id) == "0.00 of 37.50, 2 free"
   })
-}
-
-// The field that a 400 names.
-fn refused_field(reply: Reply) -> Text {
-  expect reply.status() == 400
-  reply.text_at("field")
 }
 
 test "an order or a standard may have no extra places, and a reading may have 350" {
@@ -960,40 +883,6 @@ test "measurements from before an upgrade are shown as they were" {
 
 // ## Withdrawing a run
 
-// Like `with_order`, and the order also asks for flaps-20, as points 4 to 6. There are passing
-// references at these times, with ids from 1. Otto's account is 2.
-fn with_flaps_order(passes: [Str], scene: fn(TestClient, TestClient, Int)) {
-  with_server(() => {
-    (otto, ann) = (open_tunnel(), add_account("ann", :aerodynamicist))
-    id = place_order(ann, [line("clean", 50, 0, 4), line("flaps-20", 50, 0, 4)]).int_at("id")
-    for time in passes { expect judgment(reference_at(otto, time)) == (1, true) }
-    scene(otto, ann, id)
-  })
-}
-
-// The statuses of that order's clean points, while the others haven't been run.
-fn clean_statuses(client: TestClient, order: Int) -> Text {
-  statuses(client, order).trim_suffix(" not_run not_run not_run")
-}
-
-// The point of each of a bill's charges and credits.
-fn entries(client: TestClient, order: Int) -> Text {
-  reply = client.get("/orders/{order}/bill")
-  (charged, credited) = (rows(reply, "charges", ["point_id"]), rows(reply, "credits", ["point_id"]))
-  "charged {charged.join(" ")}; credited {credited.join(" ")}"
-}
-
-// The ids in a list, when it's read one item at a time.
-fn ids_by_page(client: TestClient, path: Str) -> List<Int> {
-  var page = client.get("{path}?limit=1"), ids = [page.int_at("items.0.id")].list()
-  while page.contains(`"next":"`) {
-    page = client.get("{path}?limit=1&after={page.text_at("next")}")
-    ids.push(page.int_at("items.0.id"))
-  }
-
-  ids
-}
-
 test "a withdrawn run's points are first attempts again, and its time is free" {
   with_flaps_order(["09:00", "10:00"], (otto, ann, id) => {
     _ = good_run_at(otto, id, "09:30")
@@ -1045,9 +934,6 @@ test "withdrawing a run needs staff, the run's own order and a reason" {
     expect withdraw_run(admin(), id, 1, "é".repeat(1_000)).status() == 200
   })
 }
-
-// The time in a reply, at this path.
-fn time_at(reply: Reply, path: Str) -> Moment { json.decode<Moment>(reply.json_at(path)) }
 
 test "a withdrawn run is listed as it was, with who withdrew it, why and when" {
   with_flaps_order([], (otto, ann, id) => {
@@ -1131,8 +1017,6 @@ test "charges and credits are at the order's price, by point and then oldest fir
 
 // ## Withdrawing a reference
 
-const no_changes: Str = `{"accepted":[],"reopened":[],"credited":[]}`
-
 test "withdrawing a closing reference credits its points, which wait for another" {
   with_flaps_order(["09:00", "10:00"], (otto, ann, id) => {
     _ = good_run_at(otto, id, "09:30")
@@ -1214,16 +1098,6 @@ test "a run may take a withdrawn reference's time, and lies between the ones tha
 
 // ## Replacing a reference
 
-// References pass at 09:00 and 11:00. Reference 3, at 10:00, was mistyped, and spoils a good run.
-fn with_mistyped_reference(scene: fn(TestClient, TestClient, Int)) {
-  with_flaps_order(["09:00", "11:00"], (otto, ann, id) => {
-    _ = reference_at(otto, "10:00", lift: "5")
-    _ = good_run_at(otto, id, "09:30")
-    expect clean_statuses(ann, id) == "drifted drifted drifted"
-    scene(otto, ann, id)
-  })
-}
-
 test "a mistyped reference is corrected at its own time, and listed after its replacement" {
   with_mistyped_reference((otto, ann, id) => {
     expect replace_reference(otto, 3, on_the_day("10:00"), loads()).status() == 403
@@ -1293,18 +1167,6 @@ test "a replacement is judged by the standard of its own time" {
 }
 
 // ## Uploading a reference that's already rejected
-
-// Reference 2, at 10:00, has been rejected, so a good run at 09:30 has drifted. It was never
-// billed.
-fn with_rejected_reference(scene: fn(TestClient, TestClient, Int)) {
-  between_passes((otto, ann, id) => {
-    _ = reject(otto, 2)
-    _ = good_run_at(otto, id, "09:30")
-    scene(otto, ann, id)
-  })
-}
-
-const loose: Str = "The balance was loose."
 
 // The verdict of the reference at this path, and who rejected it and why.
 fn rejection_at(reply: Reply, path: Str = "") -> Text {
@@ -1579,17 +1441,6 @@ test "any of three standards can be corrected, whether they start in order or no
 
 // ## Uploading again under the same key
 
-fn under_key(client: TestClient, key: Str) -> TestClient {
-  client.with_header("idempotency-key", key)
-}
-
-// A repeat has to have the first reply's status and body.
-fn whole(reply: Reply) -> Text { "{reply.status()} {reply.body}" }
-
-fn expect_already_withdrawn(reply: Reply) {
-  expect reply.status() == 409 and reply.text_at("code") == "already_withdrawn"
-}
-
 test "a reference that's been withdrawn is refused under its old key, and stored under a new one" {
   with_order((otto, ann, id) => {
     for time in ["09:00", "11:00"] { _ = reference_at(otto, time) }
@@ -1675,12 +1526,6 @@ fn Write.stands(self, order: Int, reply: Reply) -> Bool {
   not listed.json_at("items.{at}").contains("withdrawn_at")
 }
 
-fn all_that_is_stored(order: Int) -> List<Text> {
-  ["/references", "/orders/{order}/runs", "/orders/{order}/bill"].map(
-    path => admin().get(path).body
-  )
-}
-
 // Sends two references and a run between them, then these, and then all of them again.
 fn try_repeats(writes: [Write]) {
   all = [Write.reference(1), :reference(2), :run(1)].list() + writes
@@ -1719,16 +1564,6 @@ test "a rejection and a replacement get their first replies, after their referen
 
 // ## Who did what
 
-// Reference 2, at 10:00, has failed, so a good run at 09:30 has drifted.
-fn with_failed_reference(scene: fn(TestClient, TestClient, Int)) {
-  with_order((otto, ann, id) => {
-    _ = reference_at(otto, "09:00")
-    _ = good_run_at(otto, id, "09:30")
-    _ = reference_at(otto, "10:00", lift: "0.55")
-    scene(otto, ann, id)
-  })
-}
-
 test "a pass that's slipped in before a failure shows who uploaded it, and that it came later" {
   with_failed_reference((otto, ann, _) => {
     sent = Clock.now()
@@ -1754,15 +1589,6 @@ test "a replacement was uploaded by whoever withdrew its reference, at the same 
     expect reply.json_at("replacement.uploaded_at") == reply.json_at("withdrawn_at")
   })
 }
-
-// Before uploaders were kept, references 1 and 2 passed at 09:00 and 10:00.
-const two_earlier_references: Sql = """
-  insert into standard (starts_at, lift, drag, moment, lift_limit, drag_limit, moment_limit)
-    values ('2027-01-04T08:00Z', 0.5, 0.03, -0.1, 0.01, 0.001, 0.005);
-  insert into tunnel_log values ('2027-01-04T09:00Z'), ('2027-01-04T10:00Z');
-  insert into reference (ran_at, standard_id, lift, drag, moment, has_passed)
-    select ran_at, 1, 0.5, 0.03, -0.1, true from tunnel_log order by ran_at
-  """
 
 test "references from before an upgrade show no uploader, even once they're rejected or withdrawn" {
   after_upgrade(database.Migrations.steps[..65], two_earlier_references, () => {
@@ -1895,22 +1721,6 @@ test "whoever can upload, reject or withdraw a reference can be named by an aero
 }
 
 // ## The database's own rules
-
-// Sends statements in one transaction, as a faulty route would. Returns the name of the constraint
-// or the rule that refused them, or "saved".
-fn verdict_on(first: sql.Statement, second: sql.Statement? = none) -> Text {
-  with db.Pool = db.new_pool(), db.Db = test_db.of_scene() {
-    db.transaction(tx => {
-      tx.execute(first)
-      if second is some(statement) { tx.execute(statement) }
-    }) catch e {
-      if e.cause is :constraint(name) | :duplicate(name) | :foreign_key(name) { return name }
-      return "{e}".trim_prefix("it broke the rule ")
-    }
-  }
-
-  "saved"
-}
 
 // References pass at 10 and 20 minutes, and fail at 30. Point 1 is accepted on reading 1, and
 // point 2 has drifted on reading 2.

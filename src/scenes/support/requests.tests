@@ -1,9 +1,10 @@
 // The callers and requests that the scenes share.
 import json
 import server/scenarios { Reply, TestClient, as_user }
-import ./access { Role }
+import ../../access { Role }
+import ../../main { admin_token }
 
-pub const admin_token: Str = "the admin's token for tests"
+// ## Callers
 
 pub fn with_token(name: Str, token: Str) -> TestClient {
   as_user(name).with_header("authorization", "Bearer {token}")
@@ -16,6 +17,12 @@ pub fn add_account(name: Str, role: Role) -> TestClient {
   id = admin().post("/accounts", body).int_at("id")
   with_token(name, admin().post("/accounts/{id}/token", "").text_at("token"))
 }
+
+pub fn under_key(client: TestClient, key: Str) -> TestClient {
+  client.with_header("idempotency-key", key)
+}
+
+// ## Times and loads
 
 // A scene starts on 2027-03-01, so these are minutes of the day before.
 pub fn time_of(minute: Int) -> Text {
@@ -30,6 +37,13 @@ pub fn loads(lift: Str = "0.5", drag: Str = "0.03", moment: Str = "-0.1") -> Tex
   "\{\"lift\":{lift},\"drag\":{drag},\"moment\":{moment}}"
 }
 
+// Loads in which just one coefficient has this value, for each coefficient.
+pub fn loads_with_one(value: Str) -> [Text; 3] {
+  [loads(lift: value), loads(drag: value), loads(moment: value)]
+}
+
+// ## Standards
+
 pub fn set_standard(
   client: TestClient,
   lift: Str = "0.5",
@@ -41,33 +55,17 @@ pub fn set_standard(
   client.post("/standards", "\{\"expected\":{loads(lift)},{limits}{start}}")
 }
 
+pub fn standard_from(time: Str, lift: Str = "0.52") -> Reply {
+  set_standard(admin(), lift, starts_at: on_the_day(time))
+}
+
 // Sets the standard, and returns an operator.
 pub fn open_tunnel() -> TestClient {
   expect set_standard(admin()).status() == 201
   add_account("otto", :operator)
 }
 
-fn new_reference(ran_at: Str, measured: Str, rejected_because: Str?) -> Text {
-  rejection = rejected_because.map(reason => ",\"rejected_because\":{json.quote(reason)}") else ""
-  "\{\"ran_at\":\"{ran_at}\",\"loads\":{measured}{rejection}}"
-}
-
-pub fn upload_reference(
-  client: TestClient,
-  ran_at: Str,
-  measured: Str,
-  rejected_because: Str? = none,
-) -> Reply {
-  client.post("/references", new_reference(ran_at, measured, rejected_because))
-}
-
-pub fn good_reference(client: TestClient, minute: Int) -> Reply {
-  upload_reference(client, time_of(minute), loads("0.505"))
-}
-
-pub fn bad_reference(client: TestClient, minute: Int) -> Reply {
-  upload_reference(client, time_of(minute), loads("0.52"))
-}
+// ## Orders
 
 pub fn line(configuration: Str, speed: Int, first: Int, last: Int, step: Str = "2") -> Text {
   sweep = "\{\"first\":{first},\"last\":{last},\"step\":{step}}"
@@ -85,6 +83,8 @@ pub fn place_order(
   title = "{client.name}'s wing"
   client.post("/orders", "\{\"title\":\"{title}\",{tolerance},\"lines\":[{lines.join(",")}]}")
 }
+
+// ## Runs
 
 pub fn reading(speed: Str, angle: Str, measured: Str) -> Text {
   "\{\"speed\":{speed},\"angle\":{angle},\"loads\":{measured}}"
@@ -123,27 +123,49 @@ pub fn run_angles(client: TestClient, order: Int, minute: Int, angles: [Str]) ->
   upload_run(client, order, minute, "clean", angles.map(angle => ("50", angle)))
 }
 
-// These fields of each item in one of a reply's lists, with spaces between them.
-pub fn rows(reply: Reply, list: Str, fields: [Str]) -> List<Text> {
-  List.filled_by(Size(reply.int_at("{list}.size")), at => {
-    fields.map(field => reply.json_at("{list}.{at}.{field}")).join(" ").replace(`"`, "")
-  })
-}
-
-// One field of each item in a page, with spaces between them.
-pub fn column(page: Reply, field: Str) -> Text { rows(page, "items", [field]).join(" ") }
-
-pub fn statuses(client: TestClient, order: Int) -> Text {
-  column(client.get("/orders/{order}/points"), "status")
-}
-
-pub fn reject(client: TestClient, reference: Int, reason: Str = "The balance was loose.") -> Reply {
-  client.post("/references/{reference}/rejection", json.object().text("reason", reason).finish())
+// Hits all three points of `with_order`.
+pub fn good_run_at(otto: TestClient, order: Int, time: Str, configuration: Str = "clean") -> Reply {
+  readings = ["0", "2", "4"].map(angle => reading("50", angle, loads()))
+  upload_readings(otto, order, on_the_day(time), readings, configuration)
 }
 
 pub fn withdraw_run(client: TestClient, order: Int, run: Int, reason: Str = "Misfiled.") -> Reply {
   body = json.object().text("reason", reason).finish()
   client.post("/orders/{order}/runs/{run}/withdrawal", body)
+}
+
+// ## References
+
+fn new_reference(ran_at: Str, measured: Str, rejected_because: Str?) -> Text {
+  rejection = rejected_because.map(reason => ",\"rejected_because\":{json.quote(reason)}") else ""
+  "\{\"ran_at\":\"{ran_at}\",\"loads\":{measured}{rejection}}"
+}
+
+pub fn upload_reference(
+  client: TestClient,
+  ran_at: Str,
+  measured: Str,
+  rejected_because: Str? = none,
+) -> Reply {
+  client.post("/references", new_reference(ran_at, measured, rejected_because))
+}
+
+pub fn reference_at(otto: TestClient, time: Str, lift: Str = "0.5") -> Reply {
+  upload_reference(otto, on_the_day(time), loads(lift))
+}
+
+pub fn good_reference(client: TestClient, minute: Int) -> Reply {
+  upload_reference(client, time_of(minute), loads("0.505"))
+}
+
+pub fn bad_reference(client: TestClient, minute: Int) -> Reply {
+  upload_reference(client, time_of(minute), loads("0.52"))
+}
+
+pub const loose: Str = "The balance was loose."
+
+pub fn reject(client: TestClient, reference: Int, reason: Str = loose) -> Reply {
+  client.post("/references/{reference}/rejection", json.object().text("reason", reason).finish())
 }
 
 pub fn withdraw_reference(client: TestClient, reference: Int, reason: Str = "Mistyped.") -> Reply {
@@ -160,20 +182,4 @@ pub fn replace_reference(
   replacement = new_reference(ran_at, measured, rejected_because)
   body = "\{\"reason\":\"Mistyped.\",\"replacement\":{replacement}}"
   client.post("/references/{reference}/withdrawal", body)
-}
-
-// A page of remaining work, as in "clean: 1 2*; flaps: 3". A star marks a free repeat.
-pub fn outline(page: Reply) -> Text {
-  groups = List.filled_by(Size(page.int_at("configurations.size")), at => {
-    group = "configurations.{at}"
-    points = List.filled_by(Size(page.int_at("{group}.points.size")), index => {
-      point = "{group}.points.{index}"
-      mark = if page.text_at("{point}.work") == "free_repeat" { "*" } else { "" }
-      "{page.int_at("{point}.id")}{mark}"
-    })
-
-    "{page.text_at("{group}.configuration")}: {points.join(" ")}"
-  })
-
-  groups.join("; ")
 }
