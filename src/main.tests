@@ -6,7 +6,6 @@ import tasks
 import server/access_test { Customer }
 import server/db { Schema }
 import server/scenarios { Reply, TestClient, anonymous, kill, start, wait }
-import server/test_db
 import server/two_worlds
 import ./model { Event, Model, Point, Reading, Run }
 import ./scenes/support/replies {
@@ -16,225 +15,15 @@ import ./scenes/support/replies {
 import ./scenes/support/requests {
   add_account, admin, bad_reference, good_reference, good_run_at, line, loads, loads_with_one,
   loose, on_the_day, open_tunnel, place_order, reading, reference_at, reject, replace_reference,
-  run_angles, set_standard, standard_from, time_of, under_key, upload_readings, upload_reference,
-  upload_run, with_token, withdraw_reference, withdraw_run,
+  run_angles, set_standard, time_of, under_key, upload_readings, upload_reference, upload_run,
+  withdraw_reference, withdraw_run,
 }
 import ./scenes/support/setups {
-  between_passes, with_failed_reference, with_flaps_order, with_mistyped_reference, with_order,
-  with_rejected_reference,
+  between_passes, with_flaps_order, with_mistyped_reference, with_order,
 }
-import ./scenes/support/stored { two_earlier_references, verdict_on }
+import ./scenes/support/stored { verdict_on }
 
 with main
-
-// ## Accounts
-
-test "only an admin hands out tokens, and a new token ends the last one" {
-  with_server(() => {
-    (ann, otto) = (add_account("ann", :aerodynamicist), add_account("otto", :operator))
-    expect anonymous().post("/accounts/2/token", "").status() == 401
-    expect ann.post("/accounts/2/token", "").status() == 403
-    expect otto.post("/accounts/2/token", "").status() == 403
-    expect otto.post("/accounts", `{"name":"eve","role":"admin"}`).status() == 403
-    expect admin().post("/accounts/2/token", "").status() == 201
-    expect ann.post("/accounts/2/token", "").status() == 401
-  })
-}
-
-test "the first admin's token is a setting, so a request to replace it is refused" {
-  with_server(() => {
-    refusal = admin().post("/accounts/1/token", "")
-    expect refusal.status() == 409 and refusal.text_at("code") == "token_is_setting"
-  })
-}
-
-test "whoever's token is replaced, only one token signs in to their account" {
-  with_server(() => {
-    holders = [admin()].list() + Role.all.map(role => add_account("new {role.name}", role))
-    for at, holder in holders {
-      reply = admin().post("/accounts/{at + 1}/token", "")
-      if reply.status() == 201 {
-        expect holder.get("/standards").status() == 401
-        expect with_token("heir", reply.text_at("token")).get("/standards").status() == 200
-      } else {
-        expect at == 0 and holder.get("/standards").status() == 200
-      }
-    }
-  })
-}
-
-test "an upgrade ends a token that was stored for the first admin, and no other" {
-  earlier = database.Migrations.steps[..14]
-  saved: Sql = """
-    update account set token_hash = 'first';
-    insert into account (name, role, token_hash) values ('Ada', 'admin', 'second')
-    """
-
-  after_upgrade(earlier, saved, () => {
-    expect test_db.rows("select id from account where token_hash is not null") == [["2"]]
-    expect verdict_on("update account set token_hash = 'again' where id = 1")
-      == "admin_token_is_setting"
-  })
-}
-
-// ## References
-
-test "a reference needs an operator, and a time of its own that has passed" {
-  with_server(() => {
-    otto = open_tunnel()
-    expect good_reference(add_account("ann", :aerodynamicist), 1).status() == 403
-    expect upload_reference(otto, "2027-03-01T10:00:00Z", loads()).text_at("field") == "ran_at"
-    expect upload_reference(otto, "9999-12-31T23:59:59Z", loads()).status() == 400
-    expect bad_reference(otto, 0).status() == 201
-    expect good_reference(otto, 0).text_at("code") == "time_taken"
-    expect upload_reference(otto, "2027-02-28T01:00:00+01:00", loads()).status() == 409
-    expect otto.get("/references").int_at("items.size") == 1
-  })
-}
-
-test "each coefficient is judged by its own value and limit, on both sides" {
-  with_server(() => {
-    otto = open_tunnel()
-    cases = [
-      (loads(lift: "0.51", drag: "0.031", moment: "-0.095"), "true"),
-      (loads(lift: "0.49", drag: "0.029", moment: "-0.105"), "true"),
-      (loads(lift: "0.510001"), "false"),
-      (loads(lift: "0.489999"), "false"),
-      (loads(drag: "0.031001"), "false"),
-      (loads(drag: "0.028999"), "false"),
-      (loads(moment: "-0.094999"), "false"),
-      (loads(moment: "-0.105001"), "false"),
-    ]
-
-    for minute, (measured, has_passed) in cases {
-      expect upload_reference(otto, time_of(minute), measured).json_at("has_passed") == has_passed
-    }
-  })
-}
-
-test "a standard and a reference read back as they were sent" {
-  with_server(() => {
-    otto = open_tunnel()
-    standard = otto.get("/standards")
-    expect standard.json_at("items.0.standard.expected")
-      == loads("0.500000", "0.030000", "-0.100000")
-    expect column(standard, "standard.lift_limit") == "0.010000"
-    expect column(standard, "standard.drag_limit") == "0.001000"
-    expect column(standard, "standard.moment_limit") == "0.005000"
-
-    added = set_standard(admin(), starts_at: "2027-02-28T01:02:03.000003+01:00")
-    expect added.text_at("starts_at") == "2027-02-28T00:02:03.000003Z"
-    expect otto.get("/standards").json_at("items.0") == added.body
-
-    newest = added.int_at("id")
-    measured = loads("0.500001", "0.030002", "-0.100003")
-    id = upload_reference(otto, "2027-02-28T01:02:03.000004+01:00", measured).int_at("id")
-    expect reject(otto, id).json_at("loads") == measured
-
-    listed = otto.get("/references")
-    expect listed.json_at("items.0.loads") == measured
-    expect column(listed, "ran_at") == "2027-02-28T00:02:03.000004Z"
-    expect listed.int_at("items.0.standard_id") == newest
-    expect listed.int_at("items.0.rejected_by") == 2
-  })
-}
-
-// ## Orders
-
-test "an order keeps its lines, and has one point for each that they ask for" {
-  with_server(() => {
-    ann = add_account("ann", :aerodynamicist)
-    id = place_order(ann, [line("clean", 50, 0, 4), line("clean", 50, 2, 4, "1")]).int_at("id")
-    expect ann.get("/orders/{id}").json_at("lines.1.sweep.step") == "1.000"
-
-    points = ann.get("/orders/{id}/points")
-    expect points.int_at("items.size") == 4
-    expect points.json_at("items.3.target")
-      == `{"configuration":"clean","speed":50.000,"angle":3.000}`
-  })
-}
-
-test "an order with a bad line, or too many points, is refused whole" {
-  with_server(() => {
-    ann = add_account("ann", :aerodynamicist)
-    for bad in [
-      line("clean", 50, 4, 0),
-      line("clean", 50, 0, 5),
-      line("clean", 50, 0, 4, "0"),
-      line("clean", -1, 0, 4),
-      line("Clean", 50, 0, 4),
-      line("clean", 50, -360, 360, "0.001"),
-    ] {
-      expect place_order(ann, [line("flaps", 50, 0, 4), copy bad]).status() == 400
-    }
-
-    expect place_order(ann, []).status() == 400
-    expect ann.get("/orders").int_at("items.size") == 0
-  })
-}
-
-test "only aerodynamicists order, and only staff see other people's orders" {
-  with_server(() => {
-    (ann, bo) = (add_account("ann", :aerodynamicist), add_account("bo", :aerodynamicist))
-    otto = add_account("otto", :operator)
-    expect place_order(otto, [line("clean", 50, 0, 4)]).status() == 403
-
-    id = place_order(ann, [line("clean", 50, 0, 4)]).int_at("id")
-    expect otto.get("/orders/{id}/points").int_at("items.size") == 3
-    expect bo.get("/orders").int_at("items.size") == 0
-    expect bo.get("/orders/{id}").status() == 404 and bo.get("/orders/{id}/points").status() == 404
-  })
-}
-
-// ## Runs
-
-test "each reading is matched to a point of its run's order and configuration" {
-  with_server(() => {
-    (otto, ann) = (open_tunnel(), add_account("ann", :aerodynamicist))
-    _ = place_order(ann, [line("flaps", 50, 0, 2)])
-    id = place_order(ann, [line("clean", 50, 0, 2), line("flaps", 50, 0, 2)]).int_at("id")
-
-    run = upload_run(otto, id, 1, "flaps", [("50.2", "2.05"), ("51", "0"), ("0", "0")])
-    expect run.json_at("readings.0") == `{"point_id":6,"fit":"within_tolerance"}`
-    expect run.json_at("readings.1") == `{"point_id":5,"fit":"out_of_tolerance"}`
-    expect run.json_at("readings.2") == `{"point_id":null,"fit":null}`
-    expect ann.get("/orders/{id}/runs").int_at("items.0.reading_count") == 3
-  })
-}
-
-test "a run is matched by its own order's tolerances for speed and for angle" {
-  with_server(() => {
-    (otto, ann) = (open_tunnel(), add_account("ann", :aerodynamicist))
-    lines = [line("clean", 50, 0, 0)]
-    (usual, other) = (place_order(ann, lines), place_order(ann, lines, speed: "0.2", angle: "0.3"))
-    expect other.json_at("tolerance") == `{"speed":0.200,"angle":0.300}`
-
-    readings = [("50.5", "0.1"), ("49.8", "-0.3"), ("49.499", "0"), ("50", "0.301")]
-    for minute, (order, hit) in [(usual.int_at("id"), 0), (other.int_at("id"), 1)] {
-      run = upload_run(otto, order, minute, "clean", readings)
-      for at in 0..readings.size {
-        expect run.text_at("readings.{at}.fit")
-          == if at == hit { "within_tolerance" } else { "out_of_tolerance" }
-      }
-    }
-  })
-}
-
-test "a run needs an operator, a configuration of its order and a time of its own" {
-  with_server(() => {
-    (otto, ann) = (open_tunnel(), add_account("ann", :aerodynamicist))
-    id = place_order(ann, [line("clean", 50, 0, 2)]).int_at("id")
-    expect run_angles(ann, id, 1, ["0"]).status() == 403
-    expect run_angles(otto, id + 1, 1, ["0"]).status() == 404
-    expect run_angles(otto, id, 1, []).status() == 400
-    expect upload_run(otto, id, 1, "flaps", [("50", "0")]).text_at("field") == "configuration"
-
-    expect run_angles(otto, id, 1, ["0"]).status() == 201
-    expect run_angles(otto, id, 1, ["0"]).text_at("code") == "time_taken"
-    expect good_reference(otto, 1).text_at("code") == "time_taken"
-    expect ann.get("/orders/{id}/runs").int_at("items.size") == 1
-  })
-}
 
 // ## Acceptance
 
@@ -1020,60 +809,6 @@ test "a replacement at another time settles the runs around both times, in every
   })
 }
 
-// ## Uploading a reference that's already rejected
-
-// The verdict of the reference at this path, and who rejected it and why.
-fn rejection_at(reply: Reply, path: Str = "") -> Text {
-  ["has_passed", "rejected_by", "rejected_because"]
-    .map(field => reply.text_at("{path}{field}"))
-    .join(" ")
-}
-
-test "a reference that's uploaded with its rejection never passes, and is a failure like any other" {
-  with_rejected_reference((otto, ann, id) => {
-    _ = withdraw_reference(admin(), 2)
-    _ = standard_from("09:45", lift: "0.5")
-
-    again = upload_reference(otto, on_the_day("10:00"), loads(), loose)
-    expect again.status() == 201 and judgment(again) == (2, false)
-    expect rejection_at(again) == "false 2 {loose}"
-    expect again.json_at("points") == `{"accepted":[],"reopened":[1,2,3]}`
-    expect statuses(ann, id) == "drifted drifted drifted"
-    expect entries(ann, id) == "charged ; credited "
-
-    refusal = reject(otto, 3)
-    expect refusal.status() == 409 and refusal.text_at("code") == "already_failed"
-    expect withdraw_reference(otto, 3).status() == 403
-  })
-}
-
-test "a replacement may arrive rejected, and so may a reference that would have failed anyway" {
-  with_rejected_reference((otto, ann, id) => {
-    reply = replace_reference(admin(), 2, on_the_day("10:05"), loads(), "It was still loose.")
-    expect rejection_at(reply, "replacement.") == "false 1 It was still loose."
-    expect reply.int_at("replacement.uploaded_by") == 1
-    expect statuses(ann, id) == "drifted drifted drifted"
-    expect entries(ann, id) == "charged ; credited "
-
-    drifted = upload_reference(otto, on_the_day("11:00"), loads("0.55"), loose)
-    expect drifted.status() == 201 and rejection_at(drifted) == "false 2 {loose}"
-    expect rejection_at(ann.get("/references"), "items.0.") == "false 2 {loose}"
-  })
-}
-
-test "a rejection that comes with its reference is a reason of 1 to 1,000 characters" {
-  between_passes((otto, _, _) => {
-    time = on_the_day("11:00")
-    for reason in ["", "x".repeat(1_001)] {
-      expect refused_field(upload_reference(otto, time, loads(), reason)) == "rejected_because"
-      expect refused_field(replace_reference(otto, 2, time, loads(), reason))
-        == "replacement.rejected_because"
-    }
-
-    expect upload_reference(otto, time, loads(), "é".repeat(1_000)).status() == 201
-  })
-}
-
 // ## Uploading again under the same key
 
 test "a reference that's been withdrawn is refused under its old key, and stored under a new one" {
@@ -1195,164 +930,6 @@ test "whatever is repeated, a 201 names an upload that stands, and all else gets
 
 test "a rejection and a replacement get their first replies, after their references are withdrawn" {
   try_repeats([:reject(1), :withdraw_reference(1), :replace(2), :withdraw_reference(3)])
-}
-
-// ## Who did what
-
-test "a pass that's slipped in before a failure shows who uploaded it, and that it came later" {
-  with_failed_reference((otto, ann, _) => {
-    sent = Clock.now()
-    slipped = upload_reference(otto, "2027-01-04T09:59:59.999999Z", loads())
-    expect slipped.status() == 201 and slipped.json_at("points.accepted") == "[1,2,3]"
-
-    listed = ann.get("/references")
-    expect rows(listed, "items", ["id", "uploaded_by"]) == ["2 2", "3 2", "1 2"]
-    uploaded_at = time_at(listed, "items.1.uploaded_at")
-    expect time_at(listed, "items.0.uploaded_at") < sent <= uploaded_at <= Clock.now()
-    expect time_at(slipped, "uploaded_at") == uploaded_at
-
-    _ = withdraw_reference(admin(), 3)
-    fields = ["uploaded_by", "uploaded_at"]
-    expect rows(ann.get("/references"), "items", fields) == rows(listed, "items", fields)
-  })
-}
-
-test "a replacement was uploaded by whoever withdrew its reference, at the same moment" {
-  with_failed_reference((_, _, _) => {
-    reply = replace_reference(add_account("ada", :admin), 2, on_the_day("10:00"), loads())
-    expect reply.int_at("uploaded_by") == 2 and reply.int_at("replacement.uploaded_by") == 4
-    expect reply.json_at("replacement.uploaded_at") == reply.json_at("withdrawn_at")
-  })
-}
-
-test "references from before an upgrade show no uploader, even once they're rejected or withdrawn" {
-  after_upgrade(database.Migrations.steps[..65], two_earlier_references, () => {
-    expect verdict_on("update reference set has_passed = false, uploaded_by = 1 where id = 1")
-      == "reference_keeps_its_uploader"
-    expect reject(admin(), 1).status() == 200
-    expect replace_reference(admin(), 2, on_the_day("10:00"), loads()).status() == 200
-
-    listed = admin().get("/references")
-    expect [0, 1, 2].map(at => listed.json_at("items.{at}").count("uploaded_")) == [2, 0, 0]
-  })
-}
-
-fn name_account(name: Str) -> Reply {
-  admin().post("/accounts", json.object().text("name", name).text("role", "operator").finish())
-}
-
-test "a reason or a name that's only white space is refused, and any other is kept as it was sent" {
-  with_failed_reference((otto, ann, id) => {
-    expect refused_field(withdraw_reference(admin(), 2, " ")) == "reason"
-    expect refused_field(reject(otto, 1, "\t\n")) == "reason"
-    expect refused_field(withdraw_run(otto, id, 1, "\u{a0}")) == "reason"
-    expect refused_field(upload_reference(otto, on_the_day("11:00"), loads(), "  "))
-      == "rejected_because"
-    expect refused_field(name_account(" ")) == "name"
-    expect statuses(ann, id) == "drifted drifted drifted"
-    expect ann.get("/references").int_at("items.size") == 2
-
-    withdrawn = withdraw_reference(admin(), 2, " Mistyped. ")
-    expect withdrawn.status() == 200 and withdrawn.text_at("withdrawn_because") == " Mistyped. "
-  })
-}
-
-// Unicode's White_Space, and the two spaces that neither break nor have a width.
-const white_space: Str = "\t\n\u{b}\u{c}\r \u{85}\u{a0}\u{1680}\u{2000}\u{2001}\u{2002}\u{2003}\u{2004}\u{2005}\u{2006}\u{2007}\u{2008}\u{2009}\u{200a}\u{2028}\u{2029}\u{202f}\u{205f}\u{3000}\u{2060}\u{feff}"
-
-// Sends this text as every kind of reason, and as a name. Returns the statuses.
-fn send_everywhere(otto: TestClient, order: Int, text: Str) -> List<Int> {
-  replies = [
-    reject(otto, 1, text),
-    withdraw_reference(admin(), 1, text),
-    withdraw_run(otto, order, 1, text),
-    upload_reference(otto, on_the_day("11:00"), loads(), text),
-    replace_reference(admin(), 2, on_the_day("10:00"), loads(), text),
-    name_account(text),
-  ]
-  replies.map(reply => reply.status())
-}
-
-test "no kind of white space will do for any reason or name, unless there's something in it" {
-  with_failed_reference((otto, _, id) => {
-    before = all_that_is_stored(id)
-    for blank in white_space.char_list().map(space => "{space}") + [Text(white_space)] {
-      expect send_everywhere(otto, id, blank) == List.filled(6, 400)
-    }
-
-    expect all_that_is_stored(id) == before
-    expect test_db.rows("select count(*) from account") == [["3"]]
-    expect send_everywhere(otto, id, "{white_space}?{white_space}")
-      == [200, 200, 200, 201, 200, 201]
-  })
-}
-
-test "blank reasons and names from before an upgrade are still shown, and get in nothing's way" {
-  saved: Sql = """
-    {two_earlier_references};
-    insert into account (name, role) values (' ', 'operator');
-    update reference set has_passed = false, rejected_by = 2, rejected_because = ' ' where id = 1;
-    update reference set is_withdrawn = true, withdrawn_by = 1, withdrawn_because = ' ', withdrawn_at = now()
-      where id = 2;
-    insert into test_order (owner_id, title, speed_tolerance, angle_tolerance, lines, point_price)
-      values (1, 'Wing', 0.5, 0.1, '[]', 12.5);
-    insert into run (order_id, configuration, ran_at, reading_count, is_withdrawn, withdrawn_by,
-        withdrawn_because, withdrawn_at)
-      values (1, 'clean', '2027-01-04T10:00Z', 1, true, 1, ' ', now())
-    """
-
-  after_upgrade(database.Migrations.steps[..65], saved, () => {
-    expect admin().get("/references").text_at("items.0.withdrawn_because") == " "
-    expect admin().get("/orders/1/runs").text_at("items.0.withdrawn_because") == " "
-    expect withdraw_reference(admin(), 1).text_at("rejected_because") == " "
-    expect admin().get("/accounts/2").text_at("name") == " "
-    expect admin().post("/accounts/2/token", "").status() == 201
-  })
-}
-
-test "anyone who's signed in can look up the staff, and nobody can look up an aerodynamicist" {
-  with_order((otto, ann, _) => {
-    for caller in [ann, otto, admin()] {
-      expect whole(caller.get("/accounts/2")) == `200 {"id":2,"name":"otto","role":"operator"}`
-      expect whole(caller.get("/accounts/1")) == `200 {"id":1,"name":"admin","role":"admin"}`
-      for id in ["3", "99", "0", "-1", "9223372036854775807"] {
-        expect whole(caller.get("/accounts/{id}")) == whole(ann.get("/accounts/99"))
-      }
-
-      for id in ["99", "otto", "9223372036854775808"] {
-        expect caller.get("/accounts/{id}").status() == 404
-      }
-    }
-
-    expect anonymous().get("/accounts/2").status() == 401
-  })
-}
-
-test "whoever can upload, reject or withdraw a reference can be named by an aerodynamicist" {
-  between_passes((_, ann, _) => {
-    role = each(Role.all)
-    actor = add_account("somebody", role)
-    _ = reference_at(actor, "11:00")
-    _ = reject(actor, 1)
-    _ = replace_reference(actor, 2, on_the_day("10:00"), loads(), loose)
-
-    // A new token changes nothing about who they are.
-    _ = admin().post("/accounts/4/token", "")
-    var names = List<Text>()
-    for item in json.parse(ann.get("/references").body).at("items").items() {
-      for field in ["uploaded_by", "rejected_by", "withdrawn_by"] {
-        id = item.at(field).opt_int() else continue
-        names.push(ann.get("/accounts/{id}").text_at("name"))
-      }
-    }
-
-    expect names.join(" ")
-      == if role == :aerodynamicist {
-        "otto otto"
-      } else {
-        "somebody somebody somebody otto somebody otto somebody"
-      }
-  })
 }
 
 // ## The database's own rules

@@ -1,0 +1,55 @@
+// Uploading a run, and matching its readings to points.
+import ../main { with_server }
+import ./support/requests {
+  add_account, good_reference, line, open_tunnel, place_order, run_angles, upload_run,
+}
+
+with main
+
+test "each reading is matched to a point of its run's order and configuration" {
+  with_server(() => {
+    (otto, ann) = (open_tunnel(), add_account("ann", :aerodynamicist))
+    _ = place_order(ann, [line("flaps", 50, 0, 2)])
+    id = place_order(ann, [line("clean", 50, 0, 2), line("flaps", 50, 0, 2)]).int_at("id")
+
+    run = upload_run(otto, id, 1, "flaps", [("50.2", "2.05"), ("51", "0"), ("0", "0")])
+    expect run.json_at("readings.0") == `{"point_id":6,"fit":"within_tolerance"}`
+    expect run.json_at("readings.1") == `{"point_id":5,"fit":"out_of_tolerance"}`
+    expect run.json_at("readings.2") == `{"point_id":null,"fit":null}`
+    expect ann.get("/orders/{id}/runs").int_at("items.0.reading_count") == 3
+  })
+}
+
+test "a run is matched by its own order's tolerances for speed and for angle" {
+  with_server(() => {
+    (otto, ann) = (open_tunnel(), add_account("ann", :aerodynamicist))
+    lines = [line("clean", 50, 0, 0)]
+    (usual, other) = (place_order(ann, lines), place_order(ann, lines, speed: "0.2", angle: "0.3"))
+    expect other.json_at("tolerance") == `{"speed":0.200,"angle":0.300}`
+
+    readings = [("50.5", "0.1"), ("49.8", "-0.3"), ("49.499", "0"), ("50", "0.301")]
+    for minute, (order, hit) in [(usual.int_at("id"), 0), (other.int_at("id"), 1)] {
+      run = upload_run(otto, order, minute, "clean", readings)
+      for at in 0..readings.size {
+        expect run.text_at("readings.{at}.fit")
+          == if at == hit { "within_tolerance" } else { "out_of_tolerance" }
+      }
+    }
+  })
+}
+
+test "a run needs an operator, a configuration of its order and a time of its own" {
+  with_server(() => {
+    (otto, ann) = (open_tunnel(), add_account("ann", :aerodynamicist))
+    id = place_order(ann, [line("clean", 50, 0, 2)]).int_at("id")
+    expect run_angles(ann, id, 1, ["0"]).status() == 403
+    expect run_angles(otto, id + 1, 1, ["0"]).status() == 404
+    expect run_angles(otto, id, 1, []).status() == 400
+    expect upload_run(otto, id, 1, "flaps", [("50", "0")]).text_at("field") == "configuration"
+
+    expect run_angles(otto, id, 1, ["0"]).status() == 201
+    expect run_angles(otto, id, 1, ["0"]).text_at("code") == "time_taken"
+    expect good_reference(otto, 1).text_at("code") == "time_taken"
+    expect ann.get("/orders/{id}/runs").int_at("items.size") == 1
+  })
+}
