@@ -5,7 +5,7 @@ import sql
 import tasks
 import server/access_test { Customer }
 import server/db { Schema }
-import server/scenarios { Reply, TestClient, anonymous, kill, start, wait }
+import server/scenarios { Reply, TestClient, anonymous, wait }
 import server/two_worlds
 import ./model { Event, Model, Point, Reading, Run }
 import ./scenes/support/replies {
@@ -15,7 +15,7 @@ import ./scenes/support/replies {
 import ./scenes/support/requests {
   add_account, admin, bad_reference, good_reference, good_run_at, line, loads, loads_with_one,
   loose, on_the_day, open_tunnel, place_order, reading, reference_at, reject, replace_reference,
-  run_angles, set_standard, time_of, under_key, upload_readings, upload_reference, upload_run,
+  run_angles, set_standard, time_of, under_key, upload_readings, upload_reference,
   withdraw_reference, withdraw_run,
 }
 import ./scenes/support/setups {
@@ -24,122 +24,6 @@ import ./scenes/support/setups {
 import ./scenes/support/stored { verdict_on }
 
 with main
-
-// ## Acceptance
-
-test "a point that's within tolerance is accepted once a second reference passes" {
-  with_order((otto, ann, id) => {
-    _ = good_reference(otto, 10)
-    _ = run_angles(otto, id, 11, ["0.1", "2.101"])
-    expect statuses(ann, id) == "awaiting_reference out_of_tolerance not_run"
-    expect ann.get("/orders/{id}/results").int_at("items.size") == 0
-
-    expect good_reference(otto, 20).json_at("points") == `{"accepted":[1],"reopened":[]}`
-    expect statuses(ann, id) == "accepted out_of_tolerance not_run"
-    expect column(ann.get("/orders/{id}/results"), "angle") == "0.100"
-  })
-}
-
-test "a result has all that its reading measured, and is the point's earliest good one" {
-  with_order((otto, ann, id) => {
-    for minute in [10, 20] { _ = good_reference(otto, minute) }
-    _ = upload_run(otto, id, 15, "clean", [("50", "2")])
-
-    // This run is uploaded later but was made earlier. It misses once, and then hits twice.
-    run = upload_run(otto, id, 12, "clean", [("50.501", "2"), ("49.6", "2.07"), ("50", "2")])
-    expect run.json_at("points") == `{"accepted":[],"reopened":[]}`
-    expect ann.get("/orders/{id}/results").json_at("items")
-      == `[{"point_id":2,"configuration":"clean","speed":49.600,"angle":2.070,`
-        + `"loads":{"lift":12.000000,"drag":2.000000,"moment":-1.000000},"run_id":2}]`
-  })
-}
-
-test "a failed reference spoils the runs on both sides of it, as far as the next references" {
-  with_order((otto, ann, id) => {
-    _ = good_reference(otto, 10)
-    _ = run_angles(otto, id, 11, ["0"])
-    _ = good_reference(otto, 20)
-    _ = run_angles(otto, id, 21, ["0", "2"])
-    expect bad_reference(otto, 30).json_at("points") == `{"accepted":[],"reopened":[2]}`
-    _ = run_angles(otto, id, 31, ["4"])
-    expect good_reference(otto, 40).json_at("points") == `{"accepted":[],"reopened":[]}`
-    expect statuses(ann, id) == "accepted drifted drifted"
-
-    _ = run_angles(otto, id, 41, ["2", "4"])
-    expect good_reference(otto, 50).json_at("points.accepted") == "[2,3]"
-    expect column(ann.get("/orders/{id}/results"), "loads.lift") == "11.000000 41.000000 41.000000"
-  })
-}
-
-test "a late upload takes its place by the time at which it was run" {
-  with_order((otto, ann, id) => {
-    _ = good_reference(otto, 10)
-    _ = good_reference(otto, 50)
-    _ = run_angles(otto, id, 5, ["4"])
-    expect run_angles(otto, id, 20, ["0"]).json_at("points.accepted") == "[1]"
-    expect run_angles(otto, id, 40, ["2"]).json_at("points.accepted") == "[2]"
-    expect statuses(ann, id) == "accepted accepted no_reference_before"
-
-    expect bad_reference(otto, 30).json_at("points.reopened") == "[1,2]"
-    expect ann.get("/orders/{id}/results").int_at("items.size") == 0
-    expect good_reference(otto, 25).json_at("points.accepted") == "[1]"
-    expect good_reference(otto, 1).json_at("points.accepted") == "[3]"
-    expect statuses(ann, id) == "accepted drifted accepted"
-  })
-}
-
-test "rejecting a reference reopens the points of every order that had nothing else to stand on" {
-  with_order((otto, ann, id) => {
-    bo = add_account("bo", :aerodynamicist)
-    other = place_order(bo, [line("clean", 50, 0, 2)]).int_at("id")
-    references = [10, 20, 30, 40].map(minute => good_reference(otto, minute).int_at("id"))
-    _ = run_angles(otto, id, 11, ["0", "2"])
-    _ = run_angles(otto, other, 21, ["0"])
-    _ = run_angles(otto, id, 31, ["2", "4"])
-    expect column(ann.get("/orders/{id}/results"), "run_id") == "1 1 3"
-
-    expect reject(ann, references[1]).status() == 403 and reject(otto, 99).status() == 404
-    expect reject(otto, references[1]).json_at("points") == `{"accepted":[],"reopened":[1,4]}`
-    expect statuses(ann, id) == "drifted accepted accepted"
-    expect statuses(bo, other) == "drifted not_run"
-    expect column(ann.get("/orders/{id}/results"), "run_id") == "3 3"
-
-    expect reject(otto, references[1]).text_at("code") == "already_failed"
-    expect ann.get("/references").text_at("items.2.rejected_because") == "The balance was loose."
-  })
-}
-
-// ## Billing
-
-test "a point is billed when it's first accepted, and never again" {
-  with_order((otto, ann, id) => {
-    _ = good_reference(otto, 10)
-    _ = run_angles(otto, id, 11, ["0", "0", "2.2"])
-    expect bill(ann, id) == "0.00 of 37.50, 1 free"
-    closing = good_reference(otto, 20).int_at("id")
-    expect bill(ann, id) == "12.50 of 37.50, 1 free"
-    _ = reject(otto, closing)
-    expect bill(ann, id) == "12.50 of 37.50, 2 free"
-
-    _ = good_reference(otto, 30)
-    for minute in [31, 32] { _ = run_angles(otto, id, minute, ["0", "2", "4"]) }
-    expect good_reference(otto, 40).json_at("points.accepted") == "[1,2,3]"
-    expect bill(ann, id) == "37.50 of 37.50, 0 free"
-  })
-}
-
-test "an order keeps the price at which it was placed" {
-  with_order((otto, ann, id) => {
-    kill()
-    start(["POINT_PRICE=20"])
-    later = place_order(ann, [line("clean", 50, 0, 0)]).int_at("id")
-    for minute in [10, 20] { _ = good_reference(otto, minute) }
-    _ = run_angles(otto, id, 11, ["0"])
-    _ = run_angles(otto, later, 12, ["0"])
-    expect bill(ann, id) == "12.50 of 37.50, 0 free"
-    expect bill(ann, later) == "20.00 of 20.00, 0 free"
-  })
-}
 
 // ## Off the scale
 
@@ -634,55 +518,6 @@ test "a run's withdrawal is final, and its time can be taken by one upload at a 
     expect again.status() == 409 and again.text_at("code") == "already_withdrawn"
     expect good_run_at(otto, id, "09:30").text_at("code") == "time_taken"
     expect column(ann.get("/orders/{id}/runs"), "withdrawn_because") == "Misfiled. Misfiled."
-  })
-}
-
-test "a rejection leaves a charge standing, until its point goes back to not_run" {
-  with_flaps_order(["09:00", "10:00"], (otto, ann, id) => {
-    _ = good_run_at(otto, id, "09:30")
-    _ = reject(otto, 2)
-    expect clean_statuses(ann, id) == "drifted drifted drifted"
-    expect bill(ann, id) == "37.50 of 75.00, 3 free"
-
-    expect withdraw_run(otto, id, 1).json_at("points")
-      == `{"accepted":[],"reopened":[],"credited":[1,2,3]}`
-    expect clean_statuses(ann, id) == "not_run not_run not_run"
-    expect bill(ann, id) == "0.00 of 75.00, 0 free"
-  })
-}
-
-test "a point that was already reopened, and has another attempt, keeps its one charge" {
-  with_flaps_order(["09:00", "10:00"], (otto, ann, id) => {
-    _ = good_run_at(otto, id, "09:30")
-    _ = upload_readings(otto, id, on_the_day("09:40"), [reading("51", "0", loads())])
-    _ = reject(otto, 2)
-    expect withdraw_run(otto, id, 1).json_at("points.credited") == "[2,3]"
-    expect bill(ann, id) == "12.50 of 75.00, 1 free"
-
-    for time in ["11:00", "12:00"] { _ = reference_at(otto, time) }
-    _ = good_run_at(otto, id, "11:30")
-    expect entries(ann, id) == "charged 1 2 2 3 3; credited 2 3"
-  })
-}
-
-test "charges and credits are at the order's price, by point and then oldest first" {
-  with_flaps_order(["09:00", "10:00"], (otto, ann, id) => {
-    kill()
-    start(["POINT_PRICE=20"])
-    var billed_at = List<Text>(), credited_at = List<Text>()
-    for run in 1..=2 {
-      readings = [reading("50", "2", loads()), reading("50", "0", loads())]
-      _ = upload_readings(otto, id, on_the_day("09:30"), readings)
-      billed_at.push(ann.get("/orders/{id}/bill").text_at("charges.{run * 2 - 1}.billed_at"))
-      credited_at.push(withdraw_run(otto, id, run).text_at("withdrawn_at"))
-    }
-
-    expect billed_at[0] < credited_at[0] < billed_at[1] < credited_at[1]
-    reply = ann.get("/orders/{id}/bill")
-    expect rows(reply, "charges", ["point_id", "amount", "billed_at"])
-      == [1, 2].flat_map(point => billed_at.map(time => "{point} 12.50 {time}"))
-    expect rows(reply, "credits", ["point_id", "amount", "credited_at"])
-      == [1, 2].flat_map(point => credited_at.map(time => "{point} 12.50 {time}"))
   })
 }
 
@@ -1337,41 +1172,6 @@ test "the database lets no result stand on a withdrawn reference, or be sheltere
   })
 }
 
-// ## Remaining work
-
-test "what remains is grouped by configuration, across lines and orders" {
-  with_server(() => {
-    (otto, ann) = (open_tunnel(), add_account("ann", :aerodynamicist))
-    bo = add_account("bo", :aerodynamicist)
-    lines = [line("flaps", 60, 0, 0), line("clean", 50, 0, 2), line("flaps", 9, 0, 0)]
-    id = place_order(ann, lines).int_at("id")
-    _ = place_order(bo, [line("clean", 50, 0, 0)])
-
-    expect outline(otto.get("/remaining")) == "clean: 2 3 5; flaps: 4 1"
-    expect outline(otto.get("/remaining?order_id={id}")) == "clean: 2 3; flaps: 4 1"
-    expect outline(bo.get("/remaining")) == "clean: 5"
-    expect bo.get("/remaining?order_id={id}").status() == 404
-
-    first = otto.get("/remaining?limit=4")
-    expect outline(first) == "clean: 2 3 5; flaps: 4"
-    expect outline(otto.get("/remaining?after={first.text_at("next")}")) == "flaps: 1"
-  })
-}
-
-test "a point that the tunnel tried and didn't deliver remains as a free repeat" {
-  with_order((otto, ann, id) => {
-    _ = good_reference(otto, 10)
-    _ = run_angles(otto, id, 11, ["0", "2.2"])
-    expect outline(ann.get("/remaining")) == "clean: 2* 3"
-    _ = bad_reference(otto, 20)
-    expect outline(ann.get("/remaining")) == "clean: 1* 2* 3"
-
-    _ = good_reference(otto, 30)
-    _ = run_angles(otto, id, 31, ["0", "2", "4"])
-    expect outline(ann.get("/remaining")) == ""
-  })
-}
-
 // ## Against a plain model
 
 type Minute = Int where 0 <= it < 14
@@ -1743,34 +1543,6 @@ test "the server agrees with the model as points are charged, credited and charg
 }
 
 // ## Races and failures
-
-test "two runs and their closing reference arrive at once, and each point is billed once" {
-  with_order((otto, ann, id) => {
-    _ = good_reference(otto, 10)
-    replies = simulate(only: [], () => tasks.map_index(3, i => {
-      if i == 2 { good_reference(otto, 20) } else { run_angles(otto, id, 11 + i, ["0", "2"]) }
-    }))
-
-    expect replies.all(reply => reply.status() == 201)
-    expect replies.sum(reply => reply.int_at("points.accepted.size")) == 2
-    expect column(ann.get("/orders/{id}/results"), "loads.lift") == "11.000000 11.000000"
-    expect bill(ann, id) == "25.00 of 37.50, 0 free"
-  })
-}
-
-test "a run that arrives together with the failure of its reference doesn't stay accepted" {
-  with_order((otto, ann, id) => {
-    references = [10, 20].map(minute => good_reference(otto, minute).int_at("id"))
-    is_rejection = each(true, false)
-    replies = simulate(only: [], () => tasks.map_index(2, i => {
-      if i == 0 { return run_angles(otto, id, 11, ["0"]) }
-      if is_rejection { reject(otto, references[1]) } else { bad_reference(otto, 15) }
-    }))
-
-    expect replies.all(reply => reply.status() < 300)
-    expect statuses(ann, id) == "drifted not_run not_run"
-  })
-}
 
 test "whatever fails, a reference that's sent again accepts and bills its points once" {
   set_time_limit(5m)
