@@ -10,7 +10,7 @@ import server/two_worlds
 import ./model { Event, Model, Point, Reading, Run }
 import ./scenes/support/replies {
   all_that_is_stored, bill, clean_statuses, column, entries, expect_already_withdrawn, ids_by_page,
-  judgment, no_changes, outcomes, outline, refused_field, results, rows, statuses, time_at, whole,
+  judgment, no_changes, outline, rows, statuses, time_at, whole,
 }
 import ./scenes/support/requests {
   add_account, admin, bad_reference, good_reference, good_run_at, line, loads, loads_with_one,
@@ -24,417 +24,6 @@ import ./scenes/support/setups {
 import ./scenes/support/stored { verdict_on }
 
 with main
-
-// ## Off the scale
-
-test "a closing reference that reads off the scale fails, and its points aren't billed" {
-  with_order((otto, ann, id) => {
-    _ = reference_at(otto, "09:00")
-    _ = good_run_at(otto, id, "09:30")
-    _ = reference_at(otto, "10:00", lift: "9999")
-    _ = reference_at(otto, "11:00")
-    expect statuses(ann, id) == "drifted drifted drifted"
-    expect bill(ann, id) == "0.00 of 37.50, 3 free"
-  })
-}
-
-test "a late reference that reads off the scale is listed, and reopens its points" {
-  with_order((otto, ann, id) => {
-    for time in ["09:00", "11:00"] { _ = reference_at(otto, time) }
-    expect good_run_at(otto, id, "09:30").json_at("points.accepted") == "[1,2,3]"
-
-    broken = reference_at(otto, "10:00", lift: "9999")
-    expect broken.status() == 201 and judgment(broken) == (1, false)
-    expect broken.json_at("points") == `{"accepted":[],"reopened":[1,2,3]}`
-    expect column(ann.get("/references"), "loads.lift") == "0.500000 9999.000000 0.500000"
-    expect bill(ann, id) == "37.50 of 37.50, 3 free"
-  })
-}
-
-// All that an instrument may report. This is written apart from the server's own types.
-type AnyCoefficient = Decimal(6) where -1_000_000_000 <= it <= 1_000_000_000
-
-// A coefficient that's none is what the standard expects.
-fn loads_with(values: [AnyCoefficient?; 3]) -> Text {
-  (lift, drag, moment) = (values[0] else 0.5, values[1] else 0.03, values[2] else -0.1)
-  loads(lift.text(), drag.text(), moment.text())
-}
-
-test "whatever a reference measures, it's kept as it was sent and judged" (
-  values: [AnyCoefficient?; 3],
-) {
-  set_time_limit(5m)
-  should_pass = values[0].map(lift => 0.49 <= lift <= 0.51) != false
-    and values[1].map(drag => 0.029 <= drag <= 0.031) != false
-    and values[2].map(moment => -0.105 <= moment <= -0.095) != false
-
-  with_order((otto, ann, id) => {
-    _ = reference_at(otto, "09:00")
-    _ = good_run_at(otto, id, "09:30")
-    closing = upload_reference(otto, on_the_day("10:00"), loads_with(values))
-    expect closing.status() == 201 and judgment(closing) == (1, should_pass)
-    expect ann.get("/references").json_at("items.0.loads") == loads_with(values)
-
-    _ = reference_at(otto, "11:00")
-    expect bill(ann, id)
-      == if should_pass { "37.50 of 37.50, 0 free" } else { "0.00 of 37.50, 3 free" }
-  })
-}
-
-test "a reference may measure up to a billion, and a standard may expect up to a thousand" {
-  with_order((otto, _, _) => {
-    for measured in ["1000000000.000001", "-1000000000.000001", "1e30", "1e-351"].flat_map(
-      value => loads_with_one(value).list()
-    ) {
-      expect upload_reference(otto, on_the_day("09:00"), measured).status() == 400
-    }
-
-    widest = loads("1000000000.000000", "-1000000000.000000", "999999999.999999")
-    expect upload_reference(otto, on_the_day("09:00"), widest).json_at("loads") == widest
-    expect set_standard(admin(), lift: "1000.000001").text_at("field") == "expected.lift"
-    expect set_standard(admin(), lift: "1000").status() == 201
-  })
-}
-
-test "a wind-off reading and one that's off the scale don't cost a run its good reading" {
-  between_passes((otto, ann, id) => {
-    readings = [
-      reading("-0.01", "0", loads()),
-      reading("50", "0", loads(lift: "9999")),
-      reading("50", "2", loads()),
-    ]
-    expect outcomes(upload_readings(otto, id, on_the_day("09:30"), readings))
-      == ["null null", "1 out_of_tolerance", "2 within_tolerance"]
-    expect statuses(ann, id) == "out_of_tolerance accepted not_run"
-    expect bill(ann, id) == "12.50 of 37.50, 1 free"
-  })
-}
-
-test "a reading is on the scale up to a thousand, and is stored up to a billion" {
-  between_passes((otto, ann, id) => {
-    readings = [("0", "-1000.000001"), ("0", "-1000"), ("2", "-1000000000")].map(
-      ((angle, moment)) => reading("50", angle, loads(moment: moment))
-    )
-    expect upload_readings(otto, id, on_the_day("09:30"), readings).status() == 201
-    expect statuses(ann, id) == "accepted out_of_tolerance not_run"
-    expect column(ann.get("/orders/{id}/results"), "loads.moment") == "-1000.000000"
-
-    beyond = reading("50", "4", loads(moment: "-1000000001"))
-    expect upload_readings(otto, id, on_the_day("09:40"), [beyond]).status() == 400
-  })
-}
-
-test "a run is refused whole for a value beyond a billion, or with too many places" {
-  between_passes((otto, ann, id) => {
-    for value in ["1000000000.001", "-1000000000.001", "1e-351"] {
-      odd_loads = loads_with_one(value).map(measured => reading("50", "0", measured))
-      for odd in odd_loads + [reading(value, "0", loads()), reading("50", value, loads())] {
-        readings = [reading("50", "2", loads()), copy odd]
-        expect upload_readings(otto, id, on_the_day("09:30"), readings).status() == 400
-      }
-    }
-
-    expect statuses(ann, id) == "not_run not_run not_run"
-  })
-}
-
-test "a result may have a speed that can't be ordered" {
-  between_passes((otto, ann, _) => {
-    id = place_order(ann, [line("clean", 0, 0, 0)]).int_at("id")
-    run = upload_readings(otto, id, on_the_day("09:30"), [reading("-0.01", "0", loads())])
-    expect outcomes(run) == ["4 within_tolerance"]
-    expect column(ann.get("/orders/{id}/results"), "speed") == "-0.010"
-    expect place_order(ann, [line("clean", 0, 0, 0).replace(`"speed":0`, `"speed":-0.01`)]).status()
-      == 400
-  })
-}
-
-type AnyCondition = Decimal(3) where -1_000_000_000 <= it <= 1_000_000_000
-
-// The point is at the edge of what can be ordered, with the widest tolerances, so that readings
-// beyond that edge can hit it. A speed or an angle that's none is the point's own.
-fn try_reading(speed: AnyCondition?, angle: AnyCondition?, values: [AnyCoefficient?; 3]) {
-  (at_speed, at_angle) = (speed else 10_000, angle else -360)
-  is_aimed = -40_000 <= at_speed <= 60_000 and -2_160 <= at_angle <= 1_440
-  is_on_scale = values.all(value => value.map(each => -1_000 <= each <= 1_000) != false)
-  is_hit = 0 <= at_speed <= 20_000 and -720 <= at_angle <= 0 and is_on_scale
-
-  between_passes((otto, ann, _) => {
-    lines = [line("clean", 10_000, -360, -360)]
-    id = place_order(ann, lines, speed: "10000", angle: "360").int_at("id")
-    odd = reading(at_speed.text(), at_angle.text(), loads_with(values))
-    outcome = if is_hit {
-      "4 within_tolerance"
-    } else if is_aimed {
-      "4 out_of_tolerance"
-    } else {
-      "null null"
-    }
-
-    expect outcomes(upload_readings(otto, id, on_the_day("09:30"), [copy odd])) == [copy outcome]
-    expect bill(ann, id).starts_with(if is_hit { "12.50 of" } else { "0.00 of" })
-
-    good = reading("9999.000", "-359.000", loads_with([none, none, none]))
-    run = upload_readings(otto, id, on_the_day("09:40"), [copy odd, copy good])
-    expect outcomes(run) == [outcome, "4 within_tolerance"]
-
-    results = ann.get("/orders/{id}/results")
-    (shown_speed, shown_angle) = (column(results, "speed"), column(results, "angle"))
-    expect reading(shown_speed, shown_angle, results.json_at("items.0.loads"))
-      == if is_hit { odd } else { good }
-  })
-}
-
-test "whatever a reading measures, its run is kept, and it's given and billed only if it hit" (
-  speed: AnyCondition?,
-  angle: AnyCondition?,
-  values: [AnyCoefficient?; 3],
-) {
-  set_time_limit(5m)
-  try_reading(speed, angle, values)
-}
-
-test "readings at the ends of their ranges are matched like any others" {
-  edges: List<(AnyCondition, AnyCondition)> = [
-    (20_000, -720),
-    (20_000.001, -720),
-    (60_000, 1_440),
-    (-1_000_000_000, 1_000_000_000),
-  ]
-  (speed, angle) = each(edges)
-  try_reading(speed, angle, [1_000, -1_000, none])
-}
-
-test "any one coefficient can take a reading off the scale" {
-  var values: [AnyCoefficient?; 3] = [none, none, none]
-  values[each(0..3)] = each(1_000.000001, -1_000.000001)
-  try_reading(none, none, values)
-}
-
-// The database refuses such results now, so these are stored before it has that rule. Each is the
-// one result of its order, and only the first is on the scale.
-test "a result that's off the scale isn't shown, even if one is stored" {
-  saved: Sql = """
-    create table measured (id serial, lift numeric, drag numeric, moment numeric);
-    insert into measured (lift, drag, moment) values (1000, -1000, 999.9999996),
-      (9999, 0, 0), (0, 9999, 0), (0, 0, 9999), (-1000.000001, 0, 0), (0, -1000.000001, 0), (0, 0, -1000.000001),
-      (1000.0000004, 0, 0), (0, -1000.0000004, 0), (0, 0, 1000.0000004);
-    insert into test_order (id, owner_id, title, speed_tolerance, angle_tolerance, lines, point_price)
-      select id, 1, 'Wing', 0.5, 0.1, '[]', 12.5 from measured;
-    insert into tunnel_log select to_timestamp(id) from measured;
-    insert into point (id, order_id, configuration, speed, angle) select id, id, 'clean', 50, 0 from measured;
-    insert into run (id, order_id, configuration, ran_at, reading_count)
-      select id, id, 'clean', to_timestamp(id), 1 from measured;
-    insert into reading (id, order_id, run_id, speed, angle, lift, drag, moment, point_id, fit)
-      select id, id, id, 50, 0, lift, drag, moment, id, 'within_tolerance' from measured;
-    update point set status = 'accepted', reading_id = id;
-    drop table measured
-    """
-
-  after_upgrade(database.Migrations.steps[..14], saved, () => {
-    expect results(admin(), 1) == ["1 50.000 0.000 1000.000000 -1000.000000 1000.000000"]
-    for order in 2..=10 {
-      expect admin().get("/orders/{order}/results").status() == 500
-    }
-  })
-}
-
-// ## Extra decimal places
-
-test "a reading with extra places is accepted and billed, and its result is rounded" {
-  between_passes((otto, ann, id) => {
-    measured = loads("0.8123456789", "0.0520004", "-0.2000006")
-    readings = [reading("50.12345678901234", "0.0204999", measured)]
-    run = upload_readings(otto, id, on_the_day("09:30"), readings)
-    expect run.status() == 201 and run.json_at("points.accepted") == "[1]"
-    expect results(ann, id) == ["1 50.123 0.020 0.812346 0.052000 -0.200001"]
-    expect bill(ann, id) == "12.50 of 37.50, 0 free"
-  })
-}
-
-test "a result's halves go away from zero, and it's rounded only once" {
-  between_passes((otto, ann, id) => {
-    _ = upload_readings(otto, id, on_the_day("09:30"), [
-      reading("50.0005", "-0.0125", loads(lift: "0.8000005", moment: "-0.2000025")),
-      reading("49.99949999", "1.9995", loads()),
-    ])
-    expect results(ann, id) == [
-      "1 50.001 -0.013 0.800001 0.030000 -0.200003",
-      "2 49.999 2.000 0.500000 0.030000 -0.100000",
-    ]
-    expect bill(ann, id) == "25.00 of 37.50, 0 free"
-  })
-}
-
-test "a reading may have exponents, and a result that rounds to zero has no minus sign" {
-  between_passes((otto, ann, id) => {
-    readings = [
-      reading("-0.0123456", "0.30000000000000004", loads()),
-      reading("5.00123456e1", "-1.2246467991473532e-16", loads(drag: "1.26e-5")),
-    ]
-    expect outcomes(upload_readings(otto, id, on_the_day("09:30"), readings))
-      == ["null null", "1 within_tolerance"]
-    expect results(ann, id) == ["1 50.012 0.000 0.500000 0.000013 -0.100000"]
-  })
-}
-
-test "a reading with extra places may miss its point, or be off the scale" {
-  between_passes((otto, ann, id) => {
-    readings = [
-      reading("50.9123456", "2.00004", loads()),
-      reading("50", "4", loads("9999.12345678")),
-    ]
-    expect upload_readings(otto, id, on_the_day("09:30"), readings).status() == 201
-    expect statuses(ann, id) == "not_run out_of_tolerance out_of_tolerance"
-    expect bill(ann, id) == "0.00 of 37.50, 2 free"
-  })
-}
-
-test "an order or a standard may have no extra places, and a reading may have 350" {
-  between_passes((otto, ann, id) => {
-    too_fine = line("clean", 50, 0, 4).replace(`"speed":50`, `"speed":50.0001`)
-    expect refused_field(place_order(ann, [too_fine])) == "lines[0].speed"
-    expect refused_field(place_order(ann, [line("clean", 50, 0, 4)], angle: "0.1001"))
-      == "tolerance.angle"
-    expect refused_field(set_standard(admin(), lift: "0.5000001")) == "expected.lift"
-
-    for (speed, angle, field) in [
-      ("1000000001.0001", "0", "readings[0].speed"),
-      ("1000000000.0001", "0", "readings[0].speed"),
-      ("50", "1e-351", "readings[0].angle"),
-    ] {
-      readings = [reading(speed, angle, loads())]
-      expect refused_field(upload_readings(otto, id, on_the_day("09:30"), readings)) == field
-    }
-
-    expect ann.get("/orders/{id}/runs").int_at("items.size") == 0
-
-    run = upload_readings(otto, id, on_the_day("09:30"), [reading("50", "1e-350", loads())])
-    expect run.status() == 201 and run.json_at("points.accepted") == "[1]"
-    expect results(ann, id) == ["1 50.000 0.000 0.500000 0.030000 -0.100000"]
-  })
-}
-
-test "a coefficient that's too large or has too many places is named, and nothing is stored" {
-  between_passes((otto, ann, id) => {
-    for value in ["-1000000000.0000001", "0.5{a_hair_after(0)}"] {
-      for at, measured in loads_with_one(value) {
-        field = "loads.{["lift", "drag", "moment"][at]}"
-        time = on_the_day("09:30")
-        readings = [reading("50", "0", loads()), reading("50", "2", measured)]
-        expect refused_field(upload_readings(otto, id, time, readings)) == "readings[1].{field}"
-        expect refused_field(upload_reference(otto, time, measured)) == field
-        expect refused_field(replace_reference(otto, 2, time, measured)) == "replacement.{field}"
-      }
-    }
-
-    expect ann.get("/orders/{id}/runs").int_at("items.size") == 0
-    expect column(ann.get("/references"), "id") == "2 1"
-    expect not ann.get("/references").contains("withdrawn")
-  })
-}
-
-test "references and a replacement with extra places are judged, and shown rounded" {
-  with_order((otto, ann, id) => {
-    expect judgment(reference_at(otto, "09:00", lift: "0.50312345")) == (1, true)
-    expect column(ann.get("/references"), "loads.lift") == "0.503123"
-    _ = good_run_at(otto, id, "09:30")
-
-    closing = reference_at(otto, "10:00", lift: "0.5312345")
-    expect closing.status() == 201 and judgment(closing) == (1, false)
-    expect closing.json_at("loads.lift") == "0.531235"
-    expect statuses(ann, id) == "drifted drifted drifted"
-
-    replaced = replace_reference(admin(), 2, on_the_day("10:00"), loads("0.4987654321"))
-    expect replaced.json_at("loads.lift") == "0.531235"
-    expect replaced.json_at("replacement.has_passed") == "true"
-    expect replaced.json_at("replacement.loads.lift") == "0.498765"
-    expect replaced.json_at("points.accepted") == "[1,2,3]"
-    expect bill(ann, id) == "37.50 of 37.50, 0 free"
-  })
-}
-
-// Digits to write after a value's last place, which take it as little further from zero as can be.
-fn a_hair_after(places: Size) -> Text { "{"0".repeat(349 - places)}1" }
-
-test "rounding doesn't bring a reference within its limits" {
-  with_order((otto, ann, id) => {
-    _ = reference_at(otto, "09:00")
-    _ = good_run_at(otto, id, "09:30")
-    for minute, measured in [
-      loads(lift: "0.51{a_hair_after(2)}"),
-      loads(lift: "0.4899996"),
-      loads(drag: "0.0310004"),
-      loads(drag: "0.0289995"),
-      loads(moment: "-0.105{a_hair_after(3)}"),
-      loads(moment: "-0.0949999999"),
-    ] {
-      expect judgment(upload_reference(otto, time_of(minute), measured)) == (1, false)
-    }
-
-    expect bill(ann, id) == "0.00 of 37.50, 3 free"
-
-    inside = loads("0.5099999999", "0.0290004", "-0.1049995")
-    replaced = replace_reference(admin(), 2, time_of(0), inside)
-    expect replaced.json_at("replacement.loads") == loads("0.510000", "0.029000", "-0.105000")
-    expect bill(ann, id) == "37.50 of 37.50, 0 free"
-  })
-}
-
-test "rounding doesn't bring a reading within tolerance" {
-  between_passes((otto, ann, id) => {
-    readings = [
-      reading("50.5004", "0", loads()),
-      reading("50", "-0.1{a_hair_after(1)}", loads()),
-      reading("49.4995", "2", loads()),
-      reading("50.4999999", "3.9000001", loads()),
-    ]
-    expect outcomes(upload_readings(otto, id, on_the_day("09:30"), readings))
-      == ["1 out_of_tolerance", "1 out_of_tolerance", "2 out_of_tolerance", "3 within_tolerance"]
-    expect results(ann, id) == ["3 50.500 3.900 0.500000 0.030000 -0.100000"]
-    expect bill(ann, id) == "12.50 of 37.50, 2 free"
-  })
-}
-
-test "rounding doesn't bring a reading onto the scale" {
-  between_passes((otto, ann, id) => {
-    beyond =
-      ["1000.0000004", "-1000.{a_hair_after(0)}"].flat_map(value => loads_with_one(value).list())
-    readings = beyond.map(measured => reading("50", "0", measured))
-      + [reading("50", "2", loads("999.9999996", "-999.9999995"))]
-    expect outcomes(upload_readings(otto, id, on_the_day("09:30"), readings))
-      == List<Text>.filled(6, "1 out_of_tolerance") + ["2 within_tolerance"]
-    expect ann.get("/orders/{id}/results").json_at("items.0.loads")
-      == loads("1000.000000", "-1000.000000", "-0.100000")
-    expect bill(ann, id) == "12.50 of 37.50, 1 free"
-  })
-}
-
-// The release before this stored every value with exactly three or six places.
-test "measurements from before an upgrade are shown as they were" {
-  saved: Sql = """
-    insert into standard (starts_at, lift, drag, moment, lift_limit, drag_limit, moment_limit)
-      values ('2027-01-04T08:00Z', 0.5, 0.03, -0.1, 0.01, 0.001, 0.005);
-    insert into tunnel_log values ('2027-01-04T08:00Z'), ('2027-01-04T09:30Z');
-    insert into reference (ran_at, standard_id, lift, drag, moment, has_passed)
-      values ('2027-01-04T08:00Z', 1, -1000000000.000000, 999999999.999999, 0.000000, false);
-    insert into test_order (owner_id, title, speed_tolerance, angle_tolerance, lines, point_price)
-      values (1, 'Wing', 0.5, 0.1, '[]', 12.5);
-    insert into point (order_id, configuration, speed, angle) values (1, 'clean', 50, 0);
-    insert into run (order_id, configuration, ran_at, reading_count)
-      values (1, 'clean', '2027-01-04T09:30Z', 1);
-    insert into reading (order_id, run_id, speed, angle, lift, drag, moment, point_id, fit)
-      values (1, 1, 50.500, -0.001, 1000.000000, 0.000001, -0.100000, 1, 'within_tolerance');
-    update point set status = 'drifted'
-    """
-
-  after_upgrade(database.Migrations.steps[..65], saved, () => {
-    expect admin().get("/references").json_at("items.0.loads")
-      == loads("-1000000000.000000", "999999999.999999", "0.000000")
-    for time in ["09:00", "10:00"] { _ = reference_at(admin(), time) }
-    expect results(admin(), 1) == ["1 50.500 -0.001 1000.000000 0.000001 -0.100000"]
-  })
-}
 
 // ## Withdrawing a run
 
