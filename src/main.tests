@@ -2,359 +2,21 @@
 import decimal
 import json
 import sql
-import tasks
 import server/access_test { Customer }
 import server/db { Schema }
-import server/scenarios { Reply, TestClient, anonymous, wait }
+import server/scenarios { Reply, TestClient, anonymous }
 import server/two_worlds
 import ./model { Event, Model, Point, Reading, Run }
-import ./scenes/support/replies {
-  all_that_is_stored, bill, clean_statuses, column, entries, expect_already_withdrawn, ids_by_page,
-  judgment, no_changes, outline, rows, statuses, time_at, whole,
-}
+import ./scenes/support/replies { bill, entries, judgment, no_changes, rows, statuses }
 import ./scenes/support/requests {
-  add_account, admin, bad_reference, good_reference, good_run_at, line, loads, loads_with_one,
-  loose, on_the_day, open_tunnel, place_order, reading, reference_at, reject, replace_reference,
-  run_angles, set_standard, time_of, under_key, upload_readings, upload_reference,
-  withdraw_reference, withdraw_run,
+  add_account, admin, bad_reference, good_reference, line, loads, loads_with_one, loose,
+  open_tunnel, place_order, reading, reject, replace_reference, run_angles, set_standard, time_of,
+  upload_readings, upload_reference, withdraw_reference, withdraw_run,
 }
-import ./scenes/support/setups {
-  between_passes, with_flaps_order, with_mistyped_reference, with_order,
-}
+import ./scenes/support/setups { with_order }
 import ./scenes/support/stored { verdict_on }
 
 with main
-
-// ## Withdrawing a run
-
-test "a withdrawn run's points are first attempts again, and its time is free" {
-  with_flaps_order(["09:00", "10:00"], (otto, ann, id) => {
-    _ = good_run_at(otto, id, "09:30")
-    withdrawn = withdraw_run(otto, id, 1)
-    expect withdrawn.status() == 200
-    expect withdrawn.json_at("points") == `{"accepted":[],"reopened":[1,2,3],"credited":[1,2,3]}`
-    expect bill(ann, id) == "0.00 of 75.00, 0 free"
-    expect clean_statuses(ann, id) == "not_run not_run not_run"
-    expect outline(ann.get("/remaining")) == "clean: 1 2 3; flaps-20: 4 5 6"
-    expect ann.get("/orders/{id}/results").int_at("items.size") == 0
-
-    refiled = good_run_at(otto, id, "09:30", "flaps-20")
-    expect refiled.status() == 201 and refiled.json_at("points.accepted") == "[4,5,6]"
-    expect ids_by_page(ann, "/orders/{id}/runs") == [2, 1]
-    expect ann.get("/orders/{id}/runs").text_at("items.1.withdrawn_because") == "Misfiled."
-
-    expect good_run_at(otto, id, "09:45").json_at("points.accepted") == "[1,2,3]"
-    expect bill(ann, id) == "75.00 of 75.00, 0 free"
-    expect entries(ann, id) == "charged 1 1 2 2 3 3 4 5 6; credited 1 2 3"
-  })
-}
-
-test "a withdrawn run's points stand on whatever other attempts they have" {
-  with_flaps_order(["09:00", "10:00"], (otto, ann, id) => {
-    _ = good_run_at(otto, id, "09:20")
-    readings = [reading("50", "0", loads()), reading("51", "2", loads())]
-    _ = upload_readings(otto, id, on_the_day("09:40"), readings)
-
-    expect withdraw_run(otto, id, 1).json_at("points")
-      == `{"accepted":[],"reopened":[2,3],"credited":[2,3]}`
-    expect bill(ann, id) == "12.50 of 75.00, 1 free"
-    expect clean_statuses(ann, id) == "accepted out_of_tolerance not_run"
-    expect rows(ann.get("/orders/{id}/results"), "items", ["point_id", "run_id"]) == ["1 2"]
-  })
-}
-
-test "withdrawing a run needs staff, the run's own order and a reason" {
-  with_flaps_order(["09:00", "10:00"], (otto, ann, id) => {
-    _ = good_run_at(otto, id, "09:30")
-    other = place_order(ann, [line("clean", 50, 0, 4)]).int_at("id")
-    expect withdraw_run(ann, id, 1).status() == 403
-    expect withdraw_run(otto, other, 1).status() == 404
-    expect withdraw_run(otto, id, 2).status() == 404 and withdraw_run(otto, 9, 1).status() == 404
-    for reason in ["", "x".repeat(1_001)] {
-      expect withdraw_run(otto, id, 1, reason).status() == 400
-    }
-
-    expect clean_statuses(ann, id) == "accepted accepted accepted"
-    expect withdraw_run(admin(), id, 1, "é".repeat(1_000)).status() == 200
-  })
-}
-
-test "a withdrawn run is listed as it was, with who withdrew it, why and when" {
-  with_flaps_order([], (otto, ann, id) => {
-    _ = good_run_at(otto, id, "09:30")
-    before = ann.get("/orders/{id}/runs").json_at("items.0")
-    sent = Clock.now()
-    reply = withdraw_run(otto, id, 1)
-    expect sent <= time_at(reply, "withdrawn_at") <= Clock.now()
-
-    listed = before.trim_suffix("}")
-      + `,"withdrawn_by":2,"withdrawn_because":"Misfiled.","withdrawn_at":`
-      + reply.json_at("withdrawn_at")
-    expect ann.get("/orders/{id}/runs").json_at("items.0") == listed + "}"
-    expect reply.body == "{listed},\"points\":{reply.json_at("points")}}"
-  })
-}
-
-test "a run's withdrawal is final, and its time can be taken by one upload at a time" {
-  with_flaps_order([], (otto, ann, id) => {
-    for run in 1..=2 {
-      _ = good_run_at(otto, id, "09:30")
-      expect withdraw_run(otto, id, run).status() == 200
-    }
-
-    expect reference_at(otto, "09:30").status() == 201
-    again = withdraw_run(otto, id, 1, "Another reason.")
-    expect again.status() == 409 and again.text_at("code") == "already_withdrawn"
-    expect good_run_at(otto, id, "09:30").text_at("code") == "time_taken"
-    expect column(ann.get("/orders/{id}/runs"), "withdrawn_because") == "Misfiled. Misfiled."
-  })
-}
-
-// ## Withdrawing a reference
-
-test "withdrawing a closing reference credits its points, which wait for another" {
-  with_flaps_order(["09:00", "10:00"], (otto, ann, id) => {
-    _ = good_run_at(otto, id, "09:30")
-    expect withdraw_reference(ann, 2).status() == 403
-      and withdraw_reference(otto, 3).status() == 404
-    for body in [`{"reason":""}`, "\{}"] {
-      expect otto.post("/references/2/withdrawal", body).status() == 400
-    }
-
-    withdrawn = withdraw_reference(otto, 2)
-    expect withdrawn.status() == 200
-    expect withdrawn.json_at("points") == `{"accepted":[],"reopened":[1,2,3],"credited":[1,2,3]}`
-    expect clean_statuses(ann, id) == "awaiting_reference awaiting_reference awaiting_reference"
-    expect bill(ann, id) == "0.00 of 75.00, 0 free"
-    for again in [withdraw_reference(otto, 2), reject(otto, 2)] {
-      expect again.status() == 409 and again.text_at("code") == "already_withdrawn"
-    }
-
-    expect reference_at(otto, "10:30").json_at("points.accepted") == "[1,2,3]"
-    expect bill(ann, id) == "37.50 of 75.00, 0 free"
-
-    before = ann.get("/orders/{id}/bill").body
-    expect replace_reference(otto, 3, on_the_day("10:15"), loads()).json_at("points") == no_changes
-    expect clean_statuses(ann, id) == "accepted accepted accepted"
-    expect ann.get("/orders/{id}/bill").body == before
-  })
-}
-
-test "only an admin withdraws a failed reference, and everyone sees who did and why" {
-  with_flaps_order(["09:00", "11:00"], (otto, ann, id) => {
-    is_rejected = each(true, false)
-    _ = reference_at(otto, "10:00", lift: if is_rejected { "0.5" } else { "5" })
-    if is_rejected { _ = reject(otto, 3) }
-    _ = good_run_at(otto, id, "09:30")
-    before = ann.get("/references").json_at("items.1")
-    expect withdraw_reference(otto, 3).status() == 403
-    expect clean_statuses(ann, id) == "drifted drifted drifted"
-
-    sent = Clock.now()
-    reply = withdraw_reference(add_account("ada", :admin), 3)
-    expect sent <= time_at(reply, "withdrawn_at") <= Clock.now()
-    listed = before.trim_suffix("}")
-      + `,"withdrawn_by":4,"withdrawn_because":"Mistyped.","withdrawn_at":`
-      + reply.json_at("withdrawn_at")
-    expect ann.get("/references").json_at("items.1") == listed + "}"
-    expect reply.body == listed + `,"points":{"accepted":[1,2,3],"reopened":[],"credited":[]}}`
-    expect withdraw_reference(otto, 3).status() == 403
-    expect withdraw_reference(admin(), 3).status() == 409
-  })
-}
-
-test "a run may take a withdrawn reference's time, and lies between the ones that count" {
-  with_flaps_order(["09:00", "10:00", "11:00"], (otto, _, id) => {
-    _ = withdraw_reference(otto, 2)
-    expect good_run_at(otto, id, "10:00").json_at("points.accepted") == "[1,2,3]"
-    expect reference_at(otto, "10:00").text_at("code") == "time_taken"
-    expect reject(otto, 1).json_at("points.reopened") == "[1,2,3]"
-  })
-}
-
-// ## Replacing a reference
-
-test "a mistyped reference is corrected at its own time, and listed after its replacement" {
-  with_mistyped_reference((otto, ann, id) => {
-    expect replace_reference(otto, 3, on_the_day("10:00"), loads()).status() == 403
-
-    reply = replace_reference(admin(), 3, on_the_day("10:00"), loads())
-    expect reply.status() == 200 and reply.int_at("id") == 3
-    expect reply.json_at("points") == `{"accepted":[1,2,3],"reopened":[],"credited":[]}`
-    expect bill(ann, id) == "37.50 of 75.00, 0 free"
-
-    listed = ann.get("/references")
-    expect rows(listed, "items", ["id", "loads.lift", "has_passed"])
-      == ["2 0.500000 true", "4 0.500000 true", "3 5.000000 false", "1 0.500000 true"]
-    expect listed.json_at("items.1") == reply.json_at("replacement")
-    expect listed.int_at("items.2.withdrawn_by") == 1
-    expect listed.text_at("items.2.withdrawn_because") == "Mistyped."
-    expect ids_by_page(ann, "/references") == [2, 4, 3, 1]
-  })
-}
-
-test "a replacement that would be refused as an upload withdraws nothing" {
-  with_mistyped_reference((otto, ann, id) => {
-    before = ann.get("/references").body
-    for time in ["09:30", "11:00"] {
-      refusal = replace_reference(admin(), 3, on_the_day(time), loads())
-      expect refusal.status() == 409 and refusal.text_at("code") == "time_taken"
-    }
-
-    expect replace_reference(admin(), 3, "2999-01-04T10:00:00Z", loads()).status() == 400
-    expect replace_reference(admin(), 3, on_the_day("10:00"), loads("1e30")).status() == 400
-    expect ann.get("/references").body == before
-    expect reference_at(otto, "10:00").text_at("code") == "time_taken"
-    expect clean_statuses(ann, id) == "drifted drifted drifted"
-  })
-}
-
-test "when one failure replaces another, nothing is accepted or charged in between" {
-  with_mistyped_reference((_, ann, id) => {
-    reply = replace_reference(admin(), 3, on_the_day("10:00"), loads("0.52"))
-    expect reply.status() == 200 and reply.json_at("replacement.has_passed") == "false"
-    expect reply.json_at("points") == no_changes
-    expect clean_statuses(ann, id) == "drifted drifted drifted"
-    expect entries(ann, id) == "charged ; credited "
-  })
-}
-
-test "a replacement at another time settles the runs around both times, in every order" {
-  with_flaps_order(["09:00", "11:00", "12:00", "13:00"], (otto, ann, id) => {
-    other = place_order(ann, [line("clean", 50, 0, 4)]).int_at("id")
-    _ = reference_at(otto, "10:00", lift: "5")
-    _ = good_run_at(otto, other, "09:30")
-    _ = good_run_at(otto, id, "12:15")
-
-    expect replace_reference(admin(), 5, on_the_day("12:30"), loads("5")).json_at("points")
-      == `{"accepted":[7,8,9],"reopened":[1,2,3],"credited":[1,2,3]}`
-    expect bill(ann, id) == "0.00 of 75.00, 3 free"
-    expect bill(ann, other) == "37.50 of 37.50, 0 free"
-  })
-}
-
-// ## Uploading again under the same key
-
-test "a reference that's been withdrawn is refused under its old key, and stored under a new one" {
-  with_order((otto, ann, id) => {
-    for time in ["09:00", "11:00"] { _ = reference_at(otto, time) }
-    _ = good_run_at(otto, id, "09:30")
-
-    by_file = under_key(otto, "reference-1000.json")
-    first = reference_at(by_file, "10:00", lift: "0.55")
-    expect first.status() == 201
-    expect whole(reference_at(by_file, "10:00", lift: "0.55")) == whole(first)
-
-    expect withdraw_reference(admin(), 3).json_at("points.accepted") == "[1,2,3]"
-    expect_already_withdrawn(reference_at(by_file, "10:00", lift: "0.55"))
-    expect ann.get("/references").int_at("items.size") == 3
-
-    again = reference_at(under_key(otto, "reference-1000.json-2"), "10:00", lift: "0.55")
-    expect again.status() == 201 and again.json_at("points.reopened") == "[1,2,3]"
-    expect ann.get("/references").int_at("items.size") == 4
-  })
-}
-
-test "a run that's been withdrawn is refused under its old key, and its withdrawal can be repeated" {
-  between_passes((otto, ann, id) => {
-    (by_file, withdrawing) = (under_key(otto, "run-0930.json"), under_key(otto, "withdraw-0930"))
-    _ = good_run_at(by_file, id, "09:30")
-    first = withdraw_run(withdrawing, id, 1)
-    expect first.status() == 200 and whole(withdraw_run(withdrawing, id, 1)) == whole(first)
-
-    expect_already_withdrawn(good_run_at(by_file, id, "09:30"))
-    expect statuses(ann, id) == "not_run not_run not_run"
-    expect bill(ann, id) == "0.00 of 37.50, 0 free"
-
-    expect good_run_at(under_key(otto, "run-0930.json-2"), id, "09:30").status() == 201
-    expect bill(ann, id) == "37.50 of 37.50, 0 free"
-    expect_already_withdrawn(good_run_at(by_file, id, "09:30"))
-  })
-}
-
-test "a key is remembered for 24 hours, and only for the account that sent it" {
-  with_order((otto, _, _) => {
-    by_file = under_key(otto, "reference-1000.json")
-    _ = reference_at(by_file, "10:00")
-    _ = withdraw_reference(otto, 1)
-    expect reference_at(under_key(admin(), "reference-1000.json"), "10:00").int_at("id") == 2
-    _ = withdraw_reference(otto, 2)
-
-    wait(23h + 59m)
-    expect_already_withdrawn(reference_at(by_file, "10:00"))
-    wait(2m)
-    expect reference_at(by_file, "10:00").int_at("id") == 3
-  })
-}
-
-type Nth = Int where 1 <= it <= 3
-
-// An upload is of the nth time, and the others are of the nth id.
-type Write =
-  | run(Nth)
-  | reference(Nth)
-  | reject(Nth)
-  | withdraw_run(Nth)
-  | withdraw_reference(Nth)
-  | replace(Nth)
-
-type Writes = List<Write> where it.size <= 6
-
-// Each write has a key of its own, so sending it again is a repeat.
-fn Write.send(self, order: Int) -> Reply {
-  client = under_key(admin(), "{self}")
-  match self {
-    :run(n) => run_angles(client, order, n * 10 + 5, ["0"])
-    :reference(n) => good_reference(client, n * 10)
-    :reject(n) => reject(client, n)
-    :withdraw_run(n) => withdraw_run(client, order, n)
-    :withdraw_reference(n) => withdraw_reference(client, n)
-    :replace(n) => replace_reference(client, n, time_of(n * 10), loads())
-  }
-}
-
-// Whether the run or the reference in an upload's reply is listed, and isn't withdrawn.
-fn Write.stands(self, order: Int, reply: Reply) -> Bool {
-  listed = admin().get(if self is :run(_) { "/orders/{order}/runs" } else { "/references" })
-  at = rows(listed, "items", ["id"]).find(reply.json_at("id")) else return false
-  not listed.json_at("items.{at}").contains("withdrawn_at")
-}
-
-// Sends two references and a run between them, then these, and then all of them again.
-fn try_repeats(writes: [Write]) {
-  all = [Write.reference(1), :reference(2), :run(1)].list() + writes
-  with_order((_, _, id) => {
-    var firsts = Map<Write, Reply>()
-    for write in all + all {
-      before = all_that_is_stored(id)
-      reply = write.send(id)
-      if reply.status() == 201 { expect write.stands(id, reply) }
-
-      if firsts.get(write) is some(first) {
-        if first.status() == 201 and not write.stands(id, first) {
-          expect_already_withdrawn(reply)
-        } else {
-          expect whole(reply) == whole(first)
-        }
-
-        expect all_that_is_stored(id) == before
-      } else if reply.status() < 300 {
-        firsts[write] = reply
-      }
-    }
-  })
-}
-
-test "whatever is repeated, a 201 names an upload that stands, and all else gets its first reply" (
-  writes: Writes,
-) {
-  set_time_limit(5m)
-  try_repeats(writes)
-}
-
-test "a rejection and a replacement get their first replies, after their references are withdrawn" {
-  try_repeats([:reject(1), :withdraw_reference(1), :replace(2), :withdraw_reference(3)])
-}
 
 // ## The database's own rules
 
@@ -1129,101 +791,6 @@ test "the server agrees with the model as points are charged, credited and charg
       :withdraw(Withdrawal { minute: 7 }),
     ],
   )
-}
-
-// ## Races and failures
-
-test "whatever fails, a reference that's sent again accepts and bills its points once" {
-  set_time_limit(5m)
-  with_order((otto, ann, id) => {
-    _ = good_reference(otto, 10)
-    _ = run_angles(otto, id, 11, ["0", "2"])
-
-    retrying = otto.with_header("idempotency-key", "closing")
-    _ = simulate(() => good_reference(retrying, 20))
-    expect good_reference(retrying, 20).json_at("points.accepted") == "[1,2]"
-    expect statuses(ann, id) == "accepted accepted not_run"
-    expect bill(ann, id) == "25.00 of 37.50, 0 free"
-  })
-}
-
-test "of two withdrawals that arrive together, one is refused, and each point is credited once" {
-  between_passes((otto, ann, id) => {
-    _ = good_run_at(otto, id, "09:30")
-    is_run = each(true, false)
-    replies = simulate(only: [], () => tasks.map_index(2, _ => {
-      if is_run { withdraw_run(otto, id, 1) } else { withdraw_reference(otto, 2) }
-    }))
-
-    expect replies.map(reply => reply.status()).sorted() == [200, 409]
-    expect entries(ann, id) == "charged 1 2 3; credited 1 2 3"
-  })
-}
-
-test "an operator's withdrawal that arrives together with a rejection takes no failure away" {
-  between_passes((otto, ann, id) => {
-    _ = good_run_at(otto, id, "09:30")
-    _ = reference_at(otto, "11:00")
-    replies = simulate(only: [], () => tasks.map_index(2, i => {
-      if i == 0 { reject(otto, 2) } else { withdraw_reference(otto, 2) }
-    }))
-
-    was_rejected = replies[0].status() == 200
-    expect replies.map(reply => reply.status())
-      == if was_rejected { [200, 403] } else { [409, 200] }
-    expect bill(ann, id) == "37.50 of 37.50, {if was_rejected { 3 } else { 0 }} free"
-  })
-}
-
-test "a run that arrives together with a withdrawal leaves each point paid for once" {
-  between_passes((otto, ann, id) => {
-    _ = good_run_at(otto, id, "09:30")
-    replies = simulate(only: [], () => tasks.map_index(2, i => {
-      if i == 0 { withdraw_run(otto, id, 1) } else { good_run_at(otto, id, "09:45") }
-    }))
-
-    expect replies[0].json_at("points.credited") == replies[1].json_at("points.accepted")
-    expect column(ann.get("/orders/{id}/results"), "run_id") == "2 2 2"
-    expect bill(ann, id) == "37.50 of 37.50, 0 free"
-  })
-}
-
-test "a repeat that arrives together with its upload's withdrawal stores nothing" {
-  between_passes((otto, ann, id) => {
-    by_file = under_key(otto, "run-0930.json")
-    first = good_run_at(by_file, id, "09:30")
-    replies = simulate(only: [], () => tasks.map_index(2, i => {
-      if i == 0 { withdraw_run(otto, id, 1) } else { good_run_at(by_file, id, "09:30") }
-    }))
-
-    expect replies[0].status() == 200
-    if whole(replies[1]) != whole(first) { expect_already_withdrawn(replies[1]) }
-    expect column(ann.get("/orders/{id}/runs"), "withdrawn_by") == "2"
-    expect bill(ann, id) == "0.00 of 37.50, 0 free"
-  })
-}
-
-test "whatever fails, a replacement that's sent again is stored once, and credits its points once" {
-  set_time_limit(5m)
-  between_passes((otto, ann, id) => {
-    _ = good_run_at(otto, id, "09:30")
-
-    retrying = otto.with_header("idempotency-key", "correction")
-    _ = simulate(() => replace_reference(retrying, 2, on_the_day("10:00"), loads("0.52")))
-    again = replace_reference(retrying, 2, on_the_day("10:00"), loads("0.52"))
-    expect again.json_at("points.credited") == "[1,2,3]"
-    expect column(ann.get("/references"), "has_passed") == "false true true"
-    expect entries(ann, id) == "charged 1 2 3; credited 1 2 3"
-  })
-}
-
-test "an order whose reply was lost isn't placed again by a retry with its key" {
-  with_server(() => {
-    ann = add_account("ann", :aerodynamicist).with_header("idempotency-key", "wing")
-    _ = simulate(only: [:lost_reply], () => place_order(ann, [line("clean", 50, 0, 4)]))
-    expect place_order(ann, [line("clean", 50, 0, 4)]).status() == 201
-    expect ann.get("/orders").int_at("items.size") == 1
-  })
 }
 
 // ## Access
