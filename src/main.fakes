@@ -1,6 +1,7 @@
 // Runs the real server beside a new database, on a simulated network and clock. The tests that do
 // so are in scenes/, with a file for each subject, and each says `with main` to get these fakes.
 import keys { FakeKeys }
+import sql
 import server/db { Schema }
 import server/scenarios { anonymous, becomes_true, start_command }
 import server/test_db
