@@ -1,20 +1,19 @@
-// These tests run the real server beside an empty database, on a simulated network and clock.
+// Takes the same actions in the server and in the plain model of ../model.tests, and compares them.
 import decimal
 import json
-import server/access_test { Customer }
-import server/scenarios { Reply, TestClient, anonymous }
-import server/two_worlds
-import ./model { Event, Model, Point, Reading, Run }
-import ./scenes/support/replies { judgment, rows, statuses }
-import ./scenes/support/requests {
-  add_account, admin, good_reference, line, loads, loose, open_tunnel, place_order, reading, reject,
-  replace_reference, run_angles, set_standard, time_of, upload_readings, upload_reference,
-  withdraw_reference, withdraw_run,
+import server/scenarios { Reply, TestClient }
+import ../main { with_server }
+import ../model { Event, Model, Point, Reading, Run }
+import ./support/replies { judgment, rows, statuses }
+import ./support/requests {
+  add_account, admin, line, loads, loose, open_tunnel, place_order, reading, reject,
+  replace_reference, set_standard, time_of, upload_readings, upload_reference, withdraw_reference,
+  withdraw_run,
 }
 
 with main
 
-// ## Against a plain model
+// ## Actions
 
 type Minute = Int where 0 <= it < 14
 
@@ -110,6 +109,8 @@ fn place_twin_orders(client: TestClient) -> List<Point> {
   points
 }
 
+// ## Comparing
+
 fn thousandths(count: Int) -> Text { (F64(count) / 1000).to_fixed(3) }
 fn shown(sent: Int) -> Text { thousandths(model.rounded(sent)) }
 fn dollars(points: Int) -> Text { (F64(points) * 12.5).to_fixed(2) }
@@ -161,6 +162,8 @@ fn expect_same_work(client: TestClient, plain: Model) {
     expect rows(reply, "configurations.{at}.points", fields) == items
   }
 }
+
+// ## Acting
 
 fn send_run(otto: TestClient, minute: Int, run: Run, plain: Model) -> Reply {
   // To show where a result came from, its lift is its run's minute, and its drag is its place.
@@ -292,6 +295,8 @@ fn compare_with_model(passes: [Minute], actions: [Action]) {
   })
 }
 
+// ## The tests
+
 // Few random lists would get a point accepted, so a case may start with some references.
 test "the server agrees with a plain model after each upload, in any order" (
   starts_empty: Bool,
@@ -382,78 +387,4 @@ test "the server agrees with the model as points are charged, credited and charg
       :withdraw(Withdrawal { minute: 7 }),
     ],
   )
-}
-
-// ## Access
-
-// Each aerodynamicist has two orders, and one has a point that's accepted and one to be repeated.
-fn set_up_customer(name: Str) -> Customer {
-  (member, otto) = (add_account(name, :aerodynamicist), open_tunnel())
-  ids = [0, 1].map(_ => place_order(member, [line("clean", 50, 0, 4)]).int_at("id"))
-  minute = ids[0] * 10
-  for at in [minute, minute + 5] { _ = good_reference(otto, at) }
-  _ = run_angles(otto, ids[0], minute + 1, ["0", "2.2"])
-  _ = run_angles(otto, ids[0], minute + 2, ["4"])
-  _ = reject(otto, good_reference(otto, minute + 6).int_at("id"))
-  _ = withdraw_reference(otto, good_reference(otto, minute + 7).int_at("id"))
-  misfiled = run_angles(otto, ids[1], minute + 3, ["0"]).int_at("id")
-  _ = withdraw_run(otto, ids[1], misfiled, "It wasn't {name}'s.")
-
-  Customer {
-    people: [member],
-    staff: [admin(), otto],
-    staff_only: [
-      "POST /accounts/*",
-      "POST /standards",
-      "POST /references/*",
-      "POST /orders/:id/runs/*",
-    ],
-  }
-}
-
-test "each route keeps aerodynamicists apart" {
-  set_time_limit(5m)
-  access_test.run(with_server, set_up_customer, [
-    :shared_reply("GET /standards"),
-    :shared_reply("GET /references"),
-    :shared_input("GET /accounts/:id", "id"),  // Everyone may look up the staff.
-  ])
-}
-
-// Ids are handed out in order, so a new order's id shows how many came before it (NOTES.md).
-test "an aerodynamicist can't tell that another has an order, until they place one" {
-  set_time_limit(5m)
-  two_worlds.run(
-    with_server,
-    worlds => {
-      (otto, ann) = (open_tunnel(), add_account("ann", :aerodynamicist))
-      bo = add_account("bo", :aerodynamicist)
-      own = place_order(bo, [line("clean", 50, 0, 4)]).int_at("id")
-      for minute in [10, 20] { _ = good_reference(otto, minute) }
-      _ = run_angles(otto, own, 11, ["0", "2.2"])
-
-      _ = worlds.secretly(owner: ann, outsiders: [bo, anonymous()], () => {
-        placed = place_order(ann, [line("clean", 50, 0, 4), line("canard", 70, 0, 0)])
-        _ = run_angles(otto, placed.int_at("id"), 12, ["0", "2", "4.2"])
-        placed
-      })
-
-      worlds.also_get(["/orders?limit=1", "/remaining?limit=1", "/remaining?order_id={own + 1}"])
-    },
-    except: ["POST /orders"],
-  )
-}
-
-test "placing an order tells an aerodynamicist nothing of what's in another's" {
-  set_time_limit(5m)
-  two_worlds.run(with_server, worlds => {
-    (ann, bo) = (add_account("ann", :aerodynamicist), add_account("bo", :aerodynamicist))
-    _ = worlds.secretly_either(
-      owner: ann,
-      outsiders: [bo],
-      () => place_order(ann, [line("clean", 50, 0, 4)]),
-      () => place_order(ann, [line("canard", 70, 6, 10)], speed: "0.2"),
-    )
-    expect place_order(bo, [line("clean", 50, 0, 4)]).status() == 201
-  })
 }
