@@ -3,7 +3,7 @@ import tasks
 import ../main
 import ./support/replies { bill, column, statuses }
 import ./support/requests {
-  add_account, bad_reference, good_reference, line, place_order, reject, run_angles, upload_run,
+  add_account, after_nine, line, place_order, reference_at, reject, run_at, upload_run,
 }
 import ./support/setups { with_order }
 
@@ -13,12 +13,12 @@ with main
 
 test "a point that's within tolerance is accepted once a second reference passes" {
   with_order((otto, ann, id) => {
-    _ = good_reference(otto, 10)
-    _ = run_angles(otto, id, 11, ["0.1", "2.101"])
+    _ = reference_at(otto, "09:10")
+    _ = run_at(otto, id, "09:11", ["0.1", "2.101"])
     expect statuses(ann, id) == "awaiting_reference out_of_tolerance not_run"
     expect ann.get("/orders/{id}/results").int_at("items.size") == 0
 
-    expect good_reference(otto, 20).json_at("points") == `{"accepted":[1],"reopened":[]}`
+    expect reference_at(otto, "09:20").json_at("points") == `{"accepted":[1],"reopened":[]}`
     expect statuses(ann, id) == "accepted out_of_tolerance not_run"
     expect column(ann.get("/orders/{id}/results"), "angle") == "0.100"
   })
@@ -26,48 +26,49 @@ test "a point that's within tolerance is accepted once a second reference passes
 
 test "a result has all that its reading measured, and is the point's earliest good one" {
   with_order((otto, ann, id) => {
-    for minute in [10, 20] { _ = good_reference(otto, minute) }
-    _ = upload_run(otto, id, 15, "clean", [("50", "2")])
+    for time in ["09:10", "09:20"] { _ = reference_at(otto, time) }
+    _ = upload_run(otto, id, "09:15", "clean", [("50", "2")])
 
     // This run is uploaded later but was made earlier. It misses once, and then hits twice.
-    run = upload_run(otto, id, 12, "clean", [("50.501", "2"), ("49.6", "2.07"), ("50", "2")])
+    run = upload_run(otto, id, "09:12", "clean", [("50.501", "2"), ("49.6", "2.07"), ("50", "2")])
     expect run.json_at("points") == `{"accepted":[],"reopened":[]}`
     expect ann.get("/orders/{id}/results").json_at("items")
       == `[{"point_id":2,"configuration":"clean","speed":49.600,"angle":2.070,`
-        + `"loads":{"lift":12.000000,"drag":2.000000,"moment":-1.000000},"run_id":2}]`
+        + `"loads":{"lift":9.120000,"drag":2.000000,"moment":-1.000000},"run_id":2}]`
   })
 }
 
 test "a failed reference spoils the runs on both sides of it, as far as the next references" {
   with_order((otto, ann, id) => {
-    _ = good_reference(otto, 10)
-    _ = run_angles(otto, id, 11, ["0"])
-    _ = good_reference(otto, 20)
-    _ = run_angles(otto, id, 21, ["0", "2"])
-    expect bad_reference(otto, 30).json_at("points") == `{"accepted":[],"reopened":[2]}`
-    _ = run_angles(otto, id, 31, ["4"])
-    expect good_reference(otto, 40).json_at("points") == `{"accepted":[],"reopened":[]}`
+    _ = reference_at(otto, "09:10")
+    _ = run_at(otto, id, "09:11", ["0"])
+    _ = reference_at(otto, "09:20")
+    _ = run_at(otto, id, "09:21", ["0", "2"])
+    expect reference_at(otto, "09:30", lift: "0.52").json_at("points")
+      == `{"accepted":[],"reopened":[2]}`
+    _ = run_at(otto, id, "09:31", ["4"])
+    expect reference_at(otto, "09:40").json_at("points") == `{"accepted":[],"reopened":[]}`
     expect statuses(ann, id) == "accepted drifted drifted"
 
-    _ = run_angles(otto, id, 41, ["2", "4"])
-    expect good_reference(otto, 50).json_at("points.accepted") == "[2,3]"
-    expect column(ann.get("/orders/{id}/results"), "loads.lift") == "11.000000 41.000000 41.000000"
+    _ = run_at(otto, id, "09:41", ["2", "4"])
+    expect reference_at(otto, "09:50").json_at("points.accepted") == "[2,3]"
+    expect column(ann.get("/orders/{id}/results"), "loads.lift") == "9.110000 9.410000 9.410000"
   })
 }
 
 test "a late upload takes its place by the time at which it was run" {
   with_order((otto, ann, id) => {
-    _ = good_reference(otto, 10)
-    _ = good_reference(otto, 50)
-    _ = run_angles(otto, id, 5, ["4"])
-    expect run_angles(otto, id, 20, ["0"]).json_at("points.accepted") == "[1]"
-    expect run_angles(otto, id, 40, ["2"]).json_at("points.accepted") == "[2]"
+    _ = reference_at(otto, "09:10")
+    _ = reference_at(otto, "09:50")
+    _ = run_at(otto, id, "09:05", ["4"])
+    expect run_at(otto, id, "09:20", ["0"]).json_at("points.accepted") == "[1]"
+    expect run_at(otto, id, "09:40", ["2"]).json_at("points.accepted") == "[2]"
     expect statuses(ann, id) == "accepted accepted no_reference_before"
 
-    expect bad_reference(otto, 30).json_at("points.reopened") == "[1,2]"
+    expect reference_at(otto, "09:30", lift: "0.52").json_at("points.reopened") == "[1,2]"
     expect ann.get("/orders/{id}/results").int_at("items.size") == 0
-    expect good_reference(otto, 25).json_at("points.accepted") == "[1]"
-    expect good_reference(otto, 1).json_at("points.accepted") == "[3]"
+    expect reference_at(otto, "09:25").json_at("points.accepted") == "[1]"
+    expect reference_at(otto, "09:01").json_at("points.accepted") == "[3]"
     expect statuses(ann, id) == "accepted drifted accepted"
   })
 }
@@ -76,10 +77,11 @@ test "rejecting a reference reopens the points of every order that had nothing e
   with_order((otto, ann, id) => {
     bo = add_account("bo", :aerodynamicist)
     other = place_order(bo, [line("clean", 50, 0, 2)]).int_at("id")
-    references = [10, 20, 30, 40].map(minute => good_reference(otto, minute).int_at("id"))
-    _ = run_angles(otto, id, 11, ["0", "2"])
-    _ = run_angles(otto, other, 21, ["0"])
-    _ = run_angles(otto, id, 31, ["2", "4"])
+    references =
+      ["09:10", "09:20", "09:30", "09:40"].map(time => reference_at(otto, time).int_at("id"))
+    _ = run_at(otto, id, "09:11", ["0", "2"])
+    _ = run_at(otto, other, "09:21", ["0"])
+    _ = run_at(otto, id, "09:31", ["2", "4"])
     expect column(ann.get("/orders/{id}/results"), "run_id") == "1 1 3"
 
     expect reject(ann, references[1]).status() == 403 and reject(otto, 99).status() == 404
@@ -97,25 +99,33 @@ test "rejecting a reference reopens the points of every order that had nothing e
 
 test "two runs and their closing reference arrive at once, and each point is billed once" {
   with_order((otto, ann, id) => {
-    _ = good_reference(otto, 10)
+    _ = reference_at(otto, "09:10")
     replies = simulate(only: [], () => tasks.map_index(3, i => {
-      if i == 2 { good_reference(otto, 20) } else { run_angles(otto, id, 11 + i, ["0", "2"]) }
+      if i == 2 {
+        reference_at(otto, "09:20")
+      } else {
+        run_at(otto, id, after_nine(11 + i), ["0", "2"])
+      }
     }))
 
     expect replies.all(reply => reply.status() == 201)
     expect replies.sum(reply => reply.int_at("points.accepted.size")) == 2
-    expect column(ann.get("/orders/{id}/results"), "loads.lift") == "11.000000 11.000000"
+    expect column(ann.get("/orders/{id}/results"), "loads.lift") == "9.110000 9.110000"
     expect bill(ann, id) == "25.00 of 37.50, 0 free"
   })
 }
 
 test "a run that arrives together with the failure of its reference doesn't stay accepted" {
   with_order((otto, ann, id) => {
-    references = [10, 20].map(minute => good_reference(otto, minute).int_at("id"))
+    references = ["09:10", "09:20"].map(time => reference_at(otto, time).int_at("id"))
     is_rejection = each(true, false)
     replies = simulate(only: [], () => tasks.map_index(2, i => {
-      if i == 0 { return run_angles(otto, id, 11, ["0"]) }
-      if is_rejection { reject(otto, references[1]) } else { bad_reference(otto, 15) }
+      if i == 0 { return run_at(otto, id, "09:11", ["0"]) }
+      if is_rejection {
+        reject(otto, references[1])
+      } else {
+        reference_at(otto, "09:15", lift: "0.52")
+      }
     }))
 
     expect replies.all(reply => reply.status() < 300)

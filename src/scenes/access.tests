@@ -4,7 +4,7 @@ import server/scenarios { anonymous }
 import server/two_worlds
 import ../main { with_server }
 import ./support/requests {
-  add_account, admin, good_reference, line, open_tunnel, place_order, reject, run_angles,
+  add_account, admin, after_nine, line, open_tunnel, place_order, reference_at, reject, run_at,
   withdraw_reference, withdraw_run,
 }
 
@@ -15,12 +15,12 @@ fn set_up_customer(name: Str) -> Customer {
   (member, otto) = (add_account(name, :aerodynamicist), open_tunnel())
   ids = [0, 1].map(_ => place_order(member, [line("clean", 50, 0, 4)]).int_at("id"))
   minute = ids[0] * 10
-  for at in [minute, minute + 5] { _ = good_reference(otto, at) }
-  _ = run_angles(otto, ids[0], minute + 1, ["0", "2.2"])
-  _ = run_angles(otto, ids[0], minute + 2, ["4"])
-  _ = reject(otto, good_reference(otto, minute + 6).int_at("id"))
-  _ = withdraw_reference(otto, good_reference(otto, minute + 7).int_at("id"))
-  misfiled = run_angles(otto, ids[1], minute + 3, ["0"]).int_at("id")
+  for at in [minute, minute + 5] { _ = reference_at(otto, after_nine(at)) }
+  _ = run_at(otto, ids[0], after_nine(minute + 1), ["0", "2.2"])
+  _ = run_at(otto, ids[0], after_nine(minute + 2), ["4"])
+  _ = reject(otto, reference_at(otto, after_nine(minute + 6)).int_at("id"))
+  _ = withdraw_reference(otto, reference_at(otto, after_nine(minute + 7)).int_at("id"))
+  misfiled = run_at(otto, ids[1], after_nine(minute + 3), ["0"]).int_at("id")
   _ = withdraw_run(otto, ids[1], misfiled, "It wasn't {name}'s.")
 
   Customer {
@@ -53,12 +53,12 @@ test "an aerodynamicist can't tell that another has an order, until they place o
       (otto, ann) = (open_tunnel(), add_account("ann", :aerodynamicist))
       bo = add_account("bo", :aerodynamicist)
       own = place_order(bo, [line("clean", 50, 0, 4)]).int_at("id")
-      for minute in [10, 20] { _ = good_reference(otto, minute) }
-      _ = run_angles(otto, own, 11, ["0", "2.2"])
+      for time in ["09:10", "09:20"] { _ = reference_at(otto, time) }
+      _ = run_at(otto, own, "09:11", ["0", "2.2"])
 
       _ = worlds.secretly(owner: ann, outsiders: [bo, anonymous()], () => {
         placed = place_order(ann, [line("clean", 50, 0, 4), line("canard", 70, 0, 0)])
-        _ = run_angles(otto, placed.int_at("id"), 12, ["0", "2", "4.2"])
+        _ = run_at(otto, placed.int_at("id"), "09:12", ["0", "2", "4.2"])
         placed
       })
 

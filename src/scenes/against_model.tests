@@ -6,8 +6,8 @@ import ../main { with_server }
 import ../model { Event, Model, Point, Reading, Run }
 import ./support/replies { judgment, rows, statuses }
 import ./support/requests {
-  add_account, admin, line, loads, loose, open_tunnel, place_order, reading, reject,
-  replace_reference, set_standard, time_of, upload_readings, upload_reference, withdraw_reference,
+  add_account, admin, after_nine, line, loads, loose, on_the_day, open_tunnel, place_order, reading,
+  reject, replace_reference, set_standard, upload_readings, upload_reference, withdraw_reference,
   withdraw_run,
 }
 
@@ -173,7 +173,8 @@ fn send_run(otto: TestClient, minute: Int, run: Run, plain: Model) -> Reply {
     reading(decimal.text(taken.speed, 4), decimal.text(taken.angle, 4), measured)
   })
 
-  reply = upload_readings(otto, run.order, time_of(minute), readings, run.configuration)
+  reply =
+    upload_readings(otto, run.order, on_the_day(after_nine(minute)), readings, run.configuration)
   if reply.status() != 201 { return reply }
 
   expect rows(reply, "readings", ["point_id", "fit"]) == run.readings.map(taken => {
@@ -190,7 +191,7 @@ fn lift_of_standard(position: Int) -> Int { 500 + 20 * position }
 
 fn send_standard(start: Minute?, edit plain: Model) {
   lift = thousandths(lift_of_standard(plain.starts.size))
-  reply = set_standard(admin(), lift, start.map(minute => time_of(minute)))
+  reply = set_standard(admin(), lift, start.map(minute => on_the_day(after_nine(minute))))
   expect reply.status() == if plain.add_standard(start else minute_of_scene) { 201 } else { 409 }
   expect admin().get("/standards").int_at("items.size") == plain.starts.size
 }
@@ -204,7 +205,7 @@ fn send_reference(
 ) -> Reply {
   position = plain.standard_at(minute)
   lift = thousandths(lift_of_standard(position) + lift_error)
-  reply = upload_reference(otto, time_of(minute), loads(lift), rejected_because)
+  reply = upload_reference(otto, on_the_day(after_nine(minute)), loads(lift), rejected_because)
   if reply.status() != 201 { return reply }
 
   standards = admin().get("/standards")
@@ -238,7 +239,13 @@ fn send_withdrawal(
     (_, some((at, passes))) => {
       lift = lift_of_standard(plain.standard_at(at)) + if passes { 5 } else { 20 }
       rejected_because: Str? = if wanted.is_replacement_rejected { loose } else { none }
-      replace_reference(client, id, time_of(at), loads(thousandths(lift)), rejected_because)
+      replace_reference(
+        client,
+        id,
+        on_the_day(after_nine(at)),
+        loads(thousandths(lift)),
+        rejected_because,
+      )
     }
   }
 

@@ -3,8 +3,8 @@ import server/scenarios { kill, start }
 import ../main
 import ./support/replies { bill, clean_statuses, entries, rows }
 import ./support/requests {
-  good_reference, good_run_at, line, loads, on_the_day, place_order, reading, reference_at, reject,
-  run_angles, upload_readings, withdraw_run,
+  line, loads, on_the_day, place_order, reading, reference_at, reject, run_at, upload_readings,
+  withdraw_run,
 }
 import ./support/setups { with_flaps_order, with_order }
 
@@ -14,17 +14,17 @@ with main
 
 test "a point is billed when it's first accepted, and never again" {
   with_order((otto, ann, id) => {
-    _ = good_reference(otto, 10)
-    _ = run_angles(otto, id, 11, ["0", "0", "2.2"])
+    _ = reference_at(otto, "09:10")
+    _ = run_at(otto, id, "09:11", ["0", "0", "2.2"])
     expect bill(ann, id) == "0.00 of 37.50, 1 free"
-    closing = good_reference(otto, 20).int_at("id")
+    closing = reference_at(otto, "09:20").int_at("id")
     expect bill(ann, id) == "12.50 of 37.50, 1 free"
     _ = reject(otto, closing)
     expect bill(ann, id) == "12.50 of 37.50, 2 free"
 
-    _ = good_reference(otto, 30)
-    for minute in [31, 32] { _ = run_angles(otto, id, minute, ["0", "2", "4"]) }
-    expect good_reference(otto, 40).json_at("points.accepted") == "[1,2,3]"
+    _ = reference_at(otto, "09:30")
+    for time in ["09:31", "09:32"] { _ = run_at(otto, id, time) }
+    expect reference_at(otto, "09:40").json_at("points.accepted") == "[1,2,3]"
     expect bill(ann, id) == "37.50 of 37.50, 0 free"
   })
 }
@@ -34,9 +34,9 @@ test "an order keeps the price at which it was placed" {
     kill()
     start(["POINT_PRICE=20"])
     later = place_order(ann, [line("clean", 50, 0, 0)]).int_at("id")
-    for minute in [10, 20] { _ = good_reference(otto, minute) }
-    _ = run_angles(otto, id, 11, ["0"])
-    _ = run_angles(otto, later, 12, ["0"])
+    for time in ["09:10", "09:20"] { _ = reference_at(otto, time) }
+    _ = run_at(otto, id, "09:11", ["0"])
+    _ = run_at(otto, later, "09:12", ["0"])
     expect bill(ann, id) == "12.50 of 37.50, 0 free"
     expect bill(ann, later) == "20.00 of 20.00, 0 free"
   })
@@ -46,7 +46,7 @@ test "an order keeps the price at which it was placed" {
 
 test "a rejection leaves a charge standing, until its point goes back to not_run" {
   with_flaps_order(["09:00", "10:00"], (otto, ann, id) => {
-    _ = good_run_at(otto, id, "09:30")
+    _ = run_at(otto, id, "09:30")
     _ = reject(otto, 2)
     expect clean_statuses(ann, id) == "drifted drifted drifted"
     expect bill(ann, id) == "37.50 of 75.00, 3 free"
@@ -60,14 +60,14 @@ test "a rejection leaves a charge standing, until its point goes back to not_run
 
 test "a point that was already reopened, and has another attempt, keeps its one charge" {
   with_flaps_order(["09:00", "10:00"], (otto, ann, id) => {
-    _ = good_run_at(otto, id, "09:30")
+    _ = run_at(otto, id, "09:30")
     _ = upload_readings(otto, id, on_the_day("09:40"), [reading("51", "0", loads())])
     _ = reject(otto, 2)
     expect withdraw_run(otto, id, 1).json_at("points.credited") == "[2,3]"
     expect bill(ann, id) == "12.50 of 75.00, 1 free"
 
     for time in ["11:00", "12:00"] { _ = reference_at(otto, time) }
-    _ = good_run_at(otto, id, "11:30")
+    _ = run_at(otto, id, "11:30")
     expect entries(ann, id) == "charged 1 2 2 3 3; credited 2 3"
   })
 }

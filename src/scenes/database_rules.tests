@@ -6,22 +6,22 @@ import ../database
 import ../main { after_upgrade }
 import ./support/replies { bill, entries, no_changes }
 import ./support/requests {
-  admin, bad_reference, good_reference, loads, loads_with_one, loose, reject, replace_reference,
-  run_angles, set_standard, time_of, withdraw_reference, withdraw_run,
+  admin, loads, loads_with_one, loose, on_the_day, reference_at, reject, replace_reference, run_at,
+  standard_from, withdraw_reference, withdraw_run,
 }
 import ./support/setups { with_order }
 import ./support/stored { verdict_on }
 
 with main
 
-// References pass at 10 and 20 minutes, and fail at 30. Point 1 is accepted on reading 1, and
+// References pass at 09:10 and 09:20, and fail at 09:30. Point 1 is accepted on reading 1, and
 // point 2 has drifted on reading 2.
 fn with_history(scene: fn(TestClient, Int)) {
   with_order((otto, _, id) => {
-    for minute in [10, 20] { _ = good_reference(otto, minute) }
-    _ = bad_reference(otto, 30)
-    _ = run_angles(otto, id, 11, ["0"])
-    _ = run_angles(otto, id, 21, ["2"])
+    for time in ["09:10", "09:20"] { _ = reference_at(otto, time) }
+    _ = reference_at(otto, "09:30", lift: "0.52")
+    _ = run_at(otto, id, "09:11", ["0"])
+    _ = run_at(otto, id, "09:21", ["2"])
     scene(otto, id)
   })
 }
@@ -32,7 +32,7 @@ const by_otto: Sql =
 // Adds a reading that claims to hit point 3, which is the clean model at 50 m/s and 4 degrees, and
 // accepts the point on it. Its run and the charge are added too.
 fn verdict_on_result(
-  minute: Int = 15,
+  time: Str = "09:15",
   configuration: Str = "clean",
   speed: Str = "50",
   angle: Str = "4",
@@ -40,7 +40,7 @@ fn verdict_on_result(
   measured: Text = loads(),
 ) -> Text {
   verdict_on("""
-    with logged as (insert into tunnel_log values ({time_of(minute)}::text::timestamptz) returning *),
+    with logged as (insert into tunnel_log values ({on_the_day(time)}::text::timestamptz) returning *),
       made as (
         insert into run (order_id, configuration, ran_at, reading_count)
         select 1, {configuration}, ran_at, 1 from logged returning id),
@@ -59,7 +59,7 @@ fn verdict_on_result(
 
 // Adds a reference, and leaves the points as they are.
 fn verdict_on_reference(
-  minute: Int,
+  time: Str,
   measured: Str,
   has_passed: Bool,
   standard: Int = 1,
@@ -67,7 +67,7 @@ fn verdict_on_reference(
   rejected_because: Str? = none,
 ) -> Text {
   verdict_on("""
-    with logged as (insert into tunnel_log values ({time_of(minute)}::text::timestamptz) returning *)
+    with logged as (insert into tunnel_log values ({on_the_day(time)}::text::timestamptz) returning *)
     insert into reference
       (ran_at, standard_id, lift, drag, moment, has_passed, rejected_by, rejected_because,
         uploaded_by, uploaded_at)
@@ -79,7 +79,7 @@ fn verdict_on_reference(
 
 fn verdict_on_upload(uploaded_by: Int?, uploaded_at: Moment?) -> Text {
   verdict_on("""
-    with logged as (insert into tunnel_log values ({time_of(40)}::text::timestamptz) returning *)
+    with logged as (insert into tunnel_log values ({on_the_day("09:40")}::text::timestamptz) returning *)
     insert into reference (ran_at, standard_id, lift, drag, moment, has_passed, uploaded_by, uploaded_at)
     select ran_at, 1, 0.5, 0.03, -0.1, true, {uploaded_by}, {uploaded_at} from logged
     """)
@@ -107,9 +107,9 @@ test "the database accepts a point only within tolerance, between two passes and
     expect verdict_on_result(configuration: "flaps") == "accepted_is_within_tolerance"
 
     // These have no reference before, a failed one after, a failed one before, and none after.
-    _ = good_reference(otto, 40)
-    for minute in [5, 25, 35, 45] {
-      expect verdict_on_result(minute) == "accepted_is_between_counted_passes"
+    _ = reference_at(otto, "09:40")
+    for time in ["09:05", "09:25", "09:35", "09:45"] {
+      expect verdict_on_result(time) == "accepted_is_between_counted_passes"
     }
 
     expect verdict_on_result(charge: none) == "status_fits_charges_and_runs"
@@ -154,10 +154,9 @@ test "the database refuses an unknown status, and a repeat that's no longer free
 
 test "the database refuses a failed reference that leaves a result standing on it" {
   with_history((otto, id) => {
-    _ = run_angles(otto, id, 15, ["4"])
-    for minute in [12, 16] {
-      expect verdict_on_reference(minute, loads("0.6"), false)
-        == "new_reference_leaves_sound_results"
+    _ = run_at(otto, id, "09:15", ["4"])
+    for time in ["09:12", "09:16"] {
+      expect verdict_on_reference(time, loads("0.6"), false) == "new_reference_leaves_sound_results"
     }
 
     for reference in [1, 2] {
@@ -165,8 +164,8 @@ test "the database refuses a failed reference that leaves a result standing on i
         == "changed_reference_leaves_sound_results"
     }
 
-    for minute in [9, 22] {
-      expect verdict_on_reference(minute, loads("0.6"), false) == "saved"
+    for time in ["09:09", "09:22"] {
+      expect verdict_on_reference(time, loads("0.6"), false) == "saved"
     }
 
     expect verdict_on(
@@ -220,7 +219,7 @@ test "the database refuses a wrong credit, and a charge that outlasts all of its
 
 test "the database doesn't let a credited charge pay for a point" {
   with_history((otto, id) => {
-    _ = withdraw_run(otto, id, run_angles(otto, id, 12, ["4"]).int_at("id"))
+    _ = withdraw_run(otto, id, run_at(otto, id, "09:12", ["4"]).int_at("id"))
     expect verdict_on_result(charge: none) == "status_fits_charges_and_runs"
     expect verdict_on_result() == "saved"
   })
@@ -231,27 +230,29 @@ test "the database doesn't let a credited charge pay for a point" {
 test "the database refuses a reference whose verdict isn't its standard's" {
   with_history((_, _) => {
     for drifted in [loads(lift: "0.489999"), loads(drag: "0.031001"), loads(moment: "-0.105001")] {
-      expect verdict_on_reference(40, drifted, true) == "reference_is_judged_or_rejected"
+      expect verdict_on_reference("09:40", drifted, true) == "reference_is_judged_or_rejected"
     }
 
-    expect verdict_on_reference(40, loads("0.5100001"), true) == "reference_is_judged_or_rejected"
+    expect verdict_on_reference("09:40", loads("0.5100001"), true)
+      == "reference_is_judged_or_rejected"
 
     at_limits = loads("0.49", "0.031", "-0.105")
-    expect verdict_on_reference(40, at_limits, false) == "reference_is_judged_or_rejected"
-    expect verdict_on_reference(40, at_limits, true) == "saved"
+    expect verdict_on_reference("09:40", at_limits, false) == "reference_is_judged_or_rejected"
+    expect verdict_on_reference("09:40", at_limits, true) == "saved"
   })
 }
 
 test "the database takes a reference that arrives rejected only as a failure, with who and why" {
   with_history((_, _) => {
-    expect verdict_on_reference(40, loads(), true, 1, 2, loose) == "rejected_has_failed"
-    expect verdict_on_reference(40, loads(), false, 1, 2, none) == "reference_is_judged_or_rejected"
+    expect verdict_on_reference("09:40", loads(), true, 1, 2, loose) == "rejected_has_failed"
+    expect verdict_on_reference("09:40", loads(), false, 1, 2, none)
+      == "reference_is_judged_or_rejected"
     for has_passed in [true, false] {
-      expect verdict_on_reference(40, loads(), has_passed, 1, none, loose)
+      expect verdict_on_reference("09:40", loads(), has_passed, 1, none, loose)
         == "reference_is_judged_or_rejected"
     }
 
-    expect verdict_on_reference(40, loads(), false, 1, 2, loose) == "saved"
+    expect verdict_on_reference("09:40", loads(), false, 1, 2, loose) == "saved"
   })
 }
 
@@ -276,26 +277,26 @@ test "the database has each new reference say which of the staff uploaded it and
 
 test "the database refuses a reference that's judged by the standard of another day" {
   with_history((_, _) => {
-    for minute in [60, 50, 70] { _ = set_standard(admin(), starts_at: time_of(minute)) }
-    for (minute, in_force) in [(49, 1), (50, 3), (60, 3), (70, 4)] {
+    for time in ["10:00", "09:50", "10:10"] { _ = standard_from(time, lift: "0.5") }
+    for (time, in_force) in [("09:49", 1), ("09:50", 3), ("10:00", 3), ("10:10", 4)] {
       for standard in 1..=4 {
         if standard == in_force { continue }
-        expect verdict_on_reference(minute, loads(), true, standard)
+        expect verdict_on_reference(time, loads(), true, standard)
           == "reference_has_its_days_standard"
       }
 
-      expect verdict_on_reference(minute, loads(), true, in_force) == "saved"
+      expect verdict_on_reference(time, loads(), true, in_force) == "saved"
     }
   })
 }
 
 test "the database refuses a standard that doesn't start after every reference" {
   with_history((_, _) => {
-    for start in [none, some(time_of(5)), some(time_of(30))] {
+    for start in [none, some(on_the_day("09:05")), some(on_the_day("09:30"))] {
       expect verdict_on_standard(start) == "standard_starts_after_counted_references"
     }
 
-    expect verdict_on_standard(time_of(31)) == "saved"
+    expect verdict_on_standard(on_the_day("09:31")) == "saved"
   })
 }
 
@@ -309,7 +310,7 @@ test "the database lets a run be withdrawn once, on the record, and with no resu
       == "run_is_only_withdrawn"
     expect verdict_on("update run set {by_otto} where id = 1") == "withdrawn_run_gives_no_result"
 
-    _ = withdraw_run(otto, id, run_angles(otto, id, 12, ["0"]).int_at("id"))
+    _ = withdraw_run(otto, id, run_at(otto, id, "09:12", ["0"]).int_at("id"))
     expect verdict_on("update point set reading_id = 3 where id = 1")
       == "accepted_is_between_counted_passes"
     expect verdict_on("update run set {by_otto} where id = 3") == "run_is_only_withdrawn"
@@ -335,7 +336,7 @@ test "the database lets a reference be withdrawn once and as it was, and a failu
     expect verdict_on("update reference set {by_otto}, has_passed = true where id = 3")
       == "reference_is_only_failed_or_withdrawn"
 
-    id = good_reference(otto, 40).int_at("id")
+    id = reference_at(otto, "09:40").int_at("id")
     expect verdict_on("update reference set {by_otto} where id = {id}") == "saved"
     expect verdict_on("update reference set has_passed = false where id = {id}")
       == "reference_is_only_failed_or_withdrawn"
@@ -356,12 +357,13 @@ test "the database lets no result stand on a withdrawn reference, or be sheltere
         == "changed_reference_leaves_sound_results"
     }
 
-    for minute in [13, 26] {
-      _ = withdraw_reference(otto, good_reference(otto, minute).int_at("id"))
+    for time in ["09:13", "09:26"] {
+      _ = withdraw_reference(otto, reference_at(otto, time).int_at("id"))
     }
 
-    expect verdict_on_result(25) == "accepted_is_between_counted_passes"
-    expect verdict_on_reference(14, loads("0.6"), false) == "new_reference_leaves_sound_results"
+    expect verdict_on_result("09:25") == "accepted_is_between_counted_passes"
+    expect verdict_on_reference("09:14", loads("0.6"), false)
+      == "new_reference_leaves_sound_results"
     expect verdict_on("update reference set has_passed = false where id = 2")
       == "changed_reference_leaves_sound_results"
   })
@@ -381,7 +383,7 @@ test "the database keeps what was ordered and measured as it was" {
     expect verdict_on("update point set angle = 5 where id = 3") == "point_keeps_its_target"
 
     // A reference may be changed only by failing it, so these do that too.
-    id = good_reference(otto, 40).int_at("id")
+    id = reference_at(otto, "09:40").int_at("id")
     expect verdict_on("update reference set has_passed = false, moment = 0 where id = {id}")
       == "reference_keeps_its_loads"
     expect verdict_on("""
@@ -399,15 +401,15 @@ test "the database's rules are added to one that's in use, and its points go on 
     insert into standard (lift, drag, moment, lift_limit, drag_limit, moment_limit)
       values (0.5, 0.03, -0.1, 0.01, 0.001, 0.005);
     insert into tunnel_log
-      select '2027-02-28T00:00Z'::timestamptz + at * interval '1 minute' from unnest(array[10, 11, 20, 21]) at;
+      select '2027-01-04T09:00Z'::timestamptz + at * interval '1 minute' from unnest(array[10, 11, 20, 21]) at;
     insert into reference (ran_at, standard_id, lift, drag, moment, has_passed)
-      values ('2027-02-28T00:10Z', 1, 0.5, 0.03, -0.1, true), ('2027-02-28T00:20Z', 1, 0.5, 0.03, -0.1, true);
+      values ('2027-01-04T09:10Z', 1, 0.5, 0.03, -0.1, true), ('2027-01-04T09:20Z', 1, 0.5, 0.03, -0.1, true);
     insert into test_order (owner_id, title, speed_tolerance, angle_tolerance, lines, point_price)
       values (1, 'Wing', 0.5, 0.1, '[]', 12.5);
     insert into point (order_id, configuration, speed, angle, status)
       values (1, 'clean', 50, 0, 'awaiting_reference'), (1, 'clean', 50, 2, 'awaiting_reference');
     insert into run (order_id, configuration, ran_at, reading_count)
-      values (1, 'clean', '2027-02-28T00:11Z', 1), (1, 'clean', '2027-02-28T00:21Z', 1);
+      values (1, 'clean', '2027-01-04T09:11Z', 1), (1, 'clean', '2027-01-04T09:21Z', 1);
     insert into reading (order_id, run_id, speed, angle, lift, drag, moment, point_id, fit)
       values (1, 1, 50, 0, 0, 0, 0, 1, 'within_tolerance'), (1, 2, 50, 2, 0, 0, 0, 2, 'within_tolerance');
     update point set status = 'accepted', reading_id = 1 where id = 1;
@@ -417,14 +419,15 @@ test "the database's rules are added to one that's in use, and its points go on 
   after_upgrade(earlier, saved, () => {
     expect verdict_on("update reference set has_passed = false where id = 1")
       == "changed_reference_leaves_sound_results"
-    expect good_reference(admin(), 30).json_at("points") == `{"accepted":[2],"reopened":[]}`
+    expect reference_at(admin(), "09:30").json_at("points") == `{"accepted":[2],"reopened":[]}`
     expect reject(admin(), 1).json_at("points") == `{"accepted":[],"reopened":[1]}`
     expect bill(admin(), 1) == "25.00 of 25.00, 1 free"
 
     // What was stored before there were withdrawals can be withdrawn, and its charge credited.
     expect withdraw_run(admin(), 1, 1).json_at("points.credited") == "[1]"
-    expect replace_reference(admin(), 1, time_of(10), loads()).json_at("points") == no_changes
-    expect run_angles(admin(), 1, 11, ["0"]).json_at("points.accepted") == "[1]"
+    expect replace_reference(admin(), 1, on_the_day("09:10"), loads()).json_at("points")
+      == no_changes
+    expect run_at(admin(), 1, "09:11", ["0"]).json_at("points.accepted") == "[1]"
     expect entries(admin(), 1) == "charged 1 1 2; credited 1"
   })
 }

@@ -6,8 +6,8 @@ import ../database
 import ../main { after_upgrade, with_server }
 import ./support/replies { column, entries, judgment, rows, statuses, time_at }
 import ./support/requests {
-  add_account, admin, bad_reference, good_reference, loads, loose, on_the_day, open_tunnel, reject,
-  replace_reference, set_standard, standard_from, time_of, upload_reference, withdraw_reference,
+  add_account, admin, after_nine, loads, loose, on_the_day, open_tunnel, reference_at, reject,
+  replace_reference, set_standard, standard_from, upload_reference, withdraw_reference,
 }
 import ./support/setups { with_failed_reference, with_rejected_reference }
 import ./support/stored { two_earlier_references, verdict_on }
@@ -19,12 +19,12 @@ with main
 test "a reference needs an operator, and a time of its own that has passed" {
   with_server(() => {
     otto = open_tunnel()
-    expect good_reference(add_account("ann", :aerodynamicist), 1).status() == 403
+    expect reference_at(add_account("ann", :aerodynamicist), "09:01").status() == 403
     expect upload_reference(otto, "2027-03-01T10:00:00Z", loads()).text_at("field") == "ran_at"
     expect upload_reference(otto, "9999-12-31T23:59:59Z", loads()).status() == 400
-    expect bad_reference(otto, 0).status() == 201
-    expect good_reference(otto, 0).text_at("code") == "time_taken"
-    expect upload_reference(otto, "2027-02-28T01:00:00+01:00", loads()).status() == 409
+    expect reference_at(otto, "09:00", lift: "0.52").status() == 201
+    expect reference_at(otto, "09:00").text_at("code") == "time_taken"
+    expect upload_reference(otto, "2027-01-04T10:00:00+01:00", loads()).status() == 409
     expect otto.get("/references").int_at("items.size") == 1
   })
 }
@@ -44,7 +44,8 @@ test "each coefficient is judged by its own value and limit, on both sides" {
     ]
 
     for minute, (measured, has_passed) in cases {
-      expect upload_reference(otto, time_of(minute), measured).json_at("has_passed") == has_passed
+      expect upload_reference(otto, on_the_day(after_nine(minute)), measured).json_at("has_passed")
+        == has_passed
     }
   })
 }
@@ -59,18 +60,18 @@ test "a standard and a reference read back as they were sent" {
     expect column(standard, "standard.drag_limit") == "0.001000"
     expect column(standard, "standard.moment_limit") == "0.005000"
 
-    added = set_standard(admin(), starts_at: "2027-02-28T01:02:03.000003+01:00")
-    expect added.text_at("starts_at") == "2027-02-28T00:02:03.000003Z"
+    added = set_standard(admin(), starts_at: "2027-01-04T01:02:03.000003+01:00")
+    expect added.text_at("starts_at") == "2027-01-04T00:02:03.000003Z"
     expect otto.get("/standards").json_at("items.0") == added.body
 
     newest = added.int_at("id")
     measured = loads("0.500001", "0.030002", "-0.100003")
-    id = upload_reference(otto, "2027-02-28T01:02:03.000004+01:00", measured).int_at("id")
+    id = upload_reference(otto, "2027-01-04T01:02:03.000004+01:00", measured).int_at("id")
     expect reject(otto, id).json_at("loads") == measured
 
     listed = otto.get("/references")
     expect listed.json_at("items.0.loads") == measured
-    expect column(listed, "ran_at") == "2027-02-28T00:02:03.000004Z"
+    expect column(listed, "ran_at") == "2027-01-04T00:02:03.000004Z"
     expect listed.int_at("items.0.standard_id") == newest
     expect listed.int_at("items.0.rejected_by") == 2
   })

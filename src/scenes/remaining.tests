@@ -1,9 +1,7 @@
 // The list of the work that's left.
 import ../main { with_server }
 import ./support/replies { outline }
-import ./support/requests {
-  add_account, bad_reference, good_reference, line, open_tunnel, place_order, run_angles,
-}
+import ./support/requests { add_account, line, open_tunnel, place_order, reference_at, run_at }
 import ./support/setups { with_order }
 
 with main
@@ -29,14 +27,14 @@ test "what remains is grouped by configuration, across lines and orders" {
 
 test "a point that the tunnel tried and didn't deliver remains as a free repeat" {
   with_order((otto, ann, id) => {
-    _ = good_reference(otto, 10)
-    _ = run_angles(otto, id, 11, ["0", "2.2"])
+    _ = reference_at(otto, "09:10")
+    _ = run_at(otto, id, "09:11", ["0", "2.2"])
     expect outline(ann.get("/remaining")) == "clean: 2* 3"
-    _ = bad_reference(otto, 20)
+    _ = reference_at(otto, "09:20", lift: "0.52")
     expect outline(ann.get("/remaining")) == "clean: 1* 2* 3"
 
-    _ = good_reference(otto, 30)
-    _ = run_angles(otto, id, 31, ["0", "2", "4"])
+    _ = reference_at(otto, "09:30")
+    _ = run_at(otto, id, "09:31")
     expect outline(ann.get("/remaining")) == ""
   })
 }

@@ -6,9 +6,8 @@ import ./support/replies {
   all_that_is_stored, bill, column, entries, expect_already_withdrawn, rows, statuses, whole,
 }
 import ./support/requests {
-  add_account, admin, good_reference, good_run_at, line, loads, on_the_day, place_order,
-  reference_at, reject, replace_reference, run_angles, time_of, under_key, withdraw_reference,
-  withdraw_run,
+  add_account, admin, after_nine, line, loads, on_the_day, place_order, reference_at, reject,
+  replace_reference, run_at, under_key, withdraw_reference, withdraw_run,
 }
 import ./support/setups { between_passes, with_order }
 
@@ -45,12 +44,12 @@ test "an order whose reply was lost isn't placed again by a retry with its key" 
 test "whatever fails, a reference that's sent again accepts and bills its points once" {
   set_time_limit(5m)
   with_order((otto, ann, id) => {
-    _ = good_reference(otto, 10)
-    _ = run_angles(otto, id, 11, ["0", "2"])
+    _ = reference_at(otto, "09:10")
+    _ = run_at(otto, id, "09:11", ["0", "2"])
 
     retrying = otto.with_header("idempotency-key", "closing")
-    _ = simulate(() => good_reference(retrying, 20))
-    expect good_reference(retrying, 20).json_at("points.accepted") == "[1,2]"
+    _ = simulate(() => reference_at(retrying, "09:20"))
+    expect reference_at(retrying, "09:20").json_at("points.accepted") == "[1,2]"
     expect statuses(ann, id) == "accepted accepted not_run"
     expect bill(ann, id) == "25.00 of 37.50, 0 free"
   })
@@ -59,7 +58,7 @@ test "whatever fails, a reference that's sent again accepts and bills its points
 test "whatever fails, a replacement that's sent again is stored once, and credits its points once" {
   set_time_limit(5m)
   between_passes((otto, ann, id) => {
-    _ = good_run_at(otto, id, "09:30")
+    _ = run_at(otto, id, "09:30")
 
     retrying = otto.with_header("idempotency-key", "correction")
     _ = simulate(() => replace_reference(retrying, 2, on_the_day("10:00"), loads("0.52")))
@@ -75,7 +74,7 @@ test "whatever fails, a replacement that's sent again is stored once, and credit
 test "a reference that's been withdrawn is refused under its old key, and stored under a new one" {
   with_order((otto, ann, id) => {
     for time in ["09:00", "11:00"] { _ = reference_at(otto, time) }
-    _ = good_run_at(otto, id, "09:30")
+    _ = run_at(otto, id, "09:30")
 
     by_file = under_key(otto, "reference-1000.json")
     first = reference_at(by_file, "10:00", lift: "0.55")
@@ -95,26 +94,26 @@ test "a reference that's been withdrawn is refused under its old key, and stored
 test "a run that's been withdrawn is refused under its old key, and its withdrawal can be repeated" {
   between_passes((otto, ann, id) => {
     (by_file, withdrawing) = (under_key(otto, "run-0930.json"), under_key(otto, "withdraw-0930"))
-    _ = good_run_at(by_file, id, "09:30")
+    _ = run_at(by_file, id, "09:30")
     first = withdraw_run(withdrawing, id, 1)
     expect first.status() == 200 and whole(withdraw_run(withdrawing, id, 1)) == whole(first)
 
-    expect_already_withdrawn(good_run_at(by_file, id, "09:30"))
+    expect_already_withdrawn(run_at(by_file, id, "09:30"))
     expect statuses(ann, id) == "not_run not_run not_run"
     expect bill(ann, id) == "0.00 of 37.50, 0 free"
 
-    expect good_run_at(under_key(otto, "run-0930.json-2"), id, "09:30").status() == 201
+    expect run_at(under_key(otto, "run-0930.json-2"), id, "09:30").status() == 201
     expect bill(ann, id) == "37.50 of 37.50, 0 free"
-    expect_already_withdrawn(good_run_at(by_file, id, "09:30"))
+    expect_already_withdrawn(run_at(by_file, id, "09:30"))
   })
 }
 
 test "a repeat that arrives together with its upload's withdrawal stores nothing" {
   between_passes((otto, ann, id) => {
     by_file = under_key(otto, "run-0930.json")
-    first = good_run_at(by_file, id, "09:30")
+    first = run_at(by_file, id, "09:30")
     replies = simulate(only: [], () => tasks.map_index(2, i => {
-      if i == 0 { withdraw_run(otto, id, 1) } else { good_run_at(by_file, id, "09:30") }
+      if i == 0 { withdraw_run(otto, id, 1) } else { run_at(by_file, id, "09:30") }
     }))
 
     expect replies[0].status() == 200
@@ -143,12 +142,12 @@ type Writes = List<Write> where it.size <= 6
 fn Write.send(self, order: Int) -> Reply {
   client = under_key(admin(), "{self}")
   match self {
-    :run(n) => run_angles(client, order, n * 10 + 5, ["0"])
-    :reference(n) => good_reference(client, n * 10)
+    :run(n) => run_at(client, order, after_nine(n * 10 + 5), ["0"])
+    :reference(n) => reference_at(client, after_nine(n * 10))
     :reject(n) => reject(client, n)
     :withdraw_run(n) => withdraw_run(client, order, n)
     :withdraw_reference(n) => withdraw_reference(client, n)
-    :replace(n) => replace_reference(client, n, time_of(n * 10), loads())
+    :replace(n) => replace_reference(client, n, on_the_day(after_nine(n * 10)), loads())
   }
 }
 

@@ -5,8 +5,8 @@ import ../database
 import ../main { after_upgrade }
 import ./support/replies { bill, column, judgment, outcomes, refused_field, results, statuses }
 import ./support/requests {
-  admin, good_run_at, line, loads, loads_with_one, on_the_day, place_order, reading, reference_at,
-  replace_reference, set_standard, time_of, upload_readings, upload_reference,
+  admin, line, loads, loads_with_one, on_the_day, place_order, reading, reference_at,
+  replace_reference, run_at, set_standard, upload_readings, upload_reference,
 }
 import ./support/setups { between_passes, with_order }
 
@@ -70,7 +70,7 @@ test "references and a replacement with extra places are judged, and shown round
   with_order((otto, ann, id) => {
     expect judgment(reference_at(otto, "09:00", lift: "0.50312345")) == (1, true)
     expect column(ann.get("/references"), "loads.lift") == "0.503123"
-    _ = good_run_at(otto, id, "09:30")
+    _ = run_at(otto, id, "09:30")
 
     closing = reference_at(otto, "10:00", lift: "0.5312345")
     expect closing.status() == 201 and judgment(closing) == (1, false)
@@ -163,7 +163,7 @@ test "a coefficient that's too large or has too many places is named, and nothin
 test "rounding doesn't bring a reference within its limits" {
   with_order((otto, ann, id) => {
     _ = reference_at(otto, "09:00")
-    _ = good_run_at(otto, id, "09:30")
+    _ = run_at(otto, id, "09:30")
     for minute, measured in [
       loads(lift: "0.51{a_hair_after(2)}"),
       loads(lift: "0.4899996"),
@@ -172,13 +172,13 @@ test "rounding doesn't bring a reference within its limits" {
       loads(moment: "-0.105{a_hair_after(3)}"),
       loads(moment: "-0.0949999999"),
     ] {
-      expect judgment(upload_reference(otto, time_of(minute), measured)) == (1, false)
+      expect judgment(upload_reference(otto, on_the_day("10:0{minute}"), measured)) == (1, false)
     }
 
     expect bill(ann, id) == "0.00 of 37.50, 3 free"
 
     inside = loads("0.5099999999", "0.0290004", "-0.1049995")
-    replaced = replace_reference(admin(), 2, time_of(0), inside)
+    replaced = replace_reference(admin(), 2, on_the_day("10:00"), inside)
     expect replaced.json_at("replacement.loads") == loads("0.510000", "0.029000", "-0.105000")
     expect bill(ann, id) == "37.50 of 37.50, 0 free"
   })

@@ -1,7 +1,7 @@
 // Uploading a run, and matching its readings to points.
 import ../main { with_server }
 import ./support/requests {
-  add_account, good_reference, line, open_tunnel, place_order, run_angles, upload_run,
+  add_account, after_nine, line, open_tunnel, place_order, reference_at, run_at, upload_run,
 }
 
 with main
@@ -12,7 +12,7 @@ test "each reading is matched to a point of its run's order and configuration" {
     _ = place_order(ann, [line("flaps", 50, 0, 2)])
     id = place_order(ann, [line("clean", 50, 0, 2), line("flaps", 50, 0, 2)]).int_at("id")
 
-    run = upload_run(otto, id, 1, "flaps", [("50.2", "2.05"), ("51", "0"), ("0", "0")])
+    run = upload_run(otto, id, "09:01", "flaps", [("50.2", "2.05"), ("51", "0"), ("0", "0")])
     expect run.json_at("readings.0") == `{"point_id":6,"fit":"within_tolerance"}`
     expect run.json_at("readings.1") == `{"point_id":5,"fit":"out_of_tolerance"}`
     expect run.json_at("readings.2") == `{"point_id":null,"fit":null}`
@@ -29,7 +29,7 @@ test "a run is matched by its own order's tolerances for speed and for angle" {
 
     readings = [("50.5", "0.1"), ("49.8", "-0.3"), ("49.499", "0"), ("50", "0.301")]
     for minute, (order, hit) in [(usual.int_at("id"), 0), (other.int_at("id"), 1)] {
-      run = upload_run(otto, order, minute, "clean", readings)
+      run = upload_run(otto, order, after_nine(minute), "clean", readings)
       for at in 0..readings.size {
         expect run.text_at("readings.{at}.fit")
           == if at == hit { "within_tolerance" } else { "out_of_tolerance" }
@@ -42,14 +42,14 @@ test "a run needs an operator, a configuration of its order and a time of its ow
   with_server(() => {
     (otto, ann) = (open_tunnel(), add_account("ann", :aerodynamicist))
     id = place_order(ann, [line("clean", 50, 0, 2)]).int_at("id")
-    expect run_angles(ann, id, 1, ["0"]).status() == 403
-    expect run_angles(otto, id + 1, 1, ["0"]).status() == 404
-    expect run_angles(otto, id, 1, []).status() == 400
-    expect upload_run(otto, id, 1, "flaps", [("50", "0")]).text_at("field") == "configuration"
+    expect run_at(ann, id, "09:01", ["0"]).status() == 403
+    expect run_at(otto, id + 1, "09:01", ["0"]).status() == 404
+    expect run_at(otto, id, "09:01", []).status() == 400
+    expect upload_run(otto, id, "09:01", "flaps", [("50", "0")]).text_at("field") == "configuration"
 
-    expect run_angles(otto, id, 1, ["0"]).status() == 201
-    expect run_angles(otto, id, 1, ["0"]).text_at("code") == "time_taken"
-    expect good_reference(otto, 1).text_at("code") == "time_taken"
+    expect run_at(otto, id, "09:01", ["0"]).status() == 201
+    expect run_at(otto, id, "09:01", ["0"]).text_at("code") == "time_taken"
+    expect reference_at(otto, "09:01").text_at("code") == "time_taken"
     expect ann.get("/orders/{id}/runs").int_at("items.size") == 1
   })
 }

@@ -5,7 +5,7 @@ import ../database
 import ../main { after_upgrade }
 import ./support/replies { bill, column, judgment, outcomes, results, statuses }
 import ./support/requests {
-  admin, good_run_at, line, loads, loads_with_one, on_the_day, place_order, reading, reference_at,
+  admin, line, loads, loads_with_one, on_the_day, place_order, reading, reference_at, run_at,
   set_standard, upload_readings, upload_reference,
 }
 import ./support/setups { between_passes, with_order }
@@ -28,7 +28,7 @@ fn loads_with(values: [AnyCoefficient?; 3]) -> Text {
 test "a closing reference that reads off the scale fails, and its points aren't billed" {
   with_order((otto, ann, id) => {
     _ = reference_at(otto, "09:00")
-    _ = good_run_at(otto, id, "09:30")
+    _ = run_at(otto, id, "09:30")
     _ = reference_at(otto, "10:00", lift: "9999")
     _ = reference_at(otto, "11:00")
     expect statuses(ann, id) == "drifted drifted drifted"
@@ -39,7 +39,7 @@ test "a closing reference that reads off the scale fails, and its points aren't 
 test "a late reference that reads off the scale is listed, and reopens its points" {
   with_order((otto, ann, id) => {
     for time in ["09:00", "11:00"] { _ = reference_at(otto, time) }
-    expect good_run_at(otto, id, "09:30").json_at("points.accepted") == "[1,2,3]"
+    expect run_at(otto, id, "09:30").json_at("points.accepted") == "[1,2,3]"
 
     broken = reference_at(otto, "10:00", lift: "9999")
     expect broken.status() == 201 and judgment(broken) == (1, false)
@@ -59,7 +59,7 @@ test "whatever a reference measures, it's kept as it was sent and judged" (
 
   with_order((otto, ann, id) => {
     _ = reference_at(otto, "09:00")
-    _ = good_run_at(otto, id, "09:30")
+    _ = run_at(otto, id, "09:30")
     closing = upload_reference(otto, on_the_day("10:00"), loads_with(values))
     expect closing.status() == 201 and judgment(closing) == (1, should_pass)
     expect ann.get("/references").json_at("items.0.loads") == loads_with(values)

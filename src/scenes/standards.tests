@@ -12,9 +12,9 @@ import ./support/replies {
   bill, clean_statuses, column, entries, ids_by_page, judgment, results, rows, statuses, time_at,
 }
 import ./support/requests {
-  add_account, admin, bad_reference, good_reference, good_run_at, line, loads, on_the_day,
-  open_tunnel, place_order, reference_at, reject, replace_reference, run_angles, set_standard,
-  standard_from, time_of, upload_reference, withdraw_reference,
+  add_account, admin, after_nine, line, loads, on_the_day, open_tunnel, place_order, reference_at,
+  reject, replace_reference, run_at, set_standard, standard_from, upload_reference,
+  withdraw_reference,
 }
 import ./support/setups { with_flaps_order, with_order, with_rejected_reference }
 
@@ -25,14 +25,16 @@ with main
 test "a reference is judged once, and a new standard changes no verdict" {
   with_server(() => {
     otto = add_account("otto", :operator)
-    expect good_reference(otto, 1).text_at("code") == "no_standard"
+    expect reference_at(otto, "09:01").text_at("code") == "no_standard"
     expect set_standard(otto).status() == 403
     expect set_standard(admin()).status() == 201
-    expect good_reference(otto, 1).status() == 201 and bad_reference(otto, 2).status() == 201
+    expect reference_at(otto, "09:01", lift: "0.505").status() == 201
+    expect reference_at(otto, "09:02", lift: "0.52").status() == 201
 
-    expect set_standard(admin(), lift: "0.52", starts_at: time_of(3)).status() == 201
+    expect standard_from("09:03", lift: "0.52").status() == 201
     expect otto.get("/standards").json_at("items.0.standard.expected.lift") == "0.520000"
-    expect good_reference(otto, 3).status() == 201 and bad_reference(otto, 4).status() == 201
+    expect reference_at(otto, "09:03", lift: "0.505").status() == 201
+    expect reference_at(otto, "09:04", lift: "0.52").status() == 201
 
     listed = otto.get("/references")
     newest_first = [0, 1, 2, 3].map(at => listed.json_at("items.{at}.has_passed"))
@@ -43,7 +45,7 @@ test "a reference is judged once, and a new standard changes no verdict" {
 test "a late reference isn't judged by a standard that was added after it ran" {
   with_order((otto, ann, id) => {
     _ = reference_at(otto, "09:00")
-    _ = good_run_at(otto, id, "09:30")
+    _ = run_at(otto, id, "09:30")
     expect set_standard(admin(), lift: "0.52").status() == 201
 
     had_drifted = each(true, false)
@@ -88,9 +90,13 @@ test "a replacement is judged by the standard of its own time" {
 test "a reference that arrives together with a standard is judged by the one that was in force" {
   with_server(() => {
     otto = open_tunnel()
-    start = each(none, some(time_of(5)))
+    start = each(none, some(on_the_day("09:05")))
     replies = simulate(only: [], () => tasks.map_index(2, i => {
-      if i == 0 { set_standard(admin(), "0.52", start) } else { bad_reference(otto, 10) }
+      if i == 0 {
+        set_standard(admin(), "0.52", start)
+      } else {
+        reference_at(otto, "09:10", lift: "0.52")
+      }
     }))
 
     // If the reference came first, it's too late for a standard to start before it.
@@ -212,7 +218,7 @@ test "a mistyped standard can be replaced once the references that it judged are
   with_flaps_order([], (otto, ann, id) => {
     expect standard_from("09:45", lift: "5.2").status() == 201
     _ = reference_at(otto, "09:00")
-    _ = good_run_at(otto, id, "09:30")
+    _ = run_at(otto, id, "09:30")
     expect judgment(reference_at(otto, "10:00", lift: "0.52")) == (2, false)
     expect standard_from("09:45").status() == 409
 
@@ -238,7 +244,7 @@ test "correcting a standard doesn't bill for a run that a rejected reference had
 test "a failure that's withdrawn after the pass that follows it, and uploaded first, gives no result" {
   with_order((otto, ann, id) => {
     _ = reference_at(otto, "09:00")
-    _ = good_run_at(otto, id, "09:30")
+    _ = run_at(otto, id, "09:30")
     _ = reference_at(otto, "10:00", lift: "0.55")
     _ = reference_at(otto, "11:00")
 
@@ -259,7 +265,7 @@ test "a mistyped first standard doesn't judge an earlier reference that arrives 
     correct_standard(otto, start_to_correct(1), "0.5", () => {})
 
     expect judgment(reference_at(otto, "09:00", lift: "0.55")) == (2, false)
-    _ = good_run_at(otto, id, "09:30")
+    _ = run_at(otto, id, "09:30")
     expect statuses(ann, id) == "drifted drifted drifted"
     expect bill(ann, id) == "0.00 of 37.50, 3 free"
   })
@@ -306,9 +312,7 @@ fn try_correction(filed: [Filed; 5], start: FiledAt, are_runs_late: Bool) {
   with_server(() => {
     (otto, ann) = (open_tunnel(), add_account("ann", :aerodynamicist))
     id = place_order(ann, [line("clean", 50, 2, 8)]).int_at("id")
-    for at, each in filed {
-      _ = upload_reference(otto, time_of(at * 10), loads(each.meets.lift))
-    }
+    for at, each in filed { _ = reference_at(otto, after_nine(at * 10), each.meets.lift) }
 
     if not are_runs_late { run_each_point(otto, id) }
     for at, each in filed {
@@ -319,7 +323,7 @@ fn try_correction(filed: [Filed; 5], start: FiledAt, are_runs_late: Bool) {
     expect given_points(ann, id) == before
 
     was_billed = billed_points(ann, id)
-    correct_standard(otto, time_of(start * 10), "0.51", () => {
+    correct_standard(otto, on_the_day(after_nine(start * 10)), "0.51", () => {
       expect given_points(ann, id).all(point => before.has(point) or after.has(point))
     })
 
@@ -330,7 +334,7 @@ fn try_correction(filed: [Filed; 5], start: FiledAt, are_runs_late: Bool) {
 }
 
 fn run_each_point(otto: TestClient, order: Int) {
-  for n in 1..=4 { _ = run_angles(otto, order, n * 10 - 5, ["{n * 2}"]) }
+  for n in 1..=4 { _ = run_at(otto, order, after_nine(n * 10 - 5), ["{n * 2}"]) }
 }
 
 fn given_points(client: TestClient, order: Int) -> List<Text> {
@@ -373,18 +377,20 @@ fn try_mistyped(starts: [Minute; 3], mistyped: Position, stored: Minute) {
   typed_right = Model { points: [], minutes: [], starts: starts.list().map(start => Int(start)) }
   with_server(() => {
     for at, start in starts {
-      _ = set_standard(admin(), if at == mistyped { "5.2" } else { lifts[at] }, time_of(start))
+      _ = standard_from(after_nine(start), if at == mistyped { "5.2" } else { lifts[at] })
     }
 
-    _ = upload_reference(admin(), time_of(stored), loads(lifts[typed_right.standard_at(stored)]))
+    _ = reference_at(admin(), after_nine(stored), lifts[typed_right.standard_at(stored)])
 
-    later = [0, 1, 2].filter(at => at > mistyped).map(at => (time_of(starts[at]), Text(lifts[at])))
+    later = [0, 1, 2]
+      .filter(at => at > mistyped)
+      .map(at => (on_the_day(after_nine(starts[at])), Text(lifts[at])))
     correct_standard(admin(), start_to_correct(mistyped + 1), lifts[mistyped], later, () => {})
 
     // Each of these meets only the standard that should have been in force.
     for minute in 0..minute_count {
       if minute == stored { continue }
-      _ = upload_reference(admin(), time_of(minute), loads(lifts[typed_right.standard_at(minute)]))
+      _ = reference_at(admin(), after_nine(minute), lifts[typed_right.standard_at(minute)])
     }
 
     listed = admin().get("/references")

@@ -5,8 +5,8 @@ import ./support/replies {
   bill, clean_statuses, column, entries, ids_by_page, no_changes, outline, rows, time_at,
 }
 import ./support/requests {
-  add_account, admin, good_run_at, line, loads, on_the_day, place_order, reading, reference_at,
-  reject, replace_reference, upload_readings, withdraw_reference, withdraw_run,
+  add_account, admin, line, loads, on_the_day, place_order, reading, reference_at, reject,
+  replace_reference, run_at, upload_readings, withdraw_reference, withdraw_run,
 }
 import ./support/setups { between_passes, with_flaps_order, with_mistyped_reference }
 
@@ -16,7 +16,7 @@ with main
 
 test "a withdrawn run's points are first attempts again, and its time is free" {
   with_flaps_order(["09:00", "10:00"], (otto, ann, id) => {
-    _ = good_run_at(otto, id, "09:30")
+    _ = run_at(otto, id, "09:30")
     withdrawn = withdraw_run(otto, id, 1)
     expect withdrawn.status() == 200
     expect withdrawn.json_at("points") == `{"accepted":[],"reopened":[1,2,3],"credited":[1,2,3]}`
@@ -25,12 +25,12 @@ test "a withdrawn run's points are first attempts again, and its time is free" {
     expect outline(ann.get("/remaining")) == "clean: 1 2 3; flaps-20: 4 5 6"
     expect ann.get("/orders/{id}/results").int_at("items.size") == 0
 
-    refiled = good_run_at(otto, id, "09:30", "flaps-20")
+    refiled = run_at(otto, id, "09:30", configuration: "flaps-20")
     expect refiled.status() == 201 and refiled.json_at("points.accepted") == "[4,5,6]"
     expect ids_by_page(ann, "/orders/{id}/runs") == [2, 1]
     expect ann.get("/orders/{id}/runs").text_at("items.1.withdrawn_because") == "Misfiled."
 
-    expect good_run_at(otto, id, "09:45").json_at("points.accepted") == "[1,2,3]"
+    expect run_at(otto, id, "09:45").json_at("points.accepted") == "[1,2,3]"
     expect bill(ann, id) == "75.00 of 75.00, 0 free"
     expect entries(ann, id) == "charged 1 1 2 2 3 3 4 5 6; credited 1 2 3"
   })
@@ -38,7 +38,7 @@ test "a withdrawn run's points are first attempts again, and its time is free" {
 
 test "a withdrawn run's points stand on whatever other attempts they have" {
   with_flaps_order(["09:00", "10:00"], (otto, ann, id) => {
-    _ = good_run_at(otto, id, "09:20")
+    _ = run_at(otto, id, "09:20")
     readings = [reading("50", "0", loads()), reading("51", "2", loads())]
     _ = upload_readings(otto, id, on_the_day("09:40"), readings)
 
@@ -52,7 +52,7 @@ test "a withdrawn run's points stand on whatever other attempts they have" {
 
 test "withdrawing a run needs staff, the run's own order and a reason" {
   with_flaps_order(["09:00", "10:00"], (otto, ann, id) => {
-    _ = good_run_at(otto, id, "09:30")
+    _ = run_at(otto, id, "09:30")
     other = place_order(ann, [line("clean", 50, 0, 4)]).int_at("id")
     expect withdraw_run(ann, id, 1).status() == 403
     expect withdraw_run(otto, other, 1).status() == 404
@@ -68,7 +68,7 @@ test "withdrawing a run needs staff, the run's own order and a reason" {
 
 test "a withdrawn run is listed as it was, with who withdrew it, why and when" {
   with_flaps_order([], (otto, ann, id) => {
-    _ = good_run_at(otto, id, "09:30")
+    _ = run_at(otto, id, "09:30")
     before = ann.get("/orders/{id}/runs").json_at("items.0")
     sent = Clock.now()
     reply = withdraw_run(otto, id, 1)
@@ -85,14 +85,14 @@ test "a withdrawn run is listed as it was, with who withdrew it, why and when" {
 test "a run's withdrawal is final, and its time can be taken by one upload at a time" {
   with_flaps_order([], (otto, ann, id) => {
     for run in 1..=2 {
-      _ = good_run_at(otto, id, "09:30")
+      _ = run_at(otto, id, "09:30")
       expect withdraw_run(otto, id, run).status() == 200
     }
 
     expect reference_at(otto, "09:30").status() == 201
     again = withdraw_run(otto, id, 1, "Another reason.")
     expect again.status() == 409 and again.text_at("code") == "already_withdrawn"
-    expect good_run_at(otto, id, "09:30").text_at("code") == "time_taken"
+    expect run_at(otto, id, "09:30").text_at("code") == "time_taken"
     expect column(ann.get("/orders/{id}/runs"), "withdrawn_because") == "Misfiled. Misfiled."
   })
 }
@@ -101,7 +101,7 @@ test "a run's withdrawal is final, and its time can be taken by one upload at a 
 
 test "withdrawing a closing reference credits its points, which wait for another" {
   with_flaps_order(["09:00", "10:00"], (otto, ann, id) => {
-    _ = good_run_at(otto, id, "09:30")
+    _ = run_at(otto, id, "09:30")
     expect withdraw_reference(ann, 2).status() == 403
       and withdraw_reference(otto, 3).status() == 404
     for body in [`{"reason":""}`, "\{}"] {
@@ -132,7 +132,7 @@ test "only an admin withdraws a failed reference, and everyone sees who did and 
     is_rejected = each(true, false)
     _ = reference_at(otto, "10:00", lift: if is_rejected { "0.5" } else { "5" })
     if is_rejected { _ = reject(otto, 3) }
-    _ = good_run_at(otto, id, "09:30")
+    _ = run_at(otto, id, "09:30")
     before = ann.get("/references").json_at("items.1")
     expect withdraw_reference(otto, 3).status() == 403
     expect clean_statuses(ann, id) == "drifted drifted drifted"
@@ -153,7 +153,7 @@ test "only an admin withdraws a failed reference, and everyone sees who did and 
 test "a run may take a withdrawn reference's time, and lies between the ones that count" {
   with_flaps_order(["09:00", "10:00", "11:00"], (otto, _, id) => {
     _ = withdraw_reference(otto, 2)
-    expect good_run_at(otto, id, "10:00").json_at("points.accepted") == "[1,2,3]"
+    expect run_at(otto, id, "10:00").json_at("points.accepted") == "[1,2,3]"
     expect reference_at(otto, "10:00").text_at("code") == "time_taken"
     expect reject(otto, 1).json_at("points.reopened") == "[1,2,3]"
   })
@@ -210,8 +210,8 @@ test "a replacement at another time settles the runs around both times, in every
   with_flaps_order(["09:00", "11:00", "12:00", "13:00"], (otto, ann, id) => {
     other = place_order(ann, [line("clean", 50, 0, 4)]).int_at("id")
     _ = reference_at(otto, "10:00", lift: "5")
-    _ = good_run_at(otto, other, "09:30")
-    _ = good_run_at(otto, id, "12:15")
+    _ = run_at(otto, other, "09:30")
+    _ = run_at(otto, id, "12:15")
 
     expect replace_reference(admin(), 5, on_the_day("12:30"), loads("5")).json_at("points")
       == `{"accepted":[7,8,9],"reopened":[1,2,3],"credited":[1,2,3]}`
@@ -224,7 +224,7 @@ test "a replacement at another time settles the runs around both times, in every
 
 test "of two withdrawals that arrive together, one is refused, and each point is credited once" {
   between_passes((otto, ann, id) => {
-    _ = good_run_at(otto, id, "09:30")
+    _ = run_at(otto, id, "09:30")
     is_run = each(true, false)
     replies = simulate(only: [], () => tasks.map_index(2, _ => {
       if is_run { withdraw_run(otto, id, 1) } else { withdraw_reference(otto, 2) }
@@ -237,7 +237,7 @@ test "of two withdrawals that arrive together, one is refused, and each point is
 
 test "an operator's withdrawal that arrives together with a rejection takes no failure away" {
   between_passes((otto, ann, id) => {
-    _ = good_run_at(otto, id, "09:30")
+    _ = run_at(otto, id, "09:30")
     _ = reference_at(otto, "11:00")
     replies = simulate(only: [], () => tasks.map_index(2, i => {
       if i == 0 { reject(otto, 2) } else { withdraw_reference(otto, 2) }
@@ -252,9 +252,9 @@ test "an operator's withdrawal that arrives together with a rejection takes no f
 
 test "a run that arrives together with a withdrawal leaves each point paid for once" {
   between_passes((otto, ann, id) => {
-    _ = good_run_at(otto, id, "09:30")
+    _ = run_at(otto, id, "09:30")
     replies = simulate(only: [], () => tasks.map_index(2, i => {
-      if i == 0 { withdraw_run(otto, id, 1) } else { good_run_at(otto, id, "09:45") }
+      if i == 0 { withdraw_run(otto, id, 1) } else { run_at(otto, id, "09:45") }
     }))
 
     expect replies[0].json_at("points.credited") == replies[1].json_at("points.accepted")

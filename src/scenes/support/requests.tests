@@ -24,13 +24,14 @@ pub fn under_key(client: TestClient, key: Str) -> TestClient {
 
 // ## Times and loads
 
-// A scene starts on 2027-03-01, so these are minutes of the day before.
-pub fn time_of(minute: Int) -> Text {
-  "2027-02-28T{(minute / 60).zero_pad(2)}:{(minute % 60).zero_pad(2)}:00Z"
-}
-
-// A time such as "09:30", on a day some weeks before the scene.
+// The tunnel does all of its work on one day, some weeks before the scene. A `time` is a time of
+// that day, such as "09:30", and this writes it out as a request needs it.
 pub fn on_the_day(time: Str) -> Text { "2027-01-04T{time}:00Z" }
+
+// The `time` that's this many minutes after 09:00, for a test that counts or draws its times.
+pub fn after_nine(minutes: Int) -> Text {
+  "{(9 + minutes / 60).zero_pad(2)}:{(minutes % 60).zero_pad(2)}"
+}
 
 // The defaults are the standard's.
 pub fn loads(lift: Str = "0.5", drag: Str = "0.03", moment: Str = "-0.1") -> Text {
@@ -101,32 +102,34 @@ pub fn upload_readings(
   client.post("/orders/{order}/runs", "\{{head},\"readings\":[{readings.join(",")}]}")
 }
 
-// Each reading is a speed and an angle. To show where it came from, its lift is the run's minute,
-// its drag is its place in the run, counting from 1, and its moment is minus the order's id.
+// Each reading is a speed and an angle. To show where it came from, its lift is the run's time, as
+// in 9.30, its drag is its place in the run, counting from 1, and its moment is minus the order's
+// id.
 pub fn upload_run(
   client: TestClient,
   order: Int,
-  minute: Int,
+  time: Str,
   configuration: Str,
   readings: [(Str, Str)],
 ) -> Reply {
+  lift = time.trim_prefix("0").replace(":", ".")
   items = List.filled_by(readings.size, at => {
     (speed, angle) = readings[at]
-    reading(speed, angle, loads(lift: "{minute}", drag: "{at + 1}", moment: "{-order}"))
+    reading(speed, angle, loads(lift, drag: "{at + 1}", moment: "{-order}"))
   })
 
-  upload_readings(client, order, time_of(minute), items, configuration)
+  upload_readings(client, order, on_the_day(time), items, configuration)
 }
 
-// A run of the clean model at exactly 50 m/s.
-pub fn run_angles(client: TestClient, order: Int, minute: Int, angles: [Str]) -> Reply {
-  upload_run(client, order, minute, "clean", angles.map(angle => ("50", angle)))
-}
-
-// Hits all three points of `with_order`.
-pub fn good_run_at(otto: TestClient, order: Int, time: Str, configuration: Str = "clean") -> Reply {
-  readings = ["0", "2", "4"].map(angle => reading("50", angle, loads()))
-  upload_readings(otto, order, on_the_day(time), readings, configuration)
+// A run at exactly 50 m/s. By default it hits all three points of `with_order`.
+pub fn run_at(
+  client: TestClient,
+  order: Int,
+  time: Str,
+  angles: [Str] = ["0", "2", "4"],
+  configuration: Str = "clean",
+) -> Reply {
+  upload_run(client, order, time, configuration, angles.map(angle => ("50", angle)))
 }
 
 pub fn withdraw_run(client: TestClient, order: Int, run: Int, reason: Str = "Misfiled.") -> Reply {
@@ -150,16 +153,9 @@ pub fn upload_reference(
   client.post("/references", new_reference(ran_at, measured, rejected_because))
 }
 
-pub fn reference_at(otto: TestClient, time: Str, lift: Str = "0.5") -> Reply {
-  upload_reference(otto, on_the_day(time), loads(lift))
-}
-
-pub fn good_reference(client: TestClient, minute: Int) -> Reply {
-  upload_reference(client, time_of(minute), loads("0.505"))
-}
-
-pub fn bad_reference(client: TestClient, minute: Int) -> Reply {
-  upload_reference(client, time_of(minute), loads("0.52"))
+// By default it passes the standard of `open_tunnel`. With a lift of 0.52, it fails.
+pub fn reference_at(client: TestClient, time: Str, lift: Str = "0.5") -> Reply {
+  upload_reference(client, on_the_day(time), loads(lift))
 }
 
 pub const loose: Str = "The balance was loose."

@@ -2,7 +2,7 @@
 import server/scenarios { TestClient }
 import ../../main { with_server }
 import ./replies { clean_statuses, judgment }
-import ./requests { add_account, good_run_at, line, open_tunnel, place_order, reference_at, reject }
+import ./requests { add_account, line, open_tunnel, place_order, reference_at, reject, run_at }
 
 // Runs a scene with an operator, an aerodynamicist and her order. Its points have the ids 1, 2 and
 // 3, and are at 0, 2 and 4 degrees.
@@ -36,7 +36,7 @@ pub fn with_flaps_order(passes: [Str], scene: fn(TestClient, TestClient, Int)) {
 pub fn with_mistyped_reference(scene: fn(TestClient, TestClient, Int)) {
   with_flaps_order(["09:00", "11:00"], (otto, ann, id) => {
     _ = reference_at(otto, "10:00", lift: "5")
-    _ = good_run_at(otto, id, "09:30")
+    _ = run_at(otto, id, "09:30")
     expect clean_statuses(ann, id) == "drifted drifted drifted"
     scene(otto, ann, id)
   })
@@ -47,7 +47,7 @@ pub fn with_mistyped_reference(scene: fn(TestClient, TestClient, Int)) {
 pub fn with_rejected_reference(scene: fn(TestClient, TestClient, Int)) {
   between_passes((otto, ann, id) => {
     _ = reject(otto, 2)
-    _ = good_run_at(otto, id, "09:30")
+    _ = run_at(otto, id, "09:30")
     scene(otto, ann, id)
   })
 }
@@ -56,7 +56,7 @@ pub fn with_rejected_reference(scene: fn(TestClient, TestClient, Int)) {
 pub fn with_failed_reference(scene: fn(TestClient, TestClient, Int)) {
   with_order((otto, ann, id) => {
     _ = reference_at(otto, "09:00")
-    _ = good_run_at(otto, id, "09:30")
+    _ = run_at(otto, id, "09:30")
     _ = reference_at(otto, "10:00", lift: "0.55")
     scene(otto, ann, id)
   })
