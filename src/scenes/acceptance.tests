@@ -25,8 +25,7 @@ test "a point that's within tolerance is accepted once a second reference passes
 }
 
 test "a result has all that its reading measured, and is the point's earliest good one" {
-  with_order((otto, ann, id) => {
-    for time in ["09:10", "09:20"] { _ = reference_at(otto, time) }
+  with_order(["09:10", "09:20"], (otto, ann, id) => {
     _ = upload_run(otto, id, "09:15", "clean", [("50", "2")])
 
     // This run is uploaded later but was made earlier. It misses once, and then hits twice.

@@ -1,12 +1,12 @@
 // Charges and credits.
 import server/scenarios { kill, start }
 import ../main
-import ./support/replies { bill, clean_statuses, entries, rows }
+import ./support/replies { bill, entries, rows, statuses }
 import ./support/requests {
   line, loads, on_the_day, place_order, reading, reference_at, reject, run_at, upload_readings,
   withdraw_run,
 }
-import ./support/setups { with_flaps_order, with_order }
+import ./support/setups { between_passes, with_order }
 
 with main
 
@@ -45,26 +45,26 @@ test "an order keeps the price at which it was placed" {
 // ## Credits
 
 test "a rejection leaves a charge standing, until its point goes back to not_run" {
-  with_flaps_order(["09:00", "10:00"], (otto, ann, id) => {
+  between_passes((otto, ann, id) => {
     _ = run_at(otto, id, "09:30")
     _ = reject(otto, 2)
-    expect clean_statuses(ann, id) == "drifted drifted drifted"
-    expect bill(ann, id) == "37.50 of 75.00, 3 free"
+    expect statuses(ann, id) == "drifted drifted drifted"
+    expect bill(ann, id) == "37.50 of 37.50, 3 free"
 
     expect withdraw_run(otto, id, 1).json_at("points")
       == `{"accepted":[],"reopened":[],"credited":[1,2,3]}`
-    expect clean_statuses(ann, id) == "not_run not_run not_run"
-    expect bill(ann, id) == "0.00 of 75.00, 0 free"
+    expect statuses(ann, id) == "not_run not_run not_run"
+    expect bill(ann, id) == "0.00 of 37.50, 0 free"
   })
 }
 
 test "a point that was already reopened, and has another attempt, keeps its one charge" {
-  with_flaps_order(["09:00", "10:00"], (otto, ann, id) => {
+  between_passes((otto, ann, id) => {
     _ = run_at(otto, id, "09:30")
     _ = upload_readings(otto, id, on_the_day("09:40"), [reading("51", "0", loads())])
     _ = reject(otto, 2)
     expect withdraw_run(otto, id, 1).json_at("points.credited") == "[2,3]"
-    expect bill(ann, id) == "12.50 of 75.00, 1 free"
+    expect bill(ann, id) == "12.50 of 37.50, 1 free"
 
     for time in ["11:00", "12:00"] { _ = reference_at(otto, time) }
     _ = run_at(otto, id, "11:30")
@@ -73,7 +73,7 @@ test "a point that was already reopened, and has another attempt, keeps its one 
 }
 
 test "charges and credits are at the order's price, by point and then oldest first" {
-  with_flaps_order(["09:00", "10:00"], (otto, ann, id) => {
+  between_passes((otto, ann, id) => {
     kill()
     start(["POINT_PRICE=20"])
     var billed_at = List<Text>(), credited_at = List<Text>()

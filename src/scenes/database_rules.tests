@@ -17,8 +17,7 @@ with main
 // References pass at 09:10 and 09:20, and fail at 09:30. Point 1 is accepted on reading 1, and
 // point 2 has drifted on reading 2.
 fn with_history(scene: fn(TestClient, Int)) {
-  with_order((otto, _, id) => {
-    for time in ["09:10", "09:20"] { _ = reference_at(otto, time) }
+  with_order(["09:10", "09:20"], (otto, _, id) => {
     _ = reference_at(otto, "09:30", lift: "0.52")
     _ = run_at(otto, id, "09:11", ["0"])
     _ = run_at(otto, id, "09:21", ["2"])

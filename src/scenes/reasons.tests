@@ -11,7 +11,7 @@ import ./support/requests {
   admin, loads, on_the_day, reject, replace_reference, upload_reference, withdraw_reference,
   withdraw_run,
 }
-import ./support/setups { between_passes, with_failed_reference }
+import ./support/setups { between_passes, with_drifted_run }
 import ./support/stored { two_earlier_references }
 
 with main
@@ -34,7 +34,7 @@ fn name_account(name: Str) -> Reply {
 }
 
 test "a reason or a name that's only white space is refused, and any other is kept as it was sent" {
-  with_failed_reference((otto, ann, id) => {
+  with_drifted_run((otto, ann, id) => {
     expect refused_field(withdraw_reference(admin(), 2, " ")) == "reason"
     expect refused_field(reject(otto, 1, "\t\n")) == "reason"
     expect refused_field(withdraw_run(otto, id, 1, "\u{a0}")) == "reason"
@@ -66,7 +66,7 @@ fn send_everywhere(otto: TestClient, order: Int, text: Str) -> List<Int> {
 }
 
 test "no kind of white space will do for any reason or name, unless there's something in it" {
-  with_failed_reference((otto, _, id) => {
+  with_drifted_run((otto, _, id) => {
     before = all_that_is_stored(id)
     for blank in white_space.char_list().map(space => "{space}") + [Text(white_space)] {
       expect send_everywhere(otto, id, blank) == List.filled(6, 400)

@@ -9,7 +9,7 @@ import ./support/requests {
   add_account, admin, after_nine, loads, loose, on_the_day, open_tunnel, reference_at, reject,
   replace_reference, set_standard, standard_from, upload_reference, withdraw_reference,
 }
-import ./support/setups { with_failed_reference, with_rejected_reference }
+import ./support/setups { with_drifted_run }
 import ./support/stored { two_earlier_references, verdict_on }
 
 with main
@@ -87,7 +87,7 @@ fn rejection_at(reply: Reply, path: Str = "") -> Text {
 }
 
 test "a reference that's uploaded with its rejection never passes, and is a failure like any other" {
-  with_rejected_reference((otto, ann, id) => {
+  with_drifted_run(:rejected, (otto, ann, id) => {
     _ = withdraw_reference(admin(), 2)
     _ = standard_from("09:45", lift: "0.5")
 
@@ -105,7 +105,7 @@ test "a reference that's uploaded with its rejection never passes, and is a fail
 }
 
 test "a replacement may arrive rejected, and so may a reference that would have failed anyway" {
-  with_rejected_reference((otto, ann, id) => {
+  with_drifted_run(:rejected, (otto, ann, id) => {
     reply = replace_reference(admin(), 2, on_the_day("10:05"), loads(), "It was still loose.")
     expect rejection_at(reply, "replacement.") == "false 1 It was still loose."
     expect reply.int_at("replacement.uploaded_by") == 1
@@ -121,7 +121,7 @@ test "a replacement may arrive rejected, and so may a reference that would have 
 // ## Who uploaded it
 
 test "a pass that's slipped in before a failure shows who uploaded it, and that it came later" {
-  with_failed_reference((otto, ann, _) => {
+  with_drifted_run((otto, ann, _) => {
     sent = Clock.now()
     slipped = upload_reference(otto, "2027-01-04T09:59:59.999999Z", loads())
     expect slipped.status() == 201 and slipped.json_at("points.accepted") == "[1,2,3]"
@@ -139,7 +139,7 @@ test "a pass that's slipped in before a failure shows who uploaded it, and that 
 }
 
 test "a replacement was uploaded by whoever withdrew its reference, at the same moment" {
-  with_failed_reference((_, _, _) => {
+  with_drifted_run((_, _, _) => {
     reply = replace_reference(add_account("ada", :admin), 2, on_the_day("10:00"), loads())
     expect reply.int_at("uploaded_by") == 2 and reply.int_at("replacement.uploaded_by") == 4
     expect reply.json_at("replacement.uploaded_at") == reply.json_at("withdrawn_at")

@@ -72,8 +72,7 @@ test "whatever fails, a replacement that's sent again is stored once, and credit
 // ## After a withdrawal
 
 test "a reference that's been withdrawn is refused under its old key, and stored under a new one" {
-  with_order((otto, ann, id) => {
-    for time in ["09:00", "11:00"] { _ = reference_at(otto, time) }
+  with_order(["09:00", "11:00"], (otto, ann, id) => {
     _ = run_at(otto, id, "09:30")
 
     by_file = under_key(otto, "reference-1000.json")

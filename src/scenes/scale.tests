@@ -37,8 +37,7 @@ test "a closing reference that reads off the scale fails, and its points aren't 
 }
 
 test "a late reference that reads off the scale is listed, and reopens its points" {
-  with_order((otto, ann, id) => {
-    for time in ["09:00", "11:00"] { _ = reference_at(otto, time) }
+  with_order(["09:00", "11:00"], (otto, ann, id) => {
     expect run_at(otto, id, "09:30").json_at("points.accepted") == "[1,2,3]"
 
     broken = reference_at(otto, "10:00", lift: "9999")

@@ -9,14 +9,14 @@ import ../database
 import ../main { after_upgrade, with_server }
 import ../model { Model }
 import ./support/replies {
-  bill, clean_statuses, column, entries, ids_by_page, judgment, results, rows, statuses, time_at,
+  bill, column, entries, ids_by_page, judgment, results, rows, statuses, time_at,
 }
 import ./support/requests {
   add_account, admin, after_nine, line, loads, on_the_day, open_tunnel, place_order, reference_at,
   reject, replace_reference, run_at, set_standard, standard_from, upload_reference,
   withdraw_reference,
 }
-import ./support/setups { with_flaps_order, with_order, with_rejected_reference }
+import ./support/setups { with_drifted_run, with_order }
 
 with main
 
@@ -79,7 +79,7 @@ test "of the standards that have started, the last added judges, even if it star
 }
 
 test "a replacement is judged by the standard of its own time" {
-  with_flaps_order(["09:00"], (otto, _, _) => {
+  with_order(["09:00"], (otto, _, _) => {
     _ = standard_from("09:45")
     reply = replace_reference(otto, 1, on_the_day("10:00"), loads("0.52"))
     expect reply.int_at("standard_id") == 1 and reply.int_at("replacement.standard_id") == 2
@@ -215,7 +215,7 @@ fn start_to_correct(mistyped: Int) -> Text {
 }
 
 test "a mistyped standard can be replaced once the references that it judged are withdrawn" {
-  with_flaps_order([], (otto, ann, id) => {
+  with_order((otto, ann, id) => {
     expect standard_from("09:45", lift: "5.2").status() == 201
     _ = reference_at(otto, "09:00")
     _ = run_at(otto, id, "09:30")
@@ -223,18 +223,18 @@ test "a mistyped standard can be replaced once the references that it judged are
     expect standard_from("09:45").status() == 409
 
     expect withdraw_reference(admin(), 2).status() == 200
-    expect clean_statuses(ann, id) == "awaiting_reference awaiting_reference awaiting_reference"
+    expect statuses(ann, id) == "awaiting_reference awaiting_reference awaiting_reference"
     expect standard_from("09:45").status() == 201
 
     again = reference_at(otto, "10:00", lift: "0.52")
     expect judgment(again) == (3, true) and again.json_at("points.accepted") == "[1,2,3]"
-    expect bill(ann, id) == "37.50 of 75.00, 0 free"
+    expect bill(ann, id) == "37.50 of 37.50, 0 free"
     expect ids_by_page(ann, "/references") == [3, 2, 1]
   })
 }
 
 test "correcting a standard doesn't bill for a run that a rejected reference had spoiled" {
-  with_rejected_reference((otto, ann, id) => {
+  with_drifted_run(:rejected, (otto, ann, id) => {
     correct_standard(otto, on_the_day("09:45"), "0.5", () => {})
     expect statuses(ann, id) == "drifted drifted drifted"
     expect bill(ann, id) == "0.00 of 37.50, 3 free"

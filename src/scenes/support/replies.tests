@@ -64,11 +64,6 @@ pub fn statuses(client: TestClient, order: Int) -> Text {
   column(client.get("/orders/{order}/points"), "status")
 }
 
-// The statuses of that order's clean points, while the others haven't been run.
-pub fn clean_statuses(client: TestClient, order: Int) -> Text {
-  statuses(client, order).trim_suffix(" not_run not_run not_run")
-}
-
 // The point, speed, angle and coefficients of each of an order's results.
 pub fn results(client: TestClient, order: Int) -> List<Text> {
   fields = ["point_id", "speed", "angle", "loads.lift", "loads.drag", "loads.moment"]
