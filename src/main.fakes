@@ -18,9 +18,17 @@ pub fn with_server(scene: fn()) {
   test_db.run(main, database.Migrations.steps, settings: ["POINT_PRICE=12.50"], scene)
 }
 
-// Starts the server on a database that has only the `earlier` migrations, and these rows. On the
+// Earlier releases, and how many of the migrations each had. A comment names the last of those.
+pub table Release        | step_count: Size {
+  before_rules_on_points | 14  // index_point_status
+  before_standard_starts | 35  // check_admin_token
+  before_uploaders       | 65  // credit_is_earned
+}
+
+// Starts the server on a database that this release has migrated, and that has these rows. On the
 // simulated network, the rest can take longer than the ten seconds that `run` allows for a start.
-pub fn after_upgrade(earlier: [db.Step], saved: Sql, scene: fn()) {
+pub fn after_upgrade(release: Release, saved: Sql, scene: fn()) {
+  earlier = database.Migrations.steps[..release.step_count]
   settings = ["POINT_PRICE=12.50", "PORT=8090"]
   test_db.run(main, earlier, autostart: false, settings: settings, inserts: [saved], () => {
     _ = start_command("")

@@ -1,11 +1,9 @@
 // Tokens, and looking up the staff.
 import json
 import sql
-import server/db { Schema }
 import server/scenarios { anonymous }
 import server/test_db
 import ../access { Role }
-import ../database
 import ../main { after_upgrade, with_server }
 import ./support/replies { whole }
 import ./support/requests {
@@ -53,13 +51,12 @@ test "whoever's token is replaced, only one token signs in to their account" {
 }
 
 test "an upgrade ends a token that was stored for the first admin, and no other" {
-  earlier = database.Migrations.steps[..14]
   saved: Sql = """
     update account set token_hash = 'first';
     insert into account (name, role, token_hash) values ('Ada', 'admin', 'second')
     """
 
-  after_upgrade(earlier, saved, () => {
+  after_upgrade(:before_rules_on_points, saved, () => {
     expect test_db.rows("select id from account where token_hash is not null") == [["2"]]
     expect verdict_on("update account set token_hash = 'again' where id = 1")
       == "admin_token_is_setting"

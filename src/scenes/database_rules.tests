@@ -1,8 +1,6 @@
 // What the database itself refuses, whichever route or program writes to it.
 import sql
-import server/db { Schema }
 import server/scenarios { TestClient }
-import ../database
 import ../main { after_upgrade }
 import ./support/replies { bill, entries, no_changes }
 import ./support/requests {
@@ -64,6 +62,8 @@ fn verdict_on_reference(
   standard: Int = 1,
   rejected_by: Int? = none,
   rejected_because: Str? = none,
+  uploaded_by: Int? = 2,
+  has_upload_time: Bool = true,
 ) -> Text {
   verdict_on("""
     with logged as (insert into tunnel_log values ({on_the_day(time)}::text::timestamptz) returning *)
@@ -71,16 +71,8 @@ fn verdict_on_reference(
       (ran_at, standard_id, lift, drag, moment, has_passed, rejected_by, rejected_because,
         uploaded_by, uploaded_at)
     select ran_at, {standard}, lift, drag, moment, {has_passed}, {rejected_by}, {rejected_because},
-      2, now()
+      {uploaded_by}, case when {has_upload_time} then now() end
     from logged, json_to_record({measured}::text::json) as (lift numeric, drag numeric, moment numeric)
-    """)
-}
-
-fn verdict_on_upload(uploaded_by: Int?, uploaded_at: Moment?) -> Text {
-  verdict_on("""
-    with logged as (insert into tunnel_log values ({on_the_day("09:40")}::text::timestamptz) returning *)
-    insert into reference (ran_at, standard_id, lift, drag, moment, has_passed, uploaded_by, uploaded_at)
-    select ran_at, 1, 0.5, 0.03, -0.1, true, {uploaded_by}, {uploaded_at} from logged
     """)
 }
 
@@ -258,11 +250,13 @@ test "the database takes a reference that arrives rejected only as a failure, wi
 test "the database has each new reference say which of the staff uploaded it and when, for good" {
   with_history((_, _) => {
     for account in [none, some(3)] {
-      expect verdict_on_upload(account, Clock.now()) == "reference_names_its_uploader"
+      expect verdict_on_reference("09:40", loads(), true, uploaded_by: account)
+        == "reference_names_its_uploader"
     }
 
-    expect verdict_on_upload(2, none) == "reference_names_its_uploader"
-    expect verdict_on_upload(2, Clock.now()) == "saved"
+    expect verdict_on_reference("09:40", loads(), true, has_upload_time: false)
+      == "reference_names_its_uploader"
+    expect verdict_on_reference("09:40", loads(), true) == "saved"
 
     // A reference may be changed only by failing or withdrawing it, so these do that too.
     expect verdict_on("update reference set has_passed = false, uploaded_by = 1 where id > 3")
@@ -395,7 +389,6 @@ test "the database keeps what was ordered and measured as it was" {
 // The rows are as the release before the rules on points left them: one point accepted and one
 // waiting.
 test "the database's rules are added to one that's in use, and its points go on from there" {
-  earlier = database.Migrations.steps[..14]
   saved: Sql = """
     insert into standard (lift, drag, moment, lift_limit, drag_limit, moment_limit)
       values (0.5, 0.03, -0.1, 0.01, 0.001, 0.005);
@@ -415,7 +408,7 @@ test "the database's rules are added to one that's in use, and its points go on 
     insert into charge (order_id, point_id, amount) values (1, 1, 12.5)
     """
 
-  after_upgrade(earlier, saved, () => {
+  after_upgrade(:before_rules_on_points, saved, () => {
     expect verdict_on("update reference set has_passed = false where id = 1")
       == "changed_reference_leaves_sound_results"
     expect reference_at(admin(), "09:30").json_at("points") == `{"accepted":[2],"reopened":[]}`

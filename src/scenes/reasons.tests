@@ -1,10 +1,8 @@
 // What may be given as a reason, or as an account's name.
 import json
 import sql
-import server/db { Schema }
 import server/scenarios { Reply, TestClient }
 import server/test_db
-import ../database
 import ../main { after_upgrade }
 import ./support/replies { all_that_is_stored, refused_field, statuses }
 import ./support/requests {
@@ -93,7 +91,7 @@ test "blank reasons and names from before an upgrade are still shown, and get in
       values (1, 'clean', '2027-01-04T10:00Z', 1, true, 1, ' ', now())
     """
 
-  after_upgrade(database.Migrations.steps[..65], saved, () => {
+  after_upgrade(:before_uploaders, saved, () => {
     expect admin().get("/references").text_at("items.0.withdrawn_because") == " "
     expect admin().get("/orders/1/runs").text_at("items.0.withdrawn_because") == " "
     expect withdraw_reference(admin(), 1).text_at("rejected_because") == " "

@@ -1,8 +1,6 @@
 // Uploading a reference, and what's recorded with it. What it does to points is in
 // acceptance.tests, and which standard judges it is in standards.tests.
-import server/db { Schema }
 import server/scenarios { Reply }
-import ../database
 import ../main { after_upgrade, with_server }
 import ./support/replies { column, entries, judgment, rows, statuses, time_at }
 import ./support/requests {
@@ -147,7 +145,7 @@ test "a replacement was uploaded by whoever withdrew its reference, at the same 
 }
 
 test "references from before an upgrade show no uploader, even once they're rejected or withdrawn" {
-  after_upgrade(database.Migrations.steps[..65], two_earlier_references, () => {
+  after_upgrade(:before_uploaders, two_earlier_references, () => {
     expect verdict_on("update reference set has_passed = false, uploaded_by = 1 where id = 1")
       == "reference_keeps_its_uploader"
     expect reject(admin(), 1).status() == 200

@@ -1,7 +1,5 @@
 // Measurements that have more decimal places than are shown.
 import sql
-import server/db { Schema }
-import ../database
 import ../main { after_upgrade }
 import ./support/replies { bill, column, judgment, outcomes, refused_field, results, statuses }
 import ./support/requests {
@@ -86,7 +84,8 @@ test "references and a replacement with extra places are judged, and shown round
   })
 }
 
-// The release before this stored every value with exactly three or six places.
+// Releases that took no extra places had these same migrations. They stored every value with
+// exactly three or six places.
 test "measurements from before an upgrade are shown as they were" {
   saved: Sql = """
     insert into standard (starts_at, lift, drag, moment, lift_limit, drag_limit, moment_limit)
@@ -104,7 +103,7 @@ test "measurements from before an upgrade are shown as they were" {
     update point set status = 'drifted'
     """
 
-  after_upgrade(database.Migrations.steps[..65], saved, () => {
+  after_upgrade(:before_uploaders, saved, () => {
     expect admin().get("/references").json_at("items.0.loads")
       == loads("-1000000000.000000", "999999999.999999", "0.000000")
     for time in ["09:00", "10:00"] { _ = reference_at(admin(), time) }

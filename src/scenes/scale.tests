@@ -1,7 +1,5 @@
 // Measurements that are off the scale, or far from anything that can be ordered.
 import sql
-import server/db { Schema }
-import ../database
 import ../main { after_upgrade }
 import ./support/replies { bill, column, judgment, outcomes, results, statuses }
 import ./support/requests {
@@ -219,7 +217,7 @@ test "a result that's off the scale isn't shown, even if one is stored" {
     drop table measured
     """
 
-  after_upgrade(database.Migrations.steps[..14], saved, () => {
+  after_upgrade(:before_rules_on_points, saved, () => {
     expect results(admin(), 1) == ["1 50.000 0.000 1000.000000 -1000.000000 1000.000000"]
     for order in 2..=10 {
       expect admin().get("/orders/{order}/results").status() == 500

@@ -3,9 +3,7 @@
 import json
 import sql
 import tasks
-import server/db { Schema }
 import server/scenarios { TestClient, wait }
-import ../database
 import ../main { after_upgrade, with_server }
 import ../model { Model }
 import ./support/replies {
@@ -149,7 +147,6 @@ test "a misspelled start is refused, and isn't taken for a standard that starts 
 
 // The release before starts judged the reference at 10:00 by standard 1, and then added another.
 test "standards from before an upgrade have always been started, and their references stand" {
-  earlier = database.Migrations.steps[..35]
   saved: Sql = """
     insert into standard (lift, drag, moment, lift_limit, drag_limit, moment_limit)
       values (0.5, 0.03, -0.1, 0.01, 0.001, 0.005), (0.52, 0.03, -0.1, 0.01, 0.001, 0.005);
@@ -158,7 +155,7 @@ test "standards from before an upgrade have always been started, and their refer
       values ('2027-01-04T10:00Z', 1, 0.5, 0.03, -0.1, true)
     """
 
-  after_upgrade(earlier, saved, () => {
+  after_upgrade(:before_standard_starts, saved, () => {
     expect standard_from("10:00").status() == 409
     expect standard_from("11:00", lift: "0.54").status() == 201
     expect column(admin().get("/standards"), "starts_at") == "2027-01-04T11:00:00.000Z null null"
@@ -277,7 +274,7 @@ test "a mistyped standard from before there were starts judges nothing after its
       values (0.5, 0.03, -0.1, 0.01, 0.001, 0.005), (0.5, 0.03, -0.1, 0.1, 0.001, 0.005)
     """
 
-  after_upgrade(database.Migrations.steps[..35], saved, () => {
+  after_upgrade(:before_standard_starts, saved, () => {
     _ = reference_at(admin(), "11:00")
     correct_standard(admin(), start_to_correct(2), "0.5", () => {})
     expect judgment(reference_at(admin(), "09:00", lift: "0.55")) == (3, false)

@@ -2,7 +2,8 @@
 import tasks
 import ../main { with_server }
 import ./support/replies {
-  bill, column, entries, ids_by_page, no_changes, outline, rows, statuses, time_at,
+  bill, column, entries, expect_already_withdrawn, ids_by_page, no_changes, outline, rows, statuses,
+  time_at,
 }
 import ./support/requests {
   add_account, admin, line, loads, on_the_day, open_tunnel, place_order, reading, reference_at,
@@ -93,8 +94,7 @@ test "a run's withdrawal is final, and its time can be taken by one upload at a 
     }
 
     expect reference_at(otto, "09:30").status() == 201
-    again = withdraw_run(otto, id, 1, "Another reason.")
-    expect again.status() == 409 and again.text_at("code") == "already_withdrawn"
+    expect_already_withdrawn(withdraw_run(otto, id, 1, "Another reason."))
     expect run_at(otto, id, "09:30").text_at("code") == "time_taken"
     expect column(ann.get("/orders/{id}/runs"), "withdrawn_because") == "Misfiled. Misfiled."
   })
@@ -116,9 +116,8 @@ test "withdrawing a closing reference credits its points, which wait for another
     expect withdrawn.json_at("points") == `{"accepted":[],"reopened":[1,2,3],"credited":[1,2,3]}`
     expect statuses(ann, id) == "awaiting_reference awaiting_reference awaiting_reference"
     expect bill(ann, id) == "0.00 of 37.50, 0 free"
-    for again in [withdraw_reference(otto, 2), reject(otto, 2)] {
-      expect again.status() == 409 and again.text_at("code") == "already_withdrawn"
-    }
+    expect_already_withdrawn(withdraw_reference(otto, 2))
+    expect_already_withdrawn(reject(otto, 2))
 
     expect reference_at(otto, "10:30").json_at("points.accepted") == "[1,2,3]"
     expect bill(ann, id) == "37.50 of 37.50, 0 free"
