@@ -1,9 +1,7 @@
 #!/usr/bin/env python3
 """Checks that settling a point doesn't read the tunnel's whole history, when Postgres has no
 statistics to say how much of that is withdrawn. Like plans.py, this counts rows."""
-import time
-
-from support.tunnel import ok, open_tunnel, order, reference, run, server, sql
+from support.tunnel import ok, open_tunnel, order, reference, rows_read, run, server, sql
 
 HISTORY = 200
 POINTS = 1000
@@ -24,11 +22,6 @@ with server():
     withdrawn = ok(otto, f"/orders/2/runs/{large}/withdrawal", {"reason": "Misfiled"})
     assert len(withdrawn["points"]["credited"]) == POINTS
 
-# A session reports its counts by the time that it ends.
-while sql("select numbackends from pg_stat_database where datname = current_database()") != "1":
-    time.sleep(0.1)
-per_point = int(sql("""
-    select sum(seq_tup_read + idx_tup_fetch) from pg_stat_user_tables
-    where relname in ('run', 'reference')""")) // POINTS
+per_point = rows_read(["run", "reference"]) // POINTS
 print(f"{per_point} runs and references a point")
 assert 1 <= per_point <= 50

@@ -4,9 +4,8 @@
 Postgres gathers those when it likes, and plans by them. This counts rows, since times vary.
 """
 import os
-import time
 
-from support.tunnel import ADMIN, ok, open_tunnel, order, reference, run, server, sql
+from support.tunnel import ADMIN, ok, open_tunnel, order, reference, rows_read, run, server, sql
 
 POINTS = 2000
 
@@ -44,7 +43,7 @@ def stages(has_history):
     assert len(rest["points"]["credited"]) == POINTS / 2
 
 
-def rows_read(has_history, analyzed_at):
+def rows_read_in_all_stages(has_history, analyzed_at):
     """Counts the points, readings and charges that a new installation reads in all the stages."""
     schema = f"{analyzed_at}_{int(has_history)}"
     sql(f"create schema {schema}")
@@ -54,16 +53,11 @@ def rows_read(has_history, analyzed_at):
             if stage == analyzed_at:
                 sql(f"set search_path = {schema}; analyze test_order, point, run, reading, charge, reference")
 
-    # A session reports its counts by the time that it ends.
-    while sql("select numbackends from pg_stat_database where datname = current_database()") != "1":
-        time.sleep(0.1)
-    return int(sql(f"""
-        select sum(seq_tup_read + idx_tup_fetch) from pg_stat_user_tables
-        where schemaname = '{schema}' and relname in ('point', 'reading', 'charge')"""))
+    return rows_read(["point", "reading", "charge"], schema)
 
 
 for has_history in (False, True):
     for analyzed_at in ("idle", "ordered", "run", "accepted"):
-        per_point = rows_read(has_history, analyzed_at) // POINTS
+        per_point = rows_read_in_all_stages(has_history, analyzed_at) // POINTS
         print(f"{per_point} rows a point, with {has_history=} and {analyzed_at=}", flush=True)
         assert 1 <= per_point <= 300

@@ -1,14 +1,11 @@
 #!/usr/bin/env python3
 """Adds standards while references arrive at two servers, and behind a turn that takes a long time."""
-import time
 from concurrent.futures import ThreadPoolExecutor
 
-from support.tunnel import ADMIN, PORT, STANDARD, call, ok, open_tunnel, reference, server, sql, time_of
+from support.tunnel import ADMIN, PORT, STANDARD, call, hold_turn, ok, open_tunnel, reference, server, sql, time_of
 
-# This outlasts a request's usual time limit, and ends by saving a reference that has only just run.
-LONG_TURN = """
-    select pg_advisory_xact_lock(hashtext(current_schema() || '.tunnel'));
-    select pg_sleep(33);
+# Saves a reference that has only just run.
+SAVE_REFERENCE = """
     with logged as (insert into tunnel_log values (clock_timestamp()) returning *)
     insert into reference (ran_at, standard_id, lift, drag, moment, has_passed, uploaded_by, uploaded_at)
     select ran_at, (select max(id) from standard), 0.5, 0.03, -0.1, true, 2, ran_at from logged"""
@@ -26,10 +23,9 @@ with server(), server(PORT + 1), ThreadPoolExecutor() as pool:
         in_force = added["id"] if status == 201 else in_force
         assert judged["standard_id"] == in_force, (judged, added)
 
-    turn = pool.submit(sql, LONG_TURN)
-    while sql("select count(*) from pg_stat_activity where datname = current_database() and wait_event = 'PgSleep'") == "0":
-        assert not turn.done(), turn.result()
-        time.sleep(0.05)
+    # This outlasts a request's usual time limit.
+    turn = hold_turn(pool, 33, SAVE_REFERENCE)
+    assert not turn.done(), turn.result()
     added = ok(ADMIN, "/standards", STANDARD)
     turn.result()
     assert sql(f"select '{added['starts_at']}' > max(ran_at) from reference") == "t"

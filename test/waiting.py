@@ -1,22 +1,13 @@
 #!/usr/bin/env python3
 """Checks that what a request records is dated after its wait for a turn, so the record is in order."""
-import time
 from concurrent.futures import ThreadPoolExecutor
 
-from support.tunnel import ok, open_tunnel, order, reference, run, server, sql
-
-OTHER_TURN = """
-    select pg_advisory_xact_lock(hashtext(current_schema() || '.tunnel'));
-    select pg_sleep(2);
-    select clock_timestamp()"""
-SLEEPERS = "select count(*) from pg_stat_activity where datname = current_database() and wait_event = 'PgSleep'"
+from support.tunnel import hold_turn, ok, open_tunnel, order, reference, run, server, sql
 
 
 def behind_a_turn(path, body):
     """Returns the reply, and the time at which the turn that was ahead of it ended."""
-    turn = pool.submit(sql, OTHER_TURN)
-    while not turn.done() and sql(SLEEPERS) == "0":
-        time.sleep(0.05)
+    turn = hold_turn(pool, 2, "select clock_timestamp()")
     return ok(otto, path, body), turn.result()
 
 

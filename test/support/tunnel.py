@@ -51,6 +51,32 @@ def sql(statement):
     return subprocess.run(command, check=True, stdout=subprocess.PIPE, text=True).stdout.strip()
 
 
+def rows_read(tables, schema="public"):
+    """Counts the rows that have been read from these tables. Stop the server first."""
+    # A session reports its counts by the time that it ends.
+    while sql("select numbackends from pg_stat_database where datname = current_database()") != "1":
+        time.sleep(0.1)
+    names = ", ".join(f"'{table}'" for table in tables)
+    return int(sql(f"""
+        select sum(seq_tup_read + idx_tup_fetch) from pg_stat_user_tables
+        where schemaname = '{schema}' and relname in ({names})"""))
+
+
+def hold_turn(pool, seconds, last_statement):
+    """Takes a turn as access.take_turn does, waits, and ends it with this statement.
+
+    Returns once the turn has begun, with a future for what the statement prints.
+    """
+    turn = pool.submit(sql, f"""
+        select pg_advisory_xact_lock(hashtext(current_schema() || '.tunnel'));
+        select pg_sleep({seconds});
+        {last_statement}""")
+    sleepers = "select count(*) from pg_stat_activity where datname = current_database() and wait_event = 'PgSleep'"
+    while not turn.done() and sql(sleepers) == "0":
+        time.sleep(0.05)
+    return turn
+
+
 @contextlib.contextmanager
 def server(port=PORT, **settings):
     settings |= {"PORT": str(port), "ADMIN_TOKEN": ADMIN, "POINT_PRICE": "12.50"}
