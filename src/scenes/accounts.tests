@@ -35,6 +35,12 @@ test "the first admin's token is a setting, so a request to replace it is refuse
   })
 }
 
+test "an account that doesn't exist gets no token" {
+  with_server(() => {
+    expect admin().post("/accounts/99/token", "").status() == 404
+  })
+}
+
 test "whoever's token is replaced, only one token signs in to their account" {
   with_server(() => {
     holders = [admin()].list() + Role.all.map(role => add_account("new {role.name}", role))

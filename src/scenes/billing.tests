@@ -1,10 +1,10 @@
 // Charges and credits.
 import server/scenarios { kill, start }
-import ../main
+import ../main { with_server }
 import ./support/replies { bill, entries, rows, statuses }
 import ./support/requests {
-  line, loads, on_the_day, place_order, reading, reference_at, reject, run_at, upload_readings,
-  withdraw_run,
+  add_account, line, loads, on_the_day, open_tunnel, place_order, reading, reference_at, reject,
+  run_at, upload_readings, withdraw_run,
 }
 import ./support/setups { between_passes, with_order }
 
@@ -90,5 +90,28 @@ test "charges and credits are at the order's price, by point and then oldest fir
       == [1, 2].flat_map(point => billed_at.map(time => "{point} 12.50 {time}"))
     expect rows(reply, "credits", ["point_id", "amount", "credited_at"])
       == [1, 2].flat_map(point => credited_at.map(time => "{point} 12.50 {time}"))
+  })
+}
+
+test "at a price of 0, points are still charged and credited" {
+  with_server(() => {
+    kill()
+    start(["POINT_PRICE=0"])
+    (otto, ann) = (open_tunnel(), add_account("ann", :aerodynamicist))
+    id = place_order(ann, [line("clean", 50, 0, 4)]).int_at("id")
+    for time in ["09:00", "10:00"] { _ = reference_at(otto, time) }
+    expect bill(ann, id) == "0.00 of 0.00, 0 free"
+
+    _ = run_at(otto, id, "09:30")
+    each_point: List<Text> = ["1 0.00", "2 0.00", "3 0.00"]
+    expect rows(ann.get("/orders/{id}/bill"), "charges", ["point_id", "amount"]) == each_point
+    expect bill(ann, id) == "0.00 of 0.00, 0 free"
+
+    expect withdraw_run(otto, id, 1).json_at("points.credited") == "[1,2,3]"
+    for list in ["charges", "credits"] {
+      expect rows(ann.get("/orders/{id}/bill"), list, ["point_id", "amount"]) == each_point
+    }
+
+    expect bill(ann, id) == "0.00 of 0.00, 0 free"
   })
 }

@@ -1,13 +1,12 @@
 // What may be given as a reason, or as an account's name.
-import json
 import sql
-import server/scenarios { Reply, TestClient }
+import server/scenarios { TestClient }
 import server/test_db
 import ../main { after_upgrade }
 import ./support/replies { all_that_is_stored, refused_field, statuses }
 import ./support/requests {
-  admin, loads, on_the_day, reject, replace_reference, upload_reference, withdraw_reference,
-  withdraw_run,
+  admin, loads, name_account, on_the_day, reject, replace_reference, upload_reference,
+  withdraw_reference, withdraw_run,
 }
 import ./support/setups { between_passes, with_drifted_run }
 import ./support/stored { two_earlier_references }
@@ -25,10 +24,6 @@ test "a rejection that comes with its reference is a reason of 1 to 1,000 charac
 
     expect upload_reference(otto, time, loads(), "é".repeat(1_000)).status() == 201
   })
-}
-
-fn name_account(name: Str) -> Reply {
-  admin().post("/accounts", json.object().text("name", name).text("role", "operator").finish())
 }
 
 test "a reason or a name that's only white space is refused, and any other is kept as it was sent" {

@@ -2,12 +2,12 @@
 // acceptance.tests, and which standard judges it is in standards.tests.
 import server/scenarios { Reply }
 import ../main { after_upgrade, with_server }
-import ./support/replies { column, entries, judgment, rows, statuses, time_at }
+import ./support/replies { column, entries, judgment, refused_field, rows, statuses, time_at }
 import ./support/requests {
   add_account, admin, after_nine, loads, loose, on_the_day, open_tunnel, reference_at, reject,
   replace_reference, set_standard, standard_from, upload_reference, withdraw_reference,
 }
-import ./support/setups { with_drifted_run }
+import ./support/setups { between_passes, with_drifted_run }
 import ./support/stored { two_earlier_references, verdict_on }
 
 with main
@@ -141,6 +141,19 @@ test "a replacement was uploaded by whoever withdrew its reference, at the same 
     reply = replace_reference(add_account("ada", :admin), 2, on_the_day("10:00"), loads())
     expect reply.int_at("uploaded_by") == 2 and reply.int_at("replacement.uploaded_by") == 4
     expect reply.json_at("replacement.uploaded_at") == reply.json_at("withdrawn_at")
+  })
+}
+
+test "a reference can't say who uploaded it, and a null rejection or replacement is none" {
+  between_passes((otto, _, _) => {
+    start = `{"ran_at":"2027-01-04T11:00:00Z","loads":` + loads()
+    expect refused_field(otto.post("/references", start + `,"uploaded_by":1}`)) == "uploaded_by"
+
+    added = otto.post("/references", start + `,"rejected_because":null}`)
+    expect judgment(added) == (1, true) and not added.body.contains("rejected_by")
+
+    withdrawn = otto.post("/references/3/withdrawal", `{"reason":"Misfiled.","replacement":null}`)
+    expect withdrawn.status() == 200 and not withdrawn.body.contains("replacement")
   })
 }
 

@@ -30,6 +30,17 @@ test "a key is remembered for 24 hours, and only for the account that sent it" {
   })
 }
 
+test "a refusal doesn't use up its key, and a write that's stored does" {
+  between_passes((otto, ann, _) => {
+    keyed = under_key(otto, "reference.json")
+    replies = ["10:00", "11:00", "12:00", "11:00"].map(time => reference_at(keyed, time))
+    expect replies.map(reply => reply.status()) == [409, 201, 409, 201]
+    expect replies[0].text_at("code") == "time_taken" and replies[2].text_at("code") == "key_reused"
+    expect whole(replies[3]) == whole(replies[1])
+    expect ann.get("/references").int_at("items.size") == 3
+  })
+}
+
 // ## After a failure
 
 test "an order whose reply was lost isn't placed again by a retry with its key" {

@@ -1,8 +1,10 @@
 // Uploading a run, and matching its readings to points.
 import ../main { with_server }
+import ./support/replies { outcomes, statuses }
 import ./support/requests {
   add_account, after_nine, line, open_tunnel, place_order, reference_at, run_at, upload_run,
 }
+import ./support/setups { between_passes }
 
 with main
 
@@ -35,6 +37,23 @@ test "a run is matched by its own order's tolerances for speed and for angle" {
           == if at == hit { "within_tolerance" } else { "out_of_tolerance" }
       }
     }
+  })
+}
+
+test "a reading that's as near to two points counts for the one that was ordered first" {
+  between_passes((otto, ann, _) => {
+    at_2 = line("clean", 50, 2, 2)
+    id = place_order(ann, [at_2.replace(`"first":2,"last":2`, `"first":2.1,"last":2.1`), copy at_2])
+      .int_at("id")
+    expect run_at(otto, id, "09:30", ["2.05"]).json_at("points.accepted") == "[4]"
+    expect statuses(ann, id) == "accepted not_run"
+  })
+}
+
+test "angles don't wrap around" {
+  between_passes((otto, ann, id) => {
+    expect outcomes(run_at(otto, id, "09:40", ["360", "-358"])) == ["null null", "null null"]
+    expect statuses(ann, id) == "not_run not_run not_run"
   })
 }
 

@@ -18,6 +18,11 @@ pub fn add_account(name: Str, role: Role) -> TestClient {
   with_token(name, admin().post("/accounts/{id}/token", "").text_at("token"))
 }
 
+// Adds an operator, and returns the reply.
+pub fn name_account(name: Str) -> Reply {
+  admin().post("/accounts", json.object().text("name", name).text("role", "operator").finish())
+}
+
 pub fn under_key(client: TestClient, key: Str) -> TestClient {
   client.with_header("idempotency-key", key)
 }
@@ -79,10 +84,11 @@ pub fn place_order(
   lines: [Text],
   speed: Str = "0.5",
   angle: Str = "0.1",
+  title: Text? = none,
 ) -> Reply {
   tolerance = "\"tolerance\":\{\"speed\":{speed},\"angle\":{angle}}"
-  title = "{client.name}'s wing"
-  client.post("/orders", "\{\"title\":\"{title}\",{tolerance},\"lines\":[{lines.join(",")}]}")
+  name = title else "{client.name}'s wing"
+  client.post("/orders", "\{\"title\":\"{name}\",{tolerance},\"lines\":[{lines.join(",")}]}")
 }
 
 // ## Runs
