@@ -118,10 +118,6 @@ pub fn references() -> sql.Rows<References> { References.rows().read_only() }
 // A withdrawn reference stays on the record, but counts for nothing.
 pub fn counted_references() -> sql.Rows<References> { references().where("not is_withdrawn") }
 
-pub fn is_reference_withdrawn(id: Int) -> Bool {
-  row.required(db.one<Bool>("select is_withdrawn from {references()} where id = {id}"))
-}
-
 pub fn standards_for_admin(_: Admin, _: Turn) -> sql.Writable<Standards, sql.Everyone> {
   Standards.rows()
 }
@@ -208,11 +204,19 @@ pub fn counted_runs(turn: Turn) -> sql.Rows<Runs> {
   all_runs(turn).read_only().where("not is_withdrawn")
 }
 
-data Withdrawable is Row { is_withdrawn: Bool }
+// The column that says whether a run or a reference has been withdrawn.
+pub data Withdrawable { is_withdrawn: Bool }
+pub Withdrawable is Row
+
+pub type UploadId = run(Int) | reference(Int)
 
 // This reaches anyone's run, so the id has to come from a reply that the caller may see.
-pub fn is_run_withdrawn(id: Int) -> Bool {
-  row.required(Runs.whole(Orders.whole()).any_owner_lookup<Withdrawable>("id", id)).is_withdrawn
+pub fn state_of(upload: UploadId) -> Withdrawable {
+  row.required(match upload {
+    :run(id) => Runs.whole(Orders.whole()).any_owner_lookup<Withdrawable>("id", id)
+    :reference(id) =>
+      db.one<Withdrawable>("select is_withdrawn from {references()} where id = {id}")
+  })
 }
 
 pub fn all_readings(turn: Turn) -> sql.Writable<Readings, sql.Everyone> {

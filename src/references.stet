@@ -12,7 +12,12 @@ import server/verbs { Verbs }
 import ./access { Admin, References, Turn }
 import ./drift { MeasuredLoads, Standard }
 import ./settlement { Changes }
-import ./tunnel_log { Reason }
+import ./tunnel_log
+import ./withdrawal { Reason, Upload }
+
+// A repeat of this doesn't reach its handler. repeated_uploads.stet refuses it if the reference
+// that has the `id` in the first reply has been withdrawn.
+pub const upload_route = "POST /references"
 
 pub fn add_routes(edit router: http.Router<Text>) {
   router.read("GET /standards", list_standards)
@@ -22,7 +27,7 @@ pub fn add_routes(edit router: http.Router<Text>) {
   // may have to wait for that turn to end.
   router.with(http.Options { time_limit: 5m, cpu: 2s }, group => {
     group.change("POST /standards", add_standard)
-    group.change("POST /references", add_reference)
+    group.change(upload_route, add_reference)
     group.change("POST /references/:id/rejection", reject_reference)
     group.change("POST /references/:id/withdrawal", withdraw_reference)
   })
@@ -93,12 +98,6 @@ data Reference is Json, Row {
   withdrawn_at: Moment?,
 }
 
-fn Reference.refuse_if_withdrawn(self) {
-  if @withdrawn_at is not none {
-    fail error.conflict("that reference has been withdrawn", code: "already_withdrawn")
-  }
-}
-
 data Judged is Json { reference: format.Flat<Reference>, points: Changes }
 
 fn add_reference(staff: Staff<Text>, edit tx: Tx, new: NewReference) -> Created<Judged> {
@@ -125,14 +124,17 @@ fn judge_and_store(turn: Turn, edit tx: Tx, new: NewReference) -> Reference {
     """))
 }
 
+// What says whether a reference may be rejected or withdrawn.
+data Stored is Row { upload: Upload, has_passed: Bool }
+
 data Rejection is Json { reason: Reason }
 
 // Fails a reference that had passed, as when its calibration turns out to have been wrong.
 fn reject_reference(staff: Staff<Text>, edit tx: Tx, id: Int, rejection: Rejection) -> Judged {
   turn = access.take_turn(staff, edit tx)
   references = access.all_references(turn)
-  stored = error.found(tx.find<Reference>(references, id))
-  stored.refuse_if_withdrawn()
+  stored = error.found(tx.find<Stored>(references, id))
+  withdrawal.refuse_if_withdrawn(stored.upload.state, :reference)
   if not stored.has_passed {
     fail error.conflict("that reference has already failed", code: "already_failed")
   }
@@ -160,29 +162,17 @@ data Withdrawn is Json {
 }
 
 // Takes back a reference that was filed by mistake, and may store the right one in the same step.
-fn withdraw_reference(
-  staff: Staff<Text>,
-  edit tx: Tx,
-  id: Int,
-  withdrawal: Withdrawal,
-) -> Withdrawn {
+fn withdraw_reference(staff: Staff<Text>, edit tx: Tx, id: Int, wanted: Withdrawal) -> Withdrawn {
   turn = access.take_turn(staff, edit tx)
   references = access.all_references(turn)
-  stored = error.found(tx.find<Reference>(references, id))
+  stored = error.found(tx.find<Stored>(references, id))
 
   // Taking a failure away lets data through.
   if not stored.has_passed and not access.is_admin(staff) { fail error.forbidden() }
-  stored.refuse_if_withdrawn()
 
-  reference = row.required(tx.execute_one<Reference>("""
-    update {references}
-    set is_withdrawn = true, withdrawn_by = {turn.account_id()},
-      withdrawn_because = {withdrawal.reason}, withdrawn_at = {turn.began_at}
-    where id = {id} returning *
-    """))
-
-  tunnel_log.free(turn, edit tx, reference.ran_at)
-  replacement = withdrawal.replacement.map(new => judge_and_store(turn, edit tx, new))
+  reference: Reference =
+    withdrawal.withdraw(turn, edit tx, references, stored.upload, :reference, wanted.reason)
+  replacement = wanted.replacement.map(new => judge_and_store(turn, edit tx, new))
 
   // Points are settled once, after both, so nothing is charged or credited for a state in between.
   var times: List<Moment> = [reference.ran_at]

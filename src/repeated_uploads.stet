@@ -1,9 +1,11 @@
 // A write that's repeated under its idempotency key gets its first reply, and its handler isn't
 // run. Once an upload has been withdrawn, that reply would say that it's stored.
-import error
 import json { Json }
 import server/http { Order, UsualOrder }
-import ./access
+import ./access { UploadId }
+import ./references
+import ./runs
+import ./withdrawal
 
 // Answers as usual, except that the repeat of a withdrawn upload gets 409.
 pub data RefuseWithdrawn {}
@@ -14,19 +16,13 @@ pub RefuseWithdrawn is Order<Text> {
     if not response.is_repeat or response.status != 201 { return response }
 
     route = arrived.require_route()
-    is_withdrawn = match arrived.pattern(route) {
-      "/references" => access.is_reference_withdrawn(id_in(response))
-      "/orders/:id/runs" => access.is_run_withdrawn(id_in(response))
-      else => false
+    upload: UploadId = match "{route.method} {arrived.pattern(route)}" {
+      references.upload_route => :reference(id_in(response))
+      runs.upload_route => :run(id_in(response))
+      else => return response
     }
 
-    if is_withdrawn {
-      fail error.conflict(
-        "that upload has been withdrawn, so send it again under a new key",
-        code: "already_withdrawn",
-      )
-    }
-
+    withdrawal.refuse_if_withdrawn(access.state_of(upload), :repeated_upload)
     response
   }
 }

@@ -15,7 +15,12 @@ import ./lines { Configuration, MeasuredAngle, MeasuredSpeed }
 import ./matching { Conditions, Fit, Measured }
 import ./orders { Order }
 import ./settlement { Changes }
-import ./tunnel_log { Reason }
+import ./tunnel_log
+import ./withdrawal { Reason, Upload }
+
+// A repeat of this doesn't reach its handler. repeated_uploads.stet refuses it if the run that has
+// the `id` in the first reply has been withdrawn.
+pub const upload_route = "POST /orders/:id/runs"
 
 pub fn add_routes(edit router: http.Router<Text>) {
   // Matching the largest run to the largest order takes about a tenth of a second. It may have to
@@ -23,7 +28,7 @@ pub fn add_routes(edit router: http.Router<Text>) {
   router.with(http.Options { max_body: 1_000_000, time_limit: 5m, cpu: 2s }, group => {
     // The largest run's 5,000 values may have 1.75 MB of decimal places among them.
     group.with(http.Options { max_body: 3_000_000 }, uploads => {
-      uploads.change("POST /orders/:id/runs", upload_run)
+      uploads.change(upload_route, upload_run)
     })
 
     group.change("POST /orders/:id/runs/:run_id/withdrawal", withdraw_run)
@@ -99,22 +104,12 @@ fn withdraw_run(
   edit tx: Tx,
   id: Int,
   run_id: Int,
-  withdrawal: Withdrawal,
+  wanted: Withdrawal,
 ) -> Withdrawn {
   turn = access.take_turn(staff, edit tx)
   runs = access.all_runs(turn).where("order_id = {id}")
-  if error.found(tx.find<Run>(runs, run_id)).withdrawn_at is not none {
-    fail error.conflict("that run has been withdrawn", code: "already_withdrawn")
-  }
-
-  run = row.required(tx.execute_one<Run>("""
-    update {runs}
-    set is_withdrawn = true, withdrawn_by = {turn.account_id()},
-      withdrawn_because = {withdrawal.reason}, withdrawn_at = {turn.began_at}
-    where id = {run_id} returning *
-    """))
-
-  tunnel_log.free(turn, edit tx, run.ran_at)
+  stored = error.found(tx.find<Upload>(runs, run_id))
+  run: Run = withdrawal.withdraw(turn, edit tx, runs, stored, :run, wanted.reason)
   points = settlement.after_run(turn, edit tx, :withdrawal, id, run_id)
   Withdrawn { run: format.Flat(run), points }
 }

@@ -3,11 +3,6 @@ import error
 import server/db { Tx }
 import ./access { Turn }
 
-// Why something that was uploaded is rejected or withdrawn.
-pub type Reason = Text
-  where it.char_count() <= 1_000 and not it.is_blank(),
-    "must be 1 to 1000 characters, and not only white space"
-
 // Takes a time for a run or a reference. A repeated upload is refused here, as its time is taken.
 pub fn enter(turn: Turn, edit tx: Tx, ran_at: Moment) {
   // A passing reference that was dated ahead would vouch for runs that haven't been made yet.
