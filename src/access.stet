@@ -72,6 +72,11 @@ pub fn sign_in(request: http.SignInRequest, admin_token: keys.Key) -> auth.SignI
 // tables can't be written without a Turn.
 pub check Turn { staff: read Staff<Text>, pub began_at: Moment }
 
+// The limits of every route that takes a turn, since it may have to wait for others to end. One
+// reference may settle many orders, and the largest order takes about two seconds. Matching the
+// largest run to it takes about a tenth of a second.
+pub const turn_limits = http.Options { time_limit: 5m, cpu: 2s }
+
 // Waits for those ahead in the queue. The turn lasts until the transaction ends.
 pub fn take_turn(staff: Staff<Text>, edit tx: Tx) -> Turn {
   tx.execute("select pg_advisory_xact_lock(hashtext(current_schema() || '.tunnel'))")

@@ -17,6 +17,7 @@ import ./references
 import ./remaining
 import ./repeated_uploads
 import ./runs
+import ./standards
 
 fn add_routes(edit router: http.Router<Text>) {
   accounts.add_routes(edit router)
@@ -25,6 +26,7 @@ fn add_routes(edit router: http.Router<Text>) {
   references.add_routes(edit router)
   remaining.add_routes(edit router)
   runs.add_routes(edit router)
+  standards.add_routes(edit router)
   router.health("/healthz", () => true)
 }
 
@@ -43,6 +45,7 @@ fn main() {
   point_price = settings.parsed("POINT_PRICE", read_price, "an amount such as 12.50")
     else fail config.invalid("POINT_PRICE", "it isn't set")
 
+  // Only the routes for a run and its withdrawal take a larger body, in runs.stet.
   http_config = http.Config { max_body: 65_536, staff_role: Int(Role.operator) }
 
   // Check the settings first, since a migration can't be undone.

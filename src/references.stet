@@ -1,4 +1,4 @@
-// The routes for the standard reference run, and for the operators' repeats of it.
+// The routes for references, which are the operators' repeats of the standard run.
 import error
 import format
 import json { Json }
@@ -9,9 +9,10 @@ import server/owned
 import server/row
 import server/row_ids { Id }
 import server/verbs { Verbs }
-import ./access { Admin, References, Turn }
-import ./drift { MeasuredLoads, Standard }
+import ./access { References, Turn }
+import ./drift { MeasuredLoads }
 import ./settlement { Changes }
+import ./standards
 import ./tunnel_log
 import ./withdrawal { Reason, Upload }
 
@@ -20,64 +21,13 @@ import ./withdrawal { Reason, Upload }
 pub const upload_route = "POST /references"
 
 pub fn add_routes(edit router: http.Router<Text>) {
-  router.read("GET /standards", list_standards)
   router.read("GET /references", list_references)
 
-  // One reference may settle many orders, and the largest order takes about two seconds. A standard
-  // may have to wait for that turn to end.
-  router.with(http.Options { time_limit: 5m, cpu: 2s }, group => {
-    group.change("POST /standards", add_standard)
+  router.with(access.turn_limits, group => {
     group.change(upload_route, add_reference)
     group.change("POST /references/:id/rejection", reject_reference)
     group.change("POST /references/:id/withdrawal", withdraw_reference)
   })
-}
-
-type Paging = owned.Wanted<200>
-
-data NewStandard is Json { starts_at: Moment? = none, standard: format.Flat<Standard> }
-
-// One with no start was stored before standards had them, and has always been started.
-data SavedStandard is Row { id: Int, starts_at: Moment?, standard: Standard }
-SavedStandard is Json { writes_null = true }
-
-fn add_standard(admin: Admin, edit tx: Tx, new: NewStandard) -> Created<SavedStandard> {
-  turn = access.take_turn(admin.staff, edit tx)
-  starts_at = new.starts_at else turn.began_at
-  if starts_at > turn.began_at {
-    fail error.with_field(error.bad_request("is in the future"), "starts_at")
-  }
-
-  // A reference keeps its verdict, so the standard of its day can't be replaced while it counts.
-  references = access.counted_references()
-  if tx.one<Int>("select id from {references} where ran_at >= {starts_at} limit 1") is not none {
-    fail error.conflict(
-      "a standard has to start after every stored reference",
-      code: "starts_too_early",
-    )
-  }
-
-  standard = new.standard.value
-  Created(row.required(tx.execute_one<SavedStandard>("""
-    insert into {access.standards_for_admin(admin, turn)}
-      (starts_at, lift, drag, moment, lift_limit, drag_limit, moment_limit)
-    values ({starts_at}, {standard.expected.lift}, {standard.expected.drag}, {standard.expected.moment},
-      {standard.lift_limit}, {standard.drag_limit}, {standard.moment_limit})
-    returning *
-    """)))
-}
-
-// The last-added standard that had started by then, or the first ever added if none had.
-fn standard_at(edit tx: Tx, time: Moment) -> SavedStandard? {
-  standards = access.standards()
-  tx.one<SavedStandard>("""
-    select * from {standards} where starts_at is null or starts_at <= {time} order by id desc limit 1
-    """)
-    else tx.one<SavedStandard>("select * from {standards} order by id limit 1")
-}
-
-fn list_standards(_: SignedIn<Text>, paging: Paging) -> Page<SavedStandard> {
-  db.page<SavedStandard>(access.standards(), "id desc", paging.page())
 }
 
 // One that arrives with its rejection never counts as passing, even for a moment.
@@ -103,11 +53,11 @@ data Judged is Json { reference: format.Flat<Reference>, points: Changes }
 fn add_reference(staff: Staff<Text>, edit tx: Tx, new: NewReference) -> Created<Judged> {
   turn = access.take_turn(staff, edit tx)
   reference = judge_and_store(turn, edit tx, new)
-  Created(settle(turn, edit tx, reference))
+  Created(settle_points_around(turn, edit tx, reference))
 }
 
 fn judge_and_store(turn: Turn, edit tx: Tx, new: NewReference) -> Reference {
-  in_force = standard_at(edit tx, new.ran_at)
+  in_force = standards.in_force_at(edit tx, new.ran_at)
     else fail error.conflict("an admin has to set the standard first", code: "no_standard")
 
   rejected_by = new.rejected_because.map(_ => turn.account_id())
@@ -125,7 +75,7 @@ fn judge_and_store(turn: Turn, edit tx: Tx, new: NewReference) -> Reference {
 }
 
 // What says whether a reference may be rejected or withdrawn.
-data Stored is Row { upload: Upload, has_passed: Bool }
+data StoredReference is Row { upload: Upload, has_passed: Bool }
 
 data Rejection is Json { reason: Reason }
 
@@ -133,7 +83,7 @@ data Rejection is Json { reason: Reason }
 fn reject_reference(staff: Staff<Text>, edit tx: Tx, id: Int, rejection: Rejection) -> Judged {
   turn = access.take_turn(staff, edit tx)
   references = access.all_references(turn)
-  stored = error.found(tx.find<Stored>(references, id))
+  stored = error.found(tx.find<StoredReference>(references, id))
   withdrawal.refuse_if_withdrawn(stored.upload.state, :reference)
   if not stored.has_passed {
     fail error.conflict("that reference has already failed", code: "already_failed")
@@ -145,10 +95,10 @@ fn reject_reference(staff: Staff<Text>, edit tx: Tx, id: Int, rejection: Rejecti
     where id = {id} returning *
     """))
 
-  settle(turn, edit tx, reference)
+  settle_points_around(turn, edit tx, reference)
 }
 
-fn settle(turn: Turn, edit tx: Tx, take reference: Reference) -> Judged {
+fn settle_points_around(turn: Turn, edit tx: Tx, take reference: Reference) -> Judged {
   points = settlement.after_references(turn, edit tx, :upload, [reference.ran_at])
   Judged { reference: format.Flat(reference), points }
 }
@@ -165,7 +115,7 @@ data Withdrawn is Json {
 fn withdraw_reference(staff: Staff<Text>, edit tx: Tx, id: Int, wanted: Withdrawal) -> Withdrawn {
   turn = access.take_turn(staff, edit tx)
   references = access.all_references(turn)
-  stored = error.found(tx.find<Stored>(references, id))
+  stored = error.found(tx.find<StoredReference>(references, id))
 
   // Taking a failure away lets data through.
   if not stored.has_passed and not access.is_admin(staff) { fail error.forbidden() }
@@ -181,6 +131,6 @@ fn withdraw_reference(staff: Staff<Text>, edit tx: Tx, id: Int, wanted: Withdraw
   Withdrawn { reference: format.Flat(reference), replacement, points }
 }
 
-fn list_references(_: SignedIn<Text>, paging: Paging) -> Page<Reference> {
+fn list_references(_: SignedIn<Text>, paging: owned.Wanted<200>) -> Page<Reference> {
   db.page<Reference>(access.references(), "ran_at desc, id desc", paging.page())
 }

@@ -23,14 +23,13 @@ import ./withdrawal { Reason, Upload }
 pub const upload_route = "POST /orders/:id/runs"
 
 pub fn add_routes(edit router: http.Router<Text>) {
-  // Matching the largest run to the largest order takes about a tenth of a second. It may have to
-  // wait for a reference's turn to end.
-  router.with(http.Options { max_body: 1_000_000, time_limit: 5m, cpu: 2s }, group => {
-    // The largest run's 5,000 values may have 1.75 MB of decimal places among them.
-    group.with(http.Options { max_body: 3_000_000 }, uploads => {
-      uploads.change(upload_route, upload_run)
-    })
+  // The largest run's 5,000 values may have 1.75 MB of decimal places among them.
+  router.with(http.Options { ..access.turn_limits, max_body: 3_000_000 }, group => {
+    group.change(upload_route, upload_run)
+  })
 
+  // A reason needs far less. This was once a run's limit too, and callers may rely on it.
+  router.with(http.Options { ..access.turn_limits, max_body: 1_000_000 }, group => {
     group.change("POST /orders/:id/runs/:run_id/withdrawal", withdraw_run)
   })
 
