@@ -10,6 +10,7 @@ import server/row
 import server/verbs { Verbs }
 import ./access { Admin }
 import ./drift { Standard }
+import ./future
 
 pub fn add_routes(edit router: http.Router<Text>) {
   router.read("GET /standards", list_standards)
@@ -26,9 +27,7 @@ pub SavedStandard is Json { writes_null = true }
 fn add_standard(admin: Admin, edit tx: Tx, new: NewStandard) -> Created<SavedStandard> {
   turn = access.take_turn(admin.staff, edit tx)
   starts_at = new.starts_at else turn.began_at
-  if starts_at > turn.began_at {
-    fail error.with_field(error.bad_request("is in the future"), "starts_at")
-  }
+  future.refuse_starts_at(turn, starts_at)
 
   // A reference keeps its verdict, so the standard of its day can't be replaced while it counts.
   references = access.counted_references()

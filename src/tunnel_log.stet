@@ -2,14 +2,11 @@
 import error
 import server/db { Tx }
 import ./access { Turn }
+import ./future
 
 // Takes a time for a run or a reference. A repeated upload is refused here, as its time is taken.
 pub fn enter(turn: Turn, edit tx: Tx, ran_at: Moment) {
-  // A passing reference that was dated ahead would vouch for runs that haven't been made yet.
-  if tx.one<Bool>("select {ran_at} > now()") == true {
-    fail error.with_field(error.bad_request("is in the future"), "ran_at")
-  }
-
+  future.refuse_ran_at(edit tx, ran_at)
   added = tx.execute_and_count("""
     insert into {access.tunnel_log(turn)} (ran_at) values ({ran_at})
     on conflict (ran_at) do update set is_free = false where tunnel_log.is_free
