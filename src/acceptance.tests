@@ -1,12 +1,12 @@
-import ./timeline { Check }
+import ./timeline { Verdict }
 
 // References pass at 10, 20 and 40 seconds, and fail at 30. A reading's id is its time.
 fn standing_of(hits: [Int], misses: [Int] = []) -> Standing {
-  checks =
-    [10, 20, 30, 40].map(at => Check { ran_at: Moment.from_seconds(at), has_passed: at != 30 })
+  verdicts =
+    [10, 20, 30, 40].map(at => Verdict { ran_at: Moment.from_seconds(at), has_passed: at != 30 })
   attempts = misses.map(at => attempt(at, :out_of_tolerance))
     + hits.map(at => attempt(at, :within_tolerance))
-  standing(attempts, Timeline { checks })
+  standing(attempts, Timeline { verdicts })
 }
 
 fn attempt(second: Int, fit: Fit) -> Attempt {

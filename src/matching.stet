@@ -19,16 +19,19 @@ pub Tolerance is Row {
 type RoundedSpeed = MetersPerSecond where -1_000_000_000 <= it <= 1_000_000_000
 type RoundedAngle = Degrees where -1_000_000_000 <= it <= 1_000_000_000
 
-pub data Conditions { speed: RoundedSpeed, angle: RoundedAngle }
-pub Conditions is Row
+// The speed and the angle of a point that was ordered.
+pub data Setpoint { speed: RoundedSpeed, angle: RoundedAngle }
+pub Setpoint is Row
 
 // Only the test for a hit uses every digit, so rounding can't bring a reading within tolerance.
 pub data Measured { speed: MeasuredSpeed, angle: MeasuredAngle }
 
-fn Measured.rounded(self) -> Conditions {
+data Rounded { speed: RoundedSpeed, angle: RoundedAngle }
+
+fn Measured.rounded(self) -> Rounded {
   claim result.speed == @speed.rounded and result.angle == @angle.rounded
 
-  Conditions { speed: @speed.rounded, angle: @angle.rounded }
+  Rounded { speed: @speed.rounded, angle: @angle.rounded }
 }
 
 // A reading that's within this many tolerances of a point was aimed at it. One that's further from
@@ -42,7 +45,7 @@ pub Fit is Row
 // `at` is a position in the list of points.
 pub data Match { at: Size, fit: Fit }
 
-spec fn Tolerance.allows(self, wanted: Conditions, measured: Measured) -> Bool {
+spec fn Tolerance.allows(self, wanted: Setpoint, measured: Measured) -> Bool {
   wanted.speed - @speed <= measured.speed.floor
     and measured.speed.ceiling <= wanted.speed + @speed
     and wanted.angle - @angle <= measured.angle.floor
@@ -50,19 +53,19 @@ spec fn Tolerance.allows(self, wanted: Conditions, measured: Measured) -> Bool {
 }
 
 // Whether a reading is close enough to a point to have been aimed at it.
-spec fn Tolerance.is_aimed_at(self, wanted: Conditions, measured: Measured) -> Bool {
+spec fn Tolerance.is_aimed_at(self, wanted: Setpoint, measured: Measured) -> Bool {
   wanted.speed - @speed * 5 <= measured.speed.rounded <= wanted.speed + @speed * 5
     and wanted.angle - @angle * 5 <= measured.angle.rounded <= wanted.angle + @angle * 5
 }
 
 // The points among which a reading with this fit chooses.
-spec fn Tolerance.could_take(self, wanted: Conditions, measured: Measured, fit: Fit) -> Bool {
+spec fn Tolerance.could_take(self, wanted: Setpoint, measured: Measured, fit: Fit) -> Bool {
   if fit == :within_tolerance { @allows(wanted, measured) } else { @is_aimed_at(wanted, measured) }
 }
 
 // Whether a's errors add up to less than b's, with each as a share of its tolerance. That is, what
 // a loses in speed over the speed's tolerance is less than what it gains in angle over the angle's.
-spec fn Tolerance.is_nearer(self, a: Conditions, b: Conditions, measured: Measured) -> Bool {
+spec fn Tolerance.is_nearer(self, a: Setpoint, b: Setpoint, measured: Measured) -> Bool {
   (speed, angle) = (measured.speed.rounded.units, measured.angle.rounded.units)
   speed_lost = (a.speed.units - speed).abs() - (b.speed.units - speed).abs()
   angle_gained = (b.angle.units - angle).abs() - (a.angle.units - angle).abs()
@@ -72,7 +75,7 @@ spec fn Tolerance.is_nearer(self, a: Conditions, b: Conditions, measured: Measur
 // Finds the one point that a reading counts for, among the points of its run's configuration.
 pub fn Tolerance.judge_reading(
   self,
-  points: [Conditions],
+  points: [Setpoint],
   measured: Measured,
   loads: MeasuredLoads,
 ) -> Match? {
@@ -99,7 +102,7 @@ pub fn Tolerance.judge_reading(
 }
 
 // What a reading would count for by its speed and angle alone.
-fn Tolerance.match_reading(self, points: [Conditions], measured: Measured) -> Match? {
+fn Tolerance.match_reading(self, points: [Setpoint], measured: Measured) -> Match? {
   claim if result is some(found) {
     found.at < points.size
       and (found.fit == :within_tolerance) == @allows(points[found.at], measured)
@@ -131,7 +134,7 @@ fn Tolerance.match_reading(self, points: [Conditions], measured: Measured) -> Ma
 }
 
 // The nearest of the points that a reading reaches with this fit, or the first of those that tie.
-fn Tolerance.nearest(self, points: [Conditions], measured: Measured, fit: Fit) -> Size? {
+fn Tolerance.nearest(self, points: [Setpoint], measured: Measured, fit: Fit) -> Size? {
   claim match result {
     some(at) => at < points.size and @reaches(points[at], measured, fit)
     none => every point in points { not @reaches(point, measured, fit) }
@@ -165,7 +168,7 @@ fn Tolerance.nearest(self, points: [Conditions], measured: Measured, fit: Fit) -
   best
 }
 
-fn Tolerance.reaches(self, wanted: Conditions, measured: Measured, fit: Fit) -> Bool {
+fn Tolerance.reaches(self, wanted: Setpoint, measured: Measured, fit: Fit) -> Bool {
   match fit {
     :within_tolerance =>
       measured.speed.is_near(wanted.speed, @speed) and measured.angle.is_near(wanted.angle, @angle)
@@ -175,7 +178,7 @@ fn Tolerance.reaches(self, wanted: Conditions, measured: Measured, fit: Fit) -> 
 }
 
 // The sum of the two errors, each as a share of its tolerance. It's scaled to avoid dividing.
-fn Tolerance.distance(self, wanted: Conditions, measured: Conditions) -> Int {
+fn Tolerance.distance(self, wanted: Setpoint, measured: Rounded) -> Int {
   (measured.speed - wanted.speed).abs().units * @angle.units
     + (measured.angle - wanted.angle).abs().units * @speed.units
 }

@@ -1,6 +1,6 @@
 const usual = Tolerance { speed: 0.5, angle: 0.1 }
 
-fn at(speed: Speed, angle: Angle) -> Conditions { Conditions { speed, angle } }
+fn at(speed: Speed, angle: Angle) -> Setpoint { Setpoint { speed, angle } }
 
 fn sent(speed: Str, angle: Str) -> Measured {
   Measured { speed: json.decode(speed), angle: json.decode(angle) }

@@ -83,16 +83,16 @@ fn show_order(user: MaybeStaff<Text>, edit tx: Tx, id: Int) -> OrderInFull {
   OrderInFull { order: format.Flat(saved.order), lines: saved.lines.value }
 }
 
-data Point is Json, Row { id: Int, target: Target, status: Status }
+data ListedPoint is Json, Row { id: Int, target: Target, status: Status }
 
 fn list_points(
   user: MaybeStaff<Text>,
   edit tx: Tx,
   id: Int,
   paging: owned.Wanted<1000>,
-) -> Page<Point> {
+) -> Page<ListedPoint> {
   _ = find(user, edit tx, id)
-  tx.page<Point>(access.visible_points(user).where("order_id = {id}"), "id", paging.page())
+  tx.page<ListedPoint>(access.visible_points(user).where("order_id = {id}"), "id", paging.page())
 }
 
 // No point is accepted on loads that are off the scale. If one were, its result couldn't be read.

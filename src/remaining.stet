@@ -16,7 +16,7 @@ pub fn add_routes(edit router: http.Router<Text>) { router.query("GET /remaining
 data Filter is http.Query { order_id: Int? = none }
 type Paging = owned.Wanted<5000>
 
-data Point is Row {
+data RemainingPoint is Row {
   id: Int,
   configuration: Text,
   order_id: Int,
@@ -47,7 +47,7 @@ fn list_remaining(
   }
 
   // Within a configuration, this is the order of the runs: one for each order and speed.
-  page = tx.page<Point>(rows, "configuration, order_id, speed, angle", paging.page())
+  page = tx.page<RemainingPoint>(rows, "configuration, order_id, speed, angle", paging.page())
 
   var configurations = List<Group>()
   for points in page.items.chunks_by(point => point.configuration[..]) {
@@ -60,7 +60,7 @@ fn list_remaining(
   Remaining { configurations, next: page.next }
 }
 
-fn item_of(point: Point) -> Item {
+fn item_of(point: RemainingPoint) -> Item {
   Item {
     id: point.id,
     order_id: point.order_id,

@@ -12,7 +12,7 @@ import server/verbs { Verbs }
 import ./access { Runs, Turn }
 import ./drift { MeasuredLoads }
 import ./lines { Configuration, MeasuredAngle, MeasuredSpeed }
-import ./matching { Conditions, Fit, Measured }
+import ./matching { Fit, Measured, Setpoint }
 import ./orders { Order }
 import ./settlement { Changes }
 import ./tunnel_log
@@ -47,7 +47,7 @@ data Outcome is Row { point_id: Int? = none, fit: Fit? = none }
 Outcome is Json { writes_null = true }
 
 data NewReading is Row { order_id: Int, run_id: Int, reading: Reading, outcome: Outcome }
-data Wanted is Row { id: Int, conditions: Conditions }
+data Wanted is Row { id: Int, setpoint: Setpoint }
 data Uploaded is Json { id: Int, readings: List<Outcome>, points: Changes }
 
 fn upload_run(staff: Staff<Text>, edit tx: Tx, id: Int, new: NewRun) -> Created<Uploaded> {
@@ -68,7 +68,7 @@ fn upload_run(staff: Staff<Text>, edit tx: Tx, id: Int, new: NewRun) -> Created<
     returning id
     """))
 
-  points = wanted.map(point => point.conditions)
+  points = wanted.map(point => point.setpoint)
   readings = new.readings.map(reading => {
     measured = Measured { speed: reading.speed, angle: reading.angle }
     outcome = match order.tolerance.judge_reading(points, measured, reading.loads) {

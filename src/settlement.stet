@@ -8,7 +8,7 @@ import ./acceptance { Attempt, Standing }
 import ./access { Turn }
 import ./billing { Move }
 import ./payment { Cause }
-import ./timeline { Check, Timeline }
+import ./timeline { Timeline, Verdict }
 
 // The ids of the points that a request has changed. Only a withdrawal's reply has `credited`.
 pub data Changes { accepted: List<Int>, reopened: List<Int>, credited: List<Int>? }
@@ -48,7 +48,7 @@ fn runs_around(turn: Turn, edit tx: Tx, ran_at: Moment) -> List<RunsOfOrder> {
     """)
 }
 
-data Point is Row { id: Int, standing: Standing }
+data PointStanding is Row { id: Int, standing: Standing }
 data PointAttempt is Row { point_id: Int, attempt: Attempt }
 
 // An order may have any number of runs, so only this many points have their attempts in memory.
@@ -58,7 +58,7 @@ const points_at_once = 1_000
 fn settle(turn: Turn, edit tx: Tx, cause: Cause, runs_by_order: [RunsOfOrder]) -> Changes {
   var accepted = List<Int>(), reopened = List<Int>(), credited = List<Int>()
   for runs in runs_by_order {
-    tried = tx.all<Point>("""
+    tried = tx.all<PointStanding>("""
       select point.id, point.status, point.reading_id from {access.all_points(turn)}
       where point.id in (
         select reading.point_id from {access.all_readings(turn)} where reading.run_id = any({runs.run_ids}))
@@ -78,7 +78,7 @@ fn settle(turn: Turn, edit tx: Tx, cause: Cause, runs_by_order: [RunsOfOrder]) -
   Changes { accepted, reopened, credited: if cause == :withdrawal { credited } else { none } }
 }
 
-fn update_statuses(turn: Turn, edit tx: Tx, tried: [Point]) -> List<Move> {
+fn update_statuses(turn: Turn, edit tx: Tx, tried: [PointStanding]) -> List<Move> {
   // A run's hits of a point stand or fall together, as do its misses, so the first of each will do.
   rows = tx.all<PointAttempt>("""
     select reading.point_id, min(reading.id) as reading_id, run.ran_at, reading.fit
@@ -92,13 +92,13 @@ fn update_statuses(turn: Turn, edit tx: Tx, tried: [Point]) -> List<Move> {
   var attempts = Map<Int, List<Attempt>>()
   for row in rows { attempts.get_or_insert(row.point_id, []).push(row.attempt) }
 
-  var moves = List<Move>(), changed = List<Point>()
+  var moves = List<Move>(), changed = List<PointStanding>()
   for point in tried {
     own = attempts.get(point.id) else []  // All of its runs may have been withdrawn.
     standing = acceptance.standing(own, references)
     if standing == point.standing { continue }
 
-    changed.push(Point { ..point, standing })
+    changed.push(PointStanding { ..point, standing })
     moves.push(Move { point_id: point.id, was: point.standing.status, now: standing.status })
   }
 
@@ -109,7 +109,7 @@ fn update_statuses(turn: Turn, edit tx: Tx, tried: [Point]) -> List<Move> {
 // Each statement costs the database a setup of its rules, and each row a search of its batch.
 const batch_size = 100
 
-fn save_standings(turn: Turn, edit tx: Tx, points: [Point]) {
+fn save_standings(turn: Turn, edit tx: Tx, points: [PointStanding]) {
   for batch in points.chunks(batch_size) {
     ids = batch.map(point => point.id)
     statuses = batch.map(point => point.standing.status)
@@ -125,9 +125,9 @@ fn save_standings(turn: Turn, edit tx: Tx, points: [Point]) {
 
 // Every reference from the last one before these times to the first one after them.
 fn references_around(edit tx: Tx, times: [Moment]) -> Timeline {
-  (some(first), some(last)) = (times.min(), times.max()) else return Timeline { checks: [] }
+  (some(first), some(last)) = (times.min(), times.max()) else return Timeline { verdicts: [] }
   references = access.counted_references()
-  checks = tx.all<Check>("""
+  verdicts = tx.all<Verdict>("""
     select ran_at, has_passed from {references}
     where ran_at >= coalesce(
         (select max(reference.ran_at) from {references} where reference.ran_at < {first}), {first})
@@ -137,5 +137,5 @@ fn references_around(edit tx: Tx, times: [Moment]) -> Timeline {
     """)
 
   // allow(slow-guard): one pass confirms the order that the database gave, which the proofs rely on.
-  Timeline { checks }
+  Timeline { verdicts }
 }

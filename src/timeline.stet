@@ -1,34 +1,38 @@
 // What the reference runs say about a run that was made among them.
 import sql { Row }
 
-pub data Check { ran_at: Moment, has_passed: Bool }
-pub Check is Row
+// When a reference ran, and whether it passed.
+pub data Verdict { ran_at: Moment, has_passed: Bool }
+pub Verdict is Row
 
 // Every reference in some stretch of time, oldest first.
-pub data Timeline { checks: List<Check> }
-  where every at in 1..checks.size { checks[at - 1].ran_at < checks[at].ran_at }
+pub data Timeline { verdicts: List<Verdict> }
+  where every at in 1..verdicts.size { verdicts[at - 1].ran_at < verdicts[at].ran_at }
 
 pub type Trust = trusted | awaiting_reference | drifted | no_reference_before
 
 // A run depends on a reference if no other was made between the two.
 pub spec fn Timeline.depends(self, run: Moment, reference: Moment) -> Bool {
-  every other in @checks {
+  every other in @verdicts {
     not (reference < other.ran_at < run) and not (run < other.ran_at < reference)
   }
 }
 
 pub spec fn Timeline.expected_trust(self, run: Moment) -> Trust {
-  if any each in @checks { not each.has_passed and @depends(run, each.ran_at) } { return :drifted }
-  if every each in @checks { each.ran_at >= run } { return :no_reference_before }
-  if every each in @checks { each.ran_at <= run } { return :awaiting_reference }
+  if any each in @verdicts { not each.has_passed and @depends(run, each.ran_at) } {
+    return :drifted
+  }
+
+  if every each in @verdicts { each.ran_at >= run } { return :no_reference_before }
+  if every each in @verdicts { each.ran_at <= run } { return :awaiting_reference }
   :trusted
 }
 
 // There's a passing reference on each side of the run, and none failed from one to the other.
 pub spec fn Timeline.brackets(self, run: Moment) -> Bool {
-  any opening in @checks {
-    any closing in @checks {
-      opening.ran_at < run < closing.ran_at and every each in @checks {
+  any opening in @verdicts {
+    any closing in @verdicts {
+      opening.ran_at < run < closing.ran_at and every each in @verdicts {
         if opening.ran_at <= each.ran_at <= closing.ran_at { each.has_passed }
       }
     }
@@ -39,8 +43,8 @@ pub fn Timeline.trust(self, run: Moment) -> Trust {
   claim result == @expected_trust(run)
   claim (result == :trusted) == @brackets(run)
 
-  earlier = @checks.partition_point(each => each.ran_at < run)
-  (opening, closing) = (@checks.get(earlier - 1), @checks.get(earlier))
+  earlier = @verdicts.partition_point(each => each.ran_at < run)
+  (opening, closing) = (@verdicts.get(earlier - 1), @verdicts.get(earlier))
   if closing?.ran_at == run {
     panic("the tunnel's log gives each run and reference its own time")
   }
@@ -54,9 +58,9 @@ pub fn Timeline.trust(self, run: Moment) -> Trust {
 // `after` is `before` with a failed reference at this time, either added or in place of one that
 // had passed.
 pub spec fn gains_failure(before: Timeline, after: Timeline, failed: Moment) -> Bool {
-  after.checks.has(Check { ran_at: failed, has_passed: false })
-    and (every each in after.checks { each.ran_at == failed or before.checks.has(each) })
-    and (every each in before.checks { each.ran_at == failed or after.checks.has(each) })
+  after.verdicts.has(Verdict { ran_at: failed, has_passed: false })
+    and (every each in after.verdicts { each.ran_at == failed or before.verdicts.has(each) })
+    and (every each in before.verdicts { each.ran_at == failed or after.verdicts.has(each) })
 }
 
 // A failed reference spoils the runs that depend on it, and changes nothing for any other.
@@ -77,10 +81,10 @@ pub proof fn failure_spoils_its_runs(
 
 // `after` is `before` with one more reference, which passed.
 pub spec fn gains_pass(before: Timeline, after: Timeline, passed: Moment) -> Bool {
-  added = Check { ran_at: passed, has_passed: true }
-  after.checks.has(added)
-    and (every each in after.checks { each == added or before.checks.has(each) })
-    and (every each in before.checks { after.checks.has(each) })
+  added = Verdict { ran_at: passed, has_passed: true }
+  after.verdicts.has(added)
+    and (every each in after.verdicts { each == added or before.verdicts.has(each) })
+    and (every each in before.verdicts { after.verdicts.has(each) })
 }
 
 // A passing reference changes nothing for a run that doesn't depend on it, and spoils no run.

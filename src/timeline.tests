@@ -1,16 +1,16 @@
 // Each character is a second: + is a passing reference, - is a failed one, and r is a run.
 fn trust_of_runs(picture: Str) -> List<Trust> {
-  var checks = List<Check>(), runs = List<Moment>()
+  var verdicts = List<Verdict>(), runs = List<Moment>()
   for second, mark in picture.bytes {
     ran_at = Moment.from_seconds(second)
     if mark == 'r' {
       runs.push(ran_at)
     } else {
-      checks.push(Check { ran_at, has_passed: mark == '+' })
+      verdicts.push(Verdict { ran_at, has_passed: mark == '+' })
     }
   }
 
-  timeline = Timeline { checks }
+  timeline = Timeline { verdicts }
   runs.map(run => timeline.trust(run))
 }
 
