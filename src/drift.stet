@@ -3,8 +3,11 @@ import json { Json }
 import sql { Row }
 import ./measurement { Measurement }
 
+// The balance's scale runs from minus this to this.
+const max_coefficient = 1_000
+
 pub type Millionths = Decimal(6)
-pub type Coefficient = Millionths where -1_000 <= it <= 1_000
+pub type Coefficient = Millionths where -max_coefficient <= it <= max_coefficient
 pub type Limit = Coefficient where it >= 0
 
 // A broken balance reads far off its scale, and that has to be recorded too.
@@ -26,7 +29,9 @@ pub MeasuredLoads is Json
 pub MeasuredLoads is Row
 
 pub fn MeasuredLoads.is_on_scale(self) -> Bool {
-  @lift.is_near(0, 1_000) and @drag.is_near(0, 1_000) and @moment.is_near(0, 1_000)
+  @lift.is_near(0, max_coefficient)
+    and @drag.is_near(0, max_coefficient)
+    and @moment.is_near(0, max_coefficient)
 }
 
 // What the reference run should measure, and how far from that each coefficient may be.

@@ -3,6 +3,7 @@ import json { Json }
 import sql { Row }
 import ./drift { MeasuredLoads }
 import ./lines { Angle, Degrees, MeasuredAngle, MeasuredSpeed, MetersPerSecond, Speed }
+import ./measurement { max_value }
 
 pub type SpeedTolerance = Speed where it > 0
 pub type AngleTolerance = Angle where it > 0
@@ -16,17 +17,18 @@ pub Tolerance is Row {
   angle as "angle_tolerance"
 }
 
-type RoundedSpeed = MetersPerSecond where -1_000_000_000 <= it <= 1_000_000_000
-type RoundedAngle = Degrees where -1_000_000_000 <= it <= 1_000_000_000
+// The matching is proved for all that could be measured, which is far more than can be ordered.
+type AnySpeed = MetersPerSecond where -max_value <= it <= max_value
+type AnyAngle = Degrees where -max_value <= it <= max_value
 
 // The speed and the angle of a point that was ordered.
-pub data Setpoint { speed: RoundedSpeed, angle: RoundedAngle }
+pub data Setpoint { speed: AnySpeed, angle: AnyAngle }
 pub Setpoint is Row
 
 // Only the test for a hit uses every digit, so rounding can't bring a reading within tolerance.
 pub data Measured { speed: MeasuredSpeed, angle: MeasuredAngle }
 
-data Rounded { speed: RoundedSpeed, angle: RoundedAngle }
+data Rounded { speed: AnySpeed, angle: AnyAngle }
 
 fn Measured.rounded(self) -> Rounded {
   claim result.speed == @speed.rounded and result.angle == @angle.rounded

@@ -5,7 +5,7 @@ import json { Json }
 import server/row_ids
 
 const max_places = 350
-const max_value = 1_000_000_000
+pub const max_value = 1_000_000_000
 
 // `floor` and `ceiling` are the number that was sent, rounded down and up. Tolerances and limits
 // have no more places than D, so those two say exactly which side of one the number is on.
