@@ -1,9 +1,10 @@
 // Every rule that the database enforces today, by table. They're checked at each commit, and share
 // nothing with the code that decides.
 //
-// Each is a step in database.stet that has run, so never edit one. To change a rule, add a new one
-// there, drop the old one after it, and move that to dropped.stet. Constraints are written in their
-// tables' own steps, so each section here only names those that hold.
+// Each is a step in database.stet that has run, so never edit one. To change a rule, write a new
+// one here, add steps for it and to drop the old one, and move the old one to dropped.stet.
+// Constraints are written in their tables' own steps, so each section here only names those that
+// hold.
 import server/db_rules
 
 // ## Accounts
@@ -172,7 +173,7 @@ pub const reading_is_kept = db_rules.on_delete("reading_is_kept", "reading", "fa
 
 // Constraints: requested_once, status_is_known, accepted_has_reading and reading_is_of_point.
 
-// So a point is accepted only by an update, which the next three rules check against what was
+// A point is accepted only by an update, which the next three rules check against what was
 // measured.
 pub const point_starts_not_run =
   db_rules.on_insert("point_starts_not_run", "point", "new.status = 'not_run'")
